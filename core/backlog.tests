@@ -1,0 +1,87 @@
+import random
+
+fn backlog_of(chunk_count: Size, searches: [List<Size>]) -> Backlog {
+  var backlog = Backlog.new(chunk_count)
+  for seat, chunks in searches { backlog.add_search(seat, BitSet.of(chunks)) }
+  backlog
+}
+
+test "favored searches outweigh any number of others" {
+  backlog = backlog_of(4, [[0, 3], [3], [0], [0], [0]])
+  expect backlog.most_relevant(BitSet.of([0, 1])) == 3
+}
+
+test "a tie goes to the chunk with the most searches in all, and then to the lowest" {
+  backlog = backlog_of(5000, [[1, 700, 4999], [700, 4999]])
+  expect backlog.most_relevant(BitSet.of([0])) == 700
+}
+
+test "the choice can be kept to one search's chunks" {
+  backlog = backlog_of(4, [[0, 1], [1, 2], [2], [2]])
+  expect backlog.most_relevant(BitSet.of([0, 1, 2, 3]), wanted_by: 0) == 1
+}
+
+test "nothing is chosen if no favored search wants anything" {
+  expect Backlog.new(0).most_relevant(BitSet.new()) is none
+  expect backlog_of(4, [[], [2]]).most_relevant(BitSet.of([0])) is none
+}
+
+test "the last chunk is found, on either side of a size that adds a level" {
+  chunk_count = each(1, 16, 17, 256, 257, 4096, 4097)
+  var backlog = backlog_of(chunk_count, [[chunk_count - 1]])
+  expect backlog.most_relevant(BitSet.of([0])) == chunk_count - 1
+  expect backlog.remove_chunk(chunk_count - 1).list() == [0]
+  expect backlog.most_relevant(BitSet.of([0])) is none
+}
+
+// The plain version has a list of seats for each chunk, and looks at every one.
+fn plain_most_relevant(wanters: [List<Size>], favored: [Size], wanted_by: Size?) -> Size? {
+  var best: Size? = none, best_counts = (0, 0)
+  for chunk, seats in wanters {
+    if wanted_by is some(seat) and not seats.has(seat) { continue }
+    counts = (Int(seats.count(seat => favored.has(seat))), Int(seats.size))
+    if counts.0 > 0 and counts > best_counts {
+      best = chunk
+      best_counts = counts
+    }
+  }
+
+  best
+}
+
+test "it chooses what a look at every chunk would" (seed: u32) {
+  var rng = random.new(seed)
+  chunk_count = 1 + rng.below(400)
+  var backlog = Backlog.new(chunk_count), plain = List.filled(chunk_count, List<Size>())
+
+  // These seats are spread over three planes.
+  seats: List<Size> = [0, 1, 2, 63, 64, 65, 127, 130]
+  for seat in seats { backlog.add_search(seat, BitSet.new()) }
+
+  for _ in 0..40 {
+    seat = seats[rng.below(seats.size)]
+    backlog.remove_search(seat)
+    for edit wanters in plain { wanters.retain(other => other != seat) }
+
+    var chunks = BitSet.new()
+    density = [0.0, 0.02, 0.5, 1.0][rng.below(4)]
+    first = rng.below(chunk_count)
+    for chunk in first..=rng.between(first, chunk_count - 1) {
+      if not rng.chance(density) { continue }
+      chunks.add(chunk)
+      plain[chunk].push(seat)
+    }
+
+    backlog.add_search(seat, chunks)
+
+    favored = seats.filter(_ => rng.chance(0.5))
+    wanted_by = if rng.chance(0.3) { rng.choice(favored) } else { none }
+    chosen = backlog.most_relevant(BitSet.of(favored), wanted_by)
+    expect chosen == plain_most_relevant(plain, favored, wanted_by)
+
+    chunk = chosen else continue
+    expect backlog.remove_chunk(chunk).list() == plain[chunk].sorted()
+    plain[chunk].retain(_ => rng.chance(0.3))
+    backlog.set_wanters(chunk, BitSet.of(plain[chunk]))
+  }
+}
