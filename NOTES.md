@@ -14,3 +14,9 @@
 5. Until some search waits past its limit, no chunk is dropped while a search still needs it. So searches that start together share one read of each chunk.
 6. A search that gives up, fails or dawdles never leaves mine waiting forever, as long as a loader runs and some buffer isn't in use.
 7. The report's counts are the reads and deliveries that really happened.
+
+## Other rules
+- Among chunks that equally many starving searches want, the one that the most searches want in all is read first, and then the one with the lowest number.
+- A search is past its limit only once it has waited longer than its patience. If several are, the one whose limit passed first goes first, and gets whichever of its chunks feeds the most starving searches.
+- A search that's past its limit may take any buffer that isn't in use or being filled. The searches that still needed that buffer's chunk have then *fallen behind*: no chunk is kept for them until they next have to wait.
+- Of the chunks that are ready for it, a search gets the one that the fewest others still need.

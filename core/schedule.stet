@@ -7,11 +7,20 @@ import ./backlog { Backlog }
 // A chunk, and the buffer that it's in or is being read into.
 pub data Placement { chunk: Size, buffer: Size }
 
-// What the search in a seat is doing.
-pub type Status = vacant | joined | waiting | using(Placement) | finished
+// What the search in a seat is doing. One that's waiting reaches its limit at the given time.
+pub type Status = vacant | joined | waiting(MonotonicTime) | using(Placement) | finished
 
 // Each chunk that a search still needs is either in the backlog or in a buffer's `wanted_by`.
-type Search { status: Status, in_backlog: Size = 0, in_buffers: Size = 0 }
+type Search {
+  status: Status,
+  in_backlog: Size = 0,
+  in_buffers: Size = 0,
+
+  // Set when an overdue search takes a buffer that this one needed, and cleared when this one next
+  // has to wait. No chunk is kept for it meanwhile. Otherwise a stalled search would make the
+  // others wait out their limits for every chunk.
+  is_behind: Bool = false,
+}
 
 type Contents = empty | loading | ready
 
@@ -22,6 +31,9 @@ type Buffer {
   user_count: Size = 0,
   load_number: Size = 0,  // The higher this is, the more recently the chunk was read.
 }
+
+// The buffer that the next load will fill, and the search that goes first, if any does.
+type Plan { buffer: Size, overdue_seat: Size? }
 
 pub type Schedule {
   backlog: Backlog,
@@ -55,8 +67,8 @@ pub fn Schedule.join(edit self, chunks: BitSet) -> Size {
 }
 
 // The search is done with any chunk that it was using, and asks for another. Its status then says
-// whether it has one.
-pub fn Schedule.ask(edit self, seat: Size) {
+// whether it has one. If it's still starving after `limit`, it goes first.
+pub fn Schedule.ask(edit self, seat: Size, limit: MonotonicTime) {
   @stop_using(seat)
   if @ready_buffer_for(seat) is some(index) {
     @hand_over(index, seat)
@@ -64,7 +76,13 @@ pub fn Schedule.ask(edit self, seat: Size) {
   }
 
   edit search = @searches[seat]
-  search.status = if search.in_backlog + search.in_buffers == 0 { :finished } else { :waiting }
+  search.status = if search.in_backlog + search.in_buffers == 0 {
+    :finished
+  } else {
+    :waiting(limit)
+  }
+
+  search.is_behind = false
 }
 
 // Frees a search's seat, whether or not it has finished.
@@ -76,10 +94,12 @@ pub fn Schedule.leave(edit self, seat: Size) {
 }
 
 // Chooses a chunk to read and reserves a buffer for it, or returns none if loaders have to wait.
-pub fn Schedule.start_load(edit self) -> Placement? {
-  index = try @cheapest_buffer()
-  if not @buffers[index].wanted_by.is_empty() { return none }
-  chunk = try @backlog.most_relevant(@seats_where(Search.is_starving))
+pub fn Schedule.start_load(edit self, now: MonotonicTime) -> Placement? {
+  Plan { buffer: index, overdue_seat } = try @plan(now)
+  chunk = @backlog.most_relevant(@seats_where(Search.is_starving), overdue_seat)
+    else panic("a starving search has a chunk in the backlog")
+
+  for seat in @evict(index).iter() { @searches[seat].is_behind = true }
 
   wanted_by = @backlog.remove_chunk(chunk)
   for seat in wanted_by.iter() {
@@ -96,12 +116,39 @@ pub fn Schedule.start_load(edit self) -> Placement? {
 // They get it at once, so that it can't be replaced before their threads have woken.
 pub fn Schedule.finish_load(edit self, index: Size) -> List<Size> {
   @buffers[index].contents = :ready
-  fed = @buffers[index].wanted_by.iter().filter(seat => @searches[seat].status is :waiting)
+  fed = @buffers[index].wanted_by.iter().filter(seat => @searches[seat].status is :waiting(_))
   for seat in fed { @hand_over(index, seat) }
   fed
 }
 
-fn Search.is_starving(self) -> Bool { @status is :waiting and @in_buffers == 0 }
+fn Search.is_starving(self) -> Bool { @status is :waiting(_) and @in_buffers == 0 }
+
+// Dropping a chunk that a search needs costs a second read, so only an overdue search may do that.
+fn Schedule.plan(self, now: MonotonicTime) -> Plan? {
+  buffer = try @cheapest_buffer()
+  if @most_overdue(now) is some(seat) { return Plan { buffer, overdue_seat: seat } }
+  if @kept_for_count(@buffers[buffer]) > 0 or not @searches.any(Search.is_starving) { return none }
+  Plan { buffer, overdue_seat: none }
+}
+
+// Returns the starving search whose limit passed first, or none if no limit has passed.
+fn Schedule.most_overdue(self, now: MonotonicTime) -> Size? {
+  var overdue_seat: Size? = none, earliest = now
+  for seat, search in @searches {
+    if search.is_starving() and search.status is :waiting(limit) and limit < earliest {
+      overdue_seat = seat
+      earliest = limit
+    }
+  }
+
+  overdue_seat
+}
+
+fn Schedule.kept_for_count(self, buffer: Buffer) -> Size {
+  var count = 0
+  for seat in buffer.wanted_by.iter() { count += Int(not @searches[seat].is_behind) }
+  count
+}
 
 fn Schedule.seats_where(self, test: fn(Search) -> Bool) -> BitSet {
   var seats = BitSet.new()
@@ -125,7 +172,7 @@ fn Schedule.ready_buffer_for(self, seat: Size) -> Size? {
 fn Schedule.cheapest_buffer(self) -> Size? {
   @lowest_buffer(
     buffer => buffer.contents is not :loading and buffer.user_count == 0,
-    buffer => (buffer.wanted_by.count(), buffer.load_number),
+    buffer => (@kept_for_count(buffer), buffer.wanted_by.count(), buffer.load_number),
   )
 }
 
@@ -143,6 +190,19 @@ fn Schedule.lowest_buffer<Rank: Ordered + Plain>(
   }
 
   (try lowest).0
+}
+
+// Empties a buffer, and returns the seats that still need its chunk, which goes back in the
+// backlog.
+fn Schedule.evict(edit self, index: Size) -> BitSet {
+  evicted = replace(edit @buffers[index], Buffer {})
+  if evicted.contents is not :empty { @backlog.set_wanters(evicted.chunk, evicted.wanted_by) }
+  for seat in evicted.wanted_by.iter() {
+    @searches[seat].in_buffers -= 1
+    @searches[seat].in_backlog += 1
+  }
+
+  evicted.wanted_by
 }
 
 fn Schedule.hand_over(edit self, index: Size, seat: Size) {

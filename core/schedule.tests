@@ -1,13 +1,15 @@
+fn at(time: Duration) -> MonotonicTime { MonotonicTime.distant_past() + time }
+
 // Joins a search, which at once asks for its first chunk.
-fn Schedule.join_and_ask(edit self, chunks: [Size]) -> Size {
+fn Schedule.join_and_ask(edit self, chunks: [Size], limit: Duration = 1h) -> Size {
   seat = @join(BitSet.of(chunks))
-  @ask(seat)
+  @ask(seat, at(limit))
   seat
 }
 
 // Carries out a whole load, and returns its chunk.
-fn Schedule.load(edit self) -> Size? {
-  load = try @start_load()
+fn Schedule.load(edit self, now: Duration = 0s) -> Size? {
+  load = try @start_load(at(now))
   _ = @finish_load(load.buffer)
   load.chunk
 }
@@ -37,9 +39,9 @@ test "a buffer isn't refilled until its last user is done" {
   first = schedule.join_and_ask([0, 1])
   second = schedule.join_and_ask([0, 1])
   expect schedule.load() == 0
-  schedule.ask(first)
+  schedule.ask(first, at(1h))
   expect schedule.load() is none
-  schedule.ask(second)
+  schedule.ask(second, at(1h))
   expect schedule.load() == 1
 }
 
@@ -56,4 +58,47 @@ test "a search for nothing finishes at once" {
   var schedule = Schedule.new(0, 1)
   seat = schedule.join_and_ask([])
   expect schedule.status(seat) == :finished and schedule.load() is none
+}
+
+test "a search goes first once it's past its limit, and not before" {
+  var schedule = Schedule.new(9, 1)
+  for _ in 0..3 { _ = schedule.join_and_ask([1]) }
+  _ = schedule.join_and_ask([7], limit: 5s)
+  (now, chunk) = each((0s, 1), (5s, 1), (5s + 1us, 7))
+  expect schedule.load(now) == chunk
+}
+
+test "overdue searches go in the order that their limits passed, with one load each" {
+  var schedule = Schedule.new(9, 3)
+  _ = schedule.join_and_ask([1, 2], limit: 3s)
+  _ = schedule.join_and_ask([3, 4], limit: 1s)
+  _ = schedule.join_and_ask([5, 6], limit: 2s)
+  for chunk in [3, 5, 1] { expect schedule.start_load(at(9s))?.chunk == chunk }
+}
+
+test "an overdue search's load feeds as many others as it can" {
+  var schedule = Schedule.new(9, 1)
+  _ = schedule.join_and_ask([1, 2], limit: 1s)
+  _ = schedule.join_and_ask([2, 3])
+  for _ in 0..2 { _ = schedule.join_and_ask([3]) }
+  expect schedule.load(2s) == 2
+}
+
+test "a stalled search costs another one wait, and still gets its chunks afterward" {
+  var schedule = Schedule.new(9, 1)
+  stalled = schedule.join(BitSet.of([0, 1, 2]))
+  fast = schedule.join_and_ask([0, 1, 2])
+  expect schedule.load() == 0
+
+  schedule.ask(fast, at(1s))
+  expect schedule.load(1s) is none and schedule.load(2s) == 1
+  schedule.ask(fast, at(3s))
+  expect schedule.load(2s) == 2
+  schedule.leave(fast)
+
+  for chunk in [2, 0, 1] {
+    schedule.ask(stalled, at(1h))
+    _ = schedule.load(2s)
+    expect schedule.chunk_in_use(stalled) == chunk
+  }
 }

@@ -5,7 +5,14 @@ import bitset { BitSet }
 import random
 import ../core/schedule { Placement, Schedule }
 
-type Watched { needs: Set<Size>, is_waiting: Bool = false, holds: Size? = none }
+type Watched {
+  needs: Set<Size>,
+  patience: Duration,
+  waiting_since: MonotonicTime? = none,
+  holds: Size? = none,
+  has_lost_a_chunk: Bool = false,  // This is since it last had to wait.
+}
+
 type Shelf { chunk: Size? = none, is_loading: Bool = false }
 
 type Referee {
@@ -14,6 +21,7 @@ type Referee {
   shelves: List<Shelf>,
   searches: Map<Size, Watched> = Map(),
   reads: Size = 0,
+  now: MonotonicTime = MonotonicTime.distant_past(),
 }
 
 fn Referee.new(edit rng: random.Rng) -> Referee {
@@ -29,7 +37,17 @@ fn Referee.new(edit rng: random.Rng) -> Referee {
 fn Referee.is_buffered(self, chunk: Size) -> Bool { @shelves.any(shelf => shelf.chunk == chunk) }
 
 fn Referee.is_starving(self, search: Watched) -> Bool {
-  search.is_waiting and not search.needs.any(chunk => @is_buffered(chunk))
+  search.waiting_since is not none and not search.needs.any(chunk => @is_buffered(chunk))
+}
+
+// Returns how far a starving search is past its limit, or 0s.
+fn Referee.overdue_by(self, search: Watched) -> Duration {
+  since = search.waiting_since else return 0s
+  if @is_starving(search) { max(@now - since - search.patience, 0s) } else { 0s }
+}
+
+fn Referee.longest_overdue(self) -> Duration {
+  @searches.map((_, search) => @overdue_by(search)).max() else 0s
 }
 
 fn Referee.starving_count(self, chunk: Size) -> Int {
@@ -40,9 +58,9 @@ fn Referee.is_busy(self, buffer: Size) -> Bool {
   @shelves[buffer].is_loading or @searches.any((_, search) => search.holds == buffer)
 }
 
-fn Referee.is_needed(self, buffer: Size) -> Bool {
+fn Referee.is_kept(self, buffer: Size) -> Bool {
   chunk = @shelves[buffer].chunk else return false
-  @searches.any((_, search) => search.needs.has(chunk))
+  @searches.any((_, search) => search.needs.has(chunk) and not search.has_lost_a_chunk)
 }
 
 fn Referee.join(edit self, edit rng: random.Rng) {
@@ -50,7 +68,7 @@ fn Referee.join(edit self, edit rng: random.Rng) {
   chunks = List<Size>.filled_by(@chunk_count, chunk => chunk).filter(_ => rng.chance(density))
   seat = @schedule.join(BitSet.of(chunks))
   expect not @searches.has(seat)
-  @searches[seat] = Watched { needs: Set.of(chunks) }
+  @searches[seat] = Watched { needs: Set.of(chunks), patience: 1s * rng.below(6) }
 }
 
 fn Referee.leave(edit self, seat: Size) {
@@ -60,10 +78,10 @@ fn Referee.leave(edit self, seat: Size) {
 
 fn Referee.ask(edit self, seat: Size) {
   edit search = @searches.get(seat) else panic("no such search")
-  if search.is_waiting { return }
+  if search.waiting_since is not none { return }
   search.holds = none
-  search.is_waiting = true
-  @schedule.ask(seat)
+  search.waiting_since = @now
+  @schedule.ask(seat, @now + search.patience)
   @observe(seat)
 }
 
@@ -76,9 +94,10 @@ fn Referee.observe(edit self, seat: Size) {
       expect @shelves[held.buffer] == Shelf { chunk: held.chunk }
       search.needs.swap_remove(held.chunk)
       search.holds = held.buffer
-      search.is_waiting = false
+      search.waiting_since = none
     }
-    :waiting => {
+    :waiting(_) => {
+      search.has_lost_a_chunk = false
       expect not search.needs.is_empty()
       expect not search.needs.any(chunk => @shelves.has(Shelf { chunk }))
     }
@@ -91,27 +110,44 @@ fn Referee.observe(edit self, seat: Size) {
 }
 
 fn Referee.start_load(edit self) {
-  load = @schedule.start_load() else {
-    has_room = any buffer in 0..@shelves.size { not @is_busy(buffer) and not @is_needed(buffer) }
+  load = @schedule.start_load(@now) else {
+    has_room = any buffer in 0..@shelves.size {
+      not @is_busy(buffer) and (@longest_overdue() > 0s or not @is_kept(buffer))
+    }
+
     expect not (has_room and @searches.any((_, search) => @is_starving(search)))
     return
   }
 
   @check_choice(load)
+  if @shelves[load.buffer].chunk is some(dropped) {
+    for _, edit search in @searches {
+      if search.needs.has(dropped) { search.has_lost_a_chunk = true }
+    }
+  }
+
   @shelves[load.buffer] = Shelf { chunk: load.chunk, is_loading: true }
   @reads += 1
 }
 
 fn Referee.check_choice(self, load: Placement) {
   expect not @is_busy(load.buffer) and not @is_buffered(load.chunk)
-  expect not @is_needed(load.buffer)
+  if @longest_overdue() > 0s {
+    expect @searches.any(
+      (_, search) => @overdue_by(search) == @longest_overdue() and search.needs.has(load.chunk)
+    )
+
+    return
+  }
+
+  expect not @is_kept(load.buffer)
   expect @starving_count(load.chunk) > 0
   for other in 0..@chunk_count { expect @starving_count(other) <= @starving_count(load.chunk) }
 }
 
 fn Referee.finish_load(edit self, buffer: Size) {
   if not @shelves[buffer].is_loading { return }
-  waiting = @searches.keys().filter(seat => @schedule.status(seat) is :waiting)
+  waiting = @searches.keys().filter(seat => @schedule.status(seat) is :waiting(_))
   @shelves[buffer].is_loading = false
   fed = @schedule.finish_load(buffer)
   for seat in waiting {
@@ -145,6 +181,7 @@ test "the rules hold while searches come and go" (seed: u32) {
     match rng.below(40) {
       0 | 1 => referee.join(edit rng)
       2 => if rng.choice(referee.searches.keys()) is some(seat) { referee.leave(seat) }
+      3..=8 => referee.now += 1s
       else => referee.work(edit rng)
     }
   }
@@ -152,7 +189,7 @@ test "the rules hold while searches come and go" (seed: u32) {
   referee.finish_all(edit rng)
 }
 
-test "searches that start together share one read of each chunk" (seed: u32) {
+test "searches that start together share one read of each chunk, if no limit passes" (seed: u32) {
   var rng = random.new(seed)
   var referee = Referee.new(edit rng), needed = Set<Size>()
   for _ in 0..rng.between(1, 8) { referee.join(edit rng) }
