@@ -20,3 +20,4 @@
 - A search is past its limit only once it has waited longer than its patience. If several are, the one whose limit passed first goes first, and gets whichever of its chunks feeds the most starving searches.
 - A search that's past its limit may take any buffer that isn't in use or being filled. The searches that still needed that buffer's chunk have then *fallen behind*: no chunk is kept for them until they next have to wait.
 - Of the chunks that are ready for it, a search gets the one that the fewest others still need.
+- Loaders read ahead only while nobody is starving, only into a buffer whose chunk isn't being kept, and never for a search that has fallen behind.

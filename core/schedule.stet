@@ -32,18 +32,24 @@ type Buffer {
   load_number: Size = 0,  // The higher this is, the more recently the chunk was read.
 }
 
-// The buffer that the next load will fill, and the search that goes first, if any does.
-type Plan { buffer: Size, overdue_seat: Size? }
+// Whom a load is for, in order of priority.
+type Purpose = overdue(Size) | starving | running_low
+
+// The buffer that the next load will fill, and why.
+type Plan { buffer: Size, purpose: Purpose }
 
 pub type Schedule {
   backlog: Backlog,
   buffers: List<Buffer>,
+  read_ahead: Size,
   searches: List<Search> = [],
   loads_started: Size = 0,
 }
 
-pub fn Schedule.new(chunk_count: Size, buffer_count: Size) -> Schedule {
-  Schedule { backlog: Backlog.new(chunk_count), buffers: List.filled(buffer_count, Buffer {}) }
+// While nobody is starving, spare buffers are filled until each search has `read_ahead` chunks.
+pub fn Schedule.new(chunk_count: Size, buffer_count: Size, read_ahead: Size = 0) -> Schedule {
+  buffers = List.filled(buffer_count, Buffer {})
+  Schedule { backlog: Backlog.new(chunk_count), buffers, read_ahead }
 }
 
 pub fn Schedule.status(self, seat: Size) -> Status { @searches[seat].status }
@@ -95,10 +101,8 @@ pub fn Schedule.leave(edit self, seat: Size) {
 
 // Chooses a chunk to read and reserves a buffer for it, or returns none if loaders have to wait.
 pub fn Schedule.start_load(edit self, now: MonotonicTime) -> Placement? {
-  Plan { buffer: index, overdue_seat } = try @plan(now)
-  chunk = @backlog.most_relevant(@seats_where(Search.is_starving), overdue_seat)
-    else panic("a starving search has a chunk in the backlog")
-
+  Plan { buffer: index, purpose } = try @plan(now)
+  chunk = @chunk_for(purpose)
   for seat in @evict(index).iter() { @searches[seat].is_behind = true }
 
   wanted_by = @backlog.remove_chunk(chunk)
@@ -123,12 +127,30 @@ pub fn Schedule.finish_load(edit self, index: Size) -> List<Size> {
 
 fn Search.is_starving(self) -> Bool { @status is :waiting(_) and @in_buffers == 0 }
 
+// Reading ahead for a search that's behind would be a waste, since the chunk wouldn't be kept.
+fn Search.is_running_low(self, read_ahead: Size) -> Bool {
+  @in_backlog > 0 and @in_buffers < read_ahead and not @is_behind
+}
+
 // Dropping a chunk that a search needs costs a second read, so only an overdue search may do that.
 fn Schedule.plan(self, now: MonotonicTime) -> Plan? {
   buffer = try @cheapest_buffer()
-  if @most_overdue(now) is some(seat) { return Plan { buffer, overdue_seat: seat } }
-  if @kept_for_count(@buffers[buffer]) > 0 or not @searches.any(Search.is_starving) { return none }
-  Plan { buffer, overdue_seat: none }
+  if @most_overdue(now) is some(seat) { return Plan { buffer, purpose: :overdue(seat) } }
+  if @kept_for_count(@buffers[buffer]) > 0 { return none }
+  if @searches.any(Search.is_starving) { return Plan { buffer, purpose: :starving } }
+  if not @searches.any(search => search.is_running_low(@read_ahead)) { return none }
+  Plan { buffer, purpose: :running_low }
+}
+
+fn Schedule.chunk_for(self, purpose: Purpose) -> Size {
+  chunk = match purpose {
+    :overdue(seat) => @backlog.most_relevant(@seats_where(Search.is_starving), wanted_by: seat)
+    :starving => @backlog.most_relevant(@seats_where(Search.is_starving))
+    :running_low =>
+      @backlog.most_relevant(@seats_where(search => search.is_running_low(@read_ahead)))
+  }
+
+  chunk else panic("a load is only planned for a search that has a chunk in the backlog")
 }
 
 // Returns the starving search whose limit passed first, or none if no limit has passed.

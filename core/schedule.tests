@@ -102,3 +102,19 @@ test "a stalled search costs another one wait, and still gets its chunks afterwa
     expect schedule.chunk_in_use(stalled) == chunk
   }
 }
+
+test "loaders read ahead for a busy search, up to the number that's set" {
+  var schedule = Schedule.new(9, 5, read_ahead: 2)
+  seat = schedule.join_and_ask([0, 1, 2, 3, 4])
+  for chunk in [0, 1, 2] { expect schedule.load() == chunk }
+  expect schedule.load() is none
+  schedule.ask(seat, at(1h))
+  expect schedule.chunk_in_use(seat) == 1 and schedule.load() == 3
+}
+
+test "one starving search comes before reading ahead for many" {
+  var schedule = Schedule.new(9, 2, read_ahead: 2)
+  for _ in 0..3 { _ = schedule.join(BitSet.of([0])) }
+  _ = schedule.join_and_ask([8])
+  expect schedule.load() == 8 and schedule.load() == 0
+}

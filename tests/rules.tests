@@ -18,6 +18,7 @@ type Shelf { chunk: Size? = none, is_loading: Bool = false }
 type Referee {
   schedule: Schedule,
   chunk_count: Size,
+  read_ahead: Size,
   shelves: List<Shelf>,
   searches: Map<Size, Watched> = Map(),
   reads: Size = 0,
@@ -27,9 +28,11 @@ type Referee {
 fn Referee.new(edit rng: random.Rng) -> Referee {
   chunk_count = 1 + rng.below(24)
   buffer_count = 1 + rng.below(4)
+  read_ahead = rng.below(3)
   Referee {
-    schedule: Schedule.new(chunk_count, buffer_count),
+    schedule: Schedule.new(chunk_count, buffer_count, read_ahead),
     chunk_count,
+    read_ahead,
     shelves: List.filled(buffer_count, Shelf {}),
   }
 }
@@ -38,6 +41,10 @@ fn Referee.is_buffered(self, chunk: Size) -> Bool { @shelves.any(shelf => shelf.
 
 fn Referee.is_starving(self, search: Watched) -> Bool {
   search.waiting_since is not none and not search.needs.any(chunk => @is_buffered(chunk))
+}
+
+fn Referee.is_running_low(self, search: Watched) -> Bool {
+  search.needs.count(chunk => @is_buffered(chunk)) < @read_ahead and not search.has_lost_a_chunk
 }
 
 // Returns how far a starving search is past its limit, or 0s.
@@ -141,8 +148,9 @@ fn Referee.check_choice(self, load: Placement) {
   }
 
   expect not @is_kept(load.buffer)
-  expect @starving_count(load.chunk) > 0
   for other in 0..@chunk_count { expect @starving_count(other) <= @starving_count(load.chunk) }
+  expect @starving_count(load.chunk) > 0
+    or @searches.any((_, search) => @is_running_low(search) and search.needs.has(load.chunk))
 }
 
 fn Referee.finish_load(edit self, buffer: Size) {
