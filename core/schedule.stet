@@ -99,6 +99,8 @@ pub fn Schedule.leave(edit self, seat: Size) {
   @searches[seat] = Search { status: :vacant }
 }
 
+pub fn Schedule.can_load(self, now: MonotonicTime) -> Bool { @plan(now) is not none }
+
 // Chooses a chunk to read and reserves a buffer for it, or returns none if loaders have to wait.
 pub fn Schedule.start_load(edit self, now: MonotonicTime) -> Placement? {
   Plan { buffer: index, purpose } = try @plan(now)
@@ -124,6 +126,9 @@ pub fn Schedule.finish_load(edit self, index: Size) -> List<Size> {
   for seat in fed { @hand_over(index, seat) }
   fed
 }
+
+// Gives up on a load, so that its chunk can be chosen again.
+pub fn Schedule.abandon_load(edit self, index: Size) { _ = @evict(index) }
 
 fn Search.is_starving(self) -> Bool { @status is :waiting(_) and @in_buffers == 0 }
 

@@ -117,7 +117,10 @@ fn Referee.observe(edit self, seat: Size) {
 }
 
 fn Referee.start_load(edit self) {
-  load = @schedule.start_load(@now) else {
+  can_load = @schedule.can_load(@now)
+  started = @schedule.start_load(@now)
+  expect can_load == (started is not none)
+  load = started else {
     has_room = any buffer in 0..@shelves.size {
       not @is_busy(buffer) and (@longest_overdue() > 0s or not @is_kept(buffer))
     }
@@ -164,6 +167,12 @@ fn Referee.finish_load(edit self, buffer: Size) {
   }
 }
 
+fn Referee.abandon_load(edit self, buffer: Size) {
+  if not @shelves[buffer].is_loading { return }
+  @schedule.abandon_load(buffer)
+  @shelves[buffer] = Shelf {}
+}
+
 // Takes a step that a well-behaved search or loader might take next.
 fn Referee.work(edit self, edit rng: random.Rng) {
   match rng.below(4) {
@@ -189,7 +198,8 @@ test "the rules hold while searches come and go" (seed: u32) {
     match rng.below(40) {
       0 | 1 => referee.join(edit rng)
       2 => if rng.choice(referee.searches.keys()) is some(seat) { referee.leave(seat) }
-      3..=8 => referee.now += 1s
+      3 => referee.abandon_load(rng.below(referee.shelves.size))
+      4..=9 => referee.now += 1s
       else => referee.work(edit rng)
     }
   }

@@ -1,0 +1,127 @@
+import cores
+import sim
+
+locked port Scan = Coordinator<Int>
+
+fn coordinator(buffer_count: BufferCount, read_ahead: Size = 2) -> Coordinator<Int> {
+  Coordinator<Int>.new(Options { chunk_count: 100, buffer_count, read_ahead })
+}
+
+// Pauses halfway, so that a search would notice if it were given a chunk that's still being read.
+fn read_slowly(chunk: Size, edit items: List<Int>) {
+  items.push(chunk)
+  if tasks.sleep(10ms) is :woke { items.push(-chunk) }
+}
+
+// Returns the chunks that a search was given, in order.
+fn collect(chunks: BitSet, patience: Duration = 1h, work_time: Duration = 0s) -> List<Size> {
+  var received = List<Size>()
+  search(Scan, chunks, patience, (chunk, items) => {
+    _ = tasks.sleep(work_time)
+    expect items == [chunk, -chunk]
+    received.push(chunk)
+  })
+
+  received
+}
+
+fn with_loader<R: Owned, E>(body: fn() -> R fails E) -> R fails E {
+  tasks.cancel_when(body, () => run_loader(Scan, read_slowly))
+}
+
+test "threads that run in any order each get their chunks once" {
+  requests = [span(0, 4), span(2, 6), BitSet.of([0, 3, 9])]
+  patience = each(0s, 15ms, 1h)
+  with Scan = coordinator(each(1, 3)) {
+    simulate(only: [], () => cores.each(3, core => {
+      if core > 0 { return run_loader(Scan, read_slowly) }
+      tasks.each_index(requests.size, i => {
+        expect collect(requests[i], patience, work_time: 7ms * i).sorted() == requests[i].list()
+      })
+
+      Scan.close()
+    }))
+  }
+}
+
+test "a search that has waited past its limit is served, though nothing else happens" {
+  sim.set_max_delay(0ms)
+  start = Clock.monotonic()
+  with Scan = coordinator(2) {
+    with_loader(
+      () => tasks.all(
+        () => {
+          // By now the slow search is using one buffer, and its next chunk is in the other.
+          _ = tasks.sleep(1s)
+          expect collect(span(50, 51), patience: 3s) == [50]
+          expect 4s < Clock.monotonic() - start < 4.1s
+        },
+        () => {
+          expect collect(span(0, 3), work_time: 1m).sorted() == [0, 1, 2]
+        },
+      )
+    )
+  }
+}
+
+data FoundIt {}
+
+test "a search that stops early gives up its buffer and its chunks" with Scan = coordinator(1) {
+  with_loader(() => {
+    expect search(Scan, span(0, 9), (_, _) => fail FoundIt {}) fails FoundIt {}
+    expect collect(span(20, 22), patience: forever) == [20, 21]
+  })
+}
+
+test "a canceled search fails, whenever that happens" with Scan = coordinator(1) {
+  deadline = 1ms * each(0..30)
+  with_loader(() => {
+    expect tasks.limit_waits(
+      deadline,
+      () => collect(span(0, 9), work_time: 3ms),
+    ) fails SearchError.canceled
+
+    expect collect(span(0, 9), patience: forever).sorted() == span(0, 9).list()
+  })
+}
+
+test "another loader takes over a read that was canceled" with Scan = coordinator(1) {
+  sim.set_max_delay(0ms)
+  _ = tasks.all(
+    () => {
+      expect collect(span(0, 2)) == [0, 1]
+      Scan.close()
+    },
+    () => {
+      tasks.limit_waits(5ms, () => run_loader(Scan, read_slowly))
+      run_loader(Scan, read_slowly)
+    },
+  )
+}
+
+test "closing refuses new searches, and lets the others finish" with Scan = coordinator(2) {
+  _ = tasks.all(
+    () => run_loader(Scan, read_slowly),
+    () => { expect collect(span(0, 9), work_time: 1s).size == 9 },
+    () => {
+      _ = tasks.sleep(2s)
+      Scan.close()
+      expect collect(span(0, 1)) fails SearchError.closed
+    },
+  )
+}
+
+test "a chunk outside the catalog is refused" with Scan = coordinator(1) {
+  expect collect(span(98, 103)) fails SearchError.no_such_chunk(100)
+}
+
+test "a search for nothing needs no loader" with Scan = coordinator(1) {
+  expect collect(span(5, 5)).is_empty()
+}
+
+test "more than 64 searches can run at once" with Scan = coordinator(3) {
+  with_loader(() => tasks.each_index(150, i => {
+    chunks = span(i % 50, i % 50 + 4)
+    expect collect(chunks).sorted() == chunks.list()
+  }))
+}
