@@ -21,3 +21,5 @@
 - A search that's past its limit may take any buffer that isn't in use or being filled. The searches that still needed that buffer's chunk have then *fallen behind*: no chunk is kept for them until they next have to wait.
 - Of the chunks that are ready for it, a search gets the one that the fewest others still need.
 - Loaders read ahead only while nobody is starving, only into a buffer whose chunk isn't being kept, and never for a search that has fallen behind.
+- A failed read isn't retried. The searches that needed that chunk fail without getting the rest of theirs, and a later search causes a new read.
+- A read whose loader is canceled is thrown away, and left to another loader. With no loader running, searches wait until they're canceled.

@@ -24,13 +24,17 @@ pub data Options {
   read_ahead: Size = 2,
 }
 
+// What a loader's `read` fails with.
+pub data ReadFailed { reason: Text }
+
 // Why a search didn't get all of its chunks.
-pub type SearchError = no_such_chunk(Size) | closed | canceled
+pub type SearchError = no_such_chunk(Size) | unreadable(Size, ReadFailed) | closed | canceled
 
 SearchError is Shown {
   fn text(self) -> Text {
     match self {
       :no_such_chunk(chunk) => "the catalog has no chunk {chunk}"
+      :unreadable(chunk, failure) => "couldn't read chunk {chunk}: {failure.reason}"
       :closed => "the coordinator is closed to new searches"
       :canceled => "the search was canceled, or passed its deadline"
     }
@@ -53,12 +57,12 @@ pub port type Coordinator<Item: Copy + Owned> {
 }
 
 // A search that's under way.
-type Member { wake: Notify, patience: Duration }
+type Member { wake: Notify, patience: Duration, error: SearchError? = none }
 
 internal type SearchStep<Item: Owned> =
   | visit(Size, Frozen<List<Item>>)
   | wait(Notify, Duration)
-  | finish
+  | finish(SearchError?)
 
 internal type LoaderStep<Item: Owned> = fill(Placement, Frozen<List<Item>>) | wait(Notify) | finish
 
@@ -115,6 +119,7 @@ fn visit_next<Item: Copy + Owned, E>(
     step = scan.next_step(seat)
   }
 
+  if step is :finish(some(error)) { fail error }
   :visit(chunk, items) = step else return false
   if not tasks.may_wait() { fail SearchError.canceled }
   visit(chunk, items.value)
@@ -124,25 +129,38 @@ fn visit_next<Item: Copy + Owned, E>(
 // Fills buffers until the coordinator is closed and its searches have ended, or until this task is
 // canceled. `read` is given a chunk's number and an empty list, to which it adds the chunk's items.
 // The list keeps its memory from one chunk to the next.
-pub fn run_loader<Item: Copy + Owned>(scan: port Coordinator<Item>, read: fn(Size, edit List<Item>))
-    uses tasks, Clock {
+//
+// If `read` fails, so do the searches that need that chunk, and the others carry on.
+pub fn run_loader<Item: Copy + Owned>(
+  scan: port Coordinator<Item>,
+  read: fn(Size, edit List<Item>) fails ReadFailed,
+) uses tasks, Clock {
   while tasks.may_wait() {
     match take scan.start_load() {
-      :fill(load, buffer) => {
-        var items = buffer.into_owned()
-        items.clear()
-        read(load.chunk, edit items)
-
-        // A cancel may have cut the read short, so its items can't be trusted.
-        if tasks.is_canceled() {
-          scan.abandon_load(load)
-        } else {
-          scan.finish_load(load, Frozen.of(items))
-        }
-      }
+      :fill(load, buffer) => fill(scan, load, buffer.into_owned(), read)
       :wait(wake) => _ = wake.wait()
       :finish => return
     }
+  }
+}
+
+fn fill<Item: Copy + Owned>(
+  scan: port Coordinator<Item>,
+  load: Placement,
+  take items: List<Item>,
+  read: fn(Size, edit List<Item>) fails ReadFailed,
+) {
+  items.clear()
+  var failure: ReadFailed? = none
+  read(load.chunk, edit items) catch e { failure = e }
+
+  // A cancel may have cut the read short, so neither its items nor its failure can be trusted.
+  if tasks.is_canceled() {
+    scan.abandon_load(load)
+  } else if failure is some(e) {
+    scan.fail_load(load, e)
+  } else {
+    scan.finish_load(load, Frozen.of(items))
   }
 }
 
@@ -174,7 +192,7 @@ internal fn Coordinator.next_step(edit self, seat: Size) -> SearchStep<Item> use
     :using(held) => :visit(held.chunk, @buffers[held.buffer])
     :waiting(limit) =>
       :wait(@member(seat).wake, if now > limit { forever } else { limit - now + 1us })
-    :finished => :finish
+    :finished => :finish(@member(seat).error)
     :vacant | :joined => panic("a search asks for a chunk before it looks for one")
   }
 }
@@ -207,6 +225,17 @@ internal fn Coordinator.abandon_load(edit self, load: Placement) uses tasks, Clo
   @wake_loaders_if_needed()
 }
 
+internal fn Coordinator.fail_load(edit self, load: Placement, failure: ReadFailed)
+    uses tasks, Clock {
+  for seat in @schedule.fail_load(load.buffer) {
+    edit member = @member(seat)
+    member.error = :unreadable(load.chunk, failure)
+    member.wake.wake_all()
+  }
+
+  @wake_loaders_if_needed()
+}
+
 // Every change ends with this. A wake costs far more than finding out whether one is needed.
 fn Coordinator.wake_loaders_if_needed(edit self) {
   if @has_idle_loader and (@is_done() or @schedule.can_load(Clock.monotonic())) {
@@ -217,6 +246,6 @@ fn Coordinator.wake_loaders_if_needed(edit self) {
 
 fn Coordinator.is_done(self) -> Bool { @is_closed and @members.is_empty() }
 
-fn Coordinator.member(self, seat: Size) -> read Member {
+fn Coordinator.member(self, seat: Size) -> edit Member {
   @members.get(seat) else panic("a search keeps its seat until it leaves")
 }

@@ -125,3 +125,27 @@ test "more than 64 searches can run at once" with Scan = coordinator(3) {
     expect collect(chunks).sorted() == chunks.list()
   }))
 }
+
+fn read_with_bad_sector(chunk: Size, edit items: List<Int>) {
+  read_slowly(chunk, edit items)
+  if chunk == 2 { fail ReadFailed { reason: "bad sector" } }
+}
+
+test "an unreadable chunk fails just the searches that need it" with Scan = coordinator(2) {
+  simulate(
+    only: [],
+    () => tasks.cancel_when(
+      () => tasks.each_index(4, first => {
+        outcome = "{collect(span(first, first + 2), work_time: 9ms * first).sorted()}" catch e {
+          "{e}"
+        }
+
+        expect outcome == match first {
+          1 | 2 => "couldn't read chunk 2: bad sector"
+          else => "[{first}, {first + 1}]"
+        }
+      }),
+      () => run_loader(Scan, read_with_bad_sector),
+    ),
+  )
+}

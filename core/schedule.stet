@@ -94,8 +94,7 @@ pub fn Schedule.ask(edit self, seat: Size, limit: MonotonicTime) {
 // Frees a search's seat, whether or not it has finished.
 pub fn Schedule.leave(edit self, seat: Size) {
   @stop_using(seat)
-  @backlog.remove_search(seat)
-  for edit buffer in @buffers { buffer.wanted_by.remove(seat) }
+  @drop_needs(seat)
   @searches[seat] = Search { status: :vacant }
 }
 
@@ -129,6 +128,18 @@ pub fn Schedule.finish_load(edit self, index: Size) -> List<Size> {
 
 // Gives up on a load, so that its chunk can be chosen again.
 pub fn Schedule.abandon_load(edit self, index: Size) { _ = @evict(index) }
+
+// Records that a chunk can't be read, and returns the seats that needed it. They get no more
+// chunks.
+pub fn Schedule.fail_load(edit self, index: Size) -> List<Size> {
+  failed = @evict(index).list()
+  for seat in failed {
+    @drop_needs(seat)
+    if @searches[seat].status is :waiting(_) { @searches[seat].status = :finished }
+  }
+
+  failed
+}
 
 fn Search.is_starving(self) -> Bool { @status is :waiting(_) and @in_buffers == 0 }
 
@@ -238,6 +249,13 @@ fn Schedule.hand_over(edit self, index: Size, seat: Size) {
   buffer.user_count += 1
   @searches[seat].in_buffers -= 1
   @searches[seat].status = :using(Placement { chunk: buffer.chunk, buffer: index })
+}
+
+fn Schedule.drop_needs(edit self, seat: Size) {
+  @backlog.remove_search(seat)
+  for edit buffer in @buffers { buffer.wanted_by.remove(seat) }
+  @searches[seat].in_backlog = 0
+  @searches[seat].in_buffers = 0
 }
 
 fn Schedule.stop_using(edit self, seat: Size) {

@@ -173,6 +173,18 @@ fn Referee.abandon_load(edit self, buffer: Size) {
   @shelves[buffer] = Shelf {}
 }
 
+fn Referee.fail_load(edit self, buffer: Size) {
+  Shelf { chunk: some(chunk), is_loading: true } = @shelves[buffer] else return
+  failed = @schedule.fail_load(buffer)
+  @shelves[buffer] = Shelf {}
+  for seat in @searches.keys() {
+    edit search = @searches.get(seat) else panic("no such search")
+    expect failed.has(seat) == search.needs.has(chunk)
+    if failed.has(seat) { search.needs.clear() }
+    if search.waiting_since is not none { @observe(seat) }
+  }
+}
+
 // Takes a step that a well-behaved search or loader might take next.
 fn Referee.work(edit self, edit rng: random.Rng) {
   match rng.below(4) {
@@ -199,7 +211,8 @@ test "the rules hold while searches come and go" (seed: u32) {
       0 | 1 => referee.join(edit rng)
       2 => if rng.choice(referee.searches.keys()) is some(seat) { referee.leave(seat) }
       3 => referee.abandon_load(rng.below(referee.shelves.size))
-      4..=9 => referee.now += 1s
+      4 => referee.fail_load(rng.below(referee.shelves.size))
+      5..=10 => referee.now += 1s
       else => referee.work(edit rng)
     }
   }
