@@ -23,3 +23,4 @@
 - Loaders read ahead only while nobody is starving, only into a buffer whose chunk isn't being kept, and never for a search that has fallen behind.
 - A failed read isn't retried. The searches that needed that chunk fail without getting the rest of theirs, and a later search causes a new read.
 - A read whose loader is canceled is thrown away, and left to another loader. With no loader running, searches wait until they're canceled.
+- If a panic or a limit stops a search without ending the program, its buffer and its chunks are given up. If one stops a loader, that counts as a failed read.

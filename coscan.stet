@@ -51,13 +51,19 @@ pub port type Coordinator<Item: Copy + Owned> {
   buffers: List<Frozen<List<Item>>>,
 
   members: Map<Size, Member> = Map(),  // By seat.
+  loads: Map<Placement, Owner> = Map(),
+  ends_seen: Int = 0,
   loader_wake: Notify,
   has_idle_loader: Bool = false,
   is_closed: Bool = false,
 }
 
 // A search that's under way.
-type Member { wake: Notify, patience: Duration, error: SearchError? = none }
+type Member { owner: Owner, wake: Notify, patience: Duration, error: SearchError? = none }
+
+// The unit of work, such as a server's request, that's running a search or a load. A panic or a
+// limit can stop it at any point, so its end wakes a loader, which frees what it left behind.
+type Owner { unit: tasks.UnitId, end_wake: tasks.EndWake }
 
 internal type SearchStep<Item: Owned> =
   | visit(Size, Frozen<List<Item>>)
@@ -142,6 +148,9 @@ pub fn run_loader<Item: Copy + Owned>(
       :finish => return
     }
   }
+
+  // The end of an Owner wakes only one loader, which may have been this one.
+  scan.wake_loaders()
 }
 
 fn fill<Item: Copy + Owned>(
@@ -175,7 +184,7 @@ internal fn Coordinator.join(edit self, chunks: BitSet, patience: Duration) -> S
   if @is_closed { fail :closed }
   if chunks.first_from(@chunk_count) is some(chunk) { fail :no_such_chunk(chunk) }
   seat = @schedule.join(chunks)
-  @members[seat] = Member { wake: Notify.new(), patience }
+  @members[seat] = Member { owner: @current_owner(), wake: Notify.new(), patience }
   seat
 }
 
@@ -199,34 +208,40 @@ internal fn Coordinator.next_step(edit self, seat: Size) -> SearchStep<Item> use
 
 internal fn Coordinator.leave(edit self, seat: Size) uses tasks, Clock {
   @schedule.leave(seat)
+  @member(seat).owner.end_wake.cancel()
   _ = @members.swap_remove(seat)
   @wake_loaders_if_needed()
 }
 
-internal fn Coordinator.start_load(edit self) -> LoaderStep<Item> uses Clock {
+internal fn Coordinator.start_load(edit self) -> LoaderStep<Item> uses tasks, Clock {
+  @free_what_stopped_work_held()
   if @is_done() { return :finish }
   load = @schedule.start_load(Clock.monotonic()) else {
     @has_idle_loader = true
     return :wait(@loader_wake)
   }
 
+  @loads[load] = @current_owner()
   :fill(load, replace(edit @buffers[load.buffer], Frozen.of(List<Item>())))
 }
 
 internal fn Coordinator.finish_load(edit self, load: Placement, take items: Frozen<List<Item>>)
     uses tasks, Clock {
+  @end_load(load)
   @buffers[load.buffer] = items
   for seat in @schedule.finish_load(load.buffer) { @member(seat).wake.wake_all() }
   @wake_loaders_if_needed()
 }
 
 internal fn Coordinator.abandon_load(edit self, load: Placement) uses tasks, Clock {
+  @end_load(load)
   @schedule.abandon_load(load.buffer)
   @wake_loaders_if_needed()
 }
 
 internal fn Coordinator.fail_load(edit self, load: Placement, failure: ReadFailed)
     uses tasks, Clock {
+  @end_load(load)
   for seat in @schedule.fail_load(load.buffer) {
     edit member = @member(seat)
     member.error = :unreadable(load.chunk, failure)
@@ -236,12 +251,38 @@ internal fn Coordinator.fail_load(edit self, load: Placement, failure: ReadFaile
   @wake_loaders_if_needed()
 }
 
+fn Coordinator.end_load(edit self, load: Placement) {
+  owner = @loads.swap_remove(load) else panic("a load ends only once")
+  owner.end_wake.cancel()
+}
+
+fn Coordinator.current_owner(self) -> Owner {
+  Owner { unit: tasks.current_unit(), end_wake: @loader_wake.wake_one_at_end() }
+}
+
+fn Coordinator.free_what_stopped_work_held(edit self) {
+  ends = tasks.end_wake_count()
+  if replace(edit @ends_seen, ends) == ends { return }
+  for seat, member in copy @members {
+    if member.owner.unit.has_ended() { @leave(seat) }
+  }
+
+  // These aren't left to another loader, since a chunk that stopped one may stop them all.
+  for load, owner in copy @loads {
+    if owner.unit.has_ended() {
+      @fail_load(load, ReadFailed { reason: "its loader was stopped" })
+    }
+  }
+}
+
+internal fn Coordinator.wake_loaders(edit self) uses tasks {
+  @has_idle_loader = false
+  @loader_wake.wake_all()
+}
+
 // Every change ends with this. A wake costs far more than finding out whether one is needed.
 fn Coordinator.wake_loaders_if_needed(edit self) {
-  if @has_idle_loader and (@is_done() or @schedule.can_load(Clock.monotonic())) {
-    @has_idle_loader = false
-    @loader_wake.wake_all()
-  }
+  if @has_idle_loader and (@is_done() or @schedule.can_load(Clock.monotonic())) { @wake_loaders() }
 }
 
 fn Coordinator.is_done(self) -> Bool { @is_closed and @members.is_empty() }

@@ -149,3 +149,42 @@ test "an unreadable chunk fails just the searches that need it" with Scan = coor
     ),
   )
 }
+
+test "a search that panics doesn't keep its buffer" with Scan = coordinator(1) {
+  sim.allow_panics(1)
+  simulate(
+    only: [],
+    () => with_loader(
+      () => tasks.all(
+        () => {
+          _ = tasks.sleep(1s)
+          expect collect(span(7, 9), patience: forever) == [7, 8]
+        },
+        () => {
+          tasks.isolated(() => search(Scan, span(0, 3), (_, _) => {
+            _ = tasks.sleep(2s)
+            panic("a bug in the search")
+          })) catch _ {}
+        },
+      )
+    ),
+  )
+}
+
+test "a loader that panics fails its chunk's searches, and frees its buffer"
+    with Scan = coordinator(1) {
+  sim.allow_panics(1)
+  tasks.cancel_when(
+    () => {
+      expect collect(span(0, 3)) fails SearchError.unreadable(0, ReadFailed {
+        reason: "its loader was stopped",
+      })
+
+      expect collect(span(0, 3)) == [0, 1, 2]
+    },
+    () => {
+      tasks.isolated(() => run_loader(Scan, (_, _) => panic("a bug in the loader"))) catch _ {}
+      run_loader(Scan, read_slowly)
+    },
+  )
+}
