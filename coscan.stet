@@ -41,6 +41,28 @@ SearchError is Shown {
   }
 }
 
+pub data Report {
+  // The reads that loaders have begun, including any that failed or were canceled.
+  reads: Size = 0,
+
+  // The chunks that searches have been given. Separate scans would have made a read for each.
+  deliveries: Size = 0,
+}
+
+// This is negative if reading ahead has wasted more reads than sharing has saved.
+pub fn Report.saved_reads(self) -> Int { @deliveries - @reads }
+
+Report is Shown {
+  fn text(self) -> Text {
+    counts = "{@reads.with_noun("read", "reads")}, where separate scans would make {@deliveries}"
+    if @saved_reads() <= 0 { return "{counts}: no saving" }
+
+    // It's rounded down, so that the saving is never overstated.
+    tenths = @saved_reads() * 1000 / @deliveries
+    "{counts}: {tenths / 10}.{tenths % 10}% saved"
+  }
+}
+
 // The state that searches and loaders share. A chunk is a list of Items, which may be bytes or
 // decoded records.
 pub port type Coordinator<Item: Copy + Owned> {
@@ -56,6 +78,7 @@ pub port type Coordinator<Item: Copy + Owned> {
   loader_wake: Notify,
   has_idle_loader: Bool = false,
   is_closed: Bool = false,
+  totals: Report = Report {},
 }
 
 // A search that's under way.
@@ -118,6 +141,7 @@ fn visit_next<Item: Copy + Owned, E>(
   seat: Size,
   visit: fn(Size, [Item]) fails E,
 ) -> Bool fails SearchError | E {
+  if not tasks.may_wait() { fail SearchError.canceled }
   var step = scan.ask(seat)
   while step is :wait(wake, timeout) {
     _ = wake.wait(timeout)
@@ -127,7 +151,6 @@ fn visit_next<Item: Copy + Owned, E>(
 
   if step is :finish(some(error)) { fail error }
   :visit(chunk, items) = step else return false
-  if not tasks.may_wait() { fail SearchError.canceled }
   visit(chunk, items.value)
   true
 }
@@ -173,6 +196,9 @@ fn fill<Item: Copy + Owned>(
   }
 }
 
+// Returns the counts so far.
+pub fn Coordinator.report(self) -> Report uses nothing { @totals }
+
 // Refuses any more searches. Those under way carry on, and then the loaders return.
 pub fn Coordinator.close(edit self) uses tasks, Clock {
   @is_closed = true
@@ -198,7 +224,10 @@ internal fn Coordinator.next_step(edit self, seat: Size) -> SearchStep<Item> use
   now = Clock.monotonic()
   @wake_loaders_if_needed()
   match @schedule.status(seat) {
-    :using(held) => :visit(held.chunk, @buffers[held.buffer])
+    :using(held) => {
+      @totals.deliveries += 1
+      :visit(held.chunk, @buffers[held.buffer])
+    }
     :waiting(limit) =>
       :wait(@member(seat).wake, if now > limit { forever } else { limit - now + 1us })
     :finished => :finish(@member(seat).error)
@@ -221,6 +250,7 @@ internal fn Coordinator.start_load(edit self) -> LoaderStep<Item> uses tasks, Cl
     return :wait(@loader_wake)
   }
 
+  @totals.reads += 1
   @loads[load] = @current_owner()
   :fill(load, replace(edit @buffers[load.buffer], Frozen.of(List<Item>())))
 }

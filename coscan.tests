@@ -188,3 +188,53 @@ test "a loader that panics fails its chunk's searches, and frees its buffer"
     },
   )
 }
+
+expect "{Report { reads: 1, deliveries: 3 }}"
+  == "1 read, where separate scans would make 3: 66.6% saved"
+
+expect "{Report {}}" == "0 reads, where separate scans would make 0: no saving"
+
+expect "{Report { reads: 3, deliveries: 2 }}"
+  == "3 reads, where separate scans would make 2: no saving"
+
+shared port Witness = Tally { count_read, count_visit, counts }
+
+type Tally { seen: Report = Report {} }
+
+fn Tally.count_read(edit self) { @seen.reads += 1 }
+fn Tally.count_visit(edit self) { @seen.deliveries += 1 }
+fn Tally.counts(self) -> Report { @seen }
+
+test "the report counts what really happened, even if reads fail and searches are canceled"
+    with Scan = coordinator(2), Witness = Tally {} {
+  simulate(
+    only: [],
+    () => tasks.cancel_when(
+      () => tasks.each_index(4, first => tasks.limit_waits(1ms * Sim.below(90), () => {
+        search(Scan, span(first, 8), 15ms, (_, _) => Witness.count_visit()) catch _ {}
+      })),
+      () => run_loader(Scan, (chunk, edit items) => {
+        Witness.count_read()
+        read_with_bad_sector(chunk, edit items)
+      }),
+    ),
+  )
+
+  expect Scan.report() == Witness.counts()
+}
+
+test "a late search shares the rest of a scan, and then fetches what it missed"
+    with Scan = coordinator(2) {
+  sim.set_max_delay(0ms)
+  with_loader(
+    () => tasks.all(
+      () => { expect collect(span(0, 10)) == span(0, 10).list() },
+      () => {
+        _ = tasks.sleep(45ms)
+        expect collect(span(0, 10)) == [3, 4, 5, 6, 7, 8, 9, 0, 1, 2]
+      },
+    )
+  )
+
+  expect Scan.report() == Report { reads: 13, deliveries: 20 }
+}
