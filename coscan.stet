@@ -2,12 +2,15 @@
 // fewer times. This is known as cooperative scanning.
 //
 // Make a locked port from Coordinator, and provide it around the threads that use it. Each search
-// thread calls `search`, and each loader thread calls `run_loader`.
+// thread calls `search`, and each loader thread calls `run_loader`. For a batch of searches,
+// `run_threads` starts both kinds.
 
 pub module
 
 import bitset { BitSet }
+import cores
 import tasks { Notify }
+import ./core/results { Gathered, Results }
 import ./core/schedule { Placement, Schedule }
 
 pub type BufferCount = Size where it >= 1
@@ -193,6 +196,34 @@ fn fill<Item: Copy + Owned>(
     scan.fail_load(load, e)
   } else {
     scan.finish_load(load, Frozen.of(items))
+  }
+}
+
+// Runs `run_search(0)` to `run_search(search_count - 1)` and the loaders, each on a thread of its
+// own, and returns the results in order. It closes the coordinator once they've all returned. If
+// one fails, the others are canceled, and this fails in the same way.
+//
+// It's built on `cores.each`, so only main's own task can call it, for at most 256 threads.
+pub fn run_threads<Item: Copy + Owned, Result: Copy + Owned, E: Copy>(
+  scan: port Coordinator<Item>,
+  loader_count: Size,
+  read: concurrent fn(Size, edit List<Item>) fails ReadFailed,
+  search_count: Size,
+  run_search: concurrent fn(Size) -> Result fails E,
+) -> List<Result> fails E uses tasks, Clock {
+  require loader_count >= 1, loader_count + search_count <= 256
+
+  with Results<Result> = Gathered<Result> {} {
+    if search_count == 0 { scan.close() }
+    cores.each(search_count + loader_count, thread => {
+      if thread >= search_count {
+        run_loader(scan, read)
+      } else if Results<Result>.add(thread, run_search(thread)) == search_count {
+        scan.close()
+      }
+    })
+
+    Results<Result>.take_in_order()
   }
 }
 

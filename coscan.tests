@@ -238,3 +238,26 @@ test "a late search shares the rest of a scan, and then fetches what it missed"
 
   expect Scan.report() == Report { reads: 13, deliveries: 20 }
 }
+
+test "a batch returns its results in order, whichever thread ends first"
+    with Scan = coordinator(3) {
+  results = simulate(only: [], () => run_threads(Scan, 2, read_slowly, 3, i => {
+    collect(span(i, 3), work_time: 20ms).sorted()
+  }))
+
+  expect results == [[0, 1, 2], [1, 2], [2]]
+}
+
+test "a batch with no searches ends at once" with Scan = coordinator(1) {
+  expect run_threads(Scan, 1, read_slowly, 0, i => i).is_empty()
+}
+
+test "a batch fails with its first failure" with Scan = coordinator(2) {
+  expect run_threads(
+    Scan,
+    1,
+    read_with_bad_sector,
+    2,
+    i => collect(span(i * 3, 90)),
+  ) fails SearchError.unreadable(2, _)
+}
