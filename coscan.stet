@@ -57,7 +57,7 @@ pub fn Report.saved_reads(self) -> Int { @deliveries - @reads }
 
 Report is Shown {
   fn text(self) -> Text {
-    counts = "{@reads.with_noun("read", "reads")}, where separate scans would make {@deliveries}"
+    counts = "{@reads.with_noun("read", "reads")}, where separate scans would make {@deliveries.with_commas()}"
     if @saved_reads() <= 0 { return "{counts}: no saving" }
 
     // It's rounded down, so that the saving is never overstated.
