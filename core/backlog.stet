@@ -116,7 +116,8 @@ pub fn Backlog.most_relevant(self, favored: BitSet, wanted_by: Size? = none) -> 
   Size.of(best.chunk)
 }
 
-// Looks below a group's nodes, the most promising first, until none of the rest can beat `best`.
+// Looks below those of a group's nodes that could beat `best`. The most promising goes first, since
+// what it has usually rules the others out.
 simd fn Backlog.improve(
   self,
   edit best: Candidate,
@@ -126,26 +127,30 @@ simd fn Backlog.improve(
   first_chunk: Size,
   chunks_per_node: Size,
 ) {
-  var bounds = @score_bounds(group, favored, wanted_by)
-  loop {
-    var score: Score = 0
-    for bound in bounds { score = max(score, bound) }
-    if score < best.score { return }
+  bounds = @score_bounds(group, favored, wanted_by)
+  var highest: Score = 0
+  for k in 0..fan_out { highest = max(highest, bounds[k]) }
+  if highest < best.score { return }
 
-    var child = 0
-    while bounds[child] != score { child += 1 }
-    chunk = first_chunk + child * chunks_per_node
-    if score == best.score and chunk > best.chunk { return }
+  var most_promising = 0
+  while bounds[most_promising] != highest { most_promising += 1 }
 
+  for turn in 0..fan_out {
+    child = (most_promising + turn) % fan_out
+    bound = Candidate { chunk: first_chunk + child * chunks_per_node, score: bounds[child] }
+    if not bound.beats(best) { continue }
     if chunks_per_node == 1 {
-      best = Candidate { chunk, score }
+      best = bound
       return
     }
 
     children = group * fan_out + child + 1
-    @improve(edit best, favored, wanted_by, children, chunk, chunks_per_node / fan_out)
-    bounds[child] = 0
+    @improve(edit best, favored, wanted_by, children, bound.chunk, chunks_per_node / fan_out)
   }
+}
+
+fn Candidate.beats(self, other: Candidate) -> Bool {
+  @score > other.score or (@score == other.score and @chunk < other.chunk)
 }
 
 // For each node in a group, returns a score that no chunk below it exceeds. A leaf's is exact.
