@@ -76,7 +76,8 @@ pub port type Coordinator<Item: Copy + Owned> {
   buffers: List<Frozen<List<Item>>>,
 
   members: Map<Size, Member> = Map(),  // By seat.
-  loads: Map<Placement, Owner> = Map(),
+  loaders: Map<Size, Loader> = Map(),  // By id.
+  next_loader_id: Size = 0,
   ends_seen: Int = 0,
   loader_wake: Notify,
   has_idle_loader: Bool = false,
@@ -87,7 +88,9 @@ pub port type Coordinator<Item: Copy + Owned> {
 // A search that's under way.
 type Member { owner: Owner, wake: Notify, patience: Duration, error: SearchError? = none }
 
-// The unit of work, such as a server's request, that's running a search or a load. A panic or a
+type Loader { owner: Owner, load: Placement? = none }
+
+// The unit of work, such as a server's request, that's running a search or a loader. A panic or a
 // limit can stop it at any point, so its end wakes a loader, which frees what it left behind.
 type Owner { unit: tasks.UnitId, end_wake: tasks.EndWake }
 
@@ -96,7 +99,7 @@ internal type SearchStep<Item: Owned> =
   | wait(Notify, Duration)
   | finish(SearchError?)
 
-internal type LoaderStep<Item: Owned> = fill(Placement, Frozen<List<Item>>) | wait(Notify) | finish
+internal type LoaderStep<Item: Owned> = fill(Size, Frozen<List<Item>>) | wait(Notify) | finish
 
 pub fn Coordinator.new(options: Options) -> Coordinator<Item> uses tasks {
   Coordinator {
@@ -167,35 +170,37 @@ pub fn run_loader<Item: Copy + Owned>(
   scan: port Coordinator<Item>,
   read: fn(Size, edit List<Item>) fails ReadFailed,
 ) uses tasks, Clock {
+  id = scan.add_loader()
   while tasks.may_wait() {
-    match take scan.start_load() {
-      :fill(load, buffer) => fill(scan, load, buffer.into_owned(), read)
+    match take scan.start_load(id) {
+      :fill(chunk, buffer) => fill(scan, id, chunk, buffer.into_owned(), read)
       :wait(wake) => _ = wake.wait()
-      :finish => return
+      :finish => break
     }
   }
 
-  // The end of an Owner wakes only one loader, which may have been this one.
-  scan.wake_loaders()
+  scan.remove_loader(id)
 }
 
 fn fill<Item: Copy + Owned>(
   scan: port Coordinator<Item>,
-  load: Placement,
+  id: Size,
+  chunk: Size,
   take items: List<Item>,
   read: fn(Size, edit List<Item>) fails ReadFailed,
 ) {
   items.clear()
   var failure: ReadFailed? = none
-  read(load.chunk, edit items) catch e { failure = e }
+  read(chunk, edit items) catch e { failure = e }
 
   // A cancel may have cut the read short, so neither its items nor its failure can be trusted.
   if tasks.is_canceled() {
-    scan.abandon_load(load)
+    scan.abandon_load(id)
   } else if failure is some(e) {
-    scan.fail_load(load, e)
+    scan.fail_load(id, e)
   } else {
-    scan.finish_load(load, Frozen.of(items))
+    // Waking the searches while the lock is held would halve the speed.
+    for wake in scan.finish_load(id, Frozen.of(items)) { wake.wake_all() }
   }
 }
 
@@ -273,7 +278,22 @@ internal fn Coordinator.leave(edit self, seat: Size) uses tasks, Clock {
   @wake_loaders_if_needed()
 }
 
-internal fn Coordinator.start_load(edit self) -> LoaderStep<Item> uses tasks, Clock {
+internal fn Coordinator.add_loader(edit self) -> Size uses tasks {
+  id = @next_loader_id
+  @next_loader_id += 1
+  @loaders[id] = Loader { owner: @current_owner() }
+  id
+}
+
+internal fn Coordinator.remove_loader(edit self, id: Size) uses tasks {
+  @loader(id).owner.end_wake.cancel()
+  _ = @loaders.swap_remove(id)
+
+  // The end of an Owner wakes only one loader, which may have been this one.
+  @loader_wake.wake_all()
+}
+
+internal fn Coordinator.start_load(edit self, id: Size) -> LoaderStep<Item> uses tasks, Clock {
   @free_what_stopped_work_held()
   if @is_done() { return :finish }
   load = @schedule.start_load(Clock.monotonic()) else {
@@ -282,27 +302,31 @@ internal fn Coordinator.start_load(edit self) -> LoaderStep<Item> uses tasks, Cl
   }
 
   @totals.reads += 1
-  @loads[load] = @current_owner()
-  :fill(load, replace(edit @buffers[load.buffer], Frozen.of(List<Item>())))
+  @loader(id).load = load
+  :fill(load.chunk, replace(edit @buffers[load.buffer], Frozen.of(List<Item>())))
 }
 
-internal fn Coordinator.finish_load(edit self, load: Placement, take items: Frozen<List<Item>>)
-    uses tasks, Clock {
-  @end_load(load)
+// Returns the keys of the searches that were waiting for the chunk, which the caller has to wake.
+internal fn Coordinator.finish_load(
+  edit self,
+  id: Size,
+  take items: Frozen<List<Item>>,
+) -> List<Notify> uses tasks, Clock {
+  load = @take_load(id)
   @buffers[load.buffer] = items
-  for seat in @schedule.finish_load(load.buffer) { @member(seat).wake.wake_all() }
+  fed = @schedule.finish_load(load.buffer)
   @wake_loaders_if_needed()
+  fed.map(seat => @member(seat).wake)
 }
 
-internal fn Coordinator.abandon_load(edit self, load: Placement) uses tasks, Clock {
-  @end_load(load)
+internal fn Coordinator.abandon_load(edit self, id: Size) uses tasks, Clock {
+  load = @take_load(id)
   @schedule.abandon_load(load.buffer)
   @wake_loaders_if_needed()
 }
 
-internal fn Coordinator.fail_load(edit self, load: Placement, failure: ReadFailed)
-    uses tasks, Clock {
-  @end_load(load)
+internal fn Coordinator.fail_load(edit self, id: Size, failure: ReadFailed) uses tasks, Clock {
+  load = @take_load(id)
   for seat in @schedule.fail_load(load.buffer) {
     edit member = @member(seat)
     member.error = :unreadable(load.chunk, failure)
@@ -312,9 +336,8 @@ internal fn Coordinator.fail_load(edit self, load: Placement, failure: ReadFaile
   @wake_loaders_if_needed()
 }
 
-fn Coordinator.end_load(edit self, load: Placement) {
-  owner = @loads.swap_remove(load) else panic("a load ends only once")
-  owner.end_wake.cancel()
+fn Coordinator.take_load(edit self, id: Size) -> Placement {
+  @loader(id).load.take() else panic("a load ends only once")
 }
 
 fn Coordinator.current_owner(self) -> Owner {
@@ -328,26 +351,35 @@ fn Coordinator.free_what_stopped_work_held(edit self) {
     if member.owner.unit.has_ended() { @leave(seat) }
   }
 
-  // These aren't left to another loader, since a chunk that stopped one may stop them all.
-  for load, owner in copy @loads {
-    if owner.unit.has_ended() {
-      @fail_load(load, ReadFailed { reason: "its loader was stopped" })
-    }
-  }
-}
+  for id, loader in copy @loaders {
+    if not loader.owner.unit.has_ended() { continue }
 
-internal fn Coordinator.wake_loaders(edit self) uses tasks {
-  @has_idle_loader = false
-  @loader_wake.wake_all()
+    // Its read isn't left to another loader, since a chunk that stopped one may stop them all.
+    if loader.load is not none {
+      @fail_load(id, ReadFailed { reason: "its loader was stopped" })
+    }
+
+    @remove_loader(id)
+
+    // It may have finished a load, and not yet woken the searches.
+    for _, member in @members { member.wake.wake_all() }
+  }
 }
 
 // Every change ends with this. A wake costs far more than finding out whether one is needed.
 fn Coordinator.wake_loaders_if_needed(edit self) {
-  if @has_idle_loader and (@is_done() or @schedule.can_load(Clock.monotonic())) { @wake_loaders() }
+  if @has_idle_loader and (@is_done() or @schedule.can_load(Clock.monotonic())) {
+    @has_idle_loader = false
+    @loader_wake.wake_all()
+  }
 }
 
 fn Coordinator.is_done(self) -> Bool { @is_closed and @members.is_empty() }
 
 fn Coordinator.member(self, seat: Size) -> edit Member {
   @members.get(seat) else panic("a search keeps its seat until it leaves")
+}
+
+fn Coordinator.loader(self, id: Size) -> edit Loader {
+  @loaders.get(id) else panic("a loader keeps its id until it's removed")
 }
