@@ -242,10 +242,10 @@ pub fn Coordinator.close(edit self) uses tasks, Clock {
 }
 
 internal fn Coordinator.join(edit self, chunks: BitSet, patience: Duration) -> Size
-    fails SearchError uses tasks {
+    fails SearchError uses tasks, Clock {
   if @is_closed { fail :closed }
   if chunks.first_from(@chunk_count) is some(chunk) { fail :no_such_chunk(chunk) }
-  seat = @schedule.join(chunks)
+  seat = @schedule.join(chunks, Clock.monotonic())
   @members[seat] = Member { owner: @current_owner(), wake: Notify.new(), patience }
   seat
 }

@@ -261,3 +261,23 @@ test "a batch fails with its first failure" with Scan = coordinator(2) {
     i => collect(span(i * 3, 90)),
   ) fails SearchError.unreadable(2, _)
 }
+
+test "a stream of searches for a popular chunk can't shut out an overdue one"
+    with Scan = coordinator(1) {
+  sim.set_max_delay(0ms)
+  start = Clock.monotonic()
+  with_loader(
+    () => tasks.all(
+      () => {
+        _ = tasks.sleep(500ms)
+        expect collect(span(9, 10), patience: 2s) == [9]
+        expect Clock.monotonic() - start < 5s
+      },
+      // Each of these arrives while the one before is still using the only buffer.
+      () => tasks.each_index(30, i => {
+        _ = tasks.sleep(1s * i)
+        expect collect(span(0, 1), work_time: 1.5s) == [0]
+      }),
+    )
+  )
+}

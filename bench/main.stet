@@ -29,7 +29,7 @@ fn make_requests(chunk_count: Size, is_scattered: Bool) -> List<BitSet> {
 fn time_schedule(title: Str, chunk_count: Size, requests: [BitSet]) {
   start = Clock.monotonic()
   var schedule = Schedule.new(chunk_count, buffer_count, read_ahead: 2), rng = random.new(2)
-  for chunks in requests { _ = schedule.join(chunks) }
+  for chunks in requests { _ = schedule.join(chunks, start) }
 
   var reads = 0, finished = 0
   while finished < requests.size {

@@ -55,7 +55,16 @@ pub fn Schedule.new(chunk_count: Size, buffer_count: Size, read_ahead: Size = 0)
 pub fn Schedule.status(self, seat: Size) -> Status { @searches[seat].status }
 
 // Adds a search, and returns its seat. Its chunks have to be in the catalog.
-pub fn Schedule.join(edit self, chunks: BitSet) -> Size {
+pub fn Schedule.join(edit self, chunks: BitSet, now: MonotonicTime) -> Size {
+  // A stream of newcomers could keep every buffer in use forever, and shut an overdue search out.
+  if @cheapest_buffer() is none and @most_overdue(now) is not none {
+    for index in 0..@buffers.size {
+      if @buffers[index].contents is :ready and chunks.has(@buffers[index].chunk) {
+        @reclaim(index)
+      }
+    }
+  }
+
   seat = @searches.find_where(search => search.status is :vacant) else @searches.size
   @searches.grow_to(seat + 1, Search { status: :vacant })
   @backlog.add_search(seat, chunks)
@@ -104,7 +113,7 @@ pub fn Schedule.can_load(self, now: MonotonicTime) -> Bool { @plan(now) is not n
 pub fn Schedule.start_load(edit self, now: MonotonicTime) -> Placement? {
   Plan { buffer: index, purpose } = try @plan(now)
   chunk = @chunk_for(purpose)
-  for seat in @evict(index).iter() { @searches[seat].is_behind = true }
+  @reclaim(index)
 
   wanted_by = @backlog.remove_chunk(chunk)
   for seat in wanted_by.iter() {
@@ -230,10 +239,14 @@ fn Schedule.lowest_buffer<Rank: Ordered + Plain>(
   (try lowest).0
 }
 
-// Empties a buffer, and returns the seats that still need its chunk, which goes back in the
-// backlog.
+fn Schedule.reclaim(edit self, index: Size) {
+  for seat in @evict(index).iter() { @searches[seat].is_behind = true }
+}
+
+// Stops offering a buffer's chunk, and returns the seats that still need it, for which it goes back
+// in the backlog. Any searches that are using the buffer keep it until they're done.
 fn Schedule.evict(edit self, index: Size) -> BitSet {
-  evicted = replace(edit @buffers[index], Buffer {})
+  evicted = replace(edit @buffers[index], Buffer { user_count: @buffers[index].user_count })
   if evicted.contents is not :empty { @backlog.set_wanters(evicted.chunk, evicted.wanted_by) }
   for seat in evicted.wanted_by.iter() {
     @searches[seat].in_buffers -= 1

@@ -2,7 +2,7 @@ fn at(time: Duration) -> MonotonicTime { MonotonicTime.distant_past() + time }
 
 // Joins a search, which at once asks for its first chunk.
 fn Schedule.join_and_ask(edit self, chunks: [Size], limit: Duration = 1h) -> Size {
-  seat = @join(BitSet.of(chunks))
+  seat = @join(BitSet.of(chunks), at(0s))
   @ask(seat, at(limit))
   seat
 }
@@ -27,7 +27,7 @@ test "one read feeds every search that's waiting for it" {
 
 test "searches that aren't starving only break a tie" {
   var schedule = Schedule.new(9, 2)
-  for _ in 0..3 { _ = schedule.join(BitSet.of([0, 4])) }
+  for _ in 0..3 { _ = schedule.join(BitSet.of([0, 4]), at(0s)) }
   _ = schedule.join_and_ask([0, 3, 4])
   _ = schedule.join_and_ask([3, 4])
   _ = schedule.join_and_ask([3, 4, 8])
@@ -86,7 +86,7 @@ test "an overdue search's load feeds as many others as it can" {
 
 test "a stalled search costs another one wait, and still gets its chunks afterward" {
   var schedule = Schedule.new(9, 1)
-  stalled = schedule.join(BitSet.of([0, 1, 2]))
+  stalled = schedule.join(BitSet.of([0, 1, 2]), at(0s))
   fast = schedule.join_and_ask([0, 1, 2])
   expect schedule.load() == 0
 
@@ -114,7 +114,7 @@ test "loaders read ahead for a busy search, up to the number that's set" {
 
 test "one starving search comes before reading ahead for many" {
   var schedule = Schedule.new(9, 2, read_ahead: 2)
-  for _ in 0..3 { _ = schedule.join(BitSet.of([0])) }
+  for _ in 0..3 { _ = schedule.join(BitSet.of([0]), at(0s)) }
   _ = schedule.join_and_ask([8])
   expect schedule.load() == 8 and schedule.load() == 0
 }

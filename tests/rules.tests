@@ -70,10 +70,25 @@ fn Referee.is_kept(self, buffer: Size) -> Bool {
   @searches.any((_, search) => search.needs.has(chunk) and not search.has_lost_a_chunk)
 }
 
+fn Referee.drop_chunk(edit self, buffer: Size) {
+  dropped = @shelves[buffer].chunk.take() else return
+  for _, edit search in @searches {
+    if search.needs.has(dropped) { search.has_lost_a_chunk = true }
+  }
+}
+
 fn Referee.join(edit self, edit rng: random.Rng) {
   density = rng.float()
   chunks = List<Size>.filled_by(@chunk_count, chunk => chunk).filter(_ => rng.chance(density))
-  seat = @schedule.join(BitSet.of(chunks))
+
+  // A newcomer can't add to the wait of an overdue search that has no buffer to take.
+  if @longest_overdue() > 0s and every buffer in 0..@shelves.size { @is_busy(buffer) } {
+    for chunk in chunks {
+      if @shelves.find(Shelf { chunk }) is some(buffer) { @drop_chunk(buffer) }
+    }
+  }
+
+  seat = @schedule.join(BitSet.of(chunks), @now)
   expect not @searches.has(seat)
   @searches[seat] = Watched { needs: Set.of(chunks), patience: 1s * rng.below(6) }
 }
@@ -130,12 +145,7 @@ fn Referee.start_load(edit self) {
   }
 
   @check_choice(load)
-  if @shelves[load.buffer].chunk is some(dropped) {
-    for _, edit search in @searches {
-      if search.needs.has(dropped) { search.has_lost_a_chunk = true }
-    }
-  }
-
+  @drop_chunk(load.buffer)
   @shelves[load.buffer] = Shelf { chunk: load.chunk, is_loading: true }
   @reads += 1
 }
