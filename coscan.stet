@@ -2,15 +2,13 @@
 // fewer times. This is known as cooperative scanning.
 //
 // Make a locked port from Coordinator, and provide it around the threads that use it. Each search
-// thread calls `search`, and each loader thread calls `run_loader`. For a batch of searches,
-// `run_threads` starts both kinds.
+// thread calls `search`, and each loader thread calls `run_loader`. The program starts the
+// threads, as with `cores.each`, though tasks on one thread will also do.
 
 pub module
 
 import bitset { BitSet }
-import cores
 import tasks { Notify }
-import ./core/results { Gathered, Results }
 import ./core/schedule { Placement, Schedule }
 
 pub type BufferCount = Size where it >= 1
@@ -81,7 +79,7 @@ pub port type Coordinator<Item: Copy + Owned> {
   ends_seen: Int = 0,
   loader_wake: Notify,
   has_idle_loader: Bool = false,
-  is_closed: Bool = false,
+  searches_until_closed: Size? = none,
   totals: Report = Report {},
 }
 
@@ -204,47 +202,28 @@ fn fill<Item: Copy + Owned>(
   }
 }
 
-// Runs `run_search(0)` to `run_search(search_count - 1)` and the loaders, each on a thread of its
-// own, and returns the results in order. It closes the coordinator once they've all returned. If
-// one fails, the others are canceled, and this fails in the same way.
-//
-// It's built on `cores.each`, so only main's own task can call it, for at most 256 threads.
-pub fn run_threads<Item: Copy + Owned, Result: Copy + Owned, E: Copy>(
-  scan: port Coordinator<Item>,
-  loader_count: Size,
-  read: concurrent fn(Size, edit List<Item>) fails ReadFailed,
-  search_count: Size,
-  run_search: concurrent fn(Size) -> Result fails E,
-) -> List<Result> fails E uses tasks, Clock {
-  require loader_count >= 1, loader_count + search_count <= 256
-
-  with Results<Result> = Gathered<Result> {} {
-    if search_count == 0 { scan.close() }
-    cores.each(search_count + loader_count, thread => {
-      if thread >= search_count {
-        run_loader(scan, read)
-      } else if Results<Result>.add(thread, run_search(thread)) == search_count {
-        scan.close()
-      }
-    })
-
-    Results<Result>.take_in_order()
-  }
-}
-
 // Returns the counts so far.
 pub fn Coordinator.report(self) -> Report uses nothing { @totals }
 
 // Refuses any more searches. Those under way carry on, and then the loaders return.
-pub fn Coordinator.close(edit self) uses tasks, Clock {
-  @is_closed = true
+pub fn Coordinator.close(edit self) uses tasks, Clock { @close_after(0) }
+
+// Closes the coordinator once `search` has been called this many more times, as for a batch. It
+// doesn't put off a close that would have come sooner.
+pub fn Coordinator.close_after(edit self, search_count: Size) uses tasks, Clock {
+  @searches_until_closed = min(search_count, @searches_until_closed else search_count)
   @wake_loaders_if_needed()
 }
 
 internal fn Coordinator.join(edit self, chunks: BitSet, patience: Duration) -> Size
     fails SearchError uses tasks, Clock {
-  if @is_closed { fail :closed }
-  if chunks.first_from(@chunk_count) is some(chunk) { fail :no_such_chunk(chunk) }
+  if @searches_until_closed == 0 { fail :closed }
+  @searches_until_closed = @searches_until_closed.map(count => count - 1)
+  if chunks.first_from(@chunk_count) is some(chunk) {
+    @wake_loaders_if_needed()
+    fail :no_such_chunk(chunk)
+  }
+
   seat = @schedule.join(chunks, Clock.monotonic())
   @members[seat] = Member { owner: @current_owner(), wake: Notify.new(), patience }
   seat
@@ -374,7 +353,7 @@ fn Coordinator.wake_loaders_if_needed(edit self) {
   }
 }
 
-fn Coordinator.is_done(self) -> Bool { @is_closed and @members.is_empty() }
+fn Coordinator.is_done(self) -> Bool { @searches_until_closed == 0 and @members.is_empty() }
 
 fn Coordinator.member(self, seat: Size) -> edit Member {
   @members.get(seat) else panic("a search keeps its seat until it leaves")

@@ -239,27 +239,36 @@ test "a late search shares the rest of a scan, and then fetches what it missed"
   expect Scan.report() == Report { reads: 13, deliveries: 20 }
 }
 
-test "a batch returns its results in order, whichever thread ends first"
+test "a batch's loaders return after its last search, even if that one is refused"
     with Scan = coordinator(3) {
-  results = simulate(only: [], () => run_threads(Scan, 2, read_slowly, 3, i => {
-    collect(span(i, 3), work_time: 20ms).sorted()
+  Scan.close_after(3)
+  simulate(only: [], () => cores.each(5, thread => match thread {
+    0 | 1 => run_loader(Scan, read_slowly)
+    2 | 3 => {
+      expect collect(span(thread, 5)).sorted() == span(thread, 5).list()
+    }
+    else => {
+      _ = tasks.sleep(1m)
+      expect collect(span(99, 101)) fails SearchError.no_such_chunk(100)
+    }
   }))
 
-  expect results == [[0, 1, 2], [1, 2], [2]]
+  Scan.close_after(1)
+  expect collect(span(0, 1)) fails SearchError.closed
 }
 
 test "a batch with no searches ends at once" with Scan = coordinator(1) {
-  expect run_threads(Scan, 1, read_slowly, 0, i => i).is_empty()
+  Scan.close_after(0)
+  run_loader(Scan, read_slowly)
+  expect Scan.report() == Report {}
 }
 
-test "a batch fails with its first failure" with Scan = coordinator(2) {
-  expect run_threads(
-    Scan,
-    1,
-    read_with_bad_sector,
-    2,
-    i => collect(span(i * 3, 90)),
-  ) fails SearchError.unreadable(2, _)
+test "a failure ends all of a batch's threads" with Scan = coordinator(2) {
+  Scan.close_after(2)
+  expect cores.each(3, thread => {
+    if thread == 2 { return run_loader(Scan, read_with_bad_sector) }
+    _ = collect(span(thread * 3, 90))
+  }) fails SearchError.unreadable(2, _)
 }
 
 test "a stream of searches for a popular chunk can't shut out an overdue one"

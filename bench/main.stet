@@ -1,11 +1,13 @@
 // Times the coordinator itself, with reads and searches that do next to nothing.
 
 import bitset { BitSet }
+import cores
 import coscan
 import random
 import ../core/schedule { Schedule }
 
 const search_count = 48
+const loader_count = 2
 const buffer_count = 8
 
 locked port Scan = coscan.Coordinator<Int>
@@ -53,15 +55,11 @@ fn time_schedule(title: Str, chunk_count: Size, requests: [BitSet]) {
 fn time_threads(title: Str, chunk_count: Size, requests: [BitSet]) {
   start = Clock.monotonic()
   with Scan = coscan.Coordinator<Int>.new(coscan.Options { chunk_count, buffer_count }) {
-    _ = coscan.run_threads(
-      Scan,
-      2,
-      (chunk, edit items) => items.push(chunk),
-      requests.size,
-      index => {
-        coscan.search(Scan, requests[index], (_, _) => {})
-      },
-    )
+    Scan.close_after(requests.size)
+    cores.each(requests.size + loader_count, thread => match requests.get(thread) {
+      some(chunks) => coscan.search(Scan, chunks, (_, _) => {})
+      none => coscan.run_loader(Scan, (chunk, edit items) => items.push(chunk))
+    })
 
     elapsed = Clock.monotonic() - start
     report = Scan.report()

@@ -1,6 +1,7 @@
 // Runs three dozen asteroid searches over overlapping parts of a slow archive, first as separate
 // scans and then cooperatively, and compares the reads and the time that each way takes.
 
+import cores
 import coscan
 import random
 import tasks
@@ -8,9 +9,16 @@ import ../simulated_archive { Archive, Detection }
 
 const chunk_count = 600
 const tracker_count = 36
+const loader_count = 2
 
 locked port Storage = Archive
 locked port Scan = coscan.Coordinator<Detection>
+locked port Results = Counts { set, all }
+
+type Counts { by_tracker: List<Int> }
+
+fn Counts.set(edit self, tracker: Size, count: Int) { @by_tracker[tracker] = count }
+fn Counts.all(self) -> List<Int> { @by_tracker }
 
 // Looks for bright objects in a strip of the sky, within a range of chunks.
 data Tracker { starts_after: Duration, first_chunk: Size, end_chunk: Size, declination: F32 }
@@ -37,24 +45,30 @@ fn read_chunk(chunk: Size, edit detections: List<Detection>) {
   simulated_archive.read_chunk(Storage, chunk, edit detections)
 }
 
-// Returns each tracker's count of matches.
+fn run_tracker(tracker: Tracker) -> Int {
+  _ = tasks.sleep(tracker.starts_after)
+
+  var count = 0
+  chunks = coscan.span(tracker.first_chunk, tracker.end_chunk)
+  coscan.search(Scan, chunks, patience: 200ms, (_, detections) => {
+    count += tracker.count_matches(detections)
+  })
+
+  count
+}
+
+// Gives each tracker and each loader a thread, and returns each tracker's count of matches.
 fn scan_cooperatively(trackers: [Tracker]) -> List<Int> {
-  with Scan = coscan.Coordinator<Detection>.new(coscan.Options { chunk_count, buffer_count: 8 }) {
-    matches = coscan.run_threads(Scan, 2, read_chunk, trackers.size, index => {
-      tracker = trackers[index]
-      _ = tasks.sleep(tracker.starts_after)
-
-      var count = 0
-      chunks = coscan.span(tracker.first_chunk, tracker.end_chunk)
-      coscan.search(Scan, chunks, patience: 200ms, (_, detections) => {
-        count += tracker.count_matches(detections)
-      })
-
-      count
+  coordinator = coscan.Coordinator<Detection>.new(coscan.Options { chunk_count, buffer_count: 8 })
+  with Scan = coordinator, Results = Counts { by_tracker: List.filled(trackers.size, 0) } {
+    Scan.close_after(trackers.size)
+    cores.each(trackers.size + loader_count, thread => match trackers.get(thread) {
+      some(tracker) => Results.set(thread, run_tracker(tracker))
+      none => coscan.run_loader(Scan, read_chunk)
     })
 
     Console.print("The coordinator reports {Scan.report()}")
-    matches
+    Results.all()
   }
 }
 
