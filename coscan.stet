@@ -246,7 +246,7 @@ internal fn Coordinator.next_step(edit self, seat: Size) -> SearchStep<Item> use
     :waiting(limit) =>
       :wait(@member(seat).wake, if now > limit { forever } else { limit - now + 1us })
     :finished => :finish(@member(seat).error)
-    :vacant | :joined => panic("a search asks for a chunk before it looks for one")
+    :vacant | :between_chunks => panic("a search asks for a chunk before it looks for one")
   }
 }
 

@@ -66,6 +66,7 @@ fn Backlog.remove_from_group(edit self, seat: Size, group: Size) {
       @planes[plane][node] &= ~bit_of(seat)
       @most_wanters[node] -= 1
     } else {
+      // allow(may-not-terminate): each call is a level further down, and there are at most 14.
       @remove_from_group(seat, node + 1)
       _ = @summarize(node)
     }
@@ -145,6 +146,8 @@ simd fn Backlog.improve(
     }
 
     children = group * fan_out + child + 1
+
+    // allow(may-not-terminate): each call is a level further down, and there are at most 14.
     @improve(edit best, favored, wanted_by, children, bound.chunk, chunks_per_node / fan_out)
   }
 }

@@ -8,7 +8,7 @@ import ./backlog { Backlog }
 pub data Placement { chunk: Size, buffer: Size }
 
 // What the search in a seat is doing. One that's waiting reaches its limit at the given time.
-pub type Status = vacant | joined | waiting(MonotonicTime) | using(Placement) | finished
+pub type Status = vacant | between_chunks | waiting(MonotonicTime) | using(Placement) | finished
 
 // Each chunk that a search still needs is either in the backlog or in a buffer's `wanted_by`.
 type Search {
@@ -45,9 +45,14 @@ pub type Schedule {
   searches: List<Search> = [],
   loads_started: Size = 0,
 }
+  claim every pub method {
+    if (old self).protects_users() { @protects_users() }
+  }
 
 // While nobody is starving, spare buffers are filled until each search has `read_ahead` chunks.
 pub fn Schedule.new(chunk_count: Size, buffer_count: Size, read_ahead: Size = 0) -> Schedule {
+  claim result.protects_users()
+
   buffers = List.filled(buffer_count, Buffer {})
   Schedule { backlog: Backlog.new(chunk_count), buffers, read_ahead }
 }
@@ -59,6 +64,8 @@ pub fn Schedule.join(edit self, chunks: BitSet, now: MonotonicTime) -> Size {
   // A stream of newcomers could keep every buffer in use forever, and shut an overdue search out.
   if @cheapest_buffer() is none and @most_overdue(now) is not none {
     for index in 0..@buffers.size {
+      invariant if (old self).protects_users() { @protects_users() }
+
       if @buffers[index].contents is :ready and chunks.has(@buffers[index].chunk) {
         @reclaim(index)
       }
@@ -69,15 +76,14 @@ pub fn Schedule.join(edit self, chunks: BitSet, now: MonotonicTime) -> Size {
   @searches.grow_to(seat + 1, Search { status: :vacant })
   @backlog.add_search(seat, chunks)
 
-  var search = Search { status: :joined, in_backlog: chunks.count() }
-  for edit buffer in @buffers {
-    if buffer.contents is :empty or not chunks.has(buffer.chunk) { continue }
-    buffer.wanted_by.add_all(@backlog.remove_chunk(buffer.chunk))
-    search.in_backlog -= 1
-    search.in_buffers += 1
+  @searches[seat] = Search { status: :between_chunks, in_backlog: chunks.count() }
+  for index in 0..@buffers.size {
+    invariant if (old self).protects_users() { @protects_users() }
+
+    chunk = @buffers[index].chunk
+    if @buffers[index].contents is not :empty and chunks.has(chunk) { @move_wanters(chunk, index) }
   }
 
-  @searches[seat] = search
   seat
 }
 
@@ -111,18 +117,23 @@ pub fn Schedule.can_load(self, now: MonotonicTime) -> Bool { @plan(now) is not n
 
 // Chooses a chunk to read and reserves a buffer for it, or returns none if loaders have to wait.
 pub fn Schedule.start_load(edit self, now: MonotonicTime) -> Placement? {
+  // No chunk is replaced while it's in use, and no two loads fill the same buffer.
+  claim if (old self).protects_users() and result is some(load) {
+    every search in old @searches { not search.is_using(load.buffer) }
+  }
+
+  claim if result is some(load) {
+    (old @buffers)[load.buffer].contents is not :loading
+      and @buffers[load.buffer].contents is :loading
+  }
+
   Plan { buffer: index, purpose } = try @plan(now)
   chunk = @chunk_for(purpose)
   @reclaim(index)
 
-  wanted_by = @backlog.remove_chunk(chunk)
-  for seat in wanted_by.iter() {
-    @searches[seat].in_backlog -= 1
-    @searches[seat].in_buffers += 1
-  }
-
   @loads_started += 1
-  @buffers[index] = Buffer { contents: :loading, chunk, wanted_by, load_number: @loads_started }
+  @buffers[index] = Buffer { contents: :loading, chunk, load_number: @loads_started }
+  @move_wanters(chunk, index)
   Placement { chunk, buffer: index }
 }
 
@@ -130,8 +141,16 @@ pub fn Schedule.start_load(edit self, now: MonotonicTime) -> Placement? {
 // They get it at once, so that it can't be replaced before their threads have woken.
 pub fn Schedule.finish_load(edit self, index: Size) -> List<Size> {
   @buffers[index].contents = :ready
-  fed = @buffers[index].wanted_by.iter().filter(seat => @searches[seat].status is :waiting(_))
-  for seat in fed { @hand_over(index, seat) }
+  var fed = List<Size>()
+  for seat in @buffers[index].wanted_by.list() {
+    invariant index < @buffers.size and @buffers[index].contents is :ready
+    invariant if (old self).protects_users() { @protects_users() }
+
+    if @searches[seat].status is not :waiting(_) { continue }
+    @hand_over(index, seat)
+    fed.push(seat)
+  }
+
   fed
 }
 
@@ -159,6 +178,19 @@ fn Search.is_running_low(self, read_ahead: Size) -> Bool {
 
 // Dropping a chunk that a search needs costs a second read, so only an overdue search may do that.
 fn Schedule.plan(self, now: MonotonicTime) -> Plan? {
+  // An overdue search always gets the next idle buffer, unless another's limit passed earlier.
+  claim if @searches.any(search => search.is_overdue(now))
+      and @buffers.any(buffer => buffer.is_idle()) {
+    result is some(plan) and plan.purpose is :overdue(seat) and @is_most_overdue(seat, now)
+  }
+
+  claim if result is some(plan) {
+    plan.buffer < @buffers.size and @buffers[plan.buffer].is_idle()
+  }
+
+  // Nobody goes first before their limit.
+  claim if result is some(plan) and plan.purpose is :overdue(seat) { @is_most_overdue(seat, now) }
+
   buffer = try @cheapest_buffer()
   if @most_overdue(now) is some(seat) { return Plan { buffer, purpose: :overdue(seat) } }
   if @kept_for_count(@buffers[buffer]) > 0 { return none }
@@ -180,8 +212,23 @@ fn Schedule.chunk_for(self, purpose: Purpose) -> Size {
 
 // Returns the starving search whose limit passed first, or none if no limit has passed.
 fn Schedule.most_overdue(self, now: MonotonicTime) -> Size? {
+  claim if result is some(seat) {
+    @is_most_overdue(seat, now)
+  } else {
+    every search in @searches { not search.is_overdue(now) }
+  }
+
   var overdue_seat: Size? = none, earliest = now
   for seat, search in @searches {
+    invariant every earlier in @searches[..seat] { not earlier.is_overdue(earliest) }
+    invariant if overdue_seat is some(found) {
+      found < seat
+        and @searches[found].is_overdue(now)
+        and @searches[found].status == :waiting(earliest)
+    } else {
+      earliest == now
+    }
+
     if search.is_starving() and search.status is :waiting(limit) and limit < earliest {
       overdue_seat = seat
       earliest = limit
@@ -228,8 +275,20 @@ fn Schedule.lowest_buffer<Rank: Ordered + Plain>(
   is_eligible: fn(Buffer) -> Bool,
   rank_of: fn(Buffer) -> Rank,
 ) -> Size? {
+  claim if result is some(index) {
+    index < @buffers.size and is_eligible(@buffers[index])
+  } else {
+    not @buffers.any(is_eligible)
+  }
+
   var lowest: (Size, Rank)? = none
   for index, buffer in @buffers {
+    invariant if lowest is some((found, _)) {
+      found < index and is_eligible(@buffers[found])
+    } else {
+      not @buffers[..index].any(is_eligible)
+    }
+
     if not is_eligible(buffer) { continue }
     rank = rank_of(buffer)
     if lowest is some((_, lowest_rank)) and lowest_rank <= rank { continue }
@@ -239,7 +298,26 @@ fn Schedule.lowest_buffer<Rank: Ordered + Plain>(
   (try lowest).0
 }
 
+// Moves the searches that want a chunk out of the backlog, and on to the buffer that has it.
+fn Schedule.move_wanters(edit self, chunk: Size, index: Size) {
+  claim if (old self).protects_users() { @protects_users() }
+  claim @buffers.size == old @buffers.size
+    and @buffers[index].contents == (old @buffers)[index].contents
+
+  wanters = @backlog.remove_chunk(chunk)
+  for seat in wanters.iter() {
+    @searches[seat].in_backlog -= 1
+    @searches[seat].in_buffers += 1
+  }
+
+  @buffers[index].wanted_by.add_all(wanters)
+}
+
 fn Schedule.reclaim(edit self, index: Size) {
+  claim if (old self).protects_users() { @protects_users() }
+  claim @buffers.size == old @buffers.size
+    and @buffers[index].user_count == (old @buffers)[index].user_count
+
   for seat in @evict(index).iter() { @searches[seat].is_behind = true }
 }
 
@@ -272,5 +350,34 @@ fn Schedule.drop_needs(edit self, seat: Size) {
 }
 
 fn Schedule.stop_using(edit self, seat: Size) {
-  if @searches[seat].status is :using(held) { @buffers[held.buffer].user_count -= 1 }
+  :using(held) = @searches[seat].status else return
+  @buffers[held.buffer].user_count -= 1
+  @searches[seat].status = :between_chunks
+}
+
+// The claims above are written in these terms.
+
+// Each buffer's count of users is right, and a buffer that's being filled has none.
+pub spec fn Schedule.protects_users(self) -> Bool {
+  every index, buffer in @buffers {
+    buffer.user_count == @searches.count(search => search.is_using(index))
+      and (buffer.contents is not :loading or buffer.user_count == 0)
+  }
+}
+
+spec fn Search.is_using(self, index: Int) -> Bool {
+  @status is :using(held) and held.buffer == index
+}
+
+spec fn Search.is_overdue(self, now: MonotonicTime) -> Bool {
+  @status is :waiting(limit) and now > limit and @in_buffers == 0
+}
+
+spec fn Buffer.is_idle(self) -> Bool { @contents is not :loading and @user_count == 0 }
+
+spec fn Schedule.is_most_overdue(self, seat: Size, now: MonotonicTime) -> Bool {
+  seat < @searches.size
+    and @searches[seat].is_overdue(now)
+    and @searches[seat].status is :waiting(limit)
+    and every other in @searches { not other.is_overdue(limit) }
 }

@@ -127,7 +127,7 @@ fn Referee.observe(edit self, seat: Size) {
       expect search.needs.is_empty()
       @leave(seat)
     }
-    :vacant | :joined => panic("the search was forgotten")
+    :vacant | :between_chunks => panic("the search was forgotten")
   }
 }
 
