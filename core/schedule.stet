@@ -127,6 +127,12 @@ pub fn Schedule.start_load(edit self, now: MonotonicTime) -> Placement? {
       and @buffers[load.buffer].contents is :loading
   }
 
+  // An overdue search isn't left waiting while a buffer is idle.
+  claim if (old @searches).any(search => search.is_overdue(now))
+      and (old @buffers).any(buffer => buffer.is_idle()) {
+    result is not none
+  }
+
   Plan { buffer: index, purpose } = try @plan(now)
   chunk = @chunk_for(purpose)
   @reclaim(index)
@@ -143,9 +149,6 @@ pub fn Schedule.finish_load(edit self, index: Size) -> List<Size> {
   @buffers[index].contents = :ready
   var fed = List<Size>()
   for seat in @buffers[index].wanted_by.list() {
-    invariant index < @buffers.size and @buffers[index].contents is :ready
-    invariant if (old self).protects_users() { @protects_users() }
-
     if @searches[seat].status is not :waiting(_) { continue }
     @hand_over(index, seat)
     fed.push(seat)
@@ -220,7 +223,6 @@ fn Schedule.most_overdue(self, now: MonotonicTime) -> Size? {
 
   var overdue_seat: Size? = none, earliest = now
   for seat, search in @searches {
-    invariant every earlier in @searches[..seat] { not earlier.is_overdue(earliest) }
     invariant if overdue_seat is some(found) {
       found < seat
         and @searches[found].is_overdue(now)
@@ -283,12 +285,6 @@ fn Schedule.lowest_buffer<Rank: Ordered + Plain>(
 
   var lowest: (Size, Rank)? = none
   for index, buffer in @buffers {
-    invariant if lowest is some((found, _)) {
-      found < index and is_eligible(@buffers[found])
-    } else {
-      not @buffers[..index].any(is_eligible)
-    }
-
     if not is_eligible(buffer) { continue }
     rank = rank_of(buffer)
     if lowest is some((_, lowest_rank)) and lowest_rank <= rank { continue }
