@@ -290,3 +290,7 @@ test "a stream of searches for a popular chunk can't shut out an overdue one"
     )
   )
 }
+
+expect "{SearchError.no_such_chunk(7)}" == "the catalog has no chunk 7"
+expect "{SearchError.closed}" == "the coordinator is closed to new searches"
+expect "{SearchError.canceled}" == "the search was canceled, or passed its deadline"
