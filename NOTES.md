@@ -12,7 +12,7 @@
 3. The next chunk to be read is the one that the most starving searches want, unless rule 4 applies.
 4. If my search has waited past its limit, it goes first.
 5. Until some search waits past its limit, no chunk is dropped while a search still needs it. So searches that start together share one read of each chunk.
-6. A search that gives up, fails or dawdles never leaves mine waiting forever, as long as a loader runs and some buffer isn't in use.
+6. A search that gives up, fails or dawdles never leaves mine waiting forever, as long as my limit isn't `forever`, a loader runs and some buffer isn't in use.
 7. The report's counts are the reads and deliveries that really happened.
 
 ## Other rules
