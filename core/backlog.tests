@@ -26,8 +26,8 @@ test "nothing is chosen if no favored search wants anything" {
   expect backlog_of(4, [[], [2]]).most_relevant(BitSet.of([0])) is none
 }
 
-test "the last chunk is found, on either side of a size that adds a level" {
-  chunk_count = each(1, 16, 17, 256, 257, 4096, 4097)
+test "the last chunk is found, on either side of a size that adds a page or a block of them" {
+  chunk_count = each(1, 16, 17, 256, 257, 4096, 4097, 8192, 8193, 16 * 8192, 16 * 8192 + 1)
   var backlog = backlog_of(chunk_count, [[chunk_count - 1]])
   expect backlog.most_relevant(BitSet.of([0])) == chunk_count - 1
   expect backlog.remove_chunk(chunk_count - 1).list() == [0]
@@ -52,7 +52,8 @@ fn plain_most_relevant(wanters: [List<Size>], favored: [Size], wanted_by: Size?)
 test "it chooses what a look at every chunk would" (seed: u32) {
   var rng = random.new(seed)
   chunk_count = 1 + rng.below(400)
-  var backlog = Backlog.new(chunk_count), plain = List.filled(chunk_count, List<Size>())
+  var backlog = Backlog.new(chunk_count, page_size: [1, 7, 64, 150, 8192][rng.below(5)])
+  var plain = List.filled(chunk_count, List<Size>())
 
   // These seats are spread over three planes.
   seats: List<Size> = [0, 1, 2, 63, 64, 65, 127, 130]
@@ -79,9 +80,19 @@ test "it chooses what a look at every chunk would" (seed: u32) {
     chosen = backlog.most_relevant(BitSet.of(favored), wanted_by)
     expect chosen == plain_most_relevant(plain, favored, wanted_by)
 
-    chunk = chosen else continue
-    expect backlog.remove_chunk(chunk).list() == plain[chunk].sorted()
-    plain[chunk].retain(_ => rng.chance(0.3))
-    backlog.set_wanters(chunk, BitSet.of(plain[chunk]))
+    // A loader takes the chosen chunk, but a new search takes whichever are in the buffers.
+    for chunk in [chosen else 0, rng.below(chunk_count), rng.below(chunk_count)] {
+      expect backlog.remove_chunk(chunk).list() == plain[chunk].sorted()
+      share_kept = [0.3, 1.0][rng.below(2)]
+      plain[chunk].retain(_ => rng.chance(share_kept))
+      backlog.set_wanters(chunk, BitSet.of(plain[chunk]))
+    }
   }
+
+  while backlog.most_relevant(BitSet.of(seats)) is some(chunk) {
+    expect chunk == plain_most_relevant(plain, seats, none)
+    expect backlog.remove_chunk(chunk).list() == plain[chunk].take().sorted()
+  }
+
+  expect plain.all(wanters => wanters.is_empty())
 }
