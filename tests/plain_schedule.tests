@@ -1,0 +1,261 @@
+// The schedule as it was before it was tuned, with a look at every chunk in place of an index. The
+// real one has to make just the same decisions.
+
+import bitset { BitSet }
+import ../core/schedule { Placement, Status }
+
+type Search { status: Status, in_backlog: Size = 0, in_buffers: Size = 0, is_behind: Bool = false }
+
+type Contents = empty | loading | ready
+
+type Buffer {
+  contents: Contents = :empty,
+  chunk: Size = 0,
+  wanted_by: BitSet = BitSet.new(),
+  user_count: Size = 0,
+  load_number: Size = 0,
+}
+
+type Purpose = overdue(Size) | starving | running_low
+
+type Plan { buffer: Size, purpose: Purpose }
+
+pub type PlainSchedule {
+  backlog: List<BitSet>,  // The seats that want each chunk.
+  buffers: List<Buffer>,
+  read_ahead: Size,
+  searches: List<Search> = [],
+  loads_started: Size = 0,
+}
+
+pub fn PlainSchedule.new(
+  chunk_count: Size,
+  buffer_count: Size,
+  read_ahead: Size = 0,
+) -> PlainSchedule {
+  buffers = List.filled(buffer_count, Buffer {})
+  PlainSchedule { backlog: List.filled(chunk_count, BitSet.new()), buffers, read_ahead }
+}
+
+pub fn PlainSchedule.status(self, seat: Size) -> Status { @searches[seat].status }
+
+pub fn PlainSchedule.join(edit self, chunks: BitSet, now: MonotonicTime) -> Size {
+  if @cheapest_buffer() is none and @most_overdue(now) is not none {
+    for index in 0..@buffers.size {
+      if @buffers[index].contents is :ready and chunks.has(@buffers[index].chunk) {
+        @reclaim(index)
+      }
+    }
+  }
+
+  seat = @searches.find_where(search => search.status is :vacant) else @searches.size
+  @searches.grow_to(seat + 1, Search { status: :vacant })
+  for chunk in chunks.iter() { @backlog[chunk].add(seat) }
+
+  @searches[seat] = Search { status: :between_chunks, in_backlog: chunks.count() }
+  for index in 0..@buffers.size {
+    chunk = @buffers[index].chunk
+    if @buffers[index].contents is not :empty and chunks.has(chunk) { @move_wanters(chunk, index) }
+  }
+
+  seat
+}
+
+pub fn PlainSchedule.ask(edit self, seat: Size, limit: MonotonicTime) {
+  @stop_using(seat)
+  if @ready_buffer_for(seat) is some(index) {
+    @hand_over(index, seat)
+    return
+  }
+
+  edit search = @searches[seat]
+  search.status = if search.in_backlog + search.in_buffers == 0 {
+    :finished
+  } else {
+    :waiting(limit)
+  }
+
+  search.is_behind = false
+}
+
+pub fn PlainSchedule.leave(edit self, seat: Size) {
+  @stop_using(seat)
+  @drop_needs(seat)
+  @searches[seat] = Search { status: :vacant }
+}
+
+pub fn PlainSchedule.can_load(self, now: MonotonicTime) -> Bool { @plan(now) is not none }
+
+pub fn PlainSchedule.start_load(edit self, now: MonotonicTime) -> Placement? {
+  Plan { buffer: index, purpose } = try @plan(now)
+  chunk = @chunk_for(purpose)
+  @reclaim(index)
+
+  @loads_started += 1
+  @buffers[index] = Buffer { contents: :loading, chunk, load_number: @loads_started }
+  @move_wanters(chunk, index)
+  Placement { chunk, buffer: index }
+}
+
+pub fn PlainSchedule.finish_load(edit self, index: Size) -> List<Size> {
+  @buffers[index].contents = :ready
+  var fed = List<Size>()
+  for seat in @buffers[index].wanted_by.list() {
+    if @searches[seat].status is not :waiting(_) { continue }
+    @hand_over(index, seat)
+    fed.push(seat)
+  }
+
+  fed
+}
+
+pub fn PlainSchedule.abandon_load(edit self, index: Size) { _ = @evict(index) }
+
+pub fn PlainSchedule.fail_load(edit self, index: Size) -> List<Size> {
+  failed = @evict(index).list()
+  for seat in failed {
+    @drop_needs(seat)
+    if @searches[seat].status is :waiting(_) { @searches[seat].status = :finished }
+  }
+
+  failed
+}
+
+fn Search.is_starving(self) -> Bool { @status is :waiting(_) and @in_buffers == 0 }
+
+fn Search.is_running_low(self, read_ahead: Size) -> Bool {
+  @in_backlog > 0 and @in_buffers < read_ahead and not @is_behind
+}
+
+fn PlainSchedule.plan(self, now: MonotonicTime) -> Plan? {
+  buffer = try @cheapest_buffer()
+  if @most_overdue(now) is some(seat) { return Plan { buffer, purpose: :overdue(seat) } }
+  if @kept_for_count(@buffers[buffer]) > 0 { return none }
+  if @searches.any(Search.is_starving) { return Plan { buffer, purpose: :starving } }
+  if not @searches.any(search => search.is_running_low(@read_ahead)) { return none }
+  Plan { buffer, purpose: :running_low }
+}
+
+fn PlainSchedule.chunk_for(self, purpose: Purpose) -> Size {
+  chunk = match purpose {
+    :overdue(seat) => @most_relevant(@seats_where(Search.is_starving), wanted_by: seat)
+    :starving => @most_relevant(@seats_where(Search.is_starving))
+    :running_low => @most_relevant(@seats_where(search => search.is_running_low(@read_ahead)))
+  }
+
+  chunk else panic("a load is only planned for a search that has a chunk in the backlog")
+}
+
+fn PlainSchedule.most_relevant(self, favored: BitSet, wanted_by: Size? = none) -> Size? {
+  var best: Size? = none, best_counts = (0, 0)
+  for chunk, wanters in @backlog {
+    if wanted_by is some(seat) and not wanters.has(seat) { continue }
+    counts = (Int(wanters.count_shared(favored)), Int(wanters.count()))
+    if counts.0 > 0 and counts > best_counts { (best, best_counts) = (chunk, counts) }
+  }
+
+  best
+}
+
+fn PlainSchedule.most_overdue(self, now: MonotonicTime) -> Size? {
+  var overdue_seat: Size? = none, earliest = now
+  for seat, search in @searches {
+    if search.is_starving() and search.status is :waiting(limit) and limit < earliest {
+      overdue_seat = seat
+      earliest = limit
+    }
+  }
+
+  overdue_seat
+}
+
+fn PlainSchedule.kept_for_count(self, buffer: Buffer) -> Size {
+  var count = 0
+  for seat in buffer.wanted_by.iter() { count += Int(not @searches[seat].is_behind) }
+  count
+}
+
+fn PlainSchedule.seats_where(self, test: fn(Search) -> Bool) -> BitSet {
+  var seats = BitSet.new()
+  for seat, search in @searches {
+    if test(search) { seats.add(seat) }
+  }
+
+  seats
+}
+
+fn PlainSchedule.ready_buffer_for(self, seat: Size) -> Size? {
+  @lowest_buffer(
+    buffer => buffer.contents is :ready and buffer.wanted_by.has(seat),
+    buffer => (buffer.wanted_by.count(), buffer.chunk),
+  )
+}
+
+fn PlainSchedule.cheapest_buffer(self) -> Size? {
+  @lowest_buffer(
+    buffer => buffer.contents is not :loading and buffer.user_count == 0,
+    buffer => (@kept_for_count(buffer), buffer.wanted_by.count(), buffer.load_number),
+  )
+}
+
+fn PlainSchedule.lowest_buffer<Rank: Ordered + Plain>(
+  self,
+  is_eligible: fn(Buffer) -> Bool,
+  rank_of: fn(Buffer) -> Rank,
+) -> Size? {
+  var lowest: (Size, Rank)? = none
+  for index, buffer in @buffers {
+    if not is_eligible(buffer) { continue }
+    rank = rank_of(buffer)
+    if lowest is some((_, lowest_rank)) and lowest_rank <= rank { continue }
+    lowest = (index, rank)
+  }
+
+  (try lowest).0
+}
+
+fn PlainSchedule.move_wanters(edit self, chunk: Size, index: Size) {
+  wanters = replace(edit @backlog[chunk], BitSet.new())
+  for seat in wanters.iter() {
+    @searches[seat].in_backlog -= 1
+    @searches[seat].in_buffers += 1
+  }
+
+  @buffers[index].wanted_by.add_all(wanters)
+}
+
+fn PlainSchedule.reclaim(edit self, index: Size) {
+  for seat in @evict(index).iter() { @searches[seat].is_behind = true }
+}
+
+fn PlainSchedule.evict(edit self, index: Size) -> BitSet {
+  evicted = replace(edit @buffers[index], Buffer { user_count: @buffers[index].user_count })
+  if evicted.contents is not :empty { @backlog[evicted.chunk] = evicted.wanted_by }
+  for seat in evicted.wanted_by.iter() {
+    @searches[seat].in_buffers -= 1
+    @searches[seat].in_backlog += 1
+  }
+
+  evicted.wanted_by
+}
+
+fn PlainSchedule.hand_over(edit self, index: Size, seat: Size) {
+  edit buffer = @buffers[index]
+  buffer.wanted_by.remove(seat)
+  buffer.user_count += 1
+  @searches[seat].in_buffers -= 1
+  @searches[seat].status = :using(Placement { chunk: buffer.chunk, buffer: index })
+}
+
+fn PlainSchedule.drop_needs(edit self, seat: Size) {
+  for edit wanters in @backlog { wanters.remove(seat) }
+  for edit buffer in @buffers { buffer.wanted_by.remove(seat) }
+  @searches[seat].in_backlog = 0
+  @searches[seat].in_buffers = 0
+}
+
+fn PlainSchedule.stop_using(edit self, seat: Size) {
+  :using(held) = @searches[seat].status else return
+  @buffers[held.buffer].user_count -= 1
+  @searches[seat].status = :between_chunks
+}
