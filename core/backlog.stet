@@ -10,7 +10,14 @@ import bitset { BitSet }
 import ./page { Page, PageSize }
 import ./seats { Score, SeatTable, unfavored }
 
-pub type Backlog { page_size: PageSize, pages: List<Page>, summaries: SeatTable }
+pub type Backlog {
+  page_size: PageSize,
+  pages: List<Page>,
+  summaries: SeatTable,
+
+  // The seats that want any chunk.
+  pub readonly seats: BitSet = BitSet.new(),
+}
 
 // Smaller pages are quicker to change, but split more groups, and so leave more to compare.
 pub fn Backlog.new(chunk_count: Size, page_size: PageSize = 8192) -> Backlog {
@@ -31,12 +38,14 @@ pub fn Backlog.add_search(edit self, seat: Size, chunks: BitSet) {
     page = chunk / @page_size
     @pages[page].add_search(seat, chunks.key(), page * @page_size, @page_size)
     @summarize(page)
+    @seats.add(seat)
     from = (page + 1) * @page_size
   }
 }
 
 // Forgets all that a search still wants.
 pub fn Backlog.remove_search(edit self, seat: Size) {
+  if not @seats.remove(seat) { return }
   for page in 0..@pages.size {
     if not @summaries.has(page, seat) { continue }
     @pages[page].remove_search(seat)
@@ -49,7 +58,11 @@ pub fn Backlog.remove_chunk(edit self, chunk: Size) -> BitSet {
   page = chunk / @page_size
   group = @pages[page].group_of(chunk % @page_size) else return BitSet.new()
   wanters = @pages[page].groups.seats(group)
-  if @pages[page].remove_chunk(chunk % @page_size) { @summarize(page) }
+  if @pages[page].remove_chunk(chunk % @page_size) {
+    @summarize(page)
+    @seats = @summaries.all_seats()
+  }
+
   wanters
 }
 
@@ -58,6 +71,7 @@ pub fn Backlog.set_wanters(edit self, chunk: Size, wanters: BitSet) {
   if wanters.is_empty() { return }
   @pages[chunk / @page_size].add_chunk(chunk % @page_size, wanters)
   @summarize(chunk / @page_size)
+  @seats.add_all(wanters)
 }
 
 fn Backlog.summarize(edit self, page: Size) {
@@ -69,23 +83,23 @@ fn Backlog.summarize(edit self, page: Size) {
 // goes to the chunk that the most seats want in all, and then to the lowest. If `wanted_by` is a
 // seat, only its chunks are considered.
 pub fn Backlog.most_relevant(self, favored: BitSet, wanted_by: Size? = none) -> Size? {
-  seats = favored.key()
+  words = favored.key()
 
   // The most promising page goes first, since what it has usually rules the others out.
-  highest = max(@summaries.highest_score(seats, wanted_by), unfavored)
-  (promising, _) = try @summaries.find_scoring(0, highest, seats, wanted_by)
-  var best_page = promising, best = @pages[promising].groups.highest_score(seats, wanted_by)
+  highest = max(@summaries.highest_score(words, wanted_by), unfavored)
+  (promising, _) = try @summaries.find_scoring(0, highest, words, wanted_by)
+  var best_page = promising, best = @pages[promising].groups.highest_score(words, wanted_by)
   var from = 0
 
   // allow(may-not-terminate): each pass starts at a later page.
-  while @summaries.find_scoring(from, max(best, unfavored), seats, wanted_by)
+  while @summaries.find_scoring(from, max(best, unfavored), words, wanted_by)
       is some((page, bound)) {
     from = page + 1
     if page == promising or (bound == best and page > best_page) { continue }
-    score = @pages[page].groups.highest_score(seats, wanted_by)
+    score = @pages[page].groups.highest_score(words, wanted_by)
     if score > best or (score == best and page < best_page) { (best_page, best) = (page, score) }
   }
 
   if best < unfavored { return none }
-  best_page * @page_size + @pages[best_page].first_scoring(best, seats, wanted_by)
+  best_page * @page_size + @pages[best_page].first_scoring(best, words, wanted_by)
 }

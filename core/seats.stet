@@ -42,6 +42,17 @@ pub fn SeatTable.seats(self, row: Size) -> BitSet {
   BitSet.of_words(@planes.map(plane => plane[row]))
 }
 
+// Returns the seats that are in any row.
+pub simd fn SeatTable.all_seats(self) -> BitSet {
+  BitSet.of_words(@planes.map(plane => union_of(plane)))
+}
+
+inline fn union_of(words: [u64]) -> u64 {
+  var union: u64 = 0
+  for word in words { union |= word }
+  union
+}
+
 // Returns the first row that has just these seats.
 pub fn SeatTable.find(self, seats: BitSet) -> Size? {
   words = seats.key()
@@ -100,11 +111,7 @@ pub fn SeatTable.add(edit self, row: Size, seat: Size) {
 // Adds what some of another table's rows describe to one of this table's.
 pub simd fn SeatTable.merge(edit self, row: Size, other: SeatTable, first: Size, end: Size) {
   @grow_planes(other.planes.size)
-  for index, plane in other.planes {
-    var seats: u64 = 0
-    for word in plane[first..end] { seats |= word }
-    @planes[index][row] |= seats
-  }
+  for index, plane in other.planes { @planes[index][row] |= union_of(plane[first..end]) }
 
   var most = @most[row]
   for count in other.most[first..end] { most = max(most, count) }
