@@ -70,10 +70,11 @@ pub port type Coordinator<Item: Copy + Owned> {
   chunk_count: Size,
   schedule: Schedule,
 
-  // Searches read these without holding the lock.
-  buffers: List<Frozen<List<Item>>>,
+  // Searches read these without holding the lock. A loader has the one that it's filling.
+  buffers: List<Frozen<List<Item>>?>,
 
-  members: Map<Size, Member> = Map(),  // By seat.
+  members: List<Member?> = [],  // By seat.
+  member_count: Size = 0,
   loaders: Map<Size, Loader> = Map(),  // By id.
   next_loader_id: Size = 0,
   ends_seen: Int = 0,
@@ -81,6 +82,10 @@ pub port type Coordinator<Item: Copy + Owned> {
   has_idle_loader: Bool = false,
   searches_until_closed: Size? = none,
   totals: Report = Report {},
+
+  // The time when the clock was last read, which a delivery doesn't do. That's soon enough, since a
+  // waiting search has it read just after its limit.
+  now: MonotonicTime = MonotonicTime.distant_past(),
 }
 
 // A search that's under way.
@@ -92,18 +97,24 @@ type Loader { owner: Owner, load: Placement? = none }
 // limit can stop it at any point, so its end wakes a loader, which frees what it left behind.
 type Owner { unit: tasks.UnitId, end_wake: tasks.EndWake }
 
-internal type SearchStep<Item: Owned> =
+// A step comes with the keys that its caller has to wake. A wake is a system call, and often gives
+// the caller's core to another thread, so it's too slow to do while the lock is held.
+internal type SearchStep<Item: Owned> { action: SearchAction<Item>, loaders: Notify? = none }
+
+type SearchAction<Item: Owned> =
   | visit(Size, Frozen<List<Item>>)
   | wait(Notify, Duration)
   | finish(SearchError?)
 
-internal type LoaderStep<Item: Owned> = fill(Size, Frozen<List<Item>>) | wait(Notify) | finish
+internal type LoaderStep<Item: Owned> { action: LoaderAction<Item>, wakes: List<Notify> = [] }
+
+type LoaderAction<Item: Owned> = fill(Size, Frozen<List<Item>>?) | wait(Notify) | finish
 
 pub fn Coordinator.new(options: Options) -> Coordinator<Item> uses tasks {
   Coordinator {
     chunk_count: options.chunk_count,
     schedule: Schedule.new(options.chunk_count, options.buffer_count, options.read_ahead),
-    buffers: List.filled_by(options.buffer_count, _ => Frozen.of(List<Item>())),
+    buffers: List.filled_by(options.buffer_count, _ => none),
     loader_wake: Notify.new(),
   }
 }
@@ -146,17 +157,22 @@ fn visit_next<Item: Copy + Owned, E>(
   visit: fn(Size, [Item]) fails E,
 ) -> Bool fails SearchError | E {
   if not tasks.may_wait() { fail SearchError.canceled }
-  var step = scan.ask(seat)
-  while step is :wait(wake, timeout) {
+  var action = wake_others(scan.ask(seat))
+  while action is :wait(wake, timeout) {
     _ = wake.wait(timeout)
     if tasks.is_canceled() { fail SearchError.canceled }
-    step = scan.next_step(seat)
+    action = wake_others(scan.look_again(seat))
   }
 
-  if step is :finish(some(error)) { fail error }
-  :visit(chunk, items) = step else return false
+  if action is :finish(some(error)) { fail error }
+  :visit(chunk, items) = action else return false
   visit(chunk, items.value)
   true
+}
+
+fn wake_others<Item: Owned>(take step: SearchStep<Item>) -> SearchAction<Item> {
+  if step.loaders is some(key) { key.wake_all() }
+  take step.action
 }
 
 // Fills buffers until the coordinator is closed and its searches have ended, or until this task is
@@ -169,10 +185,16 @@ pub fn run_loader<Item: Copy + Owned>(
   read: fn(Size, edit List<Item>) fails ReadFailed,
 ) uses tasks, Clock {
   id = scan.add_loader()
-  while tasks.may_wait() {
-    match take scan.start_load(id) {
-      :fill(chunk, buffer) => fill(scan, id, chunk, buffer.into_owned(), read)
-      :wait(wake) => _ = wake.wait()
+  var step = start_load(scan, id)
+  loop {
+    LoaderStep { action, wakes } = take step
+    for key in wakes { key.wake_all() }
+    step = match take action {
+      :fill(chunk, buffer) => fill(scan, id, chunk, buffer, read)
+      :wait(wake) => {
+        _ = wake.wait()
+        start_load(scan, id)
+      }
       :finish => break
     }
   }
@@ -180,25 +202,35 @@ pub fn run_loader<Item: Copy + Owned>(
   scan.remove_loader(id)
 }
 
+fn start_load<Item: Copy + Owned>(scan: port Coordinator<Item>, id: Size) -> LoaderStep<Item> {
+  if tasks.may_wait() { scan.start_load(id) } else { LoaderStep { action: :finish } }
+}
+
 fn fill<Item: Copy + Owned>(
   scan: port Coordinator<Item>,
   id: Size,
   chunk: Size,
-  take items: List<Item>,
+  take buffer: Frozen<List<Item>>?,
   read: fn(Size, edit List<Item>) fails ReadFailed,
-) {
+) -> LoaderStep<Item> {
+  var items = match take buffer {
+    some(used) => used.into_owned()
+    none => List<Item>()
+  }
+
   items.clear()
   var failure: ReadFailed? = none
   read(chunk, edit items) catch e { failure = e }
 
   // A cancel may have cut the read short, so neither its items nor its failure can be trusted.
-  if tasks.is_canceled() {
+  if not tasks.may_wait() {
     scan.abandon_load(id)
+    LoaderStep { action: :finish }
   } else if failure is some(e) {
     scan.fail_load(id, e)
+    scan.start_load(id)
   } else {
-    // Waking the searches while the lock is held would halve the speed.
-    for wake in scan.finish_load(id, Frozen.of(items)) { wake.wake_all() }
+    scan.finish_and_start_load(id, Frozen.of(items))
   }
 }
 
@@ -224,36 +256,48 @@ internal fn Coordinator.join(edit self, chunks: BitSet, patience: Duration) -> S
     fail :no_such_chunk(chunk)
   }
 
-  seat = @schedule.join(chunks, Clock.monotonic())
+  seat = @schedule.join(chunks, @read_clock())
+  @members.grow_to(seat + 1, none)
   @members[seat] = Member { owner: @current_owner(), wake: Notify.new(), patience }
+  @member_count += 1
   seat
 }
 
 internal fn Coordinator.ask(edit self, seat: Size) -> SearchStep<Item> uses tasks, Clock {
-  @schedule.ask(seat, Clock.monotonic() + @member(seat).patience)
-  @next_step(seat)
+  action = if @schedule.take_ready(seat) is some(held) {
+    @deliver(held)
+  } else {
+    @schedule.wait(seat, @read_clock() + @member(seat).patience)
+    @wait_or_finish(seat)
+  }
+
+  SearchStep { action, loaders: @loaders_to_wake() }
 }
 
-// A waiting search calls this again just after its limit, so loaders need no timers of their own.
-internal fn Coordinator.next_step(edit self, seat: Size) -> SearchStep<Item> uses tasks, Clock {
-  now = Clock.monotonic()
-  @wake_loaders_if_needed()
-  match @schedule.status(seat) {
-    :using(held) => {
-      @totals.deliveries += 1
-      :visit(held.chunk, @buffers[held.buffer])
-    }
-    :waiting(limit) =>
-      :wait(@member(seat).wake, if now > limit { forever } else { limit - now + 1us })
-    :finished => :finish(@member(seat).error)
-    :vacant | :between_chunks => panic("a search asks for a chunk before it looks for one")
-  }
+// A waiting search calls this when it's woken, and just after its limit, so loaders need no timers
+// for that.
+internal fn Coordinator.look_again(edit self, seat: Size) -> SearchStep<Item> uses tasks, Clock {
+  if @schedule.status(seat) is :using(held) { return SearchStep { action: @deliver(held) } }
+  _ = @read_clock()
+  SearchStep { action: @wait_or_finish(seat), loaders: @loaders_to_wake() }
+}
+
+fn Coordinator.deliver(edit self, held: Placement) -> SearchAction<Item> {
+  @totals.deliveries += 1
+  :visit(held.chunk, @buffers[held.buffer] else panic("a search only gets a buffer that's full"))
+}
+
+fn Coordinator.wait_or_finish(self, seat: Size) -> SearchAction<Item> {
+  member = @member(seat)
+  :waiting(limit) = @schedule.status(seat) else return :finish(member.error)
+  :wait(member.wake, if @now > limit { forever } else { limit - @now + 1us })
 }
 
 internal fn Coordinator.leave(edit self, seat: Size) uses tasks, Clock {
   @schedule.leave(seat)
   @member(seat).owner.end_wake.cancel()
-  _ = @members.swap_remove(seat)
+  @members[seat] = none
+  @member_count -= 1
   @wake_loaders_if_needed()
 }
 
@@ -273,29 +317,42 @@ internal fn Coordinator.remove_loader(edit self, id: Size) uses tasks {
 }
 
 internal fn Coordinator.start_load(edit self, id: Size) -> LoaderStep<Item> uses tasks, Clock {
+  @start_load_and_wake(id, [])
+}
+
+// Doing both at once saves a turn at the lock.
+internal fn Coordinator.finish_and_start_load(
+  edit self,
+  id: Size,
+  take items: Frozen<List<Item>>,
+) -> LoaderStep<Item> uses tasks, Clock {
+  load = @take_load(id)
+  @buffers[load.buffer] = items
+  fed = @schedule.finish_load(load.buffer)
+  @start_load_and_wake(id, fed.map(seat => @member(seat).wake))
+}
+
+fn Coordinator.start_load_and_wake(
+  edit self,
+  id: Size,
+  take wakes: List<Notify>,
+) -> LoaderStep<Item> {
+  action = @choose_load(id)
+  if action is not :wait(_) and @loaders_to_wake() is some(key) { wakes.push(key) }
+  LoaderStep { action, wakes }
+}
+
+fn Coordinator.choose_load(edit self, id: Size) -> LoaderAction<Item> {
   @free_what_stopped_work_held()
   if @is_done() { return :finish }
-  load = @schedule.start_load(Clock.monotonic()) else {
+  load = @schedule.start_load(@read_clock()) else {
     @has_idle_loader = true
     return :wait(@loader_wake)
   }
 
   @totals.reads += 1
   @loader(id).load = load
-  :fill(load.chunk, replace(edit @buffers[load.buffer], Frozen.of(List<Item>())))
-}
-
-// Returns the keys of the searches that were waiting for the chunk, which the caller has to wake.
-internal fn Coordinator.finish_load(
-  edit self,
-  id: Size,
-  take items: Frozen<List<Item>>,
-) -> List<Notify> uses tasks, Clock {
-  load = @take_load(id)
-  @buffers[load.buffer] = items
-  fed = @schedule.finish_load(load.buffer)
-  @wake_loaders_if_needed()
-  fed.map(seat => @member(seat).wake)
+  :fill(load.chunk, @buffers[load.buffer].take())
 }
 
 internal fn Coordinator.abandon_load(edit self, id: Size) uses tasks, Clock {
@@ -326,8 +383,9 @@ fn Coordinator.current_owner(self) -> Owner {
 fn Coordinator.free_what_stopped_work_held(edit self) {
   ends = tasks.end_wake_count()
   if replace(edit @ends_seen, ends) == ends { return }
-  for seat, member in copy @members {
-    if member.owner.unit.has_ended() { @leave(seat) }
+  owners_before = @member_count + @loaders.size
+  for seat in 0..@members.size {
+    if @members[seat] is some(member) and member.owner.unit.has_ended() { @leave(seat) }
   }
 
   for id, loader in copy @loaders {
@@ -339,24 +397,38 @@ fn Coordinator.free_what_stopped_work_held(edit self) {
     }
 
     @remove_loader(id)
+  }
 
-    // It may have finished a load, and not yet woken the searches.
-    for _, member in @members { member.wake.wake_all() }
+  // What was stopped may have been given keys, and not yet woken them.
+  if @member_count + @loaders.size == owners_before { return }
+  @loader_wake.wake_all()
+  for member in @members {
+    if member is some(present) { present.wake.wake_all() }
   }
 }
 
 // Every change ends with this. A wake costs far more than finding out whether one is needed.
-fn Coordinator.wake_loaders_if_needed(edit self) {
-  if @has_idle_loader and (@is_done() or @schedule.can_load(Clock.monotonic())) {
-    @has_idle_loader = false
-    @loader_wake.wake_all()
-  }
+fn Coordinator.loaders_to_wake(edit self) -> Notify? {
+  if not @has_idle_loader or not (@is_done() or @schedule.can_load(@now)) { return none }
+  @has_idle_loader = false
+  @loader_wake
 }
 
-fn Coordinator.is_done(self) -> Bool { @searches_until_closed == 0 and @members.is_empty() }
+// This is for changes that are too rare for the wake's time to matter.
+fn Coordinator.wake_loaders_if_needed(edit self) {
+  _ = @read_clock()
+  if @loaders_to_wake() is some(key) { key.wake_all() }
+}
+
+fn Coordinator.read_clock(edit self) -> MonotonicTime {
+  @now = Clock.monotonic()
+  @now
+}
+
+fn Coordinator.is_done(self) -> Bool { @searches_until_closed == 0 and @member_count == 0 }
 
 fn Coordinator.member(self, seat: Size) -> edit Member {
-  @members.get(seat) else panic("a search keeps its seat until it leaves")
+  @members[seat] else panic("a search keeps its seat until it leaves")
 }
 
 fn Coordinator.loader(self, id: Size) -> edit Loader {
