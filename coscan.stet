@@ -10,6 +10,13 @@ pub module
 import bitset { BitSet }
 import tasks { Notify }
 import ./core/schedule { Placement, Schedule }
+import ./core/turns { Turns }
+
+// Work that takes less than this costs less than waking a thread for it.
+const quick_time = 10us
+
+// A search that takes turns looks for its chunk after this long, in case its turn is held up.
+const longest_nap = 2ms
 
 pub type BufferCount = Size where it >= 1
 
@@ -69,6 +76,7 @@ Report is Shown {
 pub port type Coordinator<Item: Copy + Owned> {
   chunk_count: Size,
   schedule: Schedule,
+  turns: Turns = Turns.new(),
 
   // Searches read these without holding the lock. A loader has the one that it's filling.
   buffers: List<Frozen<List<Item>>?>,
@@ -99,7 +107,11 @@ type Owner { unit: tasks.UnitId, end_wake: tasks.EndWake }
 
 // A step comes with the keys that its caller has to wake. A wake is a system call, and often gives
 // the caller's core to another thread, so it's too slow to do while the lock is held.
-internal type SearchStep<Item: Owned> { action: SearchAction<Item>, loaders: Notify? = none }
+internal type SearchStep<Item: Owned> {
+  action: SearchAction<Item>,
+  loaders: Notify? = none,
+  next_search: Notify? = none,
+}
 
 type SearchAction<Item: Owned> =
   | visit(Size, Frozen<List<Item>>)
@@ -140,7 +152,8 @@ pub fn search<Item: Copy + Owned, E>(
 ) fails SearchError | E uses tasks, Clock {
   seat = scan.join(chunks, patience)
   {
-    while visit_next(scan, seat, visit) {}
+    var is_quick = false
+    while visit_next(scan, seat, edit is_quick, visit) {}
   } catch e {
     scan.leave(seat)
     fail e
@@ -151,13 +164,22 @@ pub fn search<Item: Copy + Owned, E>(
 
 // Returns false if the search has no chunks left. Its reference to the buffer ends with this call,
 // so that a loader can later refill the same memory.
+//
+// The search `is_quick` if its last wait was short, and so was the visit that followed.
 fn visit_next<Item: Copy + Owned, E>(
   scan: port Coordinator<Item>,
   seat: Size,
+  edit is_quick: Bool,
   visit: fn(Size, [Item]) fails E,
 ) -> Bool fails SearchError | E {
   if not tasks.may_wait() { fail SearchError.canceled }
-  var action = wake_others(scan.ask(seat))
+  var action = wake_others(scan.ask(seat, is_quick))
+  if action is :visit(chunk, items) {
+    visit(chunk, items.value)
+    return true
+  }
+
+  asked_at = Clock.monotonic()
   while action is :wait(wake, timeout) {
     _ = wake.wait(timeout)
     if tasks.is_canceled() { fail SearchError.canceled }
@@ -166,12 +188,15 @@ fn visit_next<Item: Copy + Owned, E>(
 
   if action is :finish(some(error)) { fail error }
   :visit(chunk, items) = action else return false
+  woken_at = Clock.monotonic()
   visit(chunk, items.value)
+  is_quick = woken_at - asked_at < longest_nap / 2 and Clock.monotonic() - woken_at < quick_time
   true
 }
 
 fn wake_others<Item: Owned>(take step: SearchStep<Item>) -> SearchAction<Item> {
   if step.loaders is some(key) { key.wake_all() }
+  if step.next_search is some(key) { key.wake_all() }
   take step.action
 }
 
@@ -260,26 +285,31 @@ internal fn Coordinator.join(edit self, chunks: BitSet, patience: Duration) -> S
   @members.grow_to(seat + 1, none)
   @members[seat] = Member { owner: @current_owner(), wake: Notify.new(), patience }
   @member_count += 1
+  @turns.join(seat)
   seat
 }
 
-internal fn Coordinator.ask(edit self, seat: Size) -> SearchStep<Item> uses tasks, Clock {
-  action = if @schedule.take_ready(seat) is some(held) {
-    @deliver(held)
-  } else {
-    @schedule.wait(seat, @read_clock() + @member(seat).patience)
-    @wait_or_finish(seat)
+internal fn Coordinator.ask(edit self, seat: Size, is_quick: Bool) -> SearchStep<Item>
+    uses tasks, Clock {
+  if @schedule.take_ready(seat) is some(held) {
+    return SearchStep { action: @deliver(held), loaders: @loaders_to_wake() }
   }
 
-  SearchStep { action, loaders: @loaders_to_wake() }
+  patience = @member(seat).patience
+  @schedule.wait(seat, @read_clock() + patience)
+  @wait_or_finish(seat, takes_turns: is_quick and patience > longest_nap)
 }
 
 // A waiting search calls this when it's woken, and just after its limit, so loaders need no timers
 // for that.
 internal fn Coordinator.look_again(edit self, seat: Size) -> SearchStep<Item> uses tasks, Clock {
-  if @schedule.status(seat) is :using(held) { return SearchStep { action: @deliver(held) } }
+  if @schedule.status(seat) is :using(held) {
+    @turns.arrive(seat)
+    return SearchStep { action: @deliver(held), next_search: @next_turn() }
+  }
+
   _ = @read_clock()
-  SearchStep { action: @wait_or_finish(seat), loaders: @loaders_to_wake() }
+  @wait_or_finish(seat, takes_turns: false)
 }
 
 fn Coordinator.deliver(edit self, held: Placement) -> SearchAction<Item> {
@@ -287,14 +317,26 @@ fn Coordinator.deliver(edit self, held: Placement) -> SearchAction<Item> {
   :visit(held.chunk, @buffers[held.buffer] else panic("a search only gets a buffer that's full"))
 }
 
-fn Coordinator.wait_or_finish(self, seat: Size) -> SearchAction<Item> {
-  member = @member(seat)
-  :waiting(limit) = @schedule.status(seat) else return :finish(member.error)
-  :wait(member.wake, if @now > limit { forever } else { limit - @now + 1us })
+fn Coordinator.wait_or_finish(edit self, seat: Size, takes_turns: Bool) -> SearchStep<Item> {
+  if takes_turns { @turns.sleep(seat) } else { @turns.leave(seat) }
+  wake = @member(seat).wake
+  action: SearchAction<Item> = match @schedule.status(seat) {
+    :waiting(_) if takes_turns => :wait(wake, longest_nap)
+    :waiting(limit) => :wait(wake, if @now > limit { forever } else { limit - @now + 1us })
+    :finished => :finish(@member(seat).error)
+    :vacant | :between_chunks | :using(_) => panic("only a search that has no chunk waits")
+  }
+
+  SearchStep { action, loaders: @loaders_to_wake(), next_search: @next_turn() }
 }
+
+// Returns the key of a search whose turn has come.
+fn Coordinator.next_turn(edit self) -> Notify? { @member(try @turns.next()).wake }
 
 internal fn Coordinator.leave(edit self, seat: Size) uses tasks, Clock {
   @schedule.leave(seat)
+  @turns.leave(seat)
+  if @next_turn() is some(key) { key.wake_all() }
   @member(seat).owner.end_wake.cancel()
   @members[seat] = none
   @member_count -= 1
@@ -328,8 +370,13 @@ internal fn Coordinator.finish_and_start_load(
 ) -> LoaderStep<Item> uses tasks, Clock {
   load = @take_load(id)
   @buffers[load.buffer] = items
-  fed = @schedule.finish_load(load.buffer)
-  @start_load_and_wake(id, fed.map(seat => @member(seat).wake))
+  var wakes = List<Notify>()
+  for seat in @schedule.finish_load(load.buffer) {
+    if not @turns.line_up(seat) { wakes.push(@member(seat).wake) }
+  }
+
+  while @next_turn() is some(key) { wakes.push(key) }
+  @start_load_and_wake(id, wakes)
 }
 
 fn Coordinator.start_load_and_wake(

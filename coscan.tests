@@ -294,3 +294,43 @@ test "a stream of searches for a popular chunk can't shut out an overdue one"
 expect "{SearchError.no_such_chunk(7)}" == "the catalog has no chunk 7"
 expect "{SearchError.closed}" == "the coordinator is closed to new searches"
 expect "{SearchError.canceled}" == "the search was canceled, or passed its deadline"
+
+// With this reader, and no work in their visits, searches are quick enough to take turns.
+fn read_at_once(chunk: Size, edit items: List<Int>) { items.extend([chunk, -chunk]) }
+
+test "quick searches that take turns each get their chunks once, in any order of threads" {
+  with Scan = coordinator(each(1, 4)) {
+    Scan.close_after(7)
+    simulate(only: [], () => cores.each(3, core => {
+      if core > 0 { return run_loader(Scan, read_at_once) }
+      sim.set_max_delay(0ms)
+      tasks.each_index(7, first => {
+        expect collect(span(first, 9), patience: forever).sorted() == span(first, 9).list()
+      })
+    }))
+  }
+}
+
+test "quick searches that stall or give up in their turns hold the others up for only a moment"
+    with Scan = coordinator(40) {
+  sim.set_max_delay(0ms)
+  gives_up = each(false, true)
+  start = Clock.monotonic()
+  tasks.cancel_when(
+    () => tasks.each_index(12, index => {
+      var received = List<Size>()
+      search(Scan, span(0, 30), patience: forever, (chunk, _) => {
+        received.push(chunk)
+        if index >= 8 or received.size != 10 { return }
+        if gives_up { fail FoundIt {} }
+        _ = tasks.sleep(1h)
+      }) catch FoundIt {} {
+        return
+      }
+
+      expect received.sorted() == span(0, 30).list()
+      expect index < 8 or Clock.monotonic() - start < 10ms
+    }),
+    () => run_loader(Scan, read_at_once),
+  )
+}

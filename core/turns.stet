@@ -1,0 +1,71 @@
+// Decides when a sleeping search that has been given a chunk is woken.
+//
+// Waking a thread costs as much as a hundred quick visits. If each load woke all of its searches at
+// once, they would crowd the loaders off the cores, and each would wake for just one chunk. So
+// quick searches take turns, a few at a time. One that's in line goes on collecting chunks, and
+// then uses them all in one turn.
+//
+// A turn may stall, so a search that takes turns mustn't sleep for long without looking for itself.
+
+// Each of these soon finds the others at the coordinator's lock, however many cores there are.
+const default_turn_count = 4
+
+// A search that's `outside` is woken as soon as it has a chunk, and doesn't hold anybody up.
+type Place = outside | asleep | in_line | in_turn
+
+pub type Turns {
+  free_turns: Size,
+  turn_count: Size,
+  places: List<Place> = [],
+  line: Deque<Size> = Deque(),
+}
+
+pub fn Turns.new(turn_count: Size = default_turn_count) -> Turns {
+  Turns { free_turns: turn_count, turn_count }
+}
+
+pub fn Turns.join(edit self, seat: Size) { @places.grow_to(seat + 1, :outside) }
+
+// A search ends any turn that it had, and will wait in line once it has a chunk.
+pub fn Turns.sleep(edit self, seat: Size) {
+  @leave(seat)
+  @places[seat] = :asleep
+}
+
+// A search gives up any turn or place in line, and takes no more turns until it calls `sleep`.
+pub fn Turns.leave(edit self, seat: Size) {
+  match replace(edit @places[seat], :outside) {
+    :in_turn => @free_turns += 1
+    :in_line => @line.retain(other => other != seat)
+    :outside | :asleep => {}
+  }
+}
+
+// A waiting search has been given a chunk. Returns false if it doesn't take turns, and so has to be
+// woken at once.
+pub fn Turns.line_up(edit self, seat: Size) -> Bool {
+  if @places[seat] is not :asleep { return false }
+  @places[seat] = :in_line
+  @line.push_back(seat)
+  true
+}
+
+// Starts a turn if one is free, and returns the search to wake for it.
+pub fn Turns.next(edit self) -> Size? {
+  if @free_turns == 0 { return none }
+  seat = try @line.pop_front()
+  @places[seat] = :in_turn
+  @free_turns -= 1
+  seat
+}
+
+// A search has woken, and found its chunk. If it was still in line, then the turns ahead of it have
+// stalled, and they're ended so that they don't hold up the rest.
+pub fn Turns.arrive(edit self, seat: Size) {
+  if @places[seat] is not :in_line { return }
+  @leave(seat)
+  @free_turns = @turn_count
+  for edit place in @places {
+    if place is :in_turn { place = :outside }
+  }
+}
