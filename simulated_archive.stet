@@ -36,29 +36,68 @@ pub fn Archive.read_count(self) -> Size uses nothing { @reads }
 // Waits for a drive to read a chunk, and adds its detections, which are the same every time.
 pub fn read_chunk(archive: port Archive, chunk: Size, edit detections: List<Detection>)
     fails ReadFailed uses tasks, Clock {
-  if tasks.sleep(archive.queue_read()) is not :woke {
-    fail ReadFailed { reason: "the read was interrupted" }
-  }
+  QueuedRead { time_left, detection_count } = archive.queue_read()
 
+  // Even a sleep of no time costs more than a small chunk does.
+  is_done = if time_left > 0s { tasks.sleep(time_left) is :woke } else { tasks.may_wait() }
+  if not is_done { fail ReadFailed { reason: "the read was interrupted" } }
+  make_up(chunk, detection_count, edit detections)
+}
+
+const lanes = 16
+const batch_size = 4 * lanes
+
+// Random bits have to be drawn one after another, but a batch of them is then scaled side by side.
+simd fn make_up(chunk: Size, count: Size, edit detections: List<Detection>) {
   var rng = random.new(chunk)
-  for _ in 0..archive.detections_per_chunk() {
-    detections.push(Detection {
-      right_ascension: 360.0 * F32(rng.float()),
-      declination: 180.0 * F32(rng.float()) - 90.0,
-      magnitude: 14.0 + 10.0 * F32(rng.float()),
-    })
+  var bits = [[u64(0); batch_size]; 3]
+  detections.reserve(count)
+  for first in 0..count by batch_size {
+    size = min(batch_size, count - first)
+    for k in 0..size {
+      bits[0][k] = rng.next()
+      bits[1][k] = rng.next()
+      bits[2][k] = rng.next()
+    }
+
+    right_ascensions = scaled(bits[0], 0.0, 360.0)
+    declinations = scaled(bits[1], -90.0, 180.0)
+    magnitudes = scaled(bits[2], 14.0, 10.0)
+    for k in 0..size {
+      detections.push(Detection {
+        right_ascension: right_ascensions[k],
+        declination: declinations[k],
+        magnitude: magnitudes[k],
+      })
+    }
   }
 }
 
-// Gives a read to the drive that will be free first, and returns the time until it's done.
-internal fn Archive.queue_read(edit self) -> Duration uses Clock {
+// Turns random bits into numbers from `lowest` to `lowest + width`, by way of the fractions that
+// `Rng.float` would make of them.
+inline fn scaled(bits: [u64; batch_size], lowest: F32, width: F32) -> [F32; batch_size] {
+  var numbers = [F32(0); batch_size]
+  for row in 0..batch_size / lanes {
+    var steps = [Int(0); lanes]
+    for k in 0..lanes { steps[k] = Int(bits[row * lanes + k] >> 11) }
+    for k in 0..lanes {
+      numbers[row * lanes + k] = lowest + width * (F32(F64(steps[k])) / F32(1 << 53))
+    }
+  }
+
+  numbers
+}
+
+internal data QueuedRead { time_left: Duration, detection_count: Size }
+
+// Gives a read to the drive that will be free first.
+internal fn Archive.queue_read(edit self) -> QueuedRead uses Clock {
   now = Clock.monotonic()
   drive = @drives_free_at.find_min_by(time => time) else panic("there's at least one drive")
   @drives_free_at[drive] = max(@drives_free_at[drive], now) + @options.read_time
   @reads += 1
-  @drives_free_at[drive] - now
-}
-
-internal fn Archive.detections_per_chunk(self) -> Size uses nothing {
-  @options.detections_per_chunk
+  QueuedRead {
+    time_left: @drives_free_at[drive] - now,
+    detection_count: @options.detections_per_chunk,
+  }
 }

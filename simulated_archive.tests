@@ -26,3 +26,28 @@ test "reads queue for the drives" {
 test "a read that's interrupted fails" {
   expect tasks.limit_waits(1ms, () => detections_in(0)) fails ReadFailed { .. }
 }
+
+test "a read that takes no time still fails if it's canceled"
+    with Storage = Archive.new(Options { detections_per_chunk: 5, read_time: 0s }) {
+  expect detections_in(0).size == 5
+  expect tasks.limit_waits(1ms, () => {
+    _ = tasks.sleep(1s)
+    detections_in(0)
+  }) fails ReadFailed { .. }
+}
+
+fn plain_detections(chunk: Size, count: Size) -> List<Detection> {
+  var rng = random.new(chunk)
+  List.filled_by(count, _ => Detection {
+    right_ascension: 360.0 * F32(rng.float()),
+    declination: 180.0 * F32(rng.float()) - 90.0,
+    magnitude: 14.0 + 10.0 * F32(rng.float()),
+  })
+}
+
+test "detections are the same as if they were made one at a time" (chunk: Size, count: u8) {
+  var detections = plain_detections(0, 1)
+  make_up(chunk, Int(count) + 1, edit detections)
+  make_up(chunk, 0, edit detections)
+  expect detections == plain_detections(0, 1) + plain_detections(chunk, Int(count) + 1)
+}

@@ -33,7 +33,6 @@ pub fn Backlog.new(chunk_count: Size, page_size: PageSize = 8192) -> Backlog {
 pub fn Backlog.add_search(edit self, seat: Size, chunks: BitSet) {
   var from = 0
 
-  // allow(may-not-terminate): each pass starts at a later page.
   while chunks.first_from(from) is some(chunk) {
     page = chunk / @page_size
     @pages[page].add_search(seat, chunks.key(), page * @page_size, @page_size)
@@ -91,7 +90,6 @@ pub fn Backlog.most_relevant(self, favored: BitSet, wanted_by: Size? = none) -> 
   var best_page = promising, best = @pages[promising].groups.highest_score(words, wanted_by)
   var from = 0
 
-  // allow(may-not-terminate): each pass starts at a later page.
   while @summaries.find_scoring(from, max(best, unfavored), words, wanted_by)
       is some((page, bound)) {
     from = page + 1

@@ -33,7 +33,6 @@ pub fn Page.add_search(edit self, seat: Size, wanted: [u64], base: Size, size: P
   var halves = List<u16?>.filled(2 * (unwanted + 1), none)
   var start = 0, index = 0
 
-  // allow(may-not-terminate): each pass takes at least one chunk.
   while start < size {
     next = before.runs.get(index) else Run { start: u16(size), end: u16(size) }
     (group, limit) = if next.start <= start {
@@ -158,7 +157,6 @@ pub fn Page.remove_chunk(edit self, chunk: Size) -> Bool {
 pub fn Page.first_scoring(self, score: Score, favored: [u64], wanted_by: Size?) -> Size {
   var lowest = u16.max_value(), from = 0
 
-  // allow(may-not-terminate): each pass starts at a later group.
   while @groups.find_scoring(from, score, favored, wanted_by) is some((group, _)) {
     lowest = min(lowest, @first_of_group[group])
     from = group + 1
