@@ -32,7 +32,7 @@ pub type Schedule {
   buffers: List<Buffer>,
 
   // These change at every delivery, so they're kept apart from the rest of each buffer.
-  user_counts: List<Size>,
+  user_counts: List<u32>,
 
   read_ahead: Size,
   statuses: List<Status> = [],
@@ -92,7 +92,7 @@ pub fn Schedule.ask(edit self, seat: Size, limit: MonotonicTime) {
 }
 
 // This is the first half of `ask`, which needs no clock. If it returns none, call `wait` next.
-pub simd fn Schedule.take_ready(edit self, seat: Size) -> Placement? {
+pub fn Schedule.take_ready(edit self, seat: Size) -> Placement? {
   @stop_using(seat)
   @hand_over(try @ready_buffer_for(seat), seat)
 }
@@ -157,12 +157,8 @@ pub fn Schedule.start_load(edit self, now: MonotonicTime) -> Placement? {
 // They get it at once, so that it can't be replaced before their threads have woken.
 pub fn Schedule.finish_load(edit self, index: Size) -> List<Size> {
   @buffers[index].contents = :ready
-  fed = @wanters.waiting_for(index)
-  for seat in fed {
-    @wanters.stop_waiting(seat)
-    _ = @hand_over(index, seat)
-  }
-
+  fed = @wanters.end_waits_for(index)
+  for seat in fed { _ = @hand_over(index, seat) }
   fed
 }
 
@@ -182,7 +178,7 @@ pub fn Schedule.fail_load(edit self, index: Size) -> List<Size> {
 }
 
 // Dropping a chunk that a search needs costs a second read, so only an overdue search may do that.
-simd fn Schedule.plan(self, now: MonotonicTime) -> Plan? {
+fn Schedule.plan(self, now: MonotonicTime) -> Plan? {
   // An overdue search always gets the next idle buffer, unless another's limit passed earlier.
   tested claim if @has_overdue(now) and @has_idle_buffer() {
     result is some(plan) and plan.purpose is :overdue(seat) and @is_most_overdue(seat, now)
