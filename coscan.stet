@@ -9,14 +9,12 @@ pub module
 
 import bitset { BitSet }
 import tasks { Notify }
+import ./core/pace { Pace }
 import ./core/schedule { Placement, Schedule }
 import ./core/turns { Turns }
 
-// Work that takes less than this costs less than waking a thread for it.
-const quick_time = 10us
-
-// A search that takes turns looks for its chunk after this long, in case its turn is held up.
-const longest_nap = 2ms
+// A search or a loader that takes turns looks for work after this long, in case a turn has stalled.
+const longest_nap = 5ms
 
 pub type BufferCount = Size where it >= 1
 
@@ -152,8 +150,8 @@ pub fn search<Item: Copy + Owned, E>(
 ) fails SearchError | E uses tasks, Clock {
   seat = scan.join(chunks, patience)
   {
-    var is_quick = false
-    while visit_next(scan, seat, edit is_quick, visit) {}
+    var pace = Pace.new()
+    while visit_next(scan, seat, edit pace, visit) {}
   } catch e {
     scan.leave(seat)
     fail e
@@ -164,22 +162,14 @@ pub fn search<Item: Copy + Owned, E>(
 
 // Returns false if the search has no chunks left. Its reference to the buffer ends with this call,
 // so that a loader can later refill the same memory.
-//
-// The search `is_quick` if its last wait was short, and so was the visit that followed.
 fn visit_next<Item: Copy + Owned, E>(
   scan: port Coordinator<Item>,
   seat: Size,
-  edit is_quick: Bool,
+  edit pace: Pace,
   visit: fn(Size, [Item]) fails E,
 ) -> Bool fails SearchError | E {
   if not tasks.may_wait() { fail SearchError.canceled }
-  var action = wake_others(scan.ask(seat, is_quick))
-  if action is :visit(chunk, items) {
-    visit(chunk, items.value)
-    return true
-  }
-
-  asked_at = Clock.monotonic()
+  var action = wake_others(scan.ask(seat, pace.is_quick()))
   while action is :wait(wake, timeout) {
     _ = wake.wait(timeout)
     if tasks.is_canceled() { fail SearchError.canceled }
@@ -188,9 +178,9 @@ fn visit_next<Item: Copy + Owned, E>(
 
   if action is :finish(some(error)) { fail error }
   :visit(chunk, items) = action else return false
-  woken_at = Clock.monotonic()
+  start = Clock.monotonic()
   visit(chunk, items.value)
-  is_quick = woken_at - asked_at < longest_nap / 2 and Clock.monotonic() - woken_at < quick_time
+  pace.record(Clock.monotonic() - start)
   true
 }
 

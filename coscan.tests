@@ -329,7 +329,7 @@ test "quick searches that stall or give up in their turns hold the others up for
       }
 
       expect received.sorted() == span(0, 30).list()
-      expect index < 8 or Clock.monotonic() - start < 10ms
+      expect index < 8 or Clock.monotonic() - start < 3 * longest_nap
     }),
     () => run_loader(Scan, read_at_once),
   )
