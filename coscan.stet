@@ -85,7 +85,7 @@ pub port type Coordinator<Item: Copy + Owned> {
   next_loader_id: Size = 0,
   ends_seen: Int = 0,
   loader_wake: Notify,
-  has_idle_loader: Bool = false,
+  idle_loaders: IdleLoaders = :nobody,
   searches_until_closed: Size? = none,
   totals: Report = Report {},
 
@@ -96,6 +96,9 @@ pub port type Coordinator<Item: Copy + Owned> {
 
 // A search that's under way.
 type Member { owner: Owner, wake: Notify, patience: Duration, error: SearchError? = none }
+
+// Napping loaders wake by themselves before long, so they can be left until it's their turn.
+type IdleLoaders = nobody | all_napping | some_sleeping
 
 type Loader { owner: Owner, load: Placement? = none }
 
@@ -118,7 +121,7 @@ type SearchAction<Item: Owned> =
 
 internal type LoaderStep<Item: Owned> { action: LoaderAction<Item>, wakes: List<Notify> = [] }
 
-type LoaderAction<Item: Owned> = fill(Size, Frozen<List<Item>>?) | wait(Notify) | finish
+type LoaderAction<Item: Owned> = fill(Size, Frozen<List<Item>>?) | wait(Notify, Duration) | finish
 
 pub fn Coordinator.new(options: Options) -> Coordinator<Item> uses tasks {
   Coordinator {
@@ -200,15 +203,15 @@ pub fn run_loader<Item: Copy + Owned>(
   read: fn(Size, edit List<Item>) fails ReadFailed,
 ) uses tasks, Clock {
   id = scan.add_loader()
-  var step = start_load(scan, id)
+  var pace = Pace.new(), step = start_load(scan, id, is_quick: false)
   loop {
     LoaderStep { action, wakes } = take step
     for key in wakes { key.wake_all() }
     step = match take action {
-      :fill(chunk, buffer) => fill(scan, id, chunk, buffer, read)
-      :wait(wake) => {
-        _ = wake.wait()
-        start_load(scan, id)
+      :fill(chunk, buffer) => fill(scan, id, edit pace, chunk, buffer, read)
+      :wait(wake, timeout) => {
+        if wake.wait(timeout) is :timed_out { scan.end_stalled_turns() }
+        start_load(scan, id, pace.is_quick())
       }
       :finish => break
     }
@@ -217,13 +220,18 @@ pub fn run_loader<Item: Copy + Owned>(
   scan.remove_loader(id)
 }
 
-fn start_load<Item: Copy + Owned>(scan: port Coordinator<Item>, id: Size) -> LoaderStep<Item> {
-  if tasks.may_wait() { scan.start_load(id) } else { LoaderStep { action: :finish } }
+fn start_load<Item: Copy + Owned>(
+  scan: port Coordinator<Item>,
+  id: Size,
+  is_quick: Bool,
+) -> LoaderStep<Item> {
+  if tasks.may_wait() { scan.start_load(id, is_quick) } else { LoaderStep { action: :finish } }
 }
 
 fn fill<Item: Copy + Owned>(
   scan: port Coordinator<Item>,
   id: Size,
+  edit pace: Pace,
   chunk: Size,
   take buffer: Frozen<List<Item>>?,
   read: fn(Size, edit List<Item>) fails ReadFailed,
@@ -235,7 +243,9 @@ fn fill<Item: Copy + Owned>(
 
   items.clear()
   var failure: ReadFailed? = none
+  start = Clock.monotonic()
   read(chunk, edit items) catch e { failure = e }
+  pace.record(Clock.monotonic() - start)
 
   // A cancel may have cut the read short, so neither its items nor its failure can be trusted.
   if not tasks.may_wait() {
@@ -243,9 +253,9 @@ fn fill<Item: Copy + Owned>(
     LoaderStep { action: :finish }
   } else if failure is some(e) {
     scan.fail_load(id, e)
-    scan.start_load(id)
+    scan.start_load(id, pace.is_quick())
   } else {
-    scan.finish_and_start_load(id, Frozen.of(items))
+    scan.finish_and_start_load(id, pace.is_quick(), Frozen.of(items))
   }
 }
 
@@ -348,14 +358,16 @@ internal fn Coordinator.remove_loader(edit self, id: Size) uses tasks {
   @loader_wake.wake_all()
 }
 
-internal fn Coordinator.start_load(edit self, id: Size) -> LoaderStep<Item> uses tasks, Clock {
-  @start_load_and_wake(id, [])
+internal fn Coordinator.start_load(edit self, id: Size, is_quick: Bool) -> LoaderStep<Item>
+    uses tasks, Clock {
+  @next_load(id, is_quick, [])
 }
 
-// Doing both at once saves a turn at the lock.
+// Doing both at once saves a wait for the lock.
 internal fn Coordinator.finish_and_start_load(
   edit self,
   id: Size,
+  is_quick: Bool,
   take items: Frozen<List<Item>>,
 ) -> LoaderStep<Item> uses tasks, Clock {
   load = @take_load(id)
@@ -365,32 +377,42 @@ internal fn Coordinator.finish_and_start_load(
     if not @turns.line_up(seat) { wakes.push(@member(seat).wake) }
   }
 
-  while @next_turn() is some(key) { wakes.push(key) }
-  @start_load_and_wake(id, wakes)
+  @next_load(id, is_quick, wakes)
 }
 
-fn Coordinator.start_load_and_wake(
+fn Coordinator.next_load(
   edit self,
   id: Size,
+  is_quick: Bool,
   take wakes: List<Notify>,
 ) -> LoaderStep<Item> {
-  action = @choose_load(id)
-  if action is not :wait(_) and @loaders_to_wake() is some(key) { wakes.push(key) }
-  LoaderStep { action, wakes }
-}
-
-fn Coordinator.choose_load(edit self, id: Size) -> LoaderAction<Item> {
   @free_what_stopped_work_held()
-  if @is_done() { return :finish }
-  load = @schedule.start_load(@read_clock()) else {
-    @has_idle_loader = true
-    return :wait(@loader_wake)
-  }
+  if @is_done() { return LoaderStep { action: :finish, wakes } }
+
+  takes_turns = is_quick and @turns.is_crowd(@member_count)
+  started = @schedule.start_load(@read_clock())
+  @turns.set_loaders_turn(takes_turns and started is not none)
+  while @next_turn() is some(key) { wakes.push(key) }
+  load = started
+    else return LoaderStep { action: @go_idle(naps: takes_turns and @turns.is_busy()), wakes }
 
   @totals.reads += 1
   @loader(id).load = load
-  :fill(load.chunk, @buffers[load.buffer].take())
+  if @loaders_to_wake() is some(key) { wakes.push(key) }
+  LoaderStep { action: :fill(load.chunk, @buffers[load.buffer].take()), wakes }
 }
+
+fn Coordinator.go_idle(edit self, naps: Bool) -> LoaderAction<Item> {
+  if not naps {
+    @idle_loaders = :some_sleeping
+    return :wait(@loader_wake, forever)
+  }
+
+  if @idle_loaders is :nobody { @idle_loaders = :all_napping }
+  :wait(@loader_wake, longest_nap)
+}
+
+internal fn Coordinator.end_stalled_turns(edit self) uses nothing { @turns.end_all() }
 
 internal fn Coordinator.abandon_load(edit self, id: Size) uses tasks, Clock {
   load = @take_load(id)
@@ -446,8 +468,13 @@ fn Coordinator.free_what_stopped_work_held(edit self) {
 
 // Every change ends with this. A wake costs far more than finding out whether one is needed.
 fn Coordinator.loaders_to_wake(edit self) -> Notify? {
-  if not @has_idle_loader or not (@is_done() or @schedule.can_load(@now)) { return none }
-  @has_idle_loader = false
+  if @idle_loaders is :nobody { return none }
+  if @idle_loaders is :all_napping and @turns.is_busy() and not @schedule.may_have_overdue(@now) {
+    return none
+  }
+
+  if not @is_done() and not @schedule.can_load(@now) { return none }
+  @idle_loaders = :nobody
   @loader_wake
 }
 

@@ -334,3 +334,25 @@ test "quick searches that stall or give up in their turns hold the others up for
     () => run_loader(Scan, read_at_once),
   )
 }
+
+test "a quick loader that stalls holds up no search that has its chunk, and no other loader"
+    with Scan = coordinator(8) {
+  sim.set_max_delay(0ms)
+  stalls_at = each(20..26)
+  start = Clock.monotonic()
+  tasks.cancel_when(
+    () => tasks.each_index(12, _ => {
+      var received = List<Size>()
+      search(Scan, span(0, 60), patience: forever, (chunk, _) => {
+        received.push(chunk)
+        expect chunk == stalls_at or Clock.monotonic() - start < 3 * longest_nap
+      })
+
+      expect received.sorted() == span(0, 60).list()
+    }),
+    () => tasks.each_index(2, _ => run_loader(Scan, (chunk, edit items) => {
+      if chunk == stalls_at { _ = tasks.sleep(1h) }
+      read_at_once(chunk, edit items)
+    })),
+  )
+}

@@ -125,6 +125,9 @@ pub fn Schedule.leave(edit self, seat: Size) {
 
 pub fn Schedule.can_load(self, now: MonotonicTime) -> Bool { @plan(now) is not none }
 
+// If this is false, no search is past its limit.
+pub fn Schedule.may_have_overdue(self, now: MonotonicTime) -> Bool { now > @first_limit }
+
 // Chooses a chunk to read and reserves a buffer for it, or returns none if loaders have to wait.
 pub fn Schedule.start_load(edit self, now: MonotonicTime) -> Placement? {
   // No chunk is replaced while it's in use, and no two loads fill the same buffer.
@@ -142,7 +145,7 @@ pub fn Schedule.start_load(edit self, now: MonotonicTime) -> Placement? {
     result is not none
   }
 
-  if @first_limit < now { @first_limit = @earliest_limit() else now }
+  if @may_have_overdue(now) { @first_limit = @earliest_limit() else now }
   Plan { buffer: index, purpose } = try @plan(now)
   chunk = @chunk_for(purpose)
   @reclaim(index)
@@ -217,7 +220,7 @@ fn Schedule.most_overdue(self, now: MonotonicTime) -> Size? {
     not @has_overdue(now)
   }
 
-  if now <= @first_limit { return none }
+  if not @may_have_overdue(now) { return none }
 
   var overdue_seat: Size? = none, earliest = now
   for seat in @wanters.starving().iter() {

@@ -5,10 +5,13 @@
 // quick searches take turns, a few at a time. One that's in line goes on collecting chunks, and
 // then uses them all in one turn.
 //
-// A turn may stall, so a search that takes turns mustn't sleep for long without looking for itself.
+// When there's such a crowd, quick loaders take turns with it. They fill every buffer that they
+// can, and then sleep until the line has nearly run out.
+//
+// A turn may stall, so whoever takes turns mustn't sleep for long without looking for work.
 
-// Each of these soon finds the others at the coordinator's lock, however many cores there are.
-const default_turn_count = 4
+// More than this would only wait for the coordinator's lock, however many cores there are.
+const default_turn_count = 6
 
 // A search that's `outside` is woken as soon as it has a chunk, and doesn't hold anybody up.
 type Place = outside | asleep | in_line | in_turn
@@ -18,6 +21,7 @@ pub type Turns {
   turn_count: Size,
   places: List<Place> = [],
   line: Deque<Size> = Deque(),
+  is_loaders_turn: Bool = false,
 }
 
 pub fn Turns.new(turn_count: Size = default_turn_count) -> Turns {
@@ -52,18 +56,35 @@ pub fn Turns.line_up(edit self, seat: Size) -> Bool {
 
 // Starts a turn if one is free, and returns the search to wake for it.
 pub fn Turns.next(edit self) -> Size? {
-  if @free_turns == 0 { return none }
+  if @free_turns == 0 or @is_loaders_turn { return none }
   seat = try @line.pop_front()
   @places[seat] = :in_turn
   @free_turns -= 1
   seat
 }
 
-// A search has woken, and found its chunk. If it was still in line, then the turns ahead of it have
-// stalled, and they're ended so that they don't hold up the rest.
+// Searches stay in line for as long as it's the loaders' turn.
+pub fn Turns.set_loaders_turn(edit self, is_loaders_turn: Bool) {
+  @is_loaders_turn = is_loaders_turn
+}
+
+// Returns whether there are so many searches that some would have to wait for a turn.
+pub fn Turns.is_crowd(self, search_count: Size) -> Bool { search_count > @turn_count }
+
+// Returns whether enough turns are under way, or to come, for quick loaders to sleep on. They're
+// woken a little before the last one ends, since that takes a while.
+pub fn Turns.is_busy(self) -> Bool { @line.size + @turn_count - @free_turns > @turn_count / 2 }
+
+// A search has woken, and found its chunk. If it was still in line, a turn has stalled.
 pub fn Turns.arrive(edit self, seat: Size) {
   if @places[seat] is not :in_line { return }
   @leave(seat)
+  @end_all()
+}
+
+// Ends the turns that are under way, so that one that has stalled doesn't hold up the rest.
+pub fn Turns.end_all(edit self) {
+  @is_loaders_turn = false
   @free_turns = @turn_count
   for edit place in @places {
     if place is :in_turn { place = :outside }

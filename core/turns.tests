@@ -48,3 +48,20 @@ test "stalled turns are ended once, and don't count when they do end" {
   turns.leave(1)
   expect turns.start_all() == []
 }
+
+test "searches stay in line during the loaders' turn, unless it stalls" {
+  var turns = lined_up(3, turn_count: 2)
+  turns.set_loaders_turn(true)
+  expect turns.start_all() == []
+  if each(false, true) { turns.arrive(2) } else { turns.set_loaders_turn(false) }
+  expect turns.start_all() == [0, 1]
+}
+
+test "the turns are busy until all but the last few have ended" {
+  var turns = lined_up(5, turn_count: 4)
+  for seat in 0..5 {
+    _ = turns.start_all()
+    expect turns.is_busy() == (seat < 3)
+    turns.sleep(seat)
+  }
+}
