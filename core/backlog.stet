@@ -15,6 +15,10 @@ pub type Backlog {
   pages: List<Page>,
   summaries: SeatTable,
 
+  // A page is rebuilt into this, and they then change places. New memory would come from the heap
+  // of whichever thread is joining, and no other thread could use it again.
+  spare: Page = Page.new(),
+
   // The seats that want any chunk.
   pub readonly seats: BitSet = BitSet.new(),
 }
@@ -35,7 +39,8 @@ pub fn Backlog.add_search(edit self, seat: Size, chunks: BitSet) {
 
   while chunks.first_from(from) is some(chunk) {
     page = chunk / @page_size
-    @pages[page].add_search(seat, chunks.key(), page * @page_size, @page_size)
+    @spare.copy_adding(@pages[page], seat, chunks.key(), page * @page_size, @page_size)
+    swap(edit @spare, edit @pages[page])
     @summarize(page)
     @seats.add(seat)
     from = (page + 1) * @page_size
@@ -47,7 +52,9 @@ pub fn Backlog.remove_search(edit self, seat: Size) {
   if not @seats.remove(seat) { return }
   for page in 0..@pages.size {
     if not @summaries.has(page, seat) { continue }
-    @pages[page].remove_search(seat)
+    @spare.copy_removing(@pages[page], seat)
+    swap(edit @spare, edit @pages[page])
+    if @pages[page].groups.size == 0 { @pages[page] = Page.new() }
     @summarize(page)
   }
 }

@@ -23,10 +23,17 @@ pub type Page {
 
 pub fn Page.new() -> Page { Page {} }
 
-// Records that a seat, which wants nothing here yet, wants those of the `size` chunks from `base`
-// on whose bits are set in `wanted`.
-pub fn Page.add_search(edit self, seat: Size, wanted: [u64], base: Size, size: PageSize) {
-  before = replace(edit self, Page {})
+// Makes this page a copy of `before`, in which one more seat wants those of the `size` chunks from
+// `base` on whose bits are set in `wanted`.
+pub fn Page.copy_adding(
+  edit self,
+  before: Page,
+  seat: Size,
+  wanted: [u64],
+  base: Size,
+  size: PageSize,
+) {
+  @clear()
 
   // Each group may split in two, and so may the chunks that nobody wanted, which count as the last.
   unwanted = before.groups.size
@@ -76,9 +83,11 @@ fn end_of_like_bits(words: [u64], bit: Bool, start: Size, limit: Size) -> Size {
 // A BitSet leaves out the zeros at its end.
 fn word_at(words: [u64], bit: Size) -> u64 { words.get(bit / 64) else 0 }
 
-// Forgets all that a seat wants, and joins the groups that only it kept apart.
-pub fn Page.remove_search(edit self, seat: Size) {
-  before = replace(edit self, Page {})
+// Makes this page a copy of `before` without one seat, and joins the groups that only it kept
+// apart.
+pub fn Page.copy_removing(edit self, before: Page, seat: Size) {
+  @clear()
+
   var groups_by_seats = Map<List<u64>, u16>()
   new_groups = List<u16?>.filled_by(before.groups.size, group => {
     var seats = before.groups.seats(group)
@@ -163,6 +172,13 @@ pub fn Page.first_scoring(self, score: Score, favored: [u64], wanted_by: Size?) 
   }
 
   lowest
+}
+
+fn Page.clear(edit self) {
+  @runs.clear()
+  @group_of_run.clear()
+  @groups.clear()
+  @first_of_group.clear()
 }
 
 fn Page.runs_before(self, chunk: Size) -> Size { @runs.partition_point(run => run.end <= chunk) }

@@ -79,6 +79,13 @@ pub fn SeatTable.push_empty(edit self) -> Size {
   @size - 1
 }
 
+// Removes every row, but keeps the memory.
+pub fn SeatTable.clear(edit self) {
+  @size = 0
+  @most.clear()
+  for edit plane in @planes { plane.clear() }
+}
+
 // Removes a row, and moves the last one into its place.
 pub fn SeatTable.swap_remove(edit self, row: Size) {
   @size -= 1
