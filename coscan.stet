@@ -11,7 +11,7 @@ import bitset { BitSet }
 import tasks { Notify }
 import ./core/pace { Pace }
 import ./core/schedule { Placement, Schedule }
-import ./core/turns { Turns }
+import ./core/turns { Turns, smallest_crowd }
 
 // A search or a loader that takes turns looks for work after this long, in case a turn has stalled.
 const longest_nap = 5ms
@@ -305,7 +305,7 @@ internal fn Coordinator.ask(edit self, seat: Size, is_quick: Bool) -> SearchStep
 internal fn Coordinator.look_again(edit self, seat: Size) -> SearchStep<Item> uses tasks, Clock {
   if @schedule.status(seat) is :using(held) {
     @turns.arrive(seat)
-    return SearchStep { action: @deliver(held), next_search: @next_turn() }
+    return SearchStep { action: @deliver(held), next_search: @next_turn(seat) }
   }
 
   _ = @read_clock()
@@ -327,16 +327,18 @@ fn Coordinator.wait_or_finish(edit self, seat: Size, takes_turns: Bool) -> Searc
     :vacant | :between_chunks | :using(_) => panic("only a search that has no chunk waits")
   }
 
-  SearchStep { action, loaders: @loaders_to_wake(), next_search: @next_turn() }
+  SearchStep { action, loaders: @loaders_to_wake(), next_search: @next_turn(seat) }
 }
 
-// Returns the key of a search whose turn has come.
-fn Coordinator.next_turn(edit self) -> Notify? { @member(try @turns.next()).wake }
+// Returns the key of the next search in this one's lane, if its turn has come.
+fn Coordinator.next_turn(edit self, seat: Size) -> Notify? {
+  @member(try @turns.next_after(seat)).wake
+}
 
 internal fn Coordinator.leave(edit self, seat: Size) uses tasks, Clock {
   @schedule.leave(seat)
   @turns.leave(seat)
-  if @next_turn() is some(key) { key.wake_all() }
+  if @next_turn(seat) is some(key) { key.wake_all() }
   @member(seat).owner.end_wake.cancel()
   @members[seat] = none
   @member_count -= 1
@@ -389,10 +391,10 @@ fn Coordinator.next_load(
   @free_what_stopped_work_held()
   if @is_done() { return LoaderStep { action: :finish, wakes } }
 
-  takes_turns = is_quick and @turns.is_crowd(@member_count)
+  takes_turns = is_quick and @member_count >= smallest_crowd
   started = @schedule.start_load(@read_clock())
   @turns.set_loaders_turn(takes_turns and started is not none)
-  while @next_turn() is some(key) { wakes.push(key) }
+  for seat in @turns.start_all() { wakes.push(@member(seat).wake) }
   load = started
     else return LoaderStep { action: @go_idle(naps: takes_turns and @turns.is_busy()), wakes }
 

@@ -300,12 +300,13 @@ fn read_at_once(chunk: Size, edit items: List<Int>) { items.extend([chunk, -chun
 
 test "quick searches that take turns each get their chunks once, in any order of threads" {
   with Scan = coordinator(each(1, 4)) {
-    Scan.close_after(7)
+    Scan.close_after(12)
     simulate(only: [], () => cores.each(3, core => {
       if core > 0 { return run_loader(Scan, read_at_once) }
       sim.set_max_delay(0ms)
-      tasks.each_index(7, first => {
-        expect collect(span(first, 9), patience: forever).sorted() == span(first, 9).list()
+      tasks.each_index(12, index => {
+        chunks = span(index % 7, 9)
+        expect collect(chunks, patience: forever).sorted() == chunks.list()
       })
     }))
   }
@@ -317,7 +318,7 @@ test "quick searches that stall or give up in their turns hold the others up for
   gives_up = each(false, true)
   start = Clock.monotonic()
   tasks.cancel_when(
-    () => tasks.each_index(12, index => {
+    () => tasks.each_index(24, index => {
       var received = List<Size>()
       search(Scan, span(0, 30), patience: forever, (chunk, _) => {
         received.push(chunk)
