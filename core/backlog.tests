@@ -55,8 +55,13 @@ test "it chooses what a look at every chunk would" (seed: u32) {
   var backlog = Backlog.new(chunk_count, page_size: [1, 7, 64, 150, 8192][rng.below(5)])
   var plain = List.filled(chunk_count, List<Size>())
 
-  // These seats are spread over three planes.
-  seats: List<Size> = [0, 1, 2, 63, 64, 65, 127, 130]
+  // These seats are spread over three planes, or all in the first.
+  seats: List<Size> = if rng.chance(0.5) {
+    [0, 1, 2, 63, 64, 65, 127, 130]
+  } else {
+    [0, 1, 2, 3, 4, 31, 32, 63]
+  }
+
   for seat in seats { backlog.add_search(seat, BitSet.new()) }
 
   for _ in 0..40 {

@@ -24,7 +24,7 @@ pub type Page {
 pub fn Page.new() -> Page { Page {} }
 
 // Makes this page a copy of `before`, in which one more seat wants those of the `size` chunks from
-// `base` on whose bits are set in `wanted`.
+// `base` on whose bits are set in `wanted`. `halves` is only scratch space.
 pub fn Page.copy_adding(
   edit self,
   before: Page,
@@ -32,12 +32,14 @@ pub fn Page.copy_adding(
   wanted: [u64],
   base: Size,
   size: PageSize,
+  edit halves: List<u16?>,
 ) {
   @clear()
 
   // Each group may split in two, and so may the chunks that nobody wanted, which count as the last.
   unwanted = before.groups.size
-  var halves = List<u16?>.filled(2 * (unwanted + 1), none)
+  halves.clear()
+  halves.grow_by(2 * (unwanted + 1), none)
   var start = 0, index = 0
 
   while start < size {

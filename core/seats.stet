@@ -159,11 +159,23 @@ pub inline fn SeatTable.scores(
   scores
 }
 
+// Returns the highest score in a table whose rows' chunks are each wanted by all of its seats.
 pub simd fn SeatTable.highest_score(self, favored: [u64], wanted_by: Size?) -> Score {
   var highest = [u64(0); block_size]
-  for block in 0..@block_count() {
-    scores = @scores(block, favored, wanted_by)
-    for k in 0..block_size { highest[k] = max(highest[k], scores[k]) }
+  if @planes is [plane] and favored is [favored_seats, ..] and wanted_by is none {
+    // This is the usual case, and counting a row's seats is quicker than fetching `most`.
+    for block in 0..plane.size / block_size {
+      words = plane.chunk(block, block_size)
+      for k in 0..block_size {
+        score = (u64((words[k] & favored_seats).count_ones()) << 32) | u64(words[k].count_ones())
+        highest[k] = max(highest[k], score)
+      }
+    }
+  } else {
+    for block in 0..@block_count() {
+      scores = @scores(block, favored, wanted_by)
+      for k in 0..block_size { highest[k] = max(highest[k], scores[k]) }
+    }
   }
 
   var overall: Score = 0
