@@ -47,7 +47,7 @@ pub type Schedule {
 
 // While nobody is starving, spare buffers are filled until each search has `read_ahead` chunks.
 pub fn Schedule.new(chunk_count: Size, buffer_count: Size, read_ahead: Size = 0) -> Schedule {
-  tested claim result.protects_users()
+  claim result.protects_users()
 
   Schedule {
     backlog: Backlog.new(chunk_count),
@@ -131,11 +131,11 @@ pub fn Schedule.may_have_overdue(self, now: MonotonicTime) -> Bool { now > @firs
 // Chooses a chunk to read and reserves a buffer for it, or returns none if loaders have to wait.
 pub fn Schedule.start_load(edit self, now: MonotonicTime) -> Placement? {
   // No chunk is replaced while it's in use, and no two loads fill the same buffer.
-  tested claim if (old self).protects_users() and result is some(load) {
+  claim if (old self).protects_users() and result is some(load) {
     every status in old @statuses { not status.is_using(load.buffer) }
   }
 
-  tested claim if result is some(load) {
+  claim if result is some(load) {
     (old @buffers)[load.buffer].contents is not :loading
       and @buffers[load.buffer].contents is :loading
   }
@@ -161,7 +161,13 @@ pub fn Schedule.start_load(edit self, now: MonotonicTime) -> Placement? {
 pub fn Schedule.finish_load(edit self, index: Size) -> List<Size> {
   @buffers[index].contents = :ready
   fed = @wanters.end_waits_for(index)
-  for seat in fed { _ = @hand_over(index, seat) }
+  for seat in fed {
+    invariant if (old self).protects_users() { @protects_users() }
+    invariant index < @buffers.size and @buffers[index].contents is :ready
+
+    _ = @hand_over(index, seat)
+  }
+
   fed
 }
 
@@ -187,9 +193,10 @@ fn Schedule.plan(self, now: MonotonicTime) -> Plan? {
     result is some(plan) and plan.purpose is :overdue(seat) and @is_most_overdue(seat, now)
   }
 
-  tested claim if result is some(plan) { plan.buffer < @buffers.size and @is_idle(plan.buffer) }
+  claim if result is some(plan) { plan.buffer < @buffers.size and @is_idle(plan.buffer) }
 
   // Nobody goes first before their limit.
+  claim if result is some(plan) and plan.purpose is :overdue(seat) { @is_past_limit(seat, now) }
   tested claim if result is some(plan) and plan.purpose is :overdue(seat) {
     @is_most_overdue(seat, now)
   }
@@ -214,6 +221,7 @@ fn Schedule.chunk_for(self, purpose: Purpose) -> Size {
 
 // Returns the starving search whose limit passed first, or none if no limit has passed.
 fn Schedule.most_overdue(self, now: MonotonicTime) -> Size? {
+  claim if result is some(seat) { @is_past_limit(seat, now) }
   tested claim if result is some(seat) {
     @is_most_overdue(seat, now)
   } else {
@@ -224,6 +232,9 @@ fn Schedule.most_overdue(self, now: MonotonicTime) -> Size? {
 
   var overdue_seat: Size? = none, earliest = now
   for seat in @wanters.starving().iter() {
+    invariant earliest <= now
+    invariant if overdue_seat is some(found) { @is_past_limit(found, now) }
+
     if @statuses[seat] is :waiting(limit) and limit < earliest {
       overdue_seat = seat
       earliest = limit
@@ -245,8 +256,14 @@ fn Schedule.earliest_limit(self) -> MonotonicTime? {
 // Of the chunks that a search could have now, this is the one whose buffer is nearest to being
 // free.
 inline fn Schedule.ready_buffer_for(self, seat: Size) -> Size? {
+  claim if result is some(index) { index < @buffers.size and @buffers[index].contents is :ready }
+
   var lowest: Size? = none, lowest_rank = (Int.max_value(), 0)
   @wanters.each_wanted_by(seat, index => {
+    invariant if lowest is some(found) {
+      found < @buffers.size and @buffers[found].contents is :ready
+    }
+
     rank = (Int(@wanters.count(index)), Int(@buffers[index].chunk))
     if @buffers[index].contents is :ready and rank < lowest_rank {
       (lowest, lowest_rank) = (index, rank)
@@ -284,6 +301,8 @@ fn Schedule.evict(edit self, index: Size) -> BitSet {
 }
 
 inline fn Schedule.hand_over(edit self, index: Size, seat: Size) -> Placement {
+  require @statuses[seat] is not :using(_)
+
   held = Placement { chunk: @buffers[index].chunk, buffer: index }
   @wanters.remove(index, seat)
   @user_counts[index] += 1
@@ -318,8 +337,12 @@ spec fn Schedule.has_idle_buffer(self) -> Bool {
   any index in 0..@buffers.size { @is_idle(index) }
 }
 
+spec fn Schedule.is_past_limit(self, seat: Size, now: MonotonicTime) -> Bool {
+  seat < @statuses.size and @statuses[seat] is :waiting(limit) and now > limit
+}
+
 spec fn Schedule.is_overdue(self, seat: Size, now: MonotonicTime) -> Bool {
-  @statuses[seat] is :waiting(limit) and now > limit and @buffered_count(seat) == 0
+  @is_past_limit(seat, now) and @buffered_count(seat) == 0
 }
 
 spec fn Schedule.has_overdue(self, now: MonotonicTime) -> Bool {
@@ -327,8 +350,5 @@ spec fn Schedule.has_overdue(self, now: MonotonicTime) -> Bool {
 }
 
 spec fn Schedule.is_most_overdue(self, seat: Size, now: MonotonicTime) -> Bool {
-  seat < @statuses.size
-    and @is_overdue(seat, now)
-    and @statuses[seat] is :waiting(limit)
-    and not @has_overdue(limit)
+  @is_overdue(seat, now) and @statuses[seat] is :waiting(limit) and not @has_overdue(limit)
 }
