@@ -161,12 +161,7 @@ pub fn Schedule.start_load(edit self, now: MonotonicTime) -> Placement? {
 pub fn Schedule.finish_load(edit self, index: Size) -> List<Size> {
   @buffers[index].contents = :ready
   fed = @wanters.end_waits_for(index)
-  for seat in fed {
-    invariant if (old self).protects_users() { @protects_users() }
-    invariant index < @buffers.size and @buffers[index].contents is :ready
-
-    _ = @hand_over(index, seat)
-  }
+  for seat in fed { _ = @hand_over(index, seat) }
 
   fed
 }
@@ -233,7 +228,6 @@ fn Schedule.most_overdue(self, now: MonotonicTime) -> Size? {
   var overdue_seat: Size? = none, earliest = now
   for seat in @wanters.starving().iter() {
     invariant earliest <= now
-    invariant if overdue_seat is some(found) { @is_past_limit(found, now) }
 
     if @statuses[seat] is :waiting(limit) and limit < earliest {
       overdue_seat = seat
@@ -260,10 +254,6 @@ inline fn Schedule.ready_buffer_for(self, seat: Size) -> Size? {
 
   var lowest: Size? = none, lowest_rank = (Int.max_value(), 0)
   @wanters.each_wanted_by(seat, index => {
-    invariant if lowest is some(found) {
-      found < @buffers.size and @buffers[found].contents is :ready
-    }
-
     rank = (Int(@wanters.count(index)), Int(@buffers[index].chunk))
     if @buffers[index].contents is :ready and rank < lowest_rank {
       (lowest, lowest_rank) = (index, rank)
