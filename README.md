@@ -49,22 +49,28 @@ It ends with a line like `190 reads, where separate scans would make 1,000: 81.0
 `patience` trades reads against waiting. A fast search waits up to that long for slower ones to use the buffered chunks. After that it goes first, and may take a buffer whose chunk then has to be read again. `Options.read_ahead` is how many chunks to have ready for each busy search. NOTES.md has the exact rules.
 
 ## The demo
-`stet build demo/main.stet -o tmp/demo && tmp/demo` runs 36 asteroid searches on the slow archive in simulated_archive.stet, which your programs can import too. They start at different times. As separate scans they make 6,094 reads in 6.1 s, and cooperatively they find the same matches with about 1,000 reads in 1.2 s.
+`stet build demo/main.stet -o tmp/demo && tmp/demo` runs 36 asteroid searches on the slow archive in simulated_archive.stet, which your programs can import too. They start at different times. As separate scans they make 6,094 reads in 6.1 s, and cooperatively they find the same matches with about 1,000 reads in 1.1 s.
 
 ## What it costs
-Memory is the buffers, which searches read in place, and 13 to 25 bytes for each chunk in the catalog. Each 64 simultaneous searches after the first 64 add 9 to 17 bytes a chunk. bench/main.stet measured these times for 48 searches, on four cores with AVX-512:
+Memory is the buffers, which searches read in place, and an index of the wanted chunks. That takes 6 bytes for each run of chunks that the same searches want, and 14 for each different set of searches in a page of 8,192 chunks. So ranges cost next to nothing, and randomly scattered chunks cost 20 bytes each, plus room to grow. Each 64 simultaneous searches after the first 64 add 8 bytes to a set.
+
+These times are for 48 searches, on four cores with AVX-512. bench/night.stet measures the first, and bench/main.stet the rest.
 
 | Work | Time |
 |-|-|
-| Choosing a load and handing it out, for ranges in 1,000,000 chunks | 3 µs |
-| The same, if each search wants a random half of 64,000 chunks. This worst case grows with the catalog | 50 µs, or 175 µs without AVX-512 |
-| Delivering a chunk to a search, with all 50 threads competing | 4 to 5 µs |
+| A night's batch, which makes 2.4 million deliveries from 260,000 reads that take no time | 4 s, in 9 MB |
+| Choosing a load and handing it out, for ranges in 1,000,000 chunks | 2 µs |
+| The same, if each search wants a random half of 64,000 chunks. This worst case grows with the catalog | 10 µs, or 47 µs without AVX-512 |
+| Delivering a chunk to a search, with all 50 threads competing | 1.7 µs |
+
+Most of a delivery's time goes on waking threads, and on the lock. So when visits take only microseconds, searches take turns, and each uses several chunks every time that it's woken.
 
 ## What's proved
 These are proved of the scheduler in core/schedule.stet, for calls that return:
 - A load never goes into a buffer that a search is using or that another load is filling, and no search is given a buffer while it's being filled.
-- If a starving search is past its limit and a buffer is idle, a loader that asks gets a load, which is planned for the search whose limit passed first. No load is planned that way for a search that isn't past its limit. That the chunk is then one of that search's own is only tested.
+- A load is only planned to put one search first if that search is waiting, and is past its limit.
 
 ## What's only tested
-- Each search gets each of its chunks exactly once, the chosen chunk is the one that the most starving searches want, and searches that start together share one read of each chunk as long as no limit passes. A referee checks every decision in random histories, and the index of wanted chunks is compared with a look at every chunk.
-- All that coscan.stet does around the scheduler: the buffers' contents, waking threads, cancels, failed reads, panics and the report's counts. Those are tested with simulated tasks and threads, and a script runs 72 searches on real threads.
+- If a starving search is past its limit and a buffer is idle, a loader that asks gets a load, of one of the chunks of the search whose limit passed first. core/schedule.stet states most of this in four `tested` claims.
+- Each search gets each of its chunks exactly once, the chosen chunk is the one that the most starving searches want, and searches that start together share one read of each chunk as long as no limit passes. A referee checks every decision in random histories, the scheduler's decisions are compared with a plain one's, and the index of wanted chunks is compared with a look at every chunk.
+- All that coscan.stet does around the scheduler: the buffers' contents, waking threads and taking turns, cancels, failed reads, panics and the report's counts. Those are tested with simulated tasks and threads, and a script runs 72 searches on real threads.
