@@ -296,7 +296,7 @@ internal fn Coordinator.ask(edit self, seat: Size, is_quick: Bool) -> SearchStep
   }
 
   patience = @member(seat).patience
-  @schedule.wait(seat, @read_clock() + patience)
+  @schedule.ask(seat, @read_clock() + patience)
   @wait_or_finish(seat, takes_turns: is_quick and patience > longest_nap)
 }
 

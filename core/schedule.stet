@@ -41,14 +41,12 @@ pub type Schedule {
   // No waiting search has an earlier limit than this, so until then none has to be looked at.
   first_limit: MonotonicTime = MonotonicTime.distant_past(),
 }
-  claim every pub method {
-    if (old self).protects_users() { @protects_users() }
-  }
+  claim @wanters.buffer_count == @buffers.size
+  claim @protects_users()
+  claim @knows_who_waits()
 
 // While nobody is starving, spare buffers are filled until each search has `read_ahead` chunks.
 pub fn Schedule.new(chunk_count: Size, buffer_count: Size, read_ahead: Size = 0) -> Schedule {
-  claim result.protects_users()
-
   Schedule {
     backlog: Backlog.new(chunk_count),
     wanters: Wanters.new(buffer_count),
@@ -78,7 +76,7 @@ pub fn Schedule.join(edit self, chunks: BitSet, now: MonotonicTime) -> Size {
   @backlog.add_search(seat, chunks)
   for index, buffer in @buffers {
     if buffer.contents is not :empty and chunks.has(buffer.chunk) {
-      @wanters.add_all(index, @backlog.remove_chunk(buffer.chunk))
+      move_wanters(Placement { chunk: buffer.chunk, buffer: index }, edit @backlog, edit @wanters)
     }
   }
 
@@ -91,14 +89,20 @@ pub fn Schedule.ask(edit self, seat: Size, limit: MonotonicTime) {
   if @take_ready(seat) is none { @wait(seat, limit) }
 }
 
-// This is the first half of `ask`, which needs no clock. If it returns none, call `wait` next.
+// This is the first half of `ask`, which needs no clock. If it returns none, call `ask` next.
 pub fn Schedule.take_ready(edit self, seat: Size) -> Placement? {
+  require @statuses[seat] is not :waiting(_)
+
   @stop_using(seat)
-  @hand_over(try @ready_buffer_for(seat), seat)
+  index = try @ready_buffer_for(seat)
+  held = Placement { chunk: @buffers[index].chunk, buffer: index }
+  hand_over(held, seat, edit @statuses, edit @user_counts, edit @wanters)
+  held
 }
 
-pub fn Schedule.wait(edit self, seat: Size, limit: MonotonicTime) {
-  @stop_using(seat)
+fn Schedule.wait(edit self, seat: Size, limit: MonotonicTime) {
+  proved require seat < @statuses.size and @statuses[seat] is not :waiting(_) | :using(_)
+
   if not @backlog.seats.has(seat) and @buffered_count(seat) == 0 {
     @statuses[seat] = :finished
     return
@@ -131,7 +135,7 @@ pub fn Schedule.may_have_overdue(self, now: MonotonicTime) -> Bool { now > @firs
 // Chooses a chunk to read and reserves a buffer for it, or returns none if loaders have to wait.
 pub fn Schedule.start_load(edit self, now: MonotonicTime) -> Placement? {
   // No chunk is replaced while it's in use, and no two loads fill the same buffer.
-  claim if (old self).protects_users() and result is some(load) {
+  claim if result is some(load) {
     every status in old @statuses { not status.is_using(load.buffer) }
   }
 
@@ -141,9 +145,7 @@ pub fn Schedule.start_load(edit self, now: MonotonicTime) -> Placement? {
   }
 
   // An overdue search isn't left waiting while a buffer is idle.
-  tested claim if (old self).has_overdue(now) and (old self).has_idle_buffer() {
-    result is not none
-  }
+  claim if (old self).has_overdue(now) and (old self).has_idle_buffer() { result is not none }
 
   if @may_have_overdue(now) { @first_limit = @earliest_limit() else now }
   Plan { buffer: index, purpose } = try @plan(now)
@@ -152,49 +154,62 @@ pub fn Schedule.start_load(edit self, now: MonotonicTime) -> Placement? {
 
   @loads_started += 1
   @buffers[index] = Buffer { contents: :loading, chunk, load_number: @loads_started }
-  @wanters.add_all(index, @backlog.remove_chunk(chunk))
-  Placement { chunk, buffer: index }
+  load = Placement { chunk, buffer: index }
+  move_wanters(load, edit @backlog, edit @wanters)
+  load
 }
 
 // Records that a chunk has been read, and returns the seats that were waiting and now have it.
 // They get it at once, so that it can't be replaced before their threads have woken.
 pub fn Schedule.finish_load(edit self, index: Size) -> List<Size> {
+  require @buffers[index].contents is :loading
+
   @buffers[index].contents = :ready
   fed = @wanters.end_waits_for(index)
-  for seat in fed { _ = @hand_over(index, seat) }
+  held = Placement { chunk: @buffers[index].chunk, buffer: index }
+  for done, seat in fed {
+    invariant @protects_users() and @has_first_limit() and @wanters.buffer_count == @buffers.size
+    invariant every other: Size {
+      @is_waiting(other)
+        == (@wanters.is_waiting(other) or (fed.has(other) and not fed[..done].has(other)))
+    }
+
+    invariant every other in fed { not @wanters.is_waiting(other) }
+
+    hand_over(held, seat, edit @statuses, edit @user_counts, edit @wanters)
+  }
 
   fed
 }
 
 // Gives up on a load, so that its chunk can be chosen again.
-pub fn Schedule.abandon_load(edit self, index: Size) { _ = @evict(index) }
+pub fn Schedule.abandon_load(edit self, index: Size) {
+  require @buffers[index].contents is :loading
+
+  _ = @evict(index)
+}
 
 // Records that a chunk can't be read, and returns the seats that needed it. They get no more
 // chunks.
 pub fn Schedule.fail_load(edit self, index: Size) -> List<Size> {
-  failed = @evict(index).list()
-  for seat in failed {
-    @drop_needs(seat)
-    if @statuses[seat] is :waiting(_) { @statuses[seat] = :finished }
-  }
+  require @buffers[index].contents is :loading
 
+  failed = @evict(index).list()
+  for seat in failed { @drop_needs(seat) }
   failed
 }
 
 // Dropping a chunk that a search needs costs a second read, so only an overdue search may do that.
 fn Schedule.plan(self, now: MonotonicTime) -> Plan? {
   // An overdue search always gets the next idle buffer, unless another's limit passed earlier.
-  tested claim if @has_overdue(now) and @has_idle_buffer() {
+  claim if @has_overdue(now) and @has_idle_buffer() {
     result is some(plan) and plan.purpose is :overdue(seat) and @is_most_overdue(seat, now)
   }
 
   claim if result is some(plan) { plan.buffer < @buffers.size and @is_idle(plan.buffer) }
 
   // Nobody goes first before their limit.
-  claim if result is some(plan) and plan.purpose is :overdue(seat) { @is_past_limit(seat, now) }
-  tested claim if result is some(plan) and plan.purpose is :overdue(seat) {
-    @is_most_overdue(seat, now)
-  }
+  claim if result is some(plan) and plan.purpose is :overdue(seat) { @is_most_overdue(seat, now) }
 
   buffer = try @cheapest_buffer()
   if @most_overdue(now) is some(seat) { return Plan { buffer, purpose: :overdue(seat) } }
@@ -216,18 +231,19 @@ fn Schedule.chunk_for(self, purpose: Purpose) -> Size {
 
 // Returns the starving search whose limit passed first, or none if no limit has passed.
 fn Schedule.most_overdue(self, now: MonotonicTime) -> Size? {
-  claim if result is some(seat) { @is_past_limit(seat, now) }
-  tested claim if result is some(seat) {
-    @is_most_overdue(seat, now)
-  } else {
-    not @has_overdue(now)
-  }
+  claim if result is some(seat) { @is_most_overdue(seat, now) } else { not @has_overdue(now) }
 
   if not @may_have_overdue(now) { return none }
 
   var overdue_seat: Size? = none, earliest = now
   for seat in @wanters.starving().iter() {
-    invariant earliest <= now
+    invariant if overdue_seat is some(found) {
+      @is_overdue(found, now) and @statuses[found] == :waiting(earliest)
+    } else {
+      earliest == now
+    }
+
+    invariant every other: Size { _rest.has(other) or not @is_overdue(other, earliest) }
 
     if @statuses[seat] is :waiting(limit) and limit < earliest {
       overdue_seat = seat
@@ -239,6 +255,10 @@ fn Schedule.most_overdue(self, now: MonotonicTime) -> Size? {
 }
 
 fn Schedule.earliest_limit(self) -> MonotonicTime? {
+  claim every status in @statuses {
+    if status is :waiting(limit) { result is some(earliest) and earliest <= limit }
+  }
+
   var earliest: MonotonicTime? = none
   for status in @statuses {
     if status is :waiting(limit) { earliest = min(limit, earliest else limit) }
@@ -265,6 +285,12 @@ inline fn Schedule.ready_buffer_for(self, seat: Size) -> Size? {
 
 // Of the buffers that nobody is using or filling, this is the one that would be missed least.
 inline fn Schedule.cheapest_buffer(self) -> Size? {
+  claim if result is some(index) {
+    index < @buffers.size and @is_idle(index)
+  } else {
+    not @has_idle_buffer()
+  }
+
   var lowest: Size? = none, lowest_rank = (0, 0, 0)
   for index, buffer in @buffers {
     if not @is_idle(index) { continue }
@@ -280,29 +306,53 @@ fn Schedule.is_idle(self, index: Size) -> Bool {
   @user_counts[index] == 0 and @buffers[index].contents is not :loading
 }
 
-fn Schedule.reclaim(edit self, index: Size) { @wanters.fall_behind(@evict(index)) }
+// Moves the searches that want a buffer's chunk out of the backlog, and on to that buffer.
+fn move_wanters(load: Placement, edit backlog: Backlog, edit wanters: Wanters) {
+  proved require load.buffer < wanters.buffer_count
+  claim wanters.buffer_count == old wanters.buffer_count and wanters.has_same_waiting(old wanters)
+
+  wanters.add_all(load.buffer, backlog.remove_chunk(load.chunk))
+}
+
+fn Schedule.reclaim(edit self, index: Size) {
+  proved require index < @buffers.size
+  claim @buffers.size == old @buffers.size
+    and @user_counts == old @user_counts
+    and @statuses == old @statuses
+
+  @wanters.fall_behind(@evict(index))
+}
 
 // Stops offering a buffer's chunk, and returns the seats that still need it, for which it goes back
 // in the backlog. Any searches that are using the buffer keep it until they're done.
 fn Schedule.evict(edit self, index: Size) -> BitSet {
+  proved require index < @buffers.size
+
   seats = @wanters.remove_all(index)
   @backlog.set_wanters(replace(edit @buffers[index], Buffer {}).chunk, seats)
   seats
 }
 
-inline fn Schedule.hand_over(edit self, index: Size, seat: Size) -> Placement {
-  require @statuses[seat] is not :using(_)
+// A schedule's claims don't hold partway through a change, so this is given just the fields.
+inline fn hand_over(
+  held: Placement,
+  seat: Size,
+  edit statuses: List<Status>,
+  edit user_counts: List<u32>,
+  edit wanters: Wanters,
+) {
+  require statuses[seat] is not :using(_)
+  proved require held.buffer < wanters.buffer_count
 
-  held = Placement { chunk: @buffers[index].chunk, buffer: index }
-  @wanters.remove(index, seat)
-  @user_counts[index] += 1
-  @statuses[seat] = :using(held)
-  held
+  wanters.remove(held.buffer, seat)
+  user_counts[held.buffer] += 1
+  statuses[seat] = :using(held)
 }
 
 fn Schedule.drop_needs(edit self, seat: Size) {
   @backlog.remove_search(seat)
   @wanters.clear(seat)
+  if @statuses[seat] is :waiting(_) { @statuses[seat] = :finished }
 }
 
 inline fn Schedule.stop_using(edit self, seat: Size) {
@@ -313,8 +363,23 @@ inline fn Schedule.stop_using(edit self, seat: Size) {
 
 // The claims above are written in these terms.
 
+// The bits that say who's waiting are right, and so is `first_limit`.
+spec fn Schedule.knows_who_waits(self) -> Bool {
+  @has_first_limit() and every seat: Size { @wanters.is_waiting(seat) == @is_waiting(seat) }
+}
+
+spec fn Schedule.is_waiting(self, seat: Size) -> Bool {
+  seat < @statuses.size and @statuses[seat] is :waiting(_)
+}
+
+spec fn Schedule.has_first_limit(self) -> Bool {
+  every status in @statuses {
+    if status is :waiting(limit) { @first_limit <= limit }
+  }
+}
+
 // Each buffer's count of users is right, and a buffer that's being filled has none.
-pub spec fn Schedule.protects_users(self) -> Bool {
+spec fn Schedule.protects_users(self) -> Bool {
   @user_counts.size == @buffers.size and every index, buffer in @buffers {
     @user_counts[index] == @statuses.count(status => status.is_using(index))
       and (buffer.contents is not :loading or @user_counts[index] == 0)
@@ -332,7 +397,7 @@ spec fn Schedule.is_past_limit(self, seat: Size, now: MonotonicTime) -> Bool {
 }
 
 spec fn Schedule.is_overdue(self, seat: Size, now: MonotonicTime) -> Bool {
-  @is_past_limit(seat, now) and @buffered_count(seat) == 0
+  @is_past_limit(seat, now) and not @wanters.wants_any(seat)
 }
 
 spec fn Schedule.has_overdue(self, now: MonotonicTime) -> Bool {

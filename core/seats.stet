@@ -14,6 +14,9 @@ pub fn plane_of(seat: Size) -> Size { seat / seats_per_plane }
 
 pub fn bit_of(seat: Size) -> u64 { u64(1) << (seat % seats_per_plane) }
 
+// Whether a seat is in a word, if that's the word for the seat's plane.
+internal spec fn has_seat(word: u64, seat: Int) -> Bool { has_bit(word, seat % seats_per_plane) }
+
 // The high half counts the favored searches that want a chunk, and the low half counts all that do.
 pub type Score = u64
 
