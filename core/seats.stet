@@ -3,94 +3,137 @@
 // Each search has a *seat*, which is a small number. A set of seats is a word for each *plane* of
 // 64 seats, so a whole set is usually tested or counted in one instruction.
 
+part proofs/seats
+
 import bitset { BitSet }
 
-pub const seats_per_plane = 64
+internal const seats_per_plane = 64
 
 // This many rows are scored side by side.
-pub const block_size = 16
+internal const block_size = 16
 
-pub fn plane_of(seat: Size) -> Size { seat / seats_per_plane }
+internal fn plane_of(seat: Size) -> Size { seat / seats_per_plane }
 
-pub fn bit_of(seat: Size) -> u64 { u64(1) << (seat % seats_per_plane) }
+internal fn bit_of(seat: Size) -> u64 { u64(1) << (seat % seats_per_plane) }
 
-// Whether a seat is in a word, if that's the word for the seat's plane.
-internal spec fn has_seat(word: u64, seat: Int) -> Bool { has_bit(word, seat % seats_per_plane) }
+internal inline fn words_of(seats: BitSet) -> [u64] {
+  claim every seat: Size { is_in(seat, result) == seats.has(seat) }
+
+  seats.key()
+}
 
 // The high half counts the favored searches that want a chunk, and the low half counts all that do.
-pub type Score = u64
+internal type Score = u64
 
 // A chunk that any favored search wants scores more than this.
-pub const unfavored: Score = 1 << 32
+internal const unfavored: Score = 1 << 32
 
 // Each row describes some chunks: the seats that want any of them, and the most seats that want any
 // single one. The lists are padded with empty rows to a whole number of blocks.
-pub type SeatTable {
-  pub readonly size: Size = 0,
+internal type SeatTable {
+  internal readonly size: Size = 0,
   most: List<u32> = [],
   planes: List<List<u64>> = [],  // A plane is added when a seat first needs it.
 }
+  claim @most.size % block_size == 0 and @size <= @most.size < @size + block_size
+  claim every plane in @planes { plane.size == @most.size }
+  claim every row in @size..@most.size {
+    @most[row] == 0 and every plane in @planes { plane[row] == 0 }
+  }
 
-pub fn SeatTable.new(size: Size = 0) -> SeatTable {
+internal fn SeatTable.new(size: Size = 0) -> SeatTable {
+  claim result.size == size and every row: Size { result.is_blank(row) }
+
   SeatTable { size, most: List.filled(size.round_up(block_size), 0) }
 }
 
-pub fn SeatTable.block_count(self) -> Size { @most.size / block_size }
+internal fn SeatTable.block_count(self) -> Size { @most.size / block_size }
 
-pub fn SeatTable.has(self, row: Size, seat: Size) -> Bool {
+internal fn SeatTable.has(self, row: Size, seat: Size) -> Bool {
+  claim result == @holds(row, seat)
+
   @planes.get(plane_of(seat)) is some(plane) and (plane[row] & bit_of(seat)) != 0
 }
 
-pub fn SeatTable.seats(self, row: Size) -> BitSet {
+internal fn SeatTable.seats(self, row: Size) -> BitSet {
+  claim every seat: Size { result.has(seat) == @holds(row, seat) }
+
   BitSet.of_words(@planes.map(plane => plane[row]))
 }
 
 // Returns the seats that are in any row.
-pub simd fn SeatTable.all_seats(self) -> BitSet {
+internal simd fn SeatTable.all_seats(self) -> BitSet {
+  claim every seat: Size { result.has(seat) == @holds_in(0, @size, seat) }
+
   BitSet.of_words(@planes.map(plane => union_of(plane)))
 }
 
 inline fn union_of(words: [u64]) -> u64 {
+  claim every k in 0..64 {
+    has_bit(result, k) == any index in 0..words.size { has_bit(words[index], k) }
+  }
+
   var union: u64 = 0
   for word in words { union |= word }
   union
 }
 
 // Returns the first row that has just these seats.
-pub fn SeatTable.find(self, seats: BitSet) -> Size? {
-  words = seats.key()
+internal fn SeatTable.find(self, seats: BitSet) -> Size? {
+  claim if result is some(row) {
+    row < @size and every seat: Size { @holds(row, seat) == seats.has(seat) }
+  }
+
+  words = words_of(seats)
   if words.size > @planes.size { return none }
-  count = seats.count()
   first_plane = try @planes.first()
   first_word = words.first() else 0
   for row, word in first_plane[..@size] {
-    if word != first_word or @most[row] != count { continue }
-    if every index in 1..words.size { @planes[index][row] == words[index] } { return row }
+    if word != first_word { continue }
+    if every index in 1..@planes.size { @planes[index][row] == (words.get(index) else 0) } {
+      return row
+    }
   }
 
   none
 }
 
 // Adds a row with no seats, and returns its number.
-pub fn SeatTable.push_empty(edit self) -> Size {
+internal fn SeatTable.push_empty(edit self) -> Size {
+  claim result == old @size and @size == result + 1 and @is_blank(result)
+  claim every row: Size { @is_like(row, old self, row) }
+
   if @size == @most.size {
     @most.grow_by(block_size, 0)
     for edit plane in @planes { plane.grow_by(block_size, 0) }
   }
 
   @size += 1
+  prove every row: Size {
+    every plane: Size { @word(row, plane) == (old self).word(row, plane) }
+  }
+
+  proof same_rows_count_the_same(self, old self)
   @size - 1
 }
 
 // Removes every row, but keeps the memory.
-pub fn SeatTable.clear(edit self) {
+internal fn SeatTable.clear(edit self) {
+  claim @size == 0
+
   @size = 0
   @most.clear()
   for edit plane in @planes { plane.clear() }
 }
 
 // Removes a row, and moves the last one into its place.
-pub fn SeatTable.swap_remove(edit self, row: Size) {
+internal fn SeatTable.swap_remove(edit self, row: Size) {
+  require row < @size
+  claim @size == old @size - 1
+  claim every other in 0..@size {
+    @is_like(other, old self, if other == row { @size } else { other })
+  }
+
   @size -= 1
   padded_size = @size.round_up(block_size)
   @most[row] = @most[@size]
@@ -101,40 +144,126 @@ pub fn SeatTable.swap_remove(edit self, row: Size) {
     plane[@size] = 0
     plane.truncate(padded_size)
   }
+
+  prove every other in 0..@size {
+    every plane: Size {
+      @word(other, plane) == (old self).word(if other == row { @size } else { other }, plane)
+    }
+  }
+
+  proof same_rows_count_the_same(self, old self)
+  proof same_row_counts_the_same(self, row, old self, @size)
 }
 
 // Has these seats want all of a row's chunks, and no other seats want any.
-pub fn SeatTable.set(edit self, row: Size, seats: BitSet) {
-  words = seats.key()
+internal fn SeatTable.set(edit self, row: Size, seats: BitSet) {
+  require row < @size
+  claim @is_same_except(row, old self)
+  claim every seat: Size { @holds(row, seat) == seats.has(seat) }
+  claim @is_exact(row)
+
+  words = words_of(seats)
   @grow_planes(words.size)
   for index in 0..@planes.size { @planes[index][row] = words.get(index) else 0 }
-  @most[row] = u32(seats.count())
+  @most[row] = u32(count_seats(words))
+  prove every other: Size {
+    every plane: Size {
+      @word(other, plane)
+        == if other == row { word_of(words, plane) } else { (old self).word(other, plane) }
+    }
+  }
+
+  proof same_seats_count_the_same(@words(row), words)
+  proof same_rows_count_the_same(self, old self)
+}
+
+fn count_seats(words: [u64]) -> Int {
+  claim result == seat_count(words)
+
+  var count = 0
+  for plane, word in words {
+    invariant count == shared_below(words, words, plane)
+
+    count += word.count_ones()
+  }
+
+  count
 }
 
 // Has one more seat want all of a row's chunks.
-pub fn SeatTable.add(edit self, row: Size, seat: Size) {
+internal fn SeatTable.add(edit self, row: Size, seat: Size) {
+  require row < @size
+  claim @is_same_except(row, old self)
+  claim every other: Size {
+    @holds(row, other) == ((old self).holds(row, other) or other == seat)
+  }
+
+  claim if (old self).is_exact(row) and not (old self).holds(row, seat) { @is_exact(row) } by {
+    one_more_is_exact(self, old self, row, seat)
+  }
+
   @grow_planes(plane_of(seat) + 1)
   @planes[plane_of(seat)][row] |= bit_of(seat)
   @most[row] += 1
+  proof same_rows_count_the_same(self, old self)
 }
 
 // Adds what some of another table's rows describe to one of this table's.
-pub simd fn SeatTable.merge(edit self, row: Size, other: SeatTable, first: Size, end: Size) {
+internal simd fn SeatTable.merge(edit self, row: Size, other: SeatTable, first: Size, end: Size) {
+  require row < @size
+  claim @is_same_except(row, old self)
+  claim every seat: Size {
+    @holds(row, seat) == ((old self).holds(row, seat) or other.holds_in(first, end, seat))
+  }
+
+  claim every part in first..end { other.most_in(part) <= @most_in(row) }
+  claim @most_in(row) == (old self).most_in(row)
+    or any part in first..end { other.most_in(part) == @most_in(row) }
+  claim @most_in(row) >= (old self).most_in(row)
+
   @grow_planes(other.planes.size)
-  for index, plane in other.planes { @planes[index][row] |= union_of(plane[first..end]) }
+  spec before = self
+  for index, plane in other.planes {
+    invariant every any_row: Size {
+      every at: Size {
+        (any_row == row and at < index) or @word(any_row, at) == before.word(any_row, at)
+      }
+    }
+
+    invariant every seat: Size {
+      if seat / seats_per_plane < index {
+        @holds(row, seat) == (before.holds(row, seat) or other.holds_in(first, end, seat))
+      }
+    }
+
+    union = union_of(plane[first..end])
+    prove every seat: Size {
+      if seat / seats_per_plane == index {
+        has_seat(union, seat) == other.holds_in(first, end, seat)
+      }
+    }
+
+    @planes[index][row] |= union
+  }
 
   var most = @most[row]
   for count in other.most[first..end] { most = max(most, count) }
   @most[row] = most
+  proof same_rows_count_the_same(self, old self)
 }
 
 fn SeatTable.grow_planes(edit self, count: Size) {
+  claim @planes.size >= count and @size == old @size and @most == old @most
+  claim every row: Size {
+    every plane: Size { @word(row, plane) == (old self).word(row, plane) }
+  }
+
   while @planes.size < count { @planes.push(List.filled(@most.size, 0)) }
 }
 
 // For each row in a block, returns a score that none of its chunks exceeds. That's exact if the
 // same seats want them all. If `wanted_by` is a seat, a row without it scores 0.
-pub inline fn SeatTable.scores(
+internal inline fn SeatTable.scores(
   self,
   block: Size,
   favored: [u64],
@@ -163,7 +292,7 @@ pub inline fn SeatTable.scores(
 }
 
 // Returns the highest score in a table whose rows' chunks are each wanted by all of its seats.
-pub simd fn SeatTable.highest_score(self, favored: [u64], wanted_by: Size?) -> Score {
+internal simd fn SeatTable.highest_score(self, favored: [u64], wanted_by: Size?) -> Score {
   var highest = [u64(0); block_size]
   if @planes is [plane] and favored is [favored_seats, ..] and wanted_by is none {
     // This is the usual case, and counting a row's seats is quicker than fetching `most`.
@@ -187,7 +316,7 @@ pub simd fn SeatTable.highest_score(self, favored: [u64], wanted_by: Size?) -> S
 }
 
 // Returns the first row, from `first` on, that scores at least `lowest`, along with its score.
-pub simd fn SeatTable.find_scoring(
+internal simd fn SeatTable.find_scoring(
   self,
   first: Size,
   lowest: Score,
@@ -208,4 +337,89 @@ pub simd fn SeatTable.find_scoring(
   }
 
   none
+}
+
+// The claims above are written in these terms.
+
+// Whether a seat is in a word, if that's the word for the seat's plane.
+internal spec fn has_seat(word: u64, seat: Int) -> Bool { has_bit(word, seat % seats_per_plane) }
+
+// Whether a seat is in a set, which has a word for each plane.
+internal spec fn is_in(seat: Int, words: [u64]) -> Bool {
+  seat >= 0 and has_seat(word_of(words, seat / seats_per_plane), seat)
+}
+
+spec fn word_of(words: [u64], plane: Int) -> u64 {
+  if 0 <= plane < words.size { words[plane] } else { 0 }
+}
+
+internal spec fn seat_count(words: [u64]) -> Int { shared_count(words, words) }
+
+// Counts the seats that are in both sets.
+internal spec fn shared_count(a: [u64], b: [u64]) -> Int { shared_below(a, b, a.size) }
+
+spec fn shared_below(a: [u64], b: [u64], plane_count: Int) -> Int {
+  claim result >= 0
+
+  if plane_count <= 0 { return 0 }
+  last = plane_count - 1
+  shared_below(a, b, last) + (word_of(a, last) & word_of(b, last)).count_ones()
+}
+
+internal spec fn SeatTable.holds(self, row: Int, seat: Int) -> Bool {
+  opaque
+
+  claim if result { 0 <= row < @size and seat >= 0 }
+
+  seat >= 0 and has_seat(@word(row, seat / seats_per_plane), seat)
+}
+
+internal spec fn SeatTable.holds_in(self, first: Int, end: Int, seat: Int) -> Bool {
+  any row in first..end { @holds(row, seat) }
+}
+
+internal spec fn SeatTable.most_in(self, row: Int) -> Int {
+  if 0 <= row < @most.size { @most[row] } else { 0 }
+}
+
+internal spec fn SeatTable.words(self, row: Int) -> [u64] {
+  opaque
+
+  claim result.size == @planes.size
+  claim every seat: Size { is_in(seat, result) == @holds(row, seat) }
+  claim every plane: Size { word_of(result, plane) == @word(row, plane) }
+
+  range_list(0, @planes.size).map(plane => @word(row, plane))
+}
+
+spec fn SeatTable.word(self, row: Int, plane: Int) -> u64 {
+  if 0 <= plane < @planes.size and 0 <= row < @planes[plane].size { @planes[plane][row] } else { 0 }
+}
+
+internal spec fn SeatTable.count_in(self, row: Int) -> Int {
+  opaque
+
+  claim result >= 0
+  claim (result > 0) == any seat: Size { @holds(row, seat) } by {
+    count_up_to(@words(row), @words(row), 1 << 54)
+  }
+
+  seat_count(@words(row))
+}
+
+// The same seats want all of this row's chunks.
+internal spec fn SeatTable.is_exact(self, row: Int) -> Bool { @most_in(row) == @count_in(row) }
+
+internal spec fn SeatTable.is_blank(self, row: Int) -> Bool {
+  @most_in(row) == 0 and every seat: Size { not @holds(row, seat) }
+}
+
+internal spec fn SeatTable.is_like(self, row: Int, other: SeatTable, other_row: Int) -> Bool {
+  @most_in(row) == other.most_in(other_row)
+    and @count_in(row) == other.count_in(other_row)
+    and every seat: Size { @holds(row, seat) == other.holds(other_row, seat) }
+}
+
+internal spec fn SeatTable.is_same_except(self, changed: Int, before: SeatTable) -> Bool {
+  @size == before.size and every row: Size { row == changed or @is_like(row, before, row) }
 }
