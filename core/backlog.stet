@@ -6,11 +6,13 @@
 // relevant those chunks can be, whichever searches are starving at the moment, so nothing has to be
 // updated when a search starves or is fed.
 
-import bitset { BitSet }
-import ./page { Page, PageSize }
-import ./seats { Score, SeatTable, block_size, unfavored }
+part proofs/backlog
 
-pub type Backlog {
+import bitset { BitSet }
+import ./page { Page, PageSize, groups_are_wanted }
+import ./seats { Score, SeatTable, block_size, unfavored, words_of, is_in }
+
+internal type Backlog {
   page_size: PageSize,
   pages: List<Page>,
 
@@ -24,93 +26,224 @@ pub type Backlog {
   scratch: List<u16?> = [],
 
   // The seats that want any chunk.
-  pub readonly seats: BitSet = BitSet.new(),
+  internal readonly seats: BitSet = BitSet.new(),
 }
+  claim @pages.size * @page_size <= 1 << 56
+  claim every page in @pages { is_sound(page, @page_size) }
+  claim is_tree(@levels) and summarizes_pages(@levels[0], @pages)
+  claim every seat: Size { @seats.has(seat) == @wants_any(seat) }
 
 type Candidate { page: Int, score: Score }
 
 // Smaller pages are quicker to change, but split more groups, and so leave more to compare.
-pub fn Backlog.new(chunk_count: Size, page_size: PageSize = 8192) -> Backlog {
+internal fn Backlog.new(chunk_count: Size, page_size: PageSize = 8192) -> Backlog {
+  require chunk_count.ceil_div(page_size) * page_size <= 1 << 56  // Each page's chunks are Sizes.
+  claim every seat: Size { not result.seats.has(seat) }
+
   page_count = chunk_count.ceil_div(page_size)
   var levels: List<SeatTable> = [SeatTable.new(page_count)], size = page_count
   while size > block_size {
+    invariant levels.size > 0
+      and levels[0].size == page_count
+      and levels[levels.size - 1].size == size
+    invariant every level in 1..levels.size {
+      levels[level].size == levels[level - 1].size.ceil_div(block_size)
+    }
+
+    invariant every level in levels {
+      every row: Size { level.is_blank(row) }
+    }
+
     size = size.ceil_div(block_size)
     levels.push(SeatTable.new(size))
   }
 
+  proof blank_levels_are_a_tree(levels)
   Backlog { page_size, pages: List.filled(page_count, Page.new()), levels }
 }
 
 // Records the chunks that a new search wants. Its seat mustn't want any yet.
-pub fn Backlog.add_search(edit self, seat: Size, chunks: BitSet) {
-  var from = 0
+internal fn Backlog.add_search(edit self, seat: Size, chunks: BitSet) {
+  proved require not @seats.has(seat)
+  claim every other: Size {
+    every chunk: Size {
+      @wants(other, chunk)
+        == if other == seat { chunks.has(chunk) } else { (old self).wants(other, chunk) }
+    }
+  }
 
-  while chunks.first_from(from) is some(chunk) {
-    page = chunk / @page_size
-    @spare.copy_adding(
-      @pages[page],
-      seat,
-      chunks.key(),
-      page * @page_size,
-      @page_size,
-      edit @scratch,
-    )
-    swap(edit @spare, edit @pages[page])
-    @summarize(page)
-    @seats.add(seat)
+  var from = 0
+  spec var pages_done = 0
+
+  while chunks.first_from(from) is some(first) {
+    invariant from == pages_done * @page_size and pages_done >= 0
+    invariant every other: Size {
+      every chunk: Size {
+        @wants(other, chunk)
+          == if other == seat {
+            chunk < from and chunks.has(chunk)
+          } else {
+            (old self).wants(other, chunk)
+          }
+      }
+    }
+
+    page = first / @page_size
+    prove from <= page * @page_size
+    @add_to_page(page, seat, words_of(chunks))
     from = (page + 1) * @page_size
+    spec pages_done = page + 1
+    prove every chunk: Size {
+      (chunk / @page_size == page) == (page * @page_size <= chunk < from)
+    }
+  }
+}
+
+fn Backlog.add_to_page(edit self, page: Size, seat: Size, chunks: [u64]) {
+  require page < @pages.size
+  proved require every chunk: Size {
+    if chunk / @page_size == page { not @wants(seat, chunk) }
+  }
+
+  proved require any chunk: Size { chunk / @page_size == page and is_in(chunk, chunks) }
+  claim every other: Size {
+    every chunk: Size {
+      @wants(other, chunk)
+        == ((old self).wants(other, chunk)
+          or (other == seat and chunk / @page_size == page and is_in(chunk, chunks)))
+    }
+  }
+
+  proof offsets_name_chunks(self, page)
+  proof groups_are_wanted(@pages[page])
+  @spare.copy_adding(@pages[page], seat, chunks, page * @page_size, @page_size, edit @scratch)
+  swap(edit @spare, edit @pages[page])
+  summarize(edit @levels, @pages, page, proof_only(old @pages))
+  @seats.add(seat)
+  prove every other: Size {
+    every chunk: Size {
+      @wants(other, chunk)
+        == ((old self).wants(other, chunk)
+          or (other == seat and chunk / @page_size == page and is_in(chunk, chunks)))
+    }
   }
 }
 
 // Forgets all that a search still wants.
-pub fn Backlog.remove_search(edit self, seat: Size) {
+internal fn Backlog.remove_search(edit self, seat: Size) {
+  claim every other: Size {
+    every chunk: Size {
+      @wants(other, chunk) == ((old self).wants(other, chunk) and other != seat)
+    }
+  }
+
   if not @seats.remove(seat) { return }
   for page in 0..@pages.size {
+    invariant @pages.size == old @pages.size and every each in @pages { is_sound(each, @page_size) }
+    invariant is_tree(@levels) and summarizes_pages(@levels[0], @pages)
+    invariant every at in 0..@pages.size {
+      every other: Size {
+        every chunk: Size {
+          @pages[at].wants(other, chunk)
+            == ((old @pages)[at].wants(other, chunk) and (other != seat or at >= page))
+        }
+      }
+    }
+
     if not @levels[0].has(page, seat) { continue }
+    spec before = @pages
     @spare.copy_removing(@pages[page], seat)
     swap(edit @spare, edit @pages[page])
     if @pages[page].groups.size == 0 { @pages[page] = Page.new() }
-    @summarize(page)
+    summarize(edit @levels, @pages, page, proof_only(before))
+  }
+
+  prove every other: Size {
+    every chunk: Size {
+      @wants(other, chunk) == ((old self).wants(other, chunk) and other != seat)
+    }
   }
 }
 
 // Takes a chunk out of the backlog, and returns the seats that wanted it.
-pub fn Backlog.remove_chunk(edit self, chunk: Size) -> BitSet {
+internal fn Backlog.remove_chunk(edit self, chunk: Size) -> BitSet {
+  claim every seat: Size { result.has(seat) == (old self).wants(seat, chunk) }
+  claim every seat: Size {
+    every other: Size {
+      @wants(seat, other) == ((old self).wants(seat, other) and other != chunk)
+    }
+  }
+
   page = chunk / @page_size
   group = @pages[page].group_of(chunk % @page_size) else return BitSet.new()
   wanters = @pages[page].groups.seats(group)
+  proof top_level_has_wanters(@levels, @pages, @page_size)
   if @pages[page].remove_chunk(chunk % @page_size) {
-    @summarize(page)
+    summarize(edit @levels, @pages, page, proof_only(old @pages))
     @seats = @levels[@levels.size - 1].all_seats()
   }
 
+  prove summarizes_pages(@levels[0], @pages)
+  proof top_level_has_wanters(@levels, @pages, @page_size)
   wanters
 }
 
 // Sets the seats that want a chunk, which isn't in the backlog.
-pub fn Backlog.set_wanters(edit self, chunk: Size, wanters: BitSet) {
+internal fn Backlog.set_wanters(edit self, chunk: Size, wanters: BitSet) {
+  proved require (every seat: Size { not wanters.has(seat) })
+    or every seat: Size { not @wants(seat, chunk) }
+  claim every seat: Size {
+    every other: Size {
+      @wants(seat, other)
+        == ((old self).wants(seat, other) or (other == chunk and wanters.has(seat)))
+    }
+  }
+
   if wanters.is_empty() { return }
-  @pages[chunk / @page_size].add_chunk(chunk % @page_size, wanters)
-  @summarize(chunk / @page_size)
+  page = chunk / @page_size
+  proof if page < @pages.size { groups_are_wanted(@pages[page]) }
+  @pages[page].add_chunk(chunk % @page_size, wanters)
+  summarize(edit @levels, @pages, page, proof_only(old @pages))
   @seats.add_all(wanters)
+  prove every seat: Size {
+    every other: Size {
+      @wants(seat, other)
+        == ((old self).wants(seat, other) or (other == chunk and wanters.has(seat)))
+    }
+  }
 }
 
-fn Backlog.summarize(edit self, page: Size) {
-  @levels[0].set(page, BitSet.new())
-  @levels[0].merge(page, @pages[page].groups, 0, @pages[page].groups.size)
+// Brings the tree up to date with one page, which is all that has changed since `before`.
+fn summarize(
+  edit levels: List<SeatTable>,
+  pages: [Page],
+  page: Size,
+  before: ProofOnly<List<Page>>,
+) {
+  proved require is_tree(levels) and summarizes_pages(levels[0], before) and page < pages.size
+  proved require pages.size == before.size
+    and every other in 0..pages.size { other == page or identical(pages[other], before[other]) }
+  claim is_tree(levels) and summarizes_pages(levels[0], pages)
+
+  levels[0].summarize(page, pages[page].groups, 0, pages[page].groups.size)
+  proof other_rows_still_summarize(old levels, levels, 0, page)
 
   var row = page
-  for level in 1..@levels.size {
+  for level in 1..levels.size {
+    invariant is_tree_except(levels, level, row / block_size) and row < levels[level - 1].size
+    invariant summarizes_pages(levels[0], pages)
+
+    spec earlier = levels
     row /= block_size
-    @levels[level].set(row, BitSet.new())
-    @levels[level].merge(row, @levels[level - 1], row * block_size, (row + 1) * block_size)
+    levels[level].summarize(row, levels[level - 1], row * block_size, (row + 1) * block_size)
+    proof other_rows_still_summarize(earlier, levels, level, row)
   }
 }
 
 // Returns the chunk that the most of the `favored` seats want, or none if they want none. A tie
 // goes to the chunk that the most seats want in all, and then to the lowest. If `wanted_by` is a
 // seat, only its chunks are considered.
-pub fn Backlog.most_relevant(self, favored: BitSet, wanted_by: Size? = none) -> Size? {
+internal fn Backlog.most_relevant(self, favored: BitSet, wanted_by: Size? = none) -> Size? {
   if @pages.is_empty() { return none }
 
   var best = Candidate { page: -1, score: unfavored }
@@ -154,4 +287,52 @@ simd fn Backlog.improve(
 
 fn Candidate.beats(self, other: Candidate) -> Bool {
   @score > other.score or (@score == other.score and @page < other.page)
+}
+
+// The claims above are written in these terms.
+
+internal spec fn Backlog.wants(self, seat: Size, chunk: Size) -> Bool {
+  is_wanted(@pages, @page_size, seat, chunk)
+}
+
+internal spec fn Backlog.wants_any(self, seat: Size) -> Bool {
+  any chunk: Size { @wants(seat, chunk) }
+}
+
+spec fn is_wanted(pages: [Page], page_size: PageSize, seat: Size, chunk: Size) -> Bool {
+  opaque
+
+  chunk / page_size < pages.size and pages[chunk / page_size].wants(seat, chunk % page_size)
+}
+
+spec fn is_sound(page: Page, page_size: PageSize) -> Bool {
+  page.is_valid() and every seat: Size {
+    every chunk: Size {
+      if page.wants(seat, chunk) { chunk < page_size }
+    }
+  }
+}
+
+spec fn summarizes_pages(leaves: SeatTable, pages: [Page]) -> Bool {
+  leaves.size == pages.size
+    and every index, page in pages { leaves.summarizes(index, page.groups, 0, page.groups.size) }
+}
+
+spec fn is_tree(levels: [SeatTable]) -> Bool { is_tree_except(levels, levels.size, 0) }
+
+// Each row summarizes a block of the level below, apart from one that may be out of date.
+spec fn is_tree_except(levels: [SeatTable], stale_level: Int, stale_row: Int) -> Bool {
+  levels.size > 0 and levels[levels.size - 1].size <= block_size and every level in 1..levels.size {
+    levels[level].size == levels[level - 1].size.ceil_div(block_size)
+      and every row in 0..levels[level].size {
+        (level == stale_level and row == stale_row)
+          or summarizes_block(levels[level], row, levels[level - 1])
+      }
+  }
+}
+
+spec fn summarizes_block(table: SeatTable, row: Int, below: SeatTable) -> Bool {
+  opaque
+
+  table.summarizes(row, below, row * block_size, (row + 1) * block_size)
 }

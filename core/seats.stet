@@ -208,6 +208,14 @@ internal fn SeatTable.add(edit self, row: Size, seat: Size) {
   proof same_rows_count_the_same(self, old self)
 }
 
+// Has a row describe just what some of another table's rows do.
+internal fn SeatTable.summarize(edit self, row: Size, other: SeatTable, first: Size, end: Size) {
+  claim @is_same_except(row, old self) and @summarizes(row, other, first, end)
+
+  @set(row, BitSet.new())
+  @merge(row, other, first, end)
+}
+
 // Adds what some of another table's rows describe to one of this table's.
 internal simd fn SeatTable.merge(edit self, row: Size, other: SeatTable, first: Size, end: Size) {
   require row < @size
@@ -409,6 +417,19 @@ internal spec fn SeatTable.count_in(self, row: Int) -> Int {
 
 // The same seats want all of this row's chunks.
 internal spec fn SeatTable.is_exact(self, row: Int) -> Bool { @most_in(row) == @count_in(row) }
+
+internal spec fn SeatTable.summarizes(
+  self,
+  row: Int,
+  other: SeatTable,
+  first: Int,
+  end: Int,
+) -> Bool {
+  opaque
+
+  (every seat: Size { @holds(row, seat) == other.holds_in(first, end, seat) })
+    and every part in first..end { other.most_in(part) <= @most_in(row) }
+}
 
 internal spec fn SeatTable.is_blank(self, row: Int) -> Bool {
   @most_in(row) == 0 and every seat: Size { not @holds(row, seat) }

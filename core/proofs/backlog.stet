@@ -1,0 +1,148 @@
+// Lemmas about the tree of summaries.
+
+part of backlog
+
+proof fn blank_levels_are_a_tree(levels: [SeatTable]) {
+  require levels.size > 0, levels[levels.size - 1].size <= block_size
+  require every level in 1..levels.size {
+    levels[level].size == levels[level - 1].size.ceil_div(block_size)
+  }
+
+  require every level in levels {
+    every row: Size { level.is_blank(row) }
+  }
+
+  claim is_tree(levels)
+}
+
+// A change to one row only leaves the row above it out of date.
+proof fn other_rows_still_summarize(
+  before: [SeatTable],
+  levels: [SeatTable],
+  level: Size,
+  row: Size,
+) {
+  require level < levels.size, levels.size == before.size, is_tree_except(before, level, row)
+  require every other in 0..levels.size {
+    other == level or identical(levels[other], before[other])
+  }
+
+  require levels[level].is_same_except(row, before[level])
+  require level == 0 or summarizes_block(levels[level], row, levels[level - 1])
+  claim is_tree_except(levels, level + 1, row / block_size)
+
+  prove if level > 0 {
+    every other in 0..levels[level].size {
+      summarizes_block(levels[level], other, levels[level - 1])
+    }
+  }
+
+  prove if level + 1 < levels.size {
+    every above in 0..levels[level + 1].size {
+      above == row / block_size or summarizes_block(levels[level + 1], above, levels[level])
+    }
+  }
+}
+
+// Each offset in a page is that of one chunk.
+proof fn offset_names_chunk(page_count: Size, page_size: PageSize, page: Size, offset: Size) {
+  require page < page_count, offset < page_size, page_count * page_size <= 1 << 56
+  claim 0 <= page * page_size + offset < 1 << 56
+  claim (page * page_size + offset) / page_size == page
+    and (page * page_size + offset) % page_size == offset
+}
+
+proof fn offsets_name_chunks(backlog: Backlog, page: Size) {
+  require page < backlog.pages.size
+  claim every seat: Size {
+    every offset: Size {
+      if backlog.pages[page].wants(seat, offset) {
+        any chunk: Size {
+          chunk / backlog.page_size == page and backlog.wants(seat, chunk)
+        }
+      }
+    }
+  }
+
+  prove every seat: Size {
+    every offset: Size {
+      if backlog.pages[page].wants(seat, offset) {
+        any chunk: Size {
+          chunk / backlog.page_size == page and backlog.wants(seat, chunk)
+        }
+      }
+    }
+  } by {
+    wanted_offset_is_wanted_chunk(backlog.pages, backlog.page_size, page, seat, offset)
+  }
+}
+
+proof fn wanted_offset_is_wanted_chunk(
+  pages: [Page],
+  page_size: PageSize,
+  page: Size,
+  seat: Size,
+  offset: Size,
+) {
+  require page < pages.size, pages.size * page_size <= 1 << 56, is_sound(pages[page], page_size)
+  require pages[page].wants(seat, offset)
+  claim any chunk: Size {
+    chunk / page_size == page and is_wanted(pages, page_size, seat, chunk)
+  }
+
+  offset_names_chunk(pages.size, page_size, page, offset)
+  prove is_wanted(pages, page_size, seat, page * page_size + offset)
+}
+
+proof fn level_has_seats_of_leaves(levels: [SeatTable], level: Size, seat: Size) {
+  require is_tree(levels), level < levels.size
+  decreases level
+  claim levels[level].holds_in(0, levels[level].size, seat)
+    == levels[0].holds_in(0, levels[0].size, seat)
+
+  if level > 0 {
+    level_has_seats_of_leaves(levels, level - 1, seat)
+    prove every row in 0..levels[level - 1].size {
+      if levels[level - 1].holds(row, seat) { levels[level].holds(row / block_size, seat) }
+    } by {
+      prove summarizes_block(levels[level], row / block_size, levels[level - 1])
+    }
+
+    prove every row in 0..levels[level].size {
+      if levels[level].holds(row, seat) {
+        levels[level - 1].holds_in(0, levels[level - 1].size, seat)
+      }
+    } by {
+      prove summarizes_block(levels[level], row, levels[level - 1])
+    }
+  }
+}
+
+proof fn top_level_has_wanters(levels: [SeatTable], pages: [Page], page_size: PageSize) {
+  require is_tree(levels), summarizes_pages(levels[0], pages)
+  require pages.size * page_size <= 1 << 56, every page in pages { is_sound(page, page_size) }
+  claim every seat: Size {
+    levels[levels.size - 1].holds_in(0, levels[levels.size - 1].size, seat)
+      == any chunk: Size { is_wanted(pages, page_size, seat, chunk) }
+  } by {
+    level_has_seats_of_leaves(levels, levels.size - 1, seat)
+    prove every chunk: Size {
+      if is_wanted(pages, page_size, seat, chunk) { levels[0].holds(chunk / page_size, seat) }
+    }
+
+    prove every page in 0..pages.size {
+      if levels[0].holds(page, seat) {
+        any chunk: Size { is_wanted(pages, page_size, seat, chunk) }
+      }
+    } by {
+      groups_are_wanted(pages[page])
+      prove every offset: Size {
+        if pages[page].wants(seat, offset) {
+          any chunk: Size { is_wanted(pages, page_size, seat, chunk) }
+        }
+      } by {
+        wanted_offset_is_wanted_chunk(pages, page_size, page, seat, offset)
+      }
+    }
+  }
+}
