@@ -10,7 +10,7 @@ part proofs/backlog
 
 import bitset { BitSet }
 import ./page { Page, PageSize, groups_are_wanted }
-import ./seats { Score, SeatTable, block_size, unfavored, words_of, is_in }
+import ./seats { Score, SeatTable, block_size, highest_of, seat_limit, unfavored, words_of, is_in }
 
 internal type Backlog {
   page_size: PageSize,
@@ -244,12 +244,65 @@ fn summarize(
 // goes to the chunk that the most seats want in all, and then to the lowest. If `wanted_by` is a
 // seat, only its chunks are considered.
 internal fn Backlog.most_relevant(self, favored: BitSet, wanted_by: Size? = none) -> Size? {
+  claim if result is some(chunk) { @is_candidate(chunk, favored, wanted_by) }
+  claim every other: Size {
+    if @is_candidate(other, favored, wanted_by) {
+      result is some(chunk) and not @is_more_relevant(other, chunk, favored)
+    }
+  }
+
+  chosen = @highest_scoring(words_of(favored), wanted_by)
+  prove every other: Size {
+    @is_candidate(other, favored, wanted_by)
+      == (@score(other, favored.key(), wanted_by) > unfavored)
+  } by {
+    score_counts_seats(self, other, favored, wanted_by)
+  }
+
+  proof if chosen is some(chunk) {
+    score_counts_seats(self, chunk, favored, wanted_by)
+    prove every other: Size {
+      if @is_candidate(other, favored, wanted_by) { not @is_more_relevant(other, chunk, favored) }
+    } by {
+      score_counts_seats(self, other, favored, wanted_by)
+    }
+  }
+
+  chosen
+}
+
+fn Backlog.highest_scoring(self, favored: [u64], wanted_by: Size?) -> Size? {
+  claim if result is some(chunk) { @score(chunk, favored, wanted_by) > unfavored }
+  claim every other: Size {
+    if @score(other, favored, wanted_by) > unfavored {
+      result is some(chunk)
+        and (@score(other, favored, wanted_by) < @score(chunk, favored, wanted_by)
+          or (@score(other, favored, wanted_by) == @score(chunk, favored, wanted_by)
+            and chunk <= other))
+    }
+  }
+
   if @pages.is_empty() { return none }
 
   var best = Candidate { page: -1, score: unfavored }
-  @improve(edit best, favored.key(), wanted_by, @levels.size - 1, 0)
+  @improve(edit best, favored, wanted_by, @levels.size - 1, 0)
+  prove every page in 0..@pages.size { @cannot_beat(page, best, favored, wanted_by) } by {
+    ancestor_bounds_page(self, page, @levels.size - 1, favored, wanted_by)
+  }
+
   page = try Size.of(best.page)
-  page * @page_size + @pages[page].first_scoring(best.score, favored.key(), wanted_by)
+  offset = @pages[page].first_scoring(best.score, favored, wanted_by)
+  prove offset < @page_size by { groups_are_wanted(@pages[page]) }
+  proof offset_names_chunk(@pages.size, @page_size, page, offset)
+  chunk = page * @page_size + offset
+  prove @score(chunk, favored, wanted_by) == best.score
+  prove every other: Size {
+    if other / @page_size > page or (other / @page_size == page and other % @page_size >= offset) {
+      chunk <= other
+    }
+  }
+
+  chunk
 }
 
 // Looks below those of a block's rows that could beat `best`. The most promising goes first, since
@@ -262,16 +315,50 @@ simd fn Backlog.improve(
   level: Size,
   block: Size,
 ) {
+  proved require best.score > 0
+  claim best == old best
+    or (best.beats(old best) and 0 <= best.page < @pages.size and any group: Size {
+      @pages[best.page].groups.score(group, favored, wanted_by) == best.score
+    })
+
+  claim every page in 0..@pages.size {
+    if ancestor(page, level) / block_size == block { @cannot_beat(page, best, favored, wanted_by) }
+  }
+
   bounds = @levels[level].scores(block, favored, wanted_by)
-  var highest: Score = 0
-  for k in 0..block_size { highest = max(highest, bounds[k]) }
+  prove every page in 0..@pages.size {
+    if ancestor(page, level) / block_size == block {
+      @is_bounded(page, bounds[ancestor(page, level) % block_size], favored, wanted_by)
+    }
+  } by {
+    ancestor_bounds_page(self, page, level, favored, wanted_by)
+  }
+
+  highest = highest_of(bounds)
   if highest < best.score { return }
 
   var most_promising = 0
   while bounds[most_promising] != highest { most_promising += 1 }
 
   pages_per_row = block_size.pow(level)
+  prove every page in 0..@pages.size { ancestor(page, level) * pages_per_row <= page } by {
+    ancestor_starts_sooner(page, level)
+  }
+
   for turn in 0..block_size {
+    invariant best == old best
+      or (best.beats(old best) and 0 <= best.page < @pages.size and any group: Size {
+        @pages[best.page].groups.score(group, favored, wanted_by) == best.score
+      })
+
+    invariant every page in 0..@pages.size {
+      if ancestor(page, level) / block_size == block
+          and (ancestor(page, level) % block_size + block_size - most_promising) % block_size
+            < turn {
+        @cannot_beat(page, best, favored, wanted_by)
+      }
+    }
+
     child = (most_promising + turn) % block_size
     row = block * block_size + child
     if not Candidate { page: row * pages_per_row, score: bounds[child] }.beats(best) { continue }
@@ -279,6 +366,7 @@ simd fn Backlog.improve(
       // allow(may-not-terminate): each call is a level further down, and there are at most 14.
       @improve(edit best, favored, wanted_by, level - 1, row)
     } else {
+      proof if row < @pages.size { groups_are_wanted(@pages[row]) }
       found = Candidate { page: row, score: @pages[row].groups.highest_score(favored, wanted_by) }
       if found.beats(best) { best = found }
     }
@@ -297,6 +385,71 @@ internal spec fn Backlog.wants(self, seat: Size, chunk: Size) -> Bool {
 
 internal spec fn Backlog.wants_any(self, seat: Size) -> Bool {
   any chunk: Size { @wants(seat, chunk) }
+}
+
+internal spec fn Backlog.is_candidate(
+  self,
+  chunk: Size,
+  favored: BitSet,
+  wanted_by: Size?,
+) -> Bool {
+  (any seat: Size { favored.has(seat) and @wants(seat, chunk) })
+    and if wanted_by is some(seat) { @wants(seat, chunk) }
+}
+
+internal spec fn Backlog.is_more_relevant(self, chunk: Size, other: Size, favored: BitSet) -> Bool {
+  if @favored_count(chunk, favored) != @favored_count(other, favored) {
+    return @favored_count(chunk, favored) > @favored_count(other, favored)
+  }
+
+  if @wanter_count(chunk) != @wanter_count(other) {
+    return @wanter_count(chunk) > @wanter_count(other)
+  }
+
+  chunk < other
+}
+
+internal spec fn Backlog.favored_count(self, chunk: Size, favored: BitSet) -> Int {
+  opaque
+
+  range_list(0, seat_limit).count(seat => @wants(seat, chunk) and is_in(seat, favored.key()))
+}
+
+internal spec fn Backlog.wanter_count(self, chunk: Size) -> Int {
+  opaque
+
+  range_list(0, seat_limit).count(seat => @wants(seat, chunk))
+}
+
+spec fn Backlog.score(self, chunk: Size, favored: [u64], wanted_by: Size?) -> Int {
+  opaque
+
+  if chunk / @page_size >= @pages.size { return 0 }
+  @pages[chunk / @page_size].score(chunk % @page_size, favored, wanted_by)
+}
+
+spec fn Backlog.is_bounded(self, page: Int, bound: Int, favored: [u64], wanted_by: Size?) -> Bool {
+  0 <= page < @pages.size and every group in 0..@pages[page].groups.size {
+    @pages[page].groups.score(group, favored, wanted_by) <= bound
+  }
+}
+
+// A tie goes to the earlier page.
+spec fn Backlog.cannot_beat(
+  self,
+  page: Int,
+  best: Candidate,
+  favored: [u64],
+  wanted_by: Size?,
+) -> Bool {
+  @is_bounded(page, if page < best.page { best.score - 1 } else { best.score }, favored, wanted_by)
+}
+
+// The row of a level that a page is below.
+spec fn ancestor(page: Int, level: Int) -> Int {
+  claim if page >= 0 { result >= 0 }
+
+  if level <= 0 { page } else { ancestor(page, level - 1) / block_size }
 }
 
 spec fn is_wanted(pages: [Page], page_size: PageSize, seat: Size, chunk: Size) -> Bool {

@@ -422,9 +422,27 @@ inline fn Page.remove_from_run(edit self, index: Size, chunk: Size) {
 
 // Returns the lowest chunk with this score, which has to be the page's highest.
 internal fn Page.first_scoring(self, score: Score, favored: [u64], wanted_by: Size?) -> Size {
+  proved require @is_valid()
+    and score > 0
+    and any group: Size { @groups.score(group, favored, wanted_by) >= score }
+  claim @score(result, favored, wanted_by) >= score
+  claim every chunk: Size {
+    if @score(chunk, favored, wanted_by) >= score { result <= chunk }
+  }
+
   var lowest = u16.max_value(), from = 0
 
   while @groups.find_scoring(from, score, favored, wanted_by) is some((group, _)) {
+    invariant every done in 0..from {
+      if @groups.score(done, favored, wanted_by) >= score { lowest <= @first_of_group[done] }
+    }
+
+    invariant if from == 0 {
+      lowest == u16.max_value()
+    } else {
+      @score(lowest, favored, wanted_by) >= score
+    }
+
     lowest = min(lowest, @first_of_group[group])
     from = group + 1
   }
@@ -515,6 +533,10 @@ simd fn Page.remove_group(edit self, group: u16) {
 
 internal spec fn Page.wants(self, seat: Int, chunk: Int) -> Bool {
   @groups.holds(@group_at(chunk), seat)
+}
+
+internal spec fn Page.score(self, chunk: Int, favored: [u64], wanted_by: Size?) -> Int {
+  @groups.score(@group_at(chunk), favored, wanted_by)
 }
 
 // This is -1 for a chunk that nobody wants.
@@ -621,6 +643,8 @@ spec fn run_at(runs: [Run], chunk: Int) -> Int {
 // A seat is in some group just if it wants some chunk.
 internal proof fn groups_are_wanted(page: Page) {
   require page.is_valid()
+  claim every group in 0..page.groups.size { page.groups.is_exact(group) }
+  claim every chunk: Size { page.group_at(chunk) < page.groups.size }
   claim every chunk: Size {
     if page.group_at(chunk) >= 0 {
       any seat: Size { page.wants(seat, chunk) }

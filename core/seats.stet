@@ -9,6 +9,9 @@ import bitset { BitSet }
 
 internal const seats_per_plane = 64
 
+// No list of planes has room for this seat, so proofs count seats up to it.
+internal const seat_limit = 1 << 54
+
 // This many rows are scored side by side.
 internal const block_size = 16
 
@@ -277,21 +280,38 @@ internal inline fn SeatTable.scores(
   favored: [u64],
   wanted_by: Size?,
 ) -> [Score; block_size] {
-  var scores = [u64(0); block_size]
-  for index in 0..min(favored.size, @planes.size) {
-    words = @planes[index].chunk(block, block_size)
-    for k in 0..block_size { scores[k] += u64((words[k] & favored[index]).count_ones()) }
+  claim every k in 0..block_size {
+    result[k] == @score(block * block_size + k, favored, wanted_by)
   }
 
+  var scores = @favored_counts(block, favored)
   most = @most.chunk(block, block_size)
   for k in 0..block_size {
-    scores[k] = (min(scores[k], u64(most[k])) << 32) | u64(most[k])
+    invariant every done in 0..k {
+      scores[done] == @score(block * block_size + done, favored, none)
+    }
+
+    invariant every left in k..block_size {
+      scores[left] == shared_count(@words(block * block_size + left), favored)
+    }
+
+    prove most[k] == @most_in(block * block_size + k)
+    scores[k] = pack(min(scores[k], u64(most[k])), u64(most[k]))
   }
 
   if wanted_by is some(seat) {
     plane = @planes.get(plane_of(seat)) else return [0; block_size]
     words = plane.chunk(block, block_size)
     for k in 0..block_size {
+      invariant every done in 0..k {
+        scores[done] == @score(block * block_size + done, favored, wanted_by)
+      }
+
+      invariant every left in k..block_size {
+        scores[left] == @score(block * block_size + left, favored, none)
+      }
+
+      prove ((words[k] & bit_of(seat)) != 0) == @holds(block * block_size + k, seat)
       if (words[k] & bit_of(seat)) == 0 { scores[k] = 0 }
     }
   }
@@ -299,28 +319,102 @@ internal inline fn SeatTable.scores(
   scores
 }
 
+inline fn SeatTable.favored_counts(self, block: Size, favored: [u64]) -> [u64; block_size] {
+  claim every k in 0..block_size {
+    result[k] == shared_count(@words(block * block_size + k), favored)
+  } by {
+    later_planes_add_nothing(@words(block * block_size + k), favored, @planes.size)
+  }
+
+  var counts = [u64(0); block_size]
+  for index in 0..min(favored.size, @planes.size) {
+    invariant every k in 0..block_size {
+      counts[k] == shared_below(@words(block * block_size + k), favored, index)
+    }
+
+    words = @planes[index].chunk(block, block_size)
+    for k in 0..block_size {
+      invariant every lane in 0..block_size {
+        counts[lane] == shared_below(
+          @words(block * block_size + lane),
+          favored,
+          if lane < k { index + 1 } else { index },
+        )
+      }
+
+      prove words[k] == word_of(@words(block * block_size + k), index)
+      counts[k] += u64((words[k] & favored[index]).count_ones())
+    }
+  }
+
+  counts
+}
+
+inline fn pack(favored_count: u64, count: u64) -> Score {
+  proved require favored_count < 1 << 32 and count < 1 << 32
+  claim result == favored_count * unfavored + count
+
+  (favored_count << 32) | count
+}
+
 // Returns the highest score in a table whose rows' chunks are each wanted by all of its seats.
 internal simd fn SeatTable.highest_score(self, favored: [u64], wanted_by: Size?) -> Score {
+  proved require every row in 0..@size { @is_exact(row) }
+  claim every row: Size { @score(row, favored, wanted_by) <= result }
+  claim result == 0 or any row: Size { @score(row, favored, wanted_by) == result }
+
   var highest = [u64(0); block_size]
   if @planes is [plane] and favored is [favored_seats, ..] and wanted_by is none {
     // This is the usual case, and counting a row's seats is quicker than fetching `most`.
     for block in 0..plane.size / block_size {
+      invariant @has_highest(highest, block * block_size, favored, wanted_by)
+
       words = plane.chunk(block, block_size)
       for k in 0..block_size {
-        score = (u64((words[k] & favored_seats).count_ones()) << 32) | u64(words[k].count_ones())
+        invariant @has_highest(highest, block * block_size + k, favored, wanted_by)
+
+        score = pack(u64((words[k] & favored_seats).count_ones()), u64(words[k].count_ones()))
+        prove score == @score(block * block_size + k, favored, wanted_by) by {
+          score_in_one_plane(self, block * block_size + k, favored)
+        }
+
         highest[k] = max(highest[k], score)
       }
     }
   } else {
     for block in 0..@block_count() {
+      invariant @has_highest(highest, block * block_size, favored, wanted_by)
+
       scores = @scores(block, favored, wanted_by)
-      for k in 0..block_size { highest[k] = max(highest[k], scores[k]) }
+      for k in 0..block_size {
+        invariant @has_highest(highest, block * block_size + k, favored, wanted_by)
+
+        highest[k] = max(highest[k], scores[k])
+      }
     }
   }
 
-  var overall: Score = 0
-  for k in 0..block_size { overall = max(overall, highest[k]) }
-  overall
+  prove @has_highest(highest, @most.size, favored, wanted_by)
+  highest_of(highest)
+}
+
+internal inline fn highest_of(scores: [Score; block_size]) -> Score {
+  claim every k in 0..block_size { scores[k] <= result }
+  claim any k in 0..block_size { scores[k] == result }
+
+  var highest: Score = 0
+  for k in 0..block_size {
+    invariant every done in 0..k { scores[done] <= highest }
+    invariant if k == 0 {
+      highest == 0
+    } else {
+      any done in 0..k { scores[done] == highest }
+    }
+
+    highest = max(highest, scores[k])
+  }
+
+  highest
 }
 
 // Returns the first row, from `first` on, that scores at least `lowest`, along with its score.
@@ -331,20 +425,52 @@ internal simd fn SeatTable.find_scoring(
   favored: [u64],
   wanted_by: Size?,
 ) -> (Size, Score)? {
+  proved require lowest > 0
+  claim if result is some((row, _)) { first <= row and @score(row, favored, wanted_by) >= lowest }
+  claim every row: Size {
+    if first <= row and @score(row, favored, wanted_by) >= lowest {
+      result is some((found, _)) and found <= row
+    }
+  }
+
   for block in first / block_size..@block_count() {
+    invariant every row in first..block * block_size { @score(row, favored, wanted_by) < lowest }
+
     scores = @scores(block, favored, wanted_by)
-    var found: u32 = 0
-    for k in 0..block_size {
-      found |= if scores[k] >= lowest { u32(1) << k } else { 0 }
+    k = first_at_least(
+      scores,
+      lowest,
+      if block == first / block_size { first % block_size } else { 0 },
+    )
+    prove every row in block * block_size..(block + 1) * block_size {
+      @score(row, favored, wanted_by) == scores[row - block * block_size]
     }
 
-    if block == first / block_size { found &= u32(0xffff) << (first % block_size) }
-    if found == 0 { continue }
-    k = found.trailing_zeros()
-    return (block * block_size + k, scores[k])
+    if k < block_size { return (block * block_size + k, scores[k]) }
   }
 
   none
+}
+
+// Returns a number past the block's end if there's no such score from `first` on.
+inline fn first_at_least(scores: [Score; block_size], lowest: Score, first: Size) -> Size {
+  proved require first < block_size
+  claim first <= result and (result >= block_size or scores[result] >= lowest)
+  claim every k in first..min(result, block_size) { scores[k] < lowest }
+
+  var found: u32 = 0
+  for k in 0..block_size {
+    invariant every bit in 0..32 { has_bit32(found, bit) == (bit < k and scores[bit] >= lowest) }
+
+    found |= if scores[k] >= lowest { u32(1) << k } else { 0 }
+  }
+
+  found &= u32(0xffff) << first
+  prove every bit in 0..32 {
+    has_bit32(found, bit) == (first <= bit < block_size and scores[bit] >= lowest)
+  }
+
+  found.trailing_zeros()
 }
 
 // The claims above are written in these terms.
@@ -409,7 +535,7 @@ internal spec fn SeatTable.count_in(self, row: Int) -> Int {
 
   claim result >= 0
   claim (result > 0) == any seat: Size { @holds(row, seat) } by {
-    count_up_to(@words(row), @words(row), 1 << 54)
+    count_up_to(@words(row), @words(row), seat_limit)
   }
 
   seat_count(@words(row))
@@ -443,4 +569,27 @@ internal spec fn SeatTable.is_like(self, row: Int, other: SeatTable, other_row: 
 
 internal spec fn SeatTable.is_same_except(self, changed: Int, before: SeatTable) -> Bool {
   @size == before.size and every row: Size { row == changed or @is_like(row, before, row) }
+}
+
+internal spec fn SeatTable.score(self, row: Int, favored: [u64], wanted_by: Size?) -> Int {
+  opaque
+
+  claim result >= 0 and (result == 0 or 0 <= row < @size)
+
+  if wanted_by is some(seat) and not @holds(row, seat) { return 0 }
+  min(shared_count(@words(row), favored), @most_in(row)) * unfavored + @most_in(row)
+}
+
+// Each lane has the highest score in its rows before `end`.
+spec fn SeatTable.has_highest(
+  self,
+  highest: [Score; block_size],
+  end: Int,
+  favored: [u64],
+  wanted_by: Size?,
+) -> Bool {
+  (every row in 0..end { @score(row, favored, wanted_by) <= highest[row % block_size] })
+    and every k in 0..block_size {
+      highest[k] == 0 or any row: Size { @score(row, favored, wanted_by) == highest[k] }
+    }
 }

@@ -146,3 +146,94 @@ proof fn top_level_has_wanters(levels: [SeatTable], pages: [Page], page_size: Pa
     }
   }
 }
+
+proof fn ancestor_starts_sooner(page: Size, level: Size) {
+  decreases level
+  claim ancestor(page, level) * block_size.power(level) <= page
+
+  if level > 0 {
+    ancestor_starts_sooner(page, level - 1)
+    prove block_size.power(level) == block_size * block_size.power(level - 1)
+    prove ancestor(page, level) * block_size <= ancestor(page, level - 1)
+    prove ancestor(page, level) * block_size * block_size.power(level - 1)
+      <= ancestor(page, level - 1) * block_size.power(level - 1)
+  }
+}
+
+proof fn ancestor_bounds_page(
+  backlog: Backlog,
+  page: Size,
+  level: Size,
+  favored: [u64],
+  wanted_by: Size?,
+) {
+  require page < backlog.pages.size, level < backlog.levels.size
+  decreases level
+  claim ancestor(page, level) < backlog.levels[level].size
+  claim backlog.is_bounded(
+    page,
+    backlog.levels[level].score(ancestor(page, level), favored, wanted_by),
+    favored,
+    wanted_by,
+  )
+
+  row = ancestor(page, level)
+  if level == 0 {
+    groups = backlog.pages[page].groups
+    prove every group in 0..groups.size {
+      groups.score(group, favored, wanted_by) <= backlog.levels[0].score(page, favored, wanted_by)
+    } by {
+      seats.summary_scores_more(
+        backlog.levels[0],
+        page,
+        groups,
+        0,
+        groups.size,
+        group,
+        favored,
+        wanted_by,
+      )
+    }
+  } else {
+    ancestor_bounds_page(backlog, page, level - 1, favored, wanted_by)
+    prove summarizes_block(backlog.levels[level], row, backlog.levels[level - 1])
+    seats.summary_scores_more(
+      backlog.levels[level],
+      row,
+      backlog.levels[level - 1],
+      row * block_size,
+      (row + 1) * block_size,
+      ancestor(page, level - 1),
+      favored,
+      wanted_by,
+    )
+  }
+}
+
+proof fn score_counts_seats(backlog: Backlog, chunk: Size, favored: BitSet, wanted_by: Size?) {
+  claim backlog.is_candidate(chunk, favored, wanted_by)
+    == (backlog.score(chunk, favored.key(), wanted_by) > unfavored)
+  claim if backlog.is_candidate(chunk, favored, wanted_by) {
+    backlog.score(chunk, favored.key(), wanted_by)
+        == backlog.favored_count(chunk, favored) * unfavored + backlog.wanter_count(chunk)
+      and 0 <= backlog.wanter_count(chunk) < unfavored
+  }
+
+  key = words_of(favored)
+  if chunk / backlog.page_size < backlog.pages.size {
+    page = backlog.pages[chunk / backlog.page_size]
+    group = page.group_at(chunk % backlog.page_size)
+    words = page.groups.words(group)
+    groups_are_wanted(page)
+    prove every seat: Size { backlog.wants(seat, chunk) == is_in(seat, words) }
+    if group >= 0 {
+      seats.count_up_to(words, key, seat_limit)
+      seats.count_up_to(words, words, seat_limit)
+      seats.more_seats_count_more(words, words, key)
+      prove seats.shared_count(words, key) == backlog.favored_count(chunk, favored)
+      prove page.groups.most_in(group) == backlog.wanter_count(chunk)
+      prove (seats.shared_count(words, key) > 0)
+        == any seat: Size { favored.has(seat) and backlog.wants(seat, chunk) }
+    }
+  }
+}

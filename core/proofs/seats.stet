@@ -61,10 +61,10 @@ internal proof fn more_seats_count_more(few: [u64], many: [u64], among: [u64]) {
   claim shared_count(few, among) <= shared_count(many, among)
   claim shared_count(few, among) <= seat_count(few) <= seat_count(many)
 
-  count_up_to(few, among, 1 << 54)
-  count_up_to(many, among, 1 << 54)
-  count_up_to(few, few, 1 << 54)
-  count_up_to(many, many, 1 << 54)
+  count_up_to(few, among, seat_limit)
+  count_up_to(many, among, seat_limit)
+  count_up_to(few, few, seat_limit)
+  count_up_to(many, many, seat_limit)
 }
 
 internal proof fn same_seats_count_the_same(a: [u64], b: [u64]) {
@@ -108,13 +108,50 @@ proof fn one_more_is_exact(table: SeatTable, before: SeatTable, row: Int, seat: 
 
   a = table.words(row)
   b = before.words(row)
-  count_up_to(a, a, 1 << 54)
-  count_up_to(b, b, 1 << 54)
+  count_up_to(a, a, seat_limit)
+  count_up_to(b, b, seat_limit)
   prove table.holds(row, seat)
   count_differs_at(
-    range_list(0, 1 << 54),
+    range_list(0, seat_limit),
     seat,
     other => is_in(other, a) and is_in(other, a),
     other => is_in(other, b) and is_in(other, b),
   )
+}
+
+proof fn score_in_one_plane(table: SeatTable, row: Size, favored: [u64]) {
+  require table.planes.size == 1,
+    favored.size > 0,
+    row < table.most.size,
+    row >= table.size or table.is_exact(row)
+  claim table.score(row, favored, none)
+    == (table.planes[0][row] & favored[0]).count_ones() * unfavored
+      + table.planes[0][row].count_ones()
+
+  words = table.words(row)
+  prove word_of(words, 0) == table.planes[0][row]
+  more_seats_count_more(words, words, favored)
+  prove shared_count(words, favored) == (table.planes[0][row] & favored[0]).count_ones()
+  prove seat_count(words) == table.planes[0][row].count_ones()
+  prove table.most_in(row) == seat_count(words)
+}
+
+internal proof fn summary_scores_more(
+  table: SeatTable,
+  row: Int,
+  parts: SeatTable,
+  first: Int,
+  end: Int,
+  part: Int,
+  favored: [u64],
+  wanted_by: Size?,
+) {
+  require table.summarizes(row, parts, first, end), first <= part < end
+  claim parts.score(part, favored, wanted_by) <= table.score(row, favored, wanted_by)
+
+  prove every seat: Size {
+    if parts.holds(part, seat) { table.holds(row, seat) }
+  }
+
+  more_seats_count_more(parts.words(part), table.words(row), favored)
 }
