@@ -2,6 +2,7 @@
 // books: the chunks' data, the threads and the clock are its caller's.
 
 import bitset { BitSet }
+import masks { clear_first_set_bit, first_set_bit }
 import ./backlog { Backlog }
 import ./wanters { Wanters }
 
@@ -44,9 +45,15 @@ pub type Schedule {
   claim @wanters.buffer_count == @buffers.size
   claim @protects_users()
   claim @knows_who_waits()
+  claim places_chunks_once(@backlog, @wanters, @buffers)
+  claim @statuses_match_needs()
 
 // While nobody is starving, spare buffers are filled until each search has `read_ahead` chunks.
 pub fn Schedule.new(chunk_count: Size, buffer_count: Size, read_ahead: Size = 0) -> Schedule {
+  claim every seat: Size { result.status_of(seat) is :vacant }
+  claim result.buffer_count() == buffer_count
+    and every index in 0..buffer_count { result.buffers[index].contents is :empty }
+
   Schedule {
     backlog: Backlog.new(chunk_count),
     wanters: Wanters.new(buffer_count),
@@ -60,24 +67,81 @@ pub fn Schedule.status(self, seat: Size) -> Status { @statuses[seat] }
 
 // Adds a search, and returns its seat. Its chunks have to be in the catalog.
 pub fn Schedule.join(edit self, chunks: BitSet, now: MonotonicTime) -> Size {
+  claim (old self).status_of(result) is :vacant and @status_of(result) is :between_chunks
+  claim every chunk: Size { @needs(result, chunk) == chunks.has(chunk) }
+  claim @is_same_except(result, old self)
+  claim @only_empties_buffers(old self)
+
   // A stream of newcomers could keep every buffer in use forever, and shut an overdue search out.
-  if @cheapest_buffer() is none and @most_overdue(now) is not none {
-    for index in 0..@buffers.size {
-      if @buffers[index].contents is :ready and chunks.has(@buffers[index].chunk) {
-        @reclaim(index)
-      }
-    }
+  if @cheapest_buffer() is none and @most_overdue(now) is not none { @withdraw(chunks) }
+  @add_search(chunks)
+}
+
+// Stops offering any of these chunks that are ready.
+fn Schedule.withdraw(edit self, chunks: BitSet) {
+  claim @statuses == old @statuses and @has_same_needs(old self) and @only_empties_buffers(old self)
+
+  for index in 0..@buffers.size {
+    invariant @statuses == old @statuses
+      and @has_same_needs(old self)
+      and @only_empties_buffers(old self)
+
+    if @buffers[index].contents is :ready and chunks.has(@buffers[index].chunk) { @reclaim(index) }
   }
+}
+
+fn Schedule.add_search(edit self, chunks: BitSet) -> Size {
+  claim (old self).status_of(result) is :vacant and @status_of(result) is :between_chunks
+  claim every chunk: Size { @needs(result, chunk) == chunks.has(chunk) }
+  claim @is_same_except(result, old self) and @buffers == old @buffers
 
   seat = @statuses.find(:vacant) else @statuses.size
+  prove @status_of(seat) is :vacant and not @has_needs(seat)
+  prove every index, buffer in @buffers {
+    if @wanters.wants(seat, index) { @needs(seat, buffer.chunk) }
+  }
+
   @statuses.grow_to(seat + 1, :vacant)
   @statuses[seat] = :between_chunks
   @wanters.make_room_for(seat)
   @backlog.add_search(seat, chunks)
   for index, buffer in @buffers {
+    invariant @wanters.buffer_count == @buffers.size
+      and @wanters.has_same_waiting(old @wanters)
+      and @wanters.has_same_behind(old @wanters)
+    invariant every other: Size {
+      every at: Size {
+        @wanters.wants(other, at)
+          == if other == seat {
+            at < index and @buffers[at].contents is not :empty and chunks.has(@buffers[at].chunk)
+          } else {
+            (old @wanters).wants(other, at)
+          }
+      }
+    }
+
+    invariant every other: Size {
+      every chunk: Size {
+        @backlog.wants(other, chunk)
+          == if other == seat {
+            chunks.has(chunk) and not any at in 0..index { @buffers[at].has(chunk) }
+          } else {
+            (old @backlog).wants(other, chunk)
+          }
+      }
+    }
+
     if buffer.contents is not :empty and chunks.has(buffer.chunk) {
       move_wanters(Placement { chunk: buffer.chunk, buffer: index }, edit @backlog, edit @wanters)
     }
+  }
+
+  prove every other: Size {
+    other == seat or @status_of(other) == (old self).status_of(other)
+  }
+
+  prove every other: Size {
+    other == seat or @has_needs(other) == (old self).has_needs(other)
   }
 
   seat
@@ -86,24 +150,65 @@ pub fn Schedule.join(edit self, chunks: BitSet, now: MonotonicTime) -> Size {
 // The search is done with any chunk that it was using, and asks for another. Its status then says
 // whether it has one. If it's still starving after `limit`, it goes first.
 pub fn Schedule.ask(edit self, seat: Size, limit: MonotonicTime) {
+  claim @is_same_except(seat, old self) and @buffers == old @buffers
+  claim match @status_of(seat) {
+    :using(held) => @has_given(held, seat, old self)
+    :waiting(until) => until == limit and @has_same_needs(old self)
+    :finished => every chunk: Size { not (old self).needs(seat, chunk) }
+    :vacant | :between_chunks => false
+  }
+
+  claim if @status_of(seat) is :using(_) { (old self).has_ready(seat) }
+
   if @take_ready(seat) is none { @wait(seat, limit) }
 }
 
 // This is the first half of `ask`, which needs no clock. If it returns none, call `ask` next.
 pub fn Schedule.take_ready(edit self, seat: Size) -> Placement? {
   require @statuses[seat] is not :waiting(_)
+  claim @is_same_except(seat, old self) and @buffers == old @buffers
+  claim if result is some(held) {
+    @has_given(held, seat, old self) and (old self).has_ready(seat)
+  } else {
+    not @has_ready(seat)
+      and @has_same_needs(old self)
+      and @status_of(seat) is not :waiting(_) | :using(_)
+  }
 
   @stop_using(seat)
-  index = try @ready_buffer_for(seat)
+  @give(try @ready_buffer_for(seat), seat)
+}
+
+inline fn Schedule.give(edit self, index: Size, seat: Size) -> Placement {
+  proved require @is_ready_for(seat, index) and not @is_waiting(seat)
+  claim @has_given(result, seat, old self)
+    and @is_same_except(seat, old self)
+    and @buffers == old @buffers
+
   held = Placement { chunk: @buffers[index].chunk, buffer: index }
   hand_over(held, seat, edit @statuses, edit @user_counts, edit @wanters)
+  prove every other: Size {
+    every chunk: Size {
+      @needs(other, chunk)
+        == ((old self).needs(other, chunk) and (other != seat or chunk != held.chunk))
+    }
+  }
+
+  prove every other: Size {
+    other == seat or @status_of(other) == (old self).status_of(other)
+  }
+
   held
 }
 
 fn Schedule.wait(edit self, seat: Size, limit: MonotonicTime) {
-  proved require seat < @statuses.size and @statuses[seat] is not :waiting(_) | :using(_)
+  proved require seat < @statuses.size
+    and @statuses[seat] is not :waiting(_) | :using(_)
+    and not @has_ready(seat)
+  claim @is_same_except(seat, old self) and @buffers == old @buffers and @has_same_needs(old self)
+  claim @status_of(seat) == if @has_needs(seat) { :waiting(limit) } else { :finished }
 
-  if not @backlog.seats.has(seat) and @buffered_count(seat) == 0 {
+  if not @backlog.seats.has(seat) and not @wanters.has_chunk_for(seat) {
     @statuses[seat] = :finished
     return
   }
@@ -113,15 +218,10 @@ fn Schedule.wait(edit self, seat: Size, limit: MonotonicTime) {
   if limit < @first_limit { @first_limit = limit }
 }
 
-// Counts the chunks that a search still needs, and that are in buffers or on their way.
-pub fn Schedule.buffered_count(self, seat: Size) -> Size {
-  var count = 0
-  @wanters.each_wanted_by(seat, _ => count += 1)
-  count
-}
-
 // Frees a search's seat, whether or not it has finished.
 pub fn Schedule.leave(edit self, seat: Size) {
+  claim @status_of(seat) is :vacant and @is_same_except(seat, old self) and @buffers == old @buffers
+
   @stop_using(seat)
   @drop_needs(seat)
   @statuses[seat] = :vacant
@@ -147,36 +247,99 @@ pub fn Schedule.start_load(edit self, now: MonotonicTime) -> Placement? {
   // An overdue search isn't left waiting while a buffer is idle.
   claim if (old self).has_overdue(now) and (old self).has_idle_buffer() { result is not none }
 
+  // No search gains or loses a chunk, and no other buffer changes.
+  claim @statuses == old @statuses and @has_same_needs(old self)
+  claim if result is some(load) {
+    @is_loading(load) and @has_same_buffers_except(load.buffer, old self)
+  } else {
+    @buffers == old @buffers
+  }
+
   if @may_have_overdue(now) { @first_limit = @earliest_limit() else now }
   Plan { buffer: index, purpose } = try @plan(now)
   chunk = @chunk_for(purpose)
+  load = Placement { chunk, buffer: index }
   @reclaim(index)
+  @reserve(load)
+  load
+}
+
+fn Schedule.reserve(edit self, load: Placement) {
+  proved require load.buffer < @buffers.size
+    and @is_idle(load.buffer)
+    and @buffers[load.buffer].contents is :empty
+  proved require any seat: Size { @backlog.wants(seat, load.chunk) }
+  claim @statuses == old @statuses
+    and @has_same_needs(old self)
+    and @wanters.has_same_behind(old @wanters)
+  claim @is_loading(load) and @has_same_buffers_except(load.buffer, old self)
 
   @loads_started += 1
-  @buffers[index] = Buffer { contents: :loading, chunk, load_number: @loads_started }
-  load = Placement { chunk, buffer: index }
+  @buffers[load.buffer] = Buffer {
+    contents: :loading,
+    chunk: load.chunk,
+    load_number: @loads_started,
+  }
+
   move_wanters(load, edit @backlog, edit @wanters)
-  load
+  prove @has_same_needs(old self) by {
+    prove every seat: Size {
+      @wanters.wants(seat, load.buffer) == (old @backlog).wants(seat, load.chunk)
+    }
+  }
 }
 
 // Records that a chunk has been read, and returns the seats that were waiting and now have it.
 // They get it at once, so that it can't be replaced before their threads have woken.
 pub fn Schedule.finish_load(edit self, index: Size) -> List<Size> {
   require @buffers[index].contents is :loading
+  spec load = (old self).placement(index)
+  claim @is_ready(load) and @has_same_buffers_except(index, old self)
+  claim every seat: Size {
+    result.has(seat) == ((old self).is_waiting(seat) and (old self).needs(seat, load.chunk))
+  }
+
+  claim every seat: Size {
+    if result.has(seat) { @has_given(load, seat, old self) } else { @is_same_for(seat, old self) }
+  }
 
   @buffers[index].contents = :ready
   fed = @wanters.end_waits_for(index)
   held = Placement { chunk: @buffers[index].chunk, buffer: index }
+  spec after_waits = @wanters
+  prove every seat in fed { (old self).is_waiting(seat) }
   for done, seat in fed {
-    invariant @protects_users() and @has_first_limit() and @wanters.buffer_count == @buffers.size
-    invariant every other: Size {
-      @is_waiting(other)
-        == (@wanters.is_waiting(other) or (fed.has(other) and not fed[..done].has(other)))
+    invariant @protects_users()
+      and @wanters.buffer_count == @buffers.size
+      and @statuses.size == old @statuses.size
+    invariant @wanters.has_same_waiting(after_waits) and @wanters.has_same_behind(after_waits)
+    invariant every other in 0..@statuses.size {
+      @statuses[other] == if fed[..done].has(other) { :using(held) } else { (old @statuses)[other] }
     }
 
-    invariant every other in fed { not @wanters.is_waiting(other) }
+    invariant every other: Size {
+      every at: Size {
+        @wanters.wants(other, at)
+          == (after_waits.wants(other, at) and not (at == index and fed[..done].has(other)))
+      }
+    }
 
     hand_over(held, seat, edit @statuses, edit @user_counts, edit @wanters)
+  }
+
+  prove every seat: Size {
+    @status_of(seat) == if fed.has(seat) { :using(held) } else { (old self).status_of(seat) }
+  }
+
+  prove every seat: Size {
+    every at: Size {
+      @wanters.wants(seat, at)
+        == ((old @wanters).wants(seat, at) and not (at == index and fed.has(seat)))
+    }
+  }
+
+  prove every seat: Size {
+    (old self).needs(seat, load.chunk) == (old @wanters).wants(seat, index)
   }
 
   fed
@@ -185,6 +348,8 @@ pub fn Schedule.finish_load(edit self, index: Size) -> List<Size> {
 // Gives up on a load, so that its chunk can be chosen again.
 pub fn Schedule.abandon_load(edit self, index: Size) {
   require @buffers[index].contents is :loading
+  claim @statuses == old @statuses and @has_same_needs(old self)
+  claim @buffers[index].contents is :empty and @has_same_buffers_except(index, old self)
 
   _ = @evict(index)
 }
@@ -193,9 +358,30 @@ pub fn Schedule.abandon_load(edit self, index: Size) {
 // chunks.
 pub fn Schedule.fail_load(edit self, index: Size) -> List<Size> {
   require @buffers[index].contents is :loading
+  claim @buffers[index].contents is :empty and @has_same_buffers_except(index, old self)
+  claim every seat: Size {
+    result.has(seat) == (old self).needs(seat, (old self).placement(index).chunk)
+  }
+
+  claim every seat: Size {
+    if result.has(seat) { @has_dropped(seat, old self) } else { @is_same_for(seat, old self) }
+  }
 
   failed = @evict(index).list()
-  for seat in failed { @drop_needs(seat) }
+  spec evicted = self
+  for done, seat in failed {
+    invariant @buffers == evicted.buffers
+    invariant every other: Size {
+      if failed[..done].has(other) {
+        @has_dropped(other, evicted)
+      } else {
+        @is_same_for(other, evicted)
+      }
+    }
+
+    @drop_needs(seat)
+  }
+
   failed
 }
 
@@ -220,6 +406,8 @@ fn Schedule.plan(self, now: MonotonicTime) -> Plan? {
 }
 
 fn Schedule.chunk_for(self, purpose: Purpose) -> Size {
+  claim any seat: Size { @backlog.wants(seat, result) }
+
   chunk = match purpose {
     :overdue(seat) => @backlog.most_relevant(@wanters.starving(), wanted_by: seat)
     :starving => @backlog.most_relevant(@wanters.starving())
@@ -270,15 +458,39 @@ fn Schedule.earliest_limit(self) -> MonotonicTime? {
 // Of the chunks that a search could have now, this is the one whose buffer is nearest to being
 // free.
 inline fn Schedule.ready_buffer_for(self, seat: Size) -> Size? {
-  claim if result is some(index) { index < @buffers.size and @buffers[index].contents is :ready }
+  claim if result is some(index) { @is_ready_for(seat, index) } else { not @has_ready(seat) }
 
   var lowest: Size? = none, lowest_rank = (Int.max_value(), 0)
-  @wanters.each_wanted_by(seat, index => {
-    rank = (Int(@wanters.count(index)), Int(@buffers[index].chunk))
-    if @buffers[index].contents is :ready and rank < lowest_rank {
-      (lowest, lowest_rank) = (index, rank)
+  for first in 0..@buffers.size by 64 {
+    invariant if lowest is some(found) {
+      @is_ready_for(seat, found)
+    } else {
+      lowest_rank.0 == Int.max_value()
+        and every index in 0..first { not @is_ready_for(seat, index) }
     }
-  })
+
+    var rest = @wanters.wanted_by(seat, first)
+    while rest != 0 {
+      invariant every k in 0..64 {
+        if has_bit(rest, k) { @wanters.wants(seat, first + k) }
+      }
+
+      invariant if lowest is some(found) {
+        @is_ready_for(seat, found)
+      } else {
+        lowest_rank.0 == Int.max_value() and every index in 0..first + 64 {
+          has_bit(rest, index - first) or not @is_ready_for(seat, index)
+        }
+      }
+
+      index = first + first_set_bit(rest)
+      rest = clear_first_set_bit(rest)
+      rank = (Int(@wanters.count(index)), Int(@buffers[index].chunk))
+      if @buffers[index].contents is :ready and rank < lowest_rank {
+        (lowest, lowest_rank) = (index, rank)
+      }
+    }
+  }
 
   lowest
 }
@@ -309,27 +521,69 @@ fn Schedule.is_idle(self, index: Size) -> Bool {
 // Moves the searches that want a buffer's chunk out of the backlog, and on to that buffer.
 fn move_wanters(load: Placement, edit backlog: Backlog, edit wanters: Wanters) {
   proved require load.buffer < wanters.buffer_count
-  claim wanters.buffer_count == old wanters.buffer_count and wanters.has_same_waiting(old wanters)
+  claim wanters.buffer_count == old wanters.buffer_count
+    and wanters.has_same_waiting(old wanters)
+    and wanters.has_same_behind(old wanters)
+  claim every seat: Size {
+    every chunk: Size {
+      backlog.wants(seat, chunk) == ((old backlog).wants(seat, chunk) and chunk != load.chunk)
+    }
+  }
+
+  claim every seat: Size {
+    every index: Size {
+      wanters.wants(seat, index)
+        == ((old wanters).wants(seat, index)
+          or (index == load.buffer and (old backlog).wants(seat, load.chunk)))
+    }
+  }
 
   wanters.add_all(load.buffer, backlog.remove_chunk(load.chunk))
 }
 
 fn Schedule.reclaim(edit self, index: Size) {
   proved require index < @buffers.size
-  claim @buffers.size == old @buffers.size
+  claim @statuses == old @statuses
     and @user_counts == old @user_counts
-    and @statuses == old @statuses
+    and @has_same_needs(old self)
+  claim @buffers[index].contents is :empty and @has_same_buffers_except(index, old self)
+  claim every seat: Size {
+    every chunk: Size {
+      if (old @backlog).wants(seat, chunk) { @backlog.wants(seat, chunk) }
+    }
+  }
 
-  @wanters.fall_behind(@evict(index))
+  claim every seat: Size {
+    @wanters.is_behind(seat)
+      == ((old @wanters).is_behind(seat) or (old @wanters).wants(seat, index))
+  }
+
+  seats = @evict(index)
+  spec evicted = self
+  @wanters.fall_behind(seats)
+  prove @has_same_needs(evicted)
 }
 
 // Stops offering a buffer's chunk, and returns the seats that still need it, for which it goes back
 // in the backlog. Any searches that are using the buffer keep it until they're done.
 fn Schedule.evict(edit self, index: Size) -> BitSet {
   proved require index < @buffers.size
+  claim @statuses == old @statuses
+    and @user_counts == old @user_counts
+    and @has_same_needs(old self)
+  claim @buffers[index].contents is :empty and @has_same_buffers_except(index, old self)
+  claim every seat: Size {
+    every chunk: Size {
+      if (old @backlog).wants(seat, chunk) { @backlog.wants(seat, chunk) }
+    }
+  }
+
+  claim @wanters.has_same_behind(old @wanters)
+  claim every seat: Size { result.has(seat) == (old @wanters).wants(seat, index) }
 
   seats = @wanters.remove_all(index)
   @backlog.set_wanters(replace(edit @buffers[index], Buffer {}).chunk, seats)
+  prove @has_same_needs(old self)
   seats
 }
 
@@ -350,12 +604,24 @@ inline fn hand_over(
 }
 
 fn Schedule.drop_needs(edit self, seat: Size) {
+  claim @has_dropped(seat, old self)
+    and @is_same_except(seat, old self)
+    and @buffers == old @buffers
+
   @backlog.remove_search(seat)
   @wanters.clear(seat)
   if @statuses[seat] is :waiting(_) { @statuses[seat] = :finished }
 }
 
 inline fn Schedule.stop_using(edit self, seat: Size) {
+  claim @is_same_except(seat, old self) and @has_same_needs(old self)
+  claim @status_of(seat)
+    == if (old self).status_of(seat) is :using(_) {
+      :between_chunks
+    } else {
+      (old self).status_of(seat)
+    }
+
   :using(held) = @statuses[seat] else return
   @user_counts[held.buffer] -= 1
   @statuses[seat] = :between_chunks
@@ -363,14 +629,137 @@ inline fn Schedule.stop_using(edit self, seat: Size) {
 
 // The claims above are written in these terms.
 
+// The search has yet to be given this chunk.
+pub spec fn Schedule.needs(self, seat: Size, chunk: Size) -> Bool {
+  is_needed(@backlog, @wanters, @buffers, seat, chunk)
+}
+
+spec fn is_needed(
+  backlog: Backlog,
+  wanters: Wanters,
+  buffers: [Buffer],
+  seat: Size,
+  chunk: Size,
+) -> Bool {
+  opaque
+
+  backlog.wants(seat, chunk)
+    or any index in 0..buffers.size { wanters.wants(seat, index) and buffers[index].chunk == chunk }
+}
+
+pub spec fn Schedule.has_needs(self, seat: Size) -> Bool {
+  any chunk: Size { @needs(seat, chunk) }
+}
+
+pub spec fn Schedule.status_of(self, seat: Size) -> Status {
+  if seat < @statuses.size { @statuses[seat] } else { :vacant }
+}
+
+pub spec fn Schedule.buffer_count(self) -> Int { @buffers.size }
+
+pub spec fn Schedule.placement(self, index: Size) -> Placement {
+  Placement { chunk: if index < @buffers.size { @buffers[index].chunk } else { 0 }, buffer: index }
+}
+
+pub spec fn Schedule.is_loading(self, load: Placement) -> Bool {
+  load.buffer < @buffers.size
+    and @buffers[load.buffer].contents is :loading
+    and @buffers[load.buffer].chunk == load.chunk
+}
+
+pub spec fn Schedule.is_ready(self, load: Placement) -> Bool {
+  load.buffer < @buffers.size
+    and @buffers[load.buffer].contents is :ready
+    and @buffers[load.buffer].chunk == load.chunk
+}
+
+spec fn Schedule.is_ready_for(self, seat: Size, index: Int) -> Bool {
+  0 <= index < @buffers.size and @buffers[index].contents is :ready and @wanters.wants(seat, index)
+}
+
+pub spec fn Schedule.has_ready(self, seat: Size) -> Bool {
+  any index in 0..@buffers.size { @is_ready_for(seat, index) }
+}
+
+spec fn Buffer.has(self, chunk: Size) -> Bool { @contents is not :empty and @chunk == chunk }
+
+// The search has been given a chunk that it needed, and still needs all the others.
+pub spec fn Schedule.has_given(self, held: Placement, seat: Size, before: Schedule) -> Bool {
+  @status_of(seat) == :using(held)
+    and @is_ready(held)
+    and before.needs(seat, held.chunk)
+    and every chunk: Size {
+      @needs(seat, chunk) == (before.needs(seat, chunk) and chunk != held.chunk)
+    }
+}
+
+// The search gets no more chunks, though it keeps any that it's using.
+pub spec fn Schedule.has_dropped(self, seat: Size, before: Schedule) -> Bool {
+  not @has_needs(seat)
+    and @status_of(seat) == if before.is_waiting(seat) { :finished } else { before.status_of(seat) }
+}
+
+pub spec fn Schedule.has_same_needs(self, before: Schedule) -> Bool {
+  every seat: Size {
+    every chunk: Size { @needs(seat, chunk) == before.needs(seat, chunk) }
+  }
+}
+
+pub spec fn Schedule.is_same_for(self, seat: Size, before: Schedule) -> Bool {
+  @status_of(seat) == before.status_of(seat)
+    and every chunk: Size { @needs(seat, chunk) == before.needs(seat, chunk) }
+}
+
+pub spec fn Schedule.is_same_except(self, seat: Size, before: Schedule) -> Bool {
+  every other: Size { other == seat or @is_same_for(other, before) }
+}
+
+pub spec fn Schedule.has_same_buffers_except(self, changed: Size, before: Schedule) -> Bool {
+  @buffers.size == before.buffers.size and every index in 0..@buffers.size {
+    index == changed or @buffers[index] == before.buffers[index]
+  }
+}
+
+// No load is disturbed, and no chunk appears.
+pub spec fn Schedule.only_empties_buffers(self, before: Schedule) -> Bool {
+  @buffers.size == before.buffers.size and every index in 0..@buffers.size {
+    @buffers[index] == before.buffers[index]
+      or (@buffers[index].contents is :empty and before.buffers[index].contents is :ready)
+  }
+}
+
+// A chunk is in the backlog or in one buffer, so it's never read while it's on offer.
+spec fn places_chunks_once(backlog: Backlog, wanters: Wanters, buffers: [Buffer]) -> Bool {
+  every index, buffer in buffers {
+    if buffer.contents is :empty {
+      every seat: Size { not wanters.wants(seat, index) }
+    } else {
+      (every seat: Size { not backlog.wants(seat, buffer.chunk) })
+        and every other in 0..buffers.size {
+          other == index or not buffers[other].has(buffer.chunk)
+        }
+    }
+  }
+}
+
+// A search only waits while it needs a chunk and has none ready, and only finishes once it needs
+// none.
+spec fn Schedule.statuses_match_needs(self) -> Bool {
+  every seat: Size {
+    match @status_of(seat) {
+      :waiting(_) => @has_needs(seat) and not @has_ready(seat)
+      :vacant | :finished => not @has_needs(seat)
+      :between_chunks | :using(_) => true
+    }
+  }
+}
+
 // The bits that say who's waiting are right, and so is `first_limit`.
 spec fn Schedule.knows_who_waits(self) -> Bool {
   @has_first_limit() and every seat: Size { @wanters.is_waiting(seat) == @is_waiting(seat) }
 }
 
-spec fn Schedule.is_waiting(self, seat: Size) -> Bool {
-  seat < @statuses.size and @statuses[seat] is :waiting(_)
-}
+pub spec fn Schedule.is_waiting(self, seat: Size) -> Bool { @status_of(seat) is :waiting(_) }
 
 spec fn Schedule.has_first_limit(self) -> Bool {
   every status in @statuses {

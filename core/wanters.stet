@@ -125,18 +125,36 @@ internal inline fn Wanters.kept_for_count(self, buffer: Size) -> Size {
   count
 }
 
-// Calls `visit` with each buffer whose chunk a seat wants, in order.
-internal inline fn Wanters.each_wanted_by(self, seat: Size, visit: fn(Size)) {
+// Returns a bit for each of the 64 buffers from `first` on, which is set if a seat wants its chunk.
+internal inline fn Wanters.wanted_by(self, seat: Size, first: Size) -> u64 {
+  claim every k in 0..64 { has_bit(result, k) == @wants(seat, first + k) }
+
+  // Which they are is unpredictable, so they're found without branches.
   words = @by_buffer(plane_of(seat))
-  for first in 0..words.size by 64 {
-    // Which they are is unpredictable, so they're found without branches.
-    var found: u64 = 0
-    for k, word in words[first..min(first + 64, words.size)] {
-      found |= ((word >> (seat % seats_per_plane)) & 1) << k
+  var found: u64 = 0
+  for k, word in words[first..min(first + 64, words.size)] {
+    invariant every bit in 0..64 {
+      has_bit(found, bit) == (bit < k and @wants(seat, first + bit))
     }
 
-    each_bit(found, first, visit)
+    prove has_seat(word, seat) == @wants(seat, first + k)
+    found |= ((word >> (seat % seats_per_plane)) & 1) << k
   }
+
+  found
+}
+
+internal fn Wanters.has_chunk_for(self, seat: Size) -> Bool {
+  claim result == @wants_any(seat)
+
+  for buffer, word in @by_buffer(plane_of(seat)) {
+    invariant every earlier in 0..buffer { not @wants(seat, earlier) }
+
+    prove ((word & bit_of(seat)) != 0) == @wants(seat, buffer)
+    if (word & bit_of(seat)) != 0 { return true }
+  }
+
+  false
 }
 
 // Returns the seats that were waiting, and want a buffer's chunk. They're no longer waiting.
@@ -175,13 +193,9 @@ inline fn push_seats(edit seats: List<Size>, word: u64, plane: Size) {
       == ((old seats).has(seat) or (seat / seats_per_plane == plane and has_seat(word, seat)))
   }
 
-  each_bit(word, plane * seats_per_plane, seat => seats.push(seat))
-}
-
-inline fn each_bit(word: u64, first: Size, visit: fn(Size)) {
   var rest = word
   while rest != 0 {
-    visit(first + first_set_bit(rest))
+    seats.push(plane * seats_per_plane + first_set_bit(rest))
     rest = clear_first_set_bit(rest)
   }
 }
@@ -353,6 +367,8 @@ internal spec fn Wanters.has_same_behind(self, other: Wanters) -> Bool {
 }
 
 spec fn Wanters.has(self, row: Int, seat: Int) -> Bool {
+  opaque
+
   seat >= 0 and has_seat(@word(row, seat / seats_per_plane), seat)
 }
 
