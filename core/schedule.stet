@@ -1,9 +1,12 @@
 // Decides which chunk is read into which buffer, and which search gets it when. It only keeps the
 // books: the chunks' data, the threads and the clock are its caller's.
 
+part proofs/schedule
+
 import bitset { BitSet }
 import masks { clear_first_set_bit, first_set_bit }
 import ./backlog { Backlog }
+import ./seats { seat_limit }
 import ./wanters { Wanters }
 
 // A chunk, and the buffer that it's in or is being read into.
@@ -47,6 +50,7 @@ pub type Schedule {
   claim @knows_who_waits()
   claim places_chunks_once(@backlog, @wanters, @buffers)
   claim @statuses_match_needs()
+  claim every pub method except [join, start_load] { @has_none_newly_behind(old self) }
 
 // While nobody is starving, spare buffers are filled until each search has `read_ahead` chunks.
 pub fn Schedule.new(chunk_count: Size, buffer_count: Size, read_ahead: Size = 0) -> Schedule {
@@ -71,6 +75,8 @@ pub fn Schedule.join(edit self, chunks: BitSet, now: MonotonicTime) -> Size {
   claim every chunk: Size { @needs(result, chunk) == chunks.has(chunk) }
   claim @is_same_except(result, old self)
   claim @only_empties_buffers(old self)
+  claim (old self).has_overdue(now)
+    or (@buffers == old @buffers and @has_none_newly_behind(old self))
 
   // A stream of newcomers could keep every buffer in use forever, and shut an overdue search out.
   if @cheapest_buffer() is none and @most_overdue(now) is not none { @withdraw(chunks) }
@@ -93,7 +99,9 @@ fn Schedule.withdraw(edit self, chunks: BitSet) {
 fn Schedule.add_search(edit self, chunks: BitSet) -> Size {
   claim (old self).status_of(result) is :vacant and @status_of(result) is :between_chunks
   claim every chunk: Size { @needs(result, chunk) == chunks.has(chunk) }
-  claim @is_same_except(result, old self) and @buffers == old @buffers
+  claim @is_same_except(result, old self)
+    and @buffers == old @buffers
+    and @has_none_newly_behind(old self)
 
   seat = @statuses.find(:vacant) else @statuses.size
   prove @status_of(seat) is :vacant and not @has_needs(seat)
@@ -181,6 +189,7 @@ pub fn Schedule.take_ready(edit self, seat: Size) -> Placement? {
 
 inline fn Schedule.give(edit self, index: Size, seat: Size) -> Placement {
   proved require @is_ready_for(seat, index) and not @is_waiting(seat)
+  claim @has_none_newly_behind(old self)
   claim @has_given(result, seat, old self)
     and @is_same_except(seat, old self)
     and @buffers == old @buffers
@@ -205,6 +214,7 @@ fn Schedule.wait(edit self, seat: Size, limit: MonotonicTime) {
   proved require seat < @statuses.size
     and @statuses[seat] is not :waiting(_) | :using(_)
     and not @has_ready(seat)
+  claim @has_none_newly_behind(old self)
   claim @is_same_except(seat, old self) and @buffers == old @buffers and @has_same_needs(old self)
   claim @status_of(seat) == if @has_needs(seat) { :waiting(limit) } else { :finished }
 
@@ -227,10 +237,18 @@ pub fn Schedule.leave(edit self, seat: Size) {
   @statuses[seat] = :vacant
 }
 
-pub fn Schedule.can_load(self, now: MonotonicTime) -> Bool { @plan(now) is not none }
+pub fn Schedule.can_load(self, now: MonotonicTime) -> Bool {
+  claim if @is_owed_a_load(now) { result }
+
+  @plan(now) is not none
+}
 
 // If this is false, no search is past its limit.
-pub fn Schedule.may_have_overdue(self, now: MonotonicTime) -> Bool { now > @first_limit }
+pub fn Schedule.may_have_overdue(self, now: MonotonicTime) -> Bool {
+  claim result or not @has_overdue(now)
+
+  now > @first_limit
+}
 
 // Chooses a chunk to read and reserves a buffer for it, or returns none if loaders have to wait.
 pub fn Schedule.start_load(edit self, now: MonotonicTime) -> Placement? {
@@ -244,8 +262,23 @@ pub fn Schedule.start_load(edit self, now: MonotonicTime) -> Placement? {
       and @buffers[load.buffer].contents is :loading
   }
 
-  // An overdue search isn't left waiting while a buffer is idle.
+  // An overdue search isn't left waiting while a buffer is idle, nor a starving one while a buffer
+  // is spare.
   claim if (old self).has_overdue(now) and (old self).has_idle_buffer() { result is not none }
+  claim if (old self).has_starving() and (old self).has_spare_buffer() { result is not none }
+
+  // The chunk is the one that the most starving searches want, unless one is overdue.
+  claim if result is some(load) { (old self).is_right_choice(load.chunk, now) }
+
+  // No read is made for nobody, or of a chunk that's already in a buffer or on its way.
+  claim if result is some(load) { (old self).is_worth_reading(load.chunk) }
+
+  // Unless a search is overdue, no chunk is dropped that's being kept, and nobody falls behind.
+  claim if not (old self).has_overdue(now) and result is some(load) {
+    (old self).is_spare(load.buffer)
+  }
+
+  claim (old self).has_overdue(now) or @has_none_newly_behind(old self)
 
   // No search gains or loses a chunk, and no other buffer changes.
   claim @statuses == old @statuses and @has_same_needs(old self)
@@ -255,13 +288,33 @@ pub fn Schedule.start_load(edit self, now: MonotonicTime) -> Placement? {
     @buffers == old @buffers
   }
 
+  chosen = @choose_load(now)
   if @may_have_overdue(now) { @first_limit = @earliest_limit() else now }
-  Plan { buffer: index, purpose } = try @plan(now)
-  chunk = @chunk_for(purpose)
-  load = Placement { chunk, buffer: index }
-  @reclaim(index)
+  load = try chosen
+  proof buffered_needs_are_wants(self)
+  @reclaim(load.buffer)
   @reserve(load)
   load
+}
+
+fn Schedule.choose_load(self, now: MonotonicTime) -> Placement? {
+  claim if @is_owed_a_load(now) { result is not none }
+  claim if result is some(load) {
+    load.buffer < @buffers.size
+      and @is_idle(load.buffer)
+      and (@has_overdue(now) or @is_spare(load.buffer))
+  }
+
+  claim if result is some(load) {
+    @is_right_choice(load.chunk, now) and @is_worth_reading(load.chunk)
+  }
+
+  claim if result is some(load) {
+    any seat: Size { @backlog.wants(seat, load.chunk) }
+  }
+
+  Plan { buffer, purpose } = try @plan(now)
+  Placement { chunk: @chunk_for(purpose), buffer }
 }
 
 fn Schedule.reserve(edit self, load: Placement) {
@@ -370,7 +423,7 @@ pub fn Schedule.fail_load(edit self, index: Size) -> List<Size> {
   failed = @evict(index).list()
   spec evicted = self
   for done, seat in failed {
-    invariant @buffers == evicted.buffers
+    invariant @buffers == evicted.buffers and @has_none_newly_behind(evicted)
     invariant every other: Size {
       if failed[..done].has(other) {
         @has_dropped(other, evicted)
@@ -397,6 +450,14 @@ fn Schedule.plan(self, now: MonotonicTime) -> Plan? {
   // Nobody goes first before their limit.
   claim if result is some(plan) and plan.purpose is :overdue(seat) { @is_most_overdue(seat, now) }
 
+  claim if @has_starving() and @has_spare_buffer() { result is not none }
+  claim if result is some(plan) {
+    @is_called_for(plan.purpose)
+      and (plan.purpose is :overdue(_) or (@is_spare(plan.buffer) and not @has_overdue(now)))
+  }
+
+  proof starving_bits_are_right(self)
+  proof buffered_needs_are_wants(self)
   buffer = try @cheapest_buffer()
   if @most_overdue(now) is some(seat) { return Plan { buffer, purpose: :overdue(seat) } }
   if @wanters.kept_for_count(buffer) > 0 { return none }
@@ -406,21 +467,62 @@ fn Schedule.plan(self, now: MonotonicTime) -> Plan? {
 }
 
 fn Schedule.chunk_for(self, purpose: Purpose) -> Size {
-  claim any seat: Size { @backlog.wants(seat, result) }
-
-  chunk = match purpose {
-    :overdue(seat) => @backlog.most_relevant(@wanters.starving(), wanted_by: seat)
-    :starving => @backlog.most_relevant(@wanters.starving())
-    :running_low(seats) => @backlog.most_relevant(seats)
+  proved require @is_called_for(purpose)
+  claim @is_worth_reading(result) and any seat: Size { @backlog.wants(seat, result) }
+  claim match purpose {
+    :overdue(seat) => @is_best_for(seat, result)
+    :starving => @is_best(result)
+    :running_low(_) => true
   }
 
+  proof starving_bits_are_right(self)
+  chunk = match purpose {
+    :overdue(seat) => @most_starved_for(wanted_by: seat)
+    :starving => @most_starved_for(wanted_by: none)
+    :running_low(seats) => @most_relevant_to(seats)
+  }
+
+  prove chunk is not none  // So the panic below never happens.
   chunk else panic("a load is only planned for a search that has a chunk in the backlog")
+}
+
+fn Schedule.most_relevant_to(self, seats: BitSet) -> Size? {
+  claim if result is some(chunk) {
+    any seat: Size { @backlog.wants(seat, chunk) }
+  } else {
+    every seat: Size { not (seats.has(seat) and @backlog.seats.has(seat)) }
+  }
+
+  prove every seat: Size {
+    every chunk: Size {
+      if seats.has(seat) and @backlog.wants(seat, chunk) {
+        @backlog.is_candidate(chunk, seats, none)
+      }
+    }
+  }
+
+  @backlog.most_relevant(seats)
+}
+
+fn Schedule.most_starved_for(self, wanted_by: Size?) -> Size? {
+  claim if result is some(chunk) {
+    @is_choice(chunk, wanted_by) and any seat: Size { @backlog.wants(seat, chunk) }
+  }
+
+  claim every other: Size {
+    if @is_choice(other, wanted_by) { result is some(chunk) and not @outranks(other, chunk) }
+  }
+
+  starving = @wanters.starving()
+  proof backlog_ranks_for_starving(self, starving, wanted_by)
+  @backlog.most_relevant(starving, wanted_by)
 }
 
 // Returns the starving search whose limit passed first, or none if no limit has passed.
 fn Schedule.most_overdue(self, now: MonotonicTime) -> Size? {
   claim if result is some(seat) { @is_most_overdue(seat, now) } else { not @has_overdue(now) }
 
+  proof starving_bits_are_right(self)
   if not @may_have_overdue(now) { return none }
 
   var overdue_seat: Size? = none, earliest = now
@@ -503,8 +605,23 @@ inline fn Schedule.cheapest_buffer(self) -> Size? {
     not @has_idle_buffer()
   }
 
+  claim if result is some(index) and @keeps_chunk(index) {
+    every other in 0..@buffers.size { not @is_idle(other) or @keeps_chunk(other) }
+  }
+
   var lowest: Size? = none, lowest_rank = (0, 0, 0)
   for index, buffer in @buffers {
+    invariant if lowest is some(found) {
+      found < index
+        and @is_idle(found)
+        and lowest_rank.0 >= 0
+        and (lowest_rank.0 > 0) == @keeps_chunk(found)
+    }
+
+    invariant every other in 0..index {
+      not @is_idle(other) or (lowest is not none and (lowest_rank.0 == 0 or @keeps_chunk(other)))
+    }
+
     if not @is_idle(index) { continue }
     rank =
       (Int(@wanters.kept_for_count(index)), Int(@wanters.count(index)), Int(buffer.load_number))
@@ -604,6 +721,7 @@ inline fn hand_over(
 }
 
 fn Schedule.drop_needs(edit self, seat: Size) {
+  claim @has_none_newly_behind(old self)
   claim @has_dropped(seat, old self)
     and @is_same_except(seat, old self)
     and @buffers == old @buffers
@@ -777,7 +895,7 @@ spec fn Schedule.protects_users(self) -> Bool {
 
 spec fn Status.is_using(self, index: Int) -> Bool { self is :using(held) and held.buffer == index }
 
-spec fn Schedule.has_idle_buffer(self) -> Bool {
+pub spec fn Schedule.has_idle_buffer(self) -> Bool {
   any index in 0..@buffers.size { @is_idle(index) }
 }
 
@@ -786,13 +904,97 @@ spec fn Schedule.is_past_limit(self, seat: Size, now: MonotonicTime) -> Bool {
 }
 
 spec fn Schedule.is_overdue(self, seat: Size, now: MonotonicTime) -> Bool {
-  @is_past_limit(seat, now) and not @wanters.wants_any(seat)
+  @is_past_limit(seat, now) and @is_starving(seat)
 }
 
-spec fn Schedule.has_overdue(self, now: MonotonicTime) -> Bool {
+pub spec fn Schedule.has_overdue(self, now: MonotonicTime) -> Bool {
   any seat in 0..@statuses.size { @is_overdue(seat, now) }
 }
 
 spec fn Schedule.is_most_overdue(self, seat: Size, now: MonotonicTime) -> Bool {
   @is_overdue(seat, now) and @statuses[seat] is :waiting(limit) and not @has_overdue(limit)
+}
+
+// The search has asked for a chunk, and none that it needs is in a buffer or being read.
+spec fn Schedule.is_starving(self, seat: Size) -> Bool {
+  opaque
+
+  claim if result { @is_waiting(seat) }
+
+  @is_waiting(seat)
+    and every buffer in @buffers { buffer.contents is :empty or not @needs(seat, buffer.chunk) }
+}
+
+spec fn Schedule.has_starving(self) -> Bool {
+  any seat: Size { @is_starving(seat) }
+}
+
+spec fn Schedule.starving_count(self, chunk: Size) -> Int {
+  opaque
+
+  range_list(0, seat_limit).count(seat => @is_starving(seat) and @needs(seat, chunk))
+}
+
+spec fn Schedule.needer_count(self, chunk: Size) -> Int {
+  opaque
+
+  range_list(0, seat_limit).count(seat => @needs(seat, chunk))
+}
+
+spec fn Schedule.outranks(self, chunk: Size, other: Size) -> Bool {
+  if @starving_count(chunk) != @starving_count(other) {
+    return @starving_count(chunk) > @starving_count(other)
+  }
+
+  if @needer_count(chunk) != @needer_count(other) {
+    return @needer_count(chunk) > @needer_count(other)
+  }
+
+  chunk < other
+}
+
+spec fn Schedule.is_right_choice(self, chunk: Size, now: MonotonicTime) -> Bool {
+  if @has_overdue(now) {
+    return any seat in 0..@statuses.size {
+      @is_most_overdue(seat, now) and @is_best_for(seat, chunk)
+    }
+  }
+
+  not @has_starving() or @is_best(chunk)
+}
+
+spec fn Schedule.is_best(self, chunk: Size) -> Bool {
+  every other: Size { not @outranks(other, chunk) }
+}
+
+spec fn Schedule.is_best_for(self, seat: Size, chunk: Size) -> Bool {
+  @needs(seat, chunk)
+    and every other: Size { not (@needs(seat, other) and @outranks(other, chunk)) }
+}
+
+spec fn Schedule.is_worth_reading(self, chunk: Size) -> Bool {
+  (any seat: Size { @needs(seat, chunk) }) and every buffer in @buffers { not buffer.has(chunk) }
+}
+
+// The buffer is idle, and any search that still needs its chunk has fallen behind.
+spec fn Schedule.is_spare(self, index: Size) -> Bool {
+  index < @buffers.size
+    and @is_idle(index)
+    and (@buffers[index].contents is :empty or every seat: Size {
+      not @needs(seat, @buffers[index].chunk) or @wanters.is_behind(seat)
+    })
+}
+
+spec fn Schedule.has_spare_buffer(self) -> Bool {
+  any index in 0..@buffers.size { @is_spare(index) }
+}
+
+pub spec fn Schedule.is_owed_a_load(self, now: MonotonicTime) -> Bool {
+  (@has_overdue(now) and @has_idle_buffer()) or (@has_starving() and @has_spare_buffer())
+}
+
+spec fn Schedule.has_none_newly_behind(self, before: Schedule) -> Bool {
+  every seat: Size {
+    not @wanters.is_behind(seat) or before.wanters.is_behind(seat)
+  }
 }
