@@ -17,7 +17,7 @@ const default_lane_count = 10
 pub const smallest_crowd = 5
 
 // A search that's `outside` is woken as soon as it has a chunk, and doesn't hold anybody up.
-type Place = outside | asleep | in_line | in_turn
+pub type Place = outside | asleep | in_line | in_turn
 
 // One search in each lane has a turn at a time, and wakes the next as it ends. The runtime sets
 // memory aside for each pair of threads that wake each other, so searches keep to their own lanes.
@@ -29,26 +29,41 @@ pub type Turns {
   active_count: Size = 0,  // The searches that are in line, or in their turns.
   is_loaders_turn: Bool = false,
 }
+  claim @lanes.size > 0 and @active_count == @places.count(place => place is :in_line | :in_turn)
+  claim @lines_match_places()
+  claim @lanes_match_turns()
 
 pub fn Turns.new(lane_count: Size = default_lane_count) -> Turns {
+  require lane_count > 0
+  claim every seat: Size { result.place_of(seat) is :outside }
+
   Turns { lanes: List.filled(lane_count, Lane {}) }
 }
 
-pub fn Turns.join(edit self, seat: Size) { @places.grow_to(seat + 1, :outside) }
+pub fn Turns.join(edit self, seat: Size) {
+  claim every other: Size { @place_of(other) == (old self).place_of(other) }
 
-fn Turns.lane_of(self, seat: Size) -> edit Lane { @lanes[seat % @lanes.size] }
+  @places.grow_to(seat + 1, :outside)
+}
+
+fn Turns.lane_of(self, seat: Size) -> Size { seat % @lanes.size }
 
 // A search ends any turn that it had, and will wait in line once it has a chunk.
 pub fn Turns.sleep(edit self, seat: Size) {
+  claim @place_of(seat) is :asleep and @is_same_except(seat, old self)
+
   @leave(seat)
   @places[seat] = :asleep
 }
 
 // A search gives up any turn or place in line, and takes no more turns until it calls `sleep`.
 pub fn Turns.leave(edit self, seat: Size) {
+  claim @place_of(seat) is :outside and @is_same_except(seat, old self)
+
+  lane = @lane_of(seat)
   match replace(edit @places[seat], :outside) {
-    :in_turn => @lane_of(seat).is_taken = false
-    :in_line => @lane_of(seat).line.retain(other => other != seat)
+    :in_turn => @lanes[lane].is_taken = false
+    :in_line => @lanes[lane].line.retain(other => other != seat)
     :outside | :asleep => return
   }
 
@@ -58,17 +73,29 @@ pub fn Turns.leave(edit self, seat: Size) {
 // A waiting search has been given a chunk. Returns false if it doesn't take turns, and so has to be
 // woken at once.
 pub fn Turns.line_up(edit self, seat: Size) -> Bool {
+  claim result == ((old self).place_of(seat) is :asleep) and @is_same_except(seat, old self)
+  claim @place_of(seat) == if result { :in_line } else { (old self).place_of(seat) }
+
   if @places[seat] is not :asleep { return false }
+  lane = @lane_of(seat)
   @places[seat] = :in_line
-  @lane_of(seat).line.push_back(seat)
+  @lanes[lane].line.push_back(seat)
   @active_count += 1
   true
 }
 
 // Starts a turn if this seat's lane is free, and returns the search to wake for it.
 pub fn Turns.next_after(edit self, seat: Size) -> Size? {
+  claim if result is some(next) {
+    @has_started(next, old self) and @is_same_except(next, old self)
+  } else {
+    identical(@places, old @places)
+  }
+
+  claim @is_moving(seat) and @is_loaders_turn == old @is_loaders_turn
+
   if @is_loaders_turn { return none }
-  edit lane = @lane_of(seat)
+  edit lane = @lanes[@lane_of(seat)]
   if lane.is_taken { return none }
   next = try lane.line.pop_front()
   lane.is_taken = true
@@ -78,9 +105,30 @@ pub fn Turns.next_after(edit self, seat: Size) -> Size? {
 
 // Starts a turn in each lane that's free, and returns the searches to wake.
 pub fn Turns.start_all(edit self) -> List<Size> {
+  // Just those that are returned leave their lines, so none is passed over without a wake.
+  claim every seat: Size {
+    if result.has(seat) {
+      @has_started(seat, old self)
+    } else {
+      @place_of(seat) == (old self).place_of(seat)
+    }
+  }
+
+  claim every lane in 0..@lanes.size { @is_moving(lane) }
+
   var seats = List<Size>()
   if @is_loaders_turn { return seats }
   for lane in 0..@lanes.size {
+    invariant every seat: Size {
+      if seats.has(seat) {
+        @has_started(seat, old self)
+      } else {
+        @place_of(seat) == (old self).place_of(seat)
+      }
+    }
+
+    invariant @lanes.size == old @lanes.size and every done in 0..lane { @is_moving(done) }
+
     if @next_after(lane) is some(seat) { seats.push(seat) }
   }
 
@@ -89,14 +137,24 @@ pub fn Turns.start_all(edit self) -> List<Size> {
 
 // Searches stay in line for as long as it's the loaders' turn.
 pub fn Turns.set_loaders_turn(edit self, is_loaders_turn: Bool) {
+  claim every seat: Size { @place_of(seat) == (old self).place_of(seat) }
+
   @is_loaders_turn = is_loaders_turn
 }
 
 // Returns whether any search is in line, or in its turn.
-pub fn Turns.is_busy(self) -> Bool { @active_count > 0 }
+pub fn Turns.is_busy(self) -> Bool {
+  claim result == any place in @places { place is :in_line | :in_turn }
+
+  @active_count > 0
+}
 
 // A search has woken, and found its chunk. If it was still in line, a turn has stalled.
 pub fn Turns.arrive(edit self, seat: Size) {
+  claim @place_of(seat) is not :in_line
+  claim every other: Size { other == seat or @keeps_place(other, old self) }
+  claim if (old self).place_of(seat) is :in_line { @is_clear() }
+
   if @places[seat] is not :in_line { return }
   @leave(seat)
   @end_all()
@@ -104,8 +162,82 @@ pub fn Turns.arrive(edit self, seat: Size) {
 
 // Ends the turns that are under way, so that one that has stalled doesn't hold up the rest.
 pub fn Turns.end_all(edit self) {
+  claim @is_clear() and every seat: Size { @keeps_place(seat, old self) }
+
   @is_loaders_turn = false
   for seat in 0..@places.size {
+    invariant not @is_loaders_turn and @places.size == old @places.size
+    invariant every other: Size {
+      @keeps_place(other, old self) and (other >= seat or @place_of(other) is not :in_turn)
+    }
+
     if @places[seat] is :in_turn { @leave(seat) }
   }
+}
+
+// The claims above are written in these terms.
+
+pub spec fn Turns.place_of(self, seat: Size) -> Place {
+  if seat < @places.size { @places[seat] } else { :outside }
+}
+
+// Each search that's in line is in its own lane's line just once, and no other is in any.
+spec fn Turns.lines_match_places(self) -> Bool {
+  @lanes.size > 0 and every index, lane in @lanes {
+    every seat: Size {
+      lane.line.items().count_of(seat)
+        == Int(@place_of(seat) is :in_line and seat % @lanes.size == index)
+    }
+  }
+}
+
+// A lane is taken just while one of its searches has a turn, so it's never left blocked.
+spec fn Turns.lanes_match_turns(self) -> Bool {
+  @lanes.size > 0
+    and (every index, lane in @lanes {
+      lane.is_taken == any seat: Size { @has_turn(seat, index) }
+    })
+    and every seat: Size {
+      every other: Size {
+        if @place_of(seat) is :in_turn and @has_turn(other, seat) { other == seat }
+      }
+    }
+}
+
+// This search has the turn in the other's lane.
+spec fn Turns.has_turn(self, seat: Size, other: Size) -> Bool {
+  @place_of(seat) is :in_turn and @shares_lane(seat, other)
+}
+
+spec fn Turns.shares_lane(self, seat: Size, other: Size) -> Bool {
+  @lanes.size > 0 and seat % @lanes.size == other % @lanes.size
+}
+
+// If anybody is in this seat's line, then a search in that lane has a turn, or the loaders do.
+pub spec fn Turns.is_moving(self, seat: Size) -> Bool {
+  @is_loaders_turn or (any other: Size { @has_turn(other, seat) }) or every other: Size {
+    not (@place_of(other) is :in_line and @shares_lane(other, seat))
+  }
+}
+
+// No turn holds anybody up.
+spec fn Turns.is_clear(self) -> Bool {
+  not @is_loaders_turn and every seat: Size { @place_of(seat) is not :in_turn }
+}
+
+pub spec fn Turns.has_started(self, seat: Size, before: Turns) -> Bool {
+  before.place_of(seat) is :in_line and @place_of(seat) is :in_turn
+}
+
+// All that may have changed is that its turn has been ended.
+spec fn Turns.keeps_place(self, seat: Size, before: Turns) -> Bool {
+  @place_of(seat) == before.place_of(seat)
+    or (before.place_of(seat) is :in_turn and @place_of(seat) is :outside)
+}
+
+spec fn Turns.is_same_except(self, seat: Size, before: Turns) -> Bool {
+  @is_loaders_turn == before.is_loaders_turn
+    and @lanes.size == before.lanes.size
+    and @places.size == before.places.size
+    and every other: Size { other == seat or @place_of(other) == before.place_of(other) }
 }
