@@ -77,7 +77,7 @@ pub port type Coordinator<Item: Copy + Owned> {
   turns: Turns = Turns.new(),
 
   // Searches read these without holding the lock. A loader has the one that it's filling.
-  buffers: List<Frozen<List<Item>>?>,
+  buffers: List<Frozen<Loaded<Item>>?>,
 
   members: List<Member?> = [],  // By seat.
   member_count: Size = 0,
@@ -93,6 +93,11 @@ pub port type Coordinator<Item: Copy + Owned> {
   // waiting search has it read just after its limit.
   now: MonotonicTime = MonotonicTime.distant_past(),
 }
+  claim holds_its_chunks(@buffers, @schedule)
+  claim has_own_loads(@loaders, @schedule)
+
+// A chunk's number goes wherever its items do, so they can't be mixed up with another's.
+internal type Loaded<Item: Owned> { chunk: Size, items: List<Item> }
 
 // A search that's under way.
 type Member { owner: Owner, wake: Notify, patience: Duration, error: SearchError? = none }
@@ -115,13 +120,13 @@ internal type SearchStep<Item: Owned> {
 }
 
 type SearchAction<Item: Owned> =
-  | visit(Size, Frozen<List<Item>>)
+  | visit(Frozen<Loaded<Item>>)
   | wait(Notify, Duration)
   | finish(SearchError?)
 
 internal type LoaderStep<Item: Owned> { action: LoaderAction<Item>, wakes: List<Notify> = [] }
 
-type LoaderAction<Item: Owned> = fill(Size, Frozen<List<Item>>?) | wait(Notify, Duration) | finish
+type LoaderAction<Item: Owned> = fill(Size, Frozen<Loaded<Item>>?) | wait(Notify, Duration) | finish
 
 pub fn Coordinator.new(options: Options) -> Coordinator<Item> uses tasks {
   Coordinator {
@@ -180,9 +185,9 @@ fn visit_next<Item: Copy + Owned, E>(
   }
 
   if action is :finish(some(error)) { fail error }
-  :visit(chunk, items) = action else return false
+  :visit(loaded) = action else return false
   start = Clock.monotonic()
-  visit(chunk, items.value)
+  visit(loaded.chunk, loaded.items)
   pace.record(Clock.monotonic() - start)
   true
 }
@@ -233,11 +238,14 @@ fn fill<Item: Copy + Owned>(
   id: Size,
   edit pace: Pace,
   chunk: Size,
-  take buffer: Frozen<List<Item>>?,
+  take buffer: Frozen<Loaded<Item>>?,
   read: fn(Size, edit List<Item>) fails ReadFailed,
 ) -> LoaderStep<Item> {
   var items = match take buffer {
-    some(used) => used.into_owned()
+    some(used) => {
+      Loaded { items: memory, .. } = used.into_owned()
+      memory
+    }
     none => List<Item>()
   }
 
@@ -255,7 +263,7 @@ fn fill<Item: Copy + Owned>(
     scan.fail_load(id, e)
     scan.start_load(id, pace.is_quick())
   } else {
-    scan.finish_and_start_load(id, pace.is_quick(), Frozen.of(items))
+    scan.finish_and_start_load(id, pace.is_quick(), Frozen.of(Loaded { chunk, items }))
   }
 }
 
@@ -313,8 +321,11 @@ internal fn Coordinator.look_again(edit self, seat: Size) -> SearchStep<Item> us
 }
 
 fn Coordinator.deliver(edit self, held: Placement) -> SearchAction<Item> {
+  proved require holds(@buffers, held)
+  claim result is :visit(loaded) and loaded.chunk == held.chunk
+
   @totals.deliveries += 1
-  :visit(held.chunk, @buffers[held.buffer] else panic("a search only gets a buffer that's full"))
+  :visit(@buffers[held.buffer] else panic("a search only gets a buffer that's full"))
 }
 
 fn Coordinator.wait_or_finish(edit self, seat: Size, takes_turns: Bool) -> SearchStep<Item> {
@@ -370,10 +381,11 @@ internal fn Coordinator.finish_and_start_load(
   edit self,
   id: Size,
   is_quick: Bool,
-  take items: Frozen<List<Item>>,
+  take loaded: Frozen<Loaded<Item>>,
 ) -> LoaderStep<Item> uses tasks, Clock {
   load = @take_load(id)
-  @buffers[load.buffer] = items
+  if loaded.chunk != load.chunk { panic("a loader reads the chunk that it's given") }
+  @buffers[load.buffer] = loaded
   var wakes = List<Notify>()
   for seat in @schedule.finish_load(load.buffer) {
     if not @turns.line_up(seat) { wakes.push(@member(seat).wake) }
@@ -392,16 +404,23 @@ fn Coordinator.next_load(
   if @is_done() { return LoaderStep { action: :finish, wakes } }
 
   takes_turns = is_quick and @member_count >= smallest_crowd
-  started = @schedule.start_load(@read_clock())
+  started = @reserve_buffer(id)
   @turns.set_loaders_turn(takes_turns and started is not none)
   for seat in @turns.start_all() { wakes.push(@member(seat).wake) }
-  load = started
+  action = take started
     else return LoaderStep { action: @go_idle(naps: takes_turns and @turns.is_busy()), wakes }
 
-  @totals.reads += 1
-  @loader(id).load = load
   if @loaders_to_wake() is some(key) { wakes.push(key) }
-  LoaderStep { action: :fill(load.chunk, @buffers[load.buffer].take()), wakes }
+  LoaderStep { action, wakes }
+}
+
+fn Coordinator.reserve_buffer(edit self, id: Size) -> LoaderAction<Item>? {
+  now = @read_clock()
+  edit loader = @loaders.get(id) else panic("a loader keeps its id until it's removed")
+  load = try @schedule.start_load(now)
+  loader.load = load
+  @totals.reads += 1
+  :fill(load.chunk, @buffers[load.buffer].take())
 }
 
 fn Coordinator.go_idle(edit self, naps: Bool) -> LoaderAction<Item> {
@@ -434,6 +453,9 @@ internal fn Coordinator.fail_load(edit self, id: Size, failure: ReadFailed) uses
 }
 
 fn Coordinator.take_load(edit self, id: Size) -> Placement {
+  claim @schedule.is_loading(result)
+  claim every other: Size { load_of(@loaders, other)?.buffer != result.buffer }
+
   @loader(id).load.take() else panic("a load ends only once")
 }
 
@@ -499,4 +521,39 @@ fn Coordinator.member(self, seat: Size) -> edit Member {
 
 fn Coordinator.loader(self, id: Size) -> edit Loader {
   @loaders.get(id) else panic("a loader keeps its id until it's removed")
+}
+
+// The claims above are written in these terms.
+
+// Each buffer that's on offer or in use holds the chunk that the schedule says it does.
+spec fn holds_its_chunks<Item: Copy + Owned>(
+  buffers: [Frozen<Loaded<Item>>?],
+  schedule: Schedule,
+) -> Bool {
+  buffers.size == schedule.buffer_count()
+    and (every held: Placement {
+      if schedule.is_ready(held) { holds(buffers, held) }
+    })
+    and every seat: Size {
+      if schedule.status_of(seat) is :using(held) { holds(buffers, held) }
+    }
+}
+
+spec fn holds<Item: Copy + Owned>(buffers: [Frozen<Loaded<Item>>?], held: Placement) -> Bool {
+  held.buffer < buffers.size and buffers[held.buffer] is some(loaded) and loaded.chunk == held.chunk
+}
+
+// Each loader's load is one that's under way, and that no other loader has.
+spec fn has_own_loads(loaders: Map<Size, Loader>, schedule: Schedule) -> Bool {
+  every id: Size {
+    if load_of(loaders, id) is some(load) {
+      schedule.is_loading(load) and every other: Size {
+        other == id or load_of(loaders, other)?.buffer != load.buffer
+      }
+    }
+  }
+}
+
+spec fn load_of(loaders: Map<Size, Loader>, id: Size) -> Placement? {
+  if loaders.get(id) is some(loader) { loader.load } else { none }
 }

@@ -56,7 +56,7 @@ pub type Schedule {
 pub fn Schedule.new(chunk_count: Size, buffer_count: Size, read_ahead: Size = 0) -> Schedule {
   claim every seat: Size { result.status_of(seat) is :vacant }
   claim result.buffer_count() == buffer_count
-    and every index in 0..buffer_count { result.buffers[index].contents is :empty }
+    and every held: Placement { not result.is_ready(held) }
 
   Schedule {
     backlog: Backlog.new(chunk_count),
