@@ -95,12 +95,28 @@ pub port type Coordinator<Item: Copy + Owned> {
 }
   claim holds_its_chunks(@buffers, @schedule)
   claim has_own_loads(@loaders, @schedule)
+  claim @member_count == @members.count(member => member is not none)
+
+  // Each chunk that a search asked for has been given to it once, or is still to come.
+  claim every seat: Size { is_accounted_for(seat, @members, @schedule) }
+  claim every pub method except [join, ask, look_again] { @keeps_accounts(old self) }
+  claim every pub method except [start_load, finish_and_start_load] {
+    @totals.reads == old @totals.reads
+  }
 
 // A chunk's number goes wherever its items do, so they can't be mixed up with another's.
 internal type Loaded<Item: Owned> { chunk: Size, items: List<Item> }
 
 // A search that's under way.
-type Member { owner: Owner, wake: Notify, patience: Duration, error: SearchError? = none }
+type Member {
+  owner: Owner,
+  wake: Notify,
+  patience: Duration,
+  error: SearchError? = none,
+  is_asking: Bool = false,  // It has called `ask`, and hasn't yet been given a chunk.
+  asked_for: ProofOnly<BitSet>,
+  given: ProofOnly<List<Size>> = proof_only([]),
+}
 
 // Napping loaders wake by themselves before long, so they can be left until it's their turn.
 type IdleLoaders = nobody | all_napping | some_sleeping
@@ -282,6 +298,22 @@ pub fn Coordinator.close_after(edit self, search_count: Size) uses tasks, Clock 
 
 internal fn Coordinator.join(edit self, chunks: BitSet, patience: Duration) -> Size
     fails SearchError uses tasks, Clock {
+  claim if succeeds {
+    member_in(old @members, result) is none
+      and member_in(@members, result) is some(member)
+      and identical(member.asked_for, chunks)
+      and member.given.size == 0
+      and member.error is none
+  }
+
+  claim fails
+    == (old @searches_until_closed == 0
+      or any chunk: Size { chunk >= @chunk_count and chunks.has(chunk) })
+  claim @totals == old @totals
+  claim every seat: Size {
+    (succeeds and seat == result) or @keeps_account(seat, old self)
+  }
+
   if @searches_until_closed == 0 { fail :closed }
   @searches_until_closed = @searches_until_closed.map(count => count - 1)
   if chunks.first_from(@chunk_count) is some(chunk) {
@@ -289,9 +321,16 @@ internal fn Coordinator.join(edit self, chunks: BitSet, patience: Duration) -> S
     fail :no_such_chunk(chunk)
   }
 
+  member = Member {
+    owner: @current_owner(),
+    wake: Notify.new(),
+    patience,
+    asked_for: proof_only(chunks),
+  }
+
   seat = @schedule.join(chunks, @read_clock())
   @members.grow_to(seat + 1, none)
-  @members[seat] = Member { owner: @current_owner(), wake: Notify.new(), patience }
+  @members[seat] = member
   @member_count += 1
   @turns.join(seat)
   seat
@@ -299,11 +338,15 @@ internal fn Coordinator.join(edit self, chunks: BitSet, patience: Duration) -> S
 
 internal fn Coordinator.ask(edit self, seat: Size, is_quick: Bool) -> SearchStep<Item>
     uses tasks, Clock {
+  claim @is_answer(result.action, seat, old self)
+
+  edit member = @member(seat)
+  if replace(edit member.is_asking, true) { panic("a search asks for one chunk at a time") }
+  patience = member.patience
   if @schedule.take_ready(seat) is some(held) {
-    return SearchStep { action: @deliver(held), loaders: @loaders_to_wake() }
+    return SearchStep { action: @deliver(seat, held), loaders: @loaders_to_wake() }
   }
 
-  patience = @member(seat).patience
   @schedule.ask(seat, @read_clock() + patience)
   @wait_or_finish(seat, takes_turns: is_quick and patience > longest_nap)
 }
@@ -311,24 +354,37 @@ internal fn Coordinator.ask(edit self, seat: Size, is_quick: Bool) -> SearchStep
 // A waiting search calls this when it's woken, and just after its limit, so loaders need no timers
 // for that.
 internal fn Coordinator.look_again(edit self, seat: Size) -> SearchStep<Item> uses tasks, Clock {
+  claim @is_answer(result.action, seat, old self)
+
+  if not @member(seat).is_asking {
+    panic("a search only looks for a chunk that it has asked for")
+  }
+
   if @schedule.status(seat) is :using(held) {
     @turns.arrive(seat)
-    return SearchStep { action: @deliver(held), next_search: @next_turn(seat) }
+    return SearchStep { action: @deliver(seat, held), next_search: @next_turn(seat) }
   }
 
   _ = @read_clock()
   @wait_or_finish(seat, takes_turns: false)
 }
 
-fn Coordinator.deliver(edit self, held: Placement) -> SearchAction<Item> {
-  proved require holds(@buffers, held)
-  claim result is :visit(loaded) and loaded.chunk == held.chunk
+fn Coordinator.deliver(edit self, seat: Size, held: Placement) -> SearchAction<Item> {
+  proved require @schedule.status_of(seat) == :using(held)
+    and member_in(@members, seat) is some(member)
+    and member.is_asking
+  claim result is :visit(_) and @is_answer(result, seat, old self)
 
+  edit member = @member(seat)
+  member.is_asking = false
+  member.given = proof_only(member.given + [held.chunk])
   @totals.deliveries += 1
   :visit(@buffers[held.buffer] else panic("a search only gets a buffer that's full"))
 }
 
 fn Coordinator.wait_or_finish(edit self, seat: Size, takes_turns: Bool) -> SearchStep<Item> {
+  claim result.action is not :visit(_) and @is_answer(result.action, seat, old self)
+
   if takes_turns { @turns.sleep(seat) } else { @turns.leave(seat) }
   wake = @member(seat).wake
   action: SearchAction<Item> = match @schedule.status(seat) {
@@ -347,12 +403,14 @@ fn Coordinator.next_turn(edit self, seat: Size) -> Notify? {
 }
 
 internal fn Coordinator.leave(edit self, seat: Size) uses tasks, Clock {
-  @schedule.leave(seat)
-  @turns.leave(seat)
-  if @next_turn(seat) is some(key) { key.wake_all() }
+  claim @schedule.status_of(seat) is :vacant
+
   @member(seat).owner.end_wake.cancel()
+  @schedule.leave(seat)
   @members[seat] = none
   @member_count -= 1
+  @turns.leave(seat)
+  if @next_turn(seat) is some(key) { key.wake_all() }
   @wake_loaders_if_needed()
 }
 
@@ -373,6 +431,8 @@ internal fn Coordinator.remove_loader(edit self, id: Size) uses tasks {
 
 internal fn Coordinator.start_load(edit self, id: Size, is_quick: Bool) -> LoaderStep<Item>
     uses tasks, Clock {
+  claim @totals.reads == old @totals.reads + Int(result.action is :fill(_, _))
+
   @next_load(id, is_quick, [])
 }
 
@@ -383,6 +443,8 @@ internal fn Coordinator.finish_and_start_load(
   is_quick: Bool,
   take loaded: Frozen<Loaded<Item>>,
 ) -> LoaderStep<Item> uses tasks, Clock {
+  claim @totals.reads == old @totals.reads + Int(result.action is :fill(_, _))
+
   load = @take_load(id)
   if loaded.chunk != load.chunk { panic("a loader reads the chunk that it's given") }
   @buffers[load.buffer] = loaded
@@ -400,6 +462,9 @@ fn Coordinator.next_load(
   is_quick: Bool,
   take wakes: List<Notify>,
 ) -> LoaderStep<Item> {
+  claim @keeps_accounts(old self)
+  claim @totals.reads == old @totals.reads + Int(result.action is :fill(_, _))
+
   @free_what_stopped_work_held()
   if @is_done() { return LoaderStep { action: :finish, wakes } }
 
@@ -442,9 +507,34 @@ internal fn Coordinator.abandon_load(edit self, id: Size) uses tasks, Clock {
 }
 
 internal fn Coordinator.fail_load(edit self, id: Size, failure: ReadFailed) uses tasks, Clock {
+  // It fails the searches that needed the chunk, and no others.
+  claim load_of(old @loaders, id) is some(load) and every seat: Size {
+    if member_in(@members, seat) is some(member) {
+      if (old @schedule).needs(seat, load.chunk) {
+        member.error == :unreadable(load.chunk, failure)
+      } else {
+        member.error == member_in(old @members, seat)?.error
+      }
+    }
+  }
+
   load = @take_load(id)
-  for seat in @schedule.fail_load(load.buffer) {
-    edit member = @member(seat)
+  failed = @schedule.fail_load(load.buffer)
+  for done, seat in failed {
+    invariant @members.size == old @members.size
+      and @member_count == @members.count(member => member is not none)
+    invariant every other in 0..@members.size {
+      if (old @members)[other] is some(was) {
+        @members[other] is some(member)
+          and identical(member, Member { ..was, error: member.error })
+          and member.error
+            == if failed[..done].has(other) { :unreadable(load.chunk, failure) } else { was.error }
+      } else {
+        @members[other] is none
+      }
+    }
+
+    edit member = @members[seat] else panic("a search keeps its seat until it leaves")
     member.error = :unreadable(load.chunk, failure)
     member.wake.wake_all()
   }
@@ -453,7 +543,7 @@ internal fn Coordinator.fail_load(edit self, id: Size, failure: ReadFailed) uses
 }
 
 fn Coordinator.take_load(edit self, id: Size) -> Placement {
-  claim @schedule.is_loading(result)
+  claim @schedule.is_loading(result) and load_of(old @loaders, id) == result
   claim every other: Size { load_of(@loaders, other)?.buffer != result.buffer }
 
   @loader(id).load.take() else panic("a load ends only once")
@@ -464,6 +554,8 @@ fn Coordinator.current_owner(self) -> Owner {
 }
 
 fn Coordinator.free_what_stopped_work_held(edit self) {
+  claim @keeps_accounts(old self) and @totals.reads == old @totals.reads
+
   ends = tasks.end_wake_count()
   if replace(edit @ends_seen, ends) == ends { return }
   owners_before = @member_count + @loaders.size
@@ -556,4 +648,59 @@ spec fn has_own_loads(loaders: Map<Size, Loader>, schedule: Schedule) -> Bool {
 
 spec fn load_of(loaders: Map<Size, Loader>, id: Size) -> Placement? {
   if loaders.get(id) is some(loader) { loader.load } else { none }
+}
+
+spec fn member_in(members: [Member?], seat: Size) -> Member? {
+  if seat < members.size { members[seat] } else { none }
+}
+
+spec fn is_accounted_for(seat: Size, members: [Member?], schedule: Schedule) -> Bool {
+  status = schedule.status_of(seat)
+  member = member_in(members, seat) else return status is :vacant
+  status is not :vacant and (member.is_asking or status is not :waiting(_)) and every chunk: Size {
+    is_handed_over = member.is_asking and status is :using(held) and held.chunk == chunk
+    times = member.given.count_of(chunk) + Int(is_handed_over) + Int(schedule.needs(seat, chunk))
+    times == Int(member.asked_for.has(chunk)) or (times == 0 and member.error is not none)
+  }
+}
+
+// Unless the search has left, nothing has changed what it asked for or has been given.
+spec fn Coordinator.keeps_account(self, seat: Size, before: Coordinator<Item>) -> Bool {
+  member = member_in(@members, seat) else return true
+  member_in(before.members, seat) is some(was)
+    and identical(member.asked_for, was.asked_for)
+    and member.given == was.given
+}
+
+spec fn Coordinator.keeps_accounts(self, before: Coordinator<Item>) -> Bool {
+  @totals.deliveries == before.totals.deliveries
+    and every seat: Size { @keeps_account(seat, before) }
+}
+
+spec fn Coordinator.is_answer(
+  self,
+  action: SearchAction<Item>,
+  seat: Size,
+  before: Coordinator<Item>,
+) -> Bool {
+  was = member_in(before.members, seat) else return false
+  member = member_in(@members, seat) else return false
+  identical(member.asked_for, was.asked_for)
+    and (every other: Size { other == seat or @keeps_account(other, before) })
+    and @totals.reads == before.totals.reads
+    and @totals.deliveries == before.totals.deliveries + Int(action is :visit(_))
+    and match action {
+      :visit(loaded) => was.asked_for.has(loaded.chunk)
+        and not was.given.has(loaded.chunk)
+        and member.given == was.given + [loaded.chunk]
+        and @schedule.status_of(seat) is :using(held)
+        and identical(@buffers.get(held.buffer), some(some(loaded)))
+      :wait(_, _) =>
+        member.given == was.given and @schedule.has_needs(seat) and not @schedule.has_ready(seat)
+      :finish(error) => member.given == was.given
+        and error == member.error
+        and (error is not none or every chunk: Size {
+          member.given.count_of(chunk) == Int(was.asked_for.has(chunk))
+        })
+    }
 }
