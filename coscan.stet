@@ -172,6 +172,9 @@ pub fn search<Item: Copy + Owned, E>(
   patience: Duration = 1s,
   visit: fn(Size, [Item]) fails E,
 ) fails SearchError | E uses tasks, Clock {
+  // It only succeeds once the coordinator has said that there's nothing left.
+  claim if succeeds { last visit_next<Item> returned false } except [visit]
+
   seat = scan.join(chunks, patience)
   {
     var pace = Pace.new()
@@ -192,6 +195,13 @@ fn visit_next<Item: Copy + Owned, E>(
   edit pace: Pace,
   visit: fn(Size, [Item]) fails E,
 ) -> Bool fails SearchError | E {
+  claim before visit_chunk<Item>(loaded, _) {
+    last wake_others<Item> returned :visit(given) and identical(given, loaded)
+  } except [visit]
+
+  claim if succeeds { visit_chunk.calls.size == Int(result) } except [visit]
+  claim if succeeds and not result { last wake_others<Item> returned :finish(none) } except [visit]
+
   if not tasks.may_wait() { fail SearchError.canceled }
   var action = wake_others(scan.ask(seat, pace.is_quick()))
   while action is :wait(wake, timeout) {
@@ -203,7 +213,7 @@ fn visit_next<Item: Copy + Owned, E>(
   if action is :finish(some(error)) { fail error }
   :visit(loaded) = action else return false
   start = Clock.monotonic()
-  visit(loaded.chunk, loaded.items)
+  visit_chunk(loaded, visit)
   pace.record(Clock.monotonic() - start)
   true
 }
@@ -257,6 +267,17 @@ fn fill<Item: Copy + Owned>(
   take buffer: Frozen<Loaded<Item>>?,
   read: fn(Size, edit List<Item>) fails ReadFailed,
 ) -> LoaderStep<Item> {
+  // The chunk is read once, into an empty list, and just what a good read left there is offered.
+  claim read_chunk.calls.size == 1 except [read]
+  claim before read_chunk<Item>(asked, items, _) { asked == chunk and items.is_empty() } except [
+    read,
+  ]
+  claim before offer<Item>(_, _, _, loaded) {
+    any read_chunk<Item>(asked, items, _) returned _ {
+      asked == loaded.chunk and identical(items, loaded.items)
+    }
+  } except [read]
+
   var items = match take buffer {
     some(used) => {
       Loaded { items: memory, .. } = used.into_owned()
@@ -268,7 +289,7 @@ fn fill<Item: Copy + Owned>(
   items.clear()
   var failure: ReadFailed? = none
   start = Clock.monotonic()
-  read(chunk, edit items) catch e { failure = e }
+  read_chunk(chunk, edit items, read) catch e { failure = e }
   pace.record(Clock.monotonic() - start)
 
   // A cancel may have cut the read short, so neither its items nor its failure can be trusted.
@@ -279,8 +300,31 @@ fn fill<Item: Copy + Owned>(
     scan.fail_load(id, e)
     scan.start_load(id, pace.is_quick())
   } else {
-    scan.finish_and_start_load(id, pace.is_quick(), Frozen.of(Loaded { chunk, items }))
+    offer(scan, id, pace.is_quick(), Loaded { chunk, items })
   }
+}
+
+// A claim can't name the calls of a parameter, so the claims above name these three functions.
+inline fn visit_chunk<Item: Owned, E>(loaded: Frozen<Loaded<Item>>, visit: fn(Size, [Item]) fails E)
+    fails E {
+  visit(loaded.chunk, loaded.items)
+}
+
+inline fn read_chunk<Item: Owned>(
+  chunk: Size,
+  edit items: List<Item>,
+  read: fn(Size, edit List<Item>) fails ReadFailed,
+) fails ReadFailed {
+  read(chunk, edit items)
+}
+
+inline fn offer<Item: Copy + Owned>(
+  scan: port Coordinator<Item>,
+  id: Size,
+  is_quick: Bool,
+  take loaded: Loaded<Item>,
+) -> LoaderStep<Item> {
+  scan.finish_and_start_load(id, is_quick, Frozen.of(loaded))
 }
 
 // Returns the counts so far.
