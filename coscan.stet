@@ -100,6 +100,9 @@ pub port type Coordinator<Item: Copy + Owned> {
   // Each chunk that a search asked for has been given to it once, or is still to come.
   claim every seat: Size { is_accounted_for(seat, @members, @schedule) }
   claim every pub method except [join, ask, look_again] { @keeps_accounts(old self) }
+  claim every pub method except [ask] {
+    every seat: Size { not @has_dozed_off(seat, old self) }
+  }
   claim every pub method except [start_load, finish_and_start_load] {
     @totals.reads == old @totals.reads
   }
@@ -219,6 +222,8 @@ fn visit_next<Item: Copy + Owned, E>(
 }
 
 fn wake_others<Item: Owned>(take step: SearchStep<Item>) -> SearchAction<Item> {
+  claim identical(result, step.action)
+
   if step.loaders is some(key) { key.wake_all() }
   if step.next_search is some(key) { key.wake_all() }
   take step.action
@@ -383,6 +388,9 @@ internal fn Coordinator.join(edit self, chunks: BitSet, patience: Duration) -> S
 internal fn Coordinator.ask(edit self, seat: Size, is_quick: Bool) -> SearchStep<Item>
     uses tasks, Clock {
   claim @is_answer(result.action, seat, old self)
+  claim @waits_safely(result.action, seat)
+  claim if @must_wake_loaders(old @idle_loaders) { result.loaders == @loader_wake }
+  claim every other: Size { other == seat or not @has_dozed_off(other, old self) }
 
   edit member = @member(seat)
   if replace(edit member.is_asking, true) { panic("a search asks for one chunk at a time") }
@@ -399,6 +407,10 @@ internal fn Coordinator.ask(edit self, seat: Size, is_quick: Bool) -> SearchStep
 // for that.
 internal fn Coordinator.look_again(edit self, seat: Size) -> SearchStep<Item> uses tasks, Clock {
   claim @is_answer(result.action, seat, old self)
+  claim @waits_safely(result.action, seat)
+  claim if result.action is not :visit(_) and @must_wake_loaders(old @idle_loaders) {
+    result.loaders == @loader_wake
+  }
 
   if not @member(seat).is_asking {
     panic("a search only looks for a chunk that it has asked for")
@@ -427,7 +439,14 @@ fn Coordinator.deliver(edit self, seat: Size, held: Placement) -> SearchAction<I
 }
 
 fn Coordinator.wait_or_finish(edit self, seat: Size, takes_turns: Bool) -> SearchStep<Item> {
+  proved require not takes_turns
+    or (member_in(@members, seat) is some(member) and member.patience > 5ms)
   claim result.action is not :visit(_) and @is_answer(result.action, seat, old self)
+  claim @waits_safely(result.action, seat)
+  claim if @must_wake_loaders(old @idle_loaders) { result.loaders == @loader_wake }
+  claim every other: Size {
+    (takes_turns and other == seat) or not @has_dozed_off(other, old self)
+  }
 
   if takes_turns { @turns.sleep(seat) } else { @turns.leave(seat) }
   wake = @member(seat).wake
@@ -476,6 +495,7 @@ internal fn Coordinator.remove_loader(edit self, id: Size) uses tasks {
 internal fn Coordinator.start_load(edit self, id: Size, is_quick: Bool) -> LoaderStep<Item>
     uses tasks, Clock {
   claim @totals.reads == old @totals.reads + Int(result.action is :fill(_, _))
+  claim if result.action is :wait(key, timeout) { @idles_safely(key, timeout) }
 
   @next_load(id, is_quick, [])
 }
@@ -488,16 +508,44 @@ internal fn Coordinator.finish_and_start_load(
   take loaded: Frozen<Loaded<Item>>,
 ) -> LoaderStep<Item> uses tasks, Clock {
   claim @totals.reads == old @totals.reads + Int(result.action is :fill(_, _))
+  claim if result.action is :wait(key, timeout) { @idles_safely(key, timeout) }
+
+  // Each search that was waiting for the chunk is woken at once, unless it's only napping.
+  claim every seat: Size {
+    if (old @schedule).is_waiting(seat) and (old @schedule).needs(seat, loaded.chunk) {
+      (old @turns).place_of(seat) is :asleep or is_woken(seat, old @members, result.wakes)
+    }
+  }
 
   load = @take_load(id)
   if loaded.chunk != load.chunk { panic("a loader reads the chunk that it's given") }
   @buffers[load.buffer] = loaded
+  fed = @schedule.finish_load(load.buffer)
+  @next_load(id, is_quick, @line_up(fed))
+}
+
+// Returns the keys of those of these searches that don't take turns.
+fn Coordinator.line_up(edit self, seats: [Size]) -> List<Notify> {
+  claim every seat in seats {
+    (old @turns).place_of(seat) is :asleep or is_woken(seat, @members, result)
+  }
+
+  claim every seat: Size { not @has_dozed_off(seat, old self) }
+  claim identical(@members, old @members)
+
   var wakes = List<Notify>()
-  for seat in @schedule.finish_load(load.buffer) {
+  for done, seat in seats {
+    invariant every other in seats[..done] {
+      (old @turns).place_of(other) is :asleep or is_woken(other, @members, wakes)
+    }
+
+    invariant identical(@members, old @members)
+      and every other: Size { not @has_dozed_off(other, old self) }
+
     if not @turns.line_up(seat) { wakes.push(@member(seat).wake) }
   }
 
-  @next_load(id, is_quick, wakes)
+  wakes
 }
 
 fn Coordinator.next_load(
@@ -508,6 +556,9 @@ fn Coordinator.next_load(
 ) -> LoaderStep<Item> {
   claim @keeps_accounts(old self)
   claim @totals.reads == old @totals.reads + Int(result.action is :fill(_, _))
+  claim if result.action is :wait(key, timeout) { @idles_safely(key, timeout) }
+  claim every seat: Size { not @has_dozed_off(seat, old self) }
+  claim wakes.is_prefix_of(result.wakes)
 
   @free_what_stopped_work_held()
   if @is_done() { return LoaderStep { action: :finish, wakes } }
@@ -599,6 +650,7 @@ fn Coordinator.current_owner(self) -> Owner {
 
 fn Coordinator.free_what_stopped_work_held(edit self) {
   claim @keeps_accounts(old self) and @totals.reads == old @totals.reads
+  claim every seat: Size { not @has_dozed_off(seat, old self) }
 
   ends = tasks.end_wake_count()
   if replace(edit @ends_seen, ends) == ends { return }
@@ -628,6 +680,9 @@ fn Coordinator.free_what_stopped_work_held(edit self) {
 
 // Every change ends with this. A wake costs far more than finding out whether one is needed.
 fn Coordinator.loaders_to_wake(edit self) -> Notify? {
+  claim if @must_wake_loaders(old @idle_loaders) { result == @loader_wake }
+  claim result is not none or @idle_loaders == old @idle_loaders
+
   if @idle_loaders is :nobody { return none }
   if @idle_loaders is :all_napping and @turns.is_busy() and not @schedule.may_have_overdue(@now) {
     return none
@@ -747,4 +802,43 @@ spec fn Coordinator.is_answer(
           member.given.count_of(chunk) == Int(was.asked_for.has(chunk))
         })
     }
+}
+
+spec fn is_woken(seat: Size, members: [Member?], wakes: [Notify]) -> Bool {
+  member_in(members, seat) is some(member) and wakes.has(member.wake)
+}
+
+// The search has begun to take turns, and so may not be woken for its next chunk.
+spec fn Coordinator.has_dozed_off(self, seat: Size, before: Coordinator<Item>) -> Bool {
+  @turns.place_of(seat) is :asleep and before.turns.place_of(seat) is not :asleep
+}
+
+// A search that takes turns only naps. Any other looks again just after its limit, so that the
+// loaders hear of it.
+spec fn Coordinator.waits_safely(self, action: SearchAction<Item>, seat: Size) -> Bool {
+  :wait(key, timeout) = action else return true
+  member = member_in(@members, seat) else return false
+  :waiting(limit) = @schedule.status_of(seat) else return false
+  if key != member.wake { return false }
+  if @turns.place_of(seat) is :asleep {
+    timeout <= 5ms < member.patience
+  } else {
+    @now > limit or timeout <= limit - @now + 1us
+  }
+}
+
+// Napping loaders are only woken early for a search that's overdue.
+spec fn Coordinator.must_wake_loaders(self, idle_loaders: IdleLoaders) -> Bool {
+  match idle_loaders {
+    :nobody => false
+    :all_napping => @schedule.has_overdue(@now) and @schedule.has_idle_buffer()
+    :some_sleeping => @schedule.is_owed_a_load(@now)
+  }
+}
+
+// A loader only waits if no load is owed, and either naps or is known to be asleep.
+spec fn Coordinator.idles_safely(self, key: Notify, timeout: Duration) -> Bool {
+  key == @loader_wake
+    and not @schedule.is_owed_a_load(@now)
+    and (@idle_loaders is :some_sleeping or (@idle_loaders is :all_napping and timeout <= 5ms))
 }

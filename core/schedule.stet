@@ -266,6 +266,7 @@ pub fn Schedule.start_load(edit self, now: MonotonicTime) -> Placement? {
   // is spare.
   claim if (old self).has_overdue(now) and (old self).has_idle_buffer() { result is not none }
   claim if (old self).has_starving() and (old self).has_spare_buffer() { result is not none }
+  claim if result is none { not @is_owed_a_load(now) }
 
   // The chunk is the one that the most starving searches want, unless one is overdue.
   claim if result is some(load) { (old self).is_right_choice(load.chunk, now) }
