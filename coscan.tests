@@ -357,3 +357,76 @@ test "a quick loader that stalls holds up no search that has its chunk, and no o
     })),
   )
 }
+
+// The longest that a chunk's read has begun after a search asked for it, and that a visit has begun
+// after its chunk was read and asked for.
+data Delays { before_read: Duration = 0s, after_read: Duration = 0s }
+
+// Stamps each chunk with the time of its read, in microseconds since `start`.
+fn run_stamping_loader(start: MonotonicTime, read_time: Duration) {
+  run_loader(Scan, (_, edit items) => {
+    if read_time > 0s { _ = tasks.sleep(read_time) }
+    items.push((Clock.monotonic() - start).micros())
+  })
+}
+
+// Runs a search whose visits are quick, apart from the one that stalls.
+fn time_search(
+  start: MonotonicTime,
+  chunks: BitSet,
+  patience: Duration,
+  stalls_at: Size?,
+  stall: Duration,
+) -> Delays {
+  var delays = Delays {}, asked_at = Clock.monotonic(), visits = 0
+  search(Scan, chunks, patience, (_, items) => {
+    read_at = start + 1us * items[0]
+    delays.before_read = max(delays.before_read, read_at - asked_at)
+    delays.after_read = max(delays.after_read, Clock.monotonic() - max(read_at, asked_at))
+    visits += 1
+    if visits == stalls_at { _ = tasks.sleep(stall) }
+    asked_at = Clock.monotonic()
+  })
+
+  expect visits == chunks.count()
+  delays
+}
+
+// Eight of 24 searches stall in their turns, and the last one has its own patience and chunks.
+// There's a buffer for every chunk, so nothing but a late wake can hold a read up.
+fn time_crowd(read_time: Duration, stall: Duration, last_patience: Duration) -> List<Delays> {
+  sim.set_max_delay(0ms)
+  start = Clock.monotonic()
+  with Scan = coordinator(100) {
+    tasks.cancel_when(
+      () => tasks.map(List.filled_by(24, index => index), index => match index {
+        0..=7 => time_search(start, span(0, 60), forever, stalls_at: 10 + 5 * index, stall)
+        23 => time_search(start, span(0, 100), last_patience, stalls_at: none, stall)
+        else => time_search(start, span(0, 60), forever, stalls_at: none, stall)
+      }),
+      () => run_stamping_loader(start, read_time),
+    )
+  }
+}
+
+test "a stalled turn makes no search's wake more than 5 ms late" {
+  delays =
+    time_crowd(read_time: each(0s, 700us, 3ms), stall: each(2ms, 6ms, 1h), last_patience: forever)
+  latest = delays.map(search => search.after_read).max() else 0s
+  expect 0s < latest <= 5ms
+}
+
+test "a stalled turn makes no loader's wake more than 5 ms late" {
+  delays = time_crowd(read_time: 0s, stall: each(2ms, 6ms, 1h), last_patience: forever)
+  latest = delays.map(search => search.before_read).max() else 0s
+  expect 0s < latest <= 5ms
+}
+
+test "an impatient search is woken at once, and so are the loaders when its limit passes" {
+  patience = each(0s, 2ms, 5ms)
+  impatient = time_crowd(read_time: 0s, stall: each(6ms, 1h), last_patience: patience)[23]
+  expect impatient.after_read == 0s
+
+  // It looks again 1 µs after its limit, and the runtime rounds that wait up to a millisecond.
+  expect impatient.before_read <= patience + 1ms
+}
