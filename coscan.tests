@@ -430,3 +430,129 @@ test "an impatient search is woken at once, and so are the loaders when its limi
   // It looks again 1 µs after its limit, and the runtime rounds that wait up to a millisecond.
   expect impatient.before_read <= patience + 1ms
 }
+
+// A nap or a limit would hide a lost wake, so these tests look at the time.
+
+test "taking turns loses no time if nobody stalls, even if searches give up in their turns"
+    with Scan = coordinator(each(4, 40)) {
+  sim.set_max_delay(0ms)
+  quitter_count = each(0, 12)
+  start = Clock.monotonic()
+  tasks.cancel_when(
+    () => tasks.each_index(36, index => {
+      // It's short, since the simulator's clock moves on by itself after thousands of waits.
+      search(Scan, span(0, 40), patience: forever, (chunk, _) => {
+        if index < quitter_count and chunk == 20 + index { fail FoundIt {} }
+      }) catch FoundIt {} {}
+
+      expect Clock.monotonic() == start
+    }),
+    () => run_loader(Scan, read_at_once),
+  )
+}
+
+test "a stalled turn holds up its lane once, and not for every chunk" with Scan = coordinator(100) {
+  sim.set_max_delay(0ms)
+  start = Clock.monotonic()
+  tasks.cancel_when(
+    () => tasks.each_index(24, index => search(Scan, span(0, 60), forever, (chunk, items) => {
+      if index == 0 and chunk == 10 { _ = tasks.sleep(1h) }
+      expect index == 0 or chunk < 20 or Clock.monotonic() == start + 1us * items[0]
+    })),
+    () => run_stamping_loader(start, read_time: 1ms),
+  )
+}
+
+test "a stalled turn holds up the loaders once, and not for every chunk"
+    with Scan = coordinator(4) {
+  sim.set_max_delay(0ms)
+  start = Clock.monotonic()
+  tasks.cancel_when(
+    () => tasks.each_index(8, index => {
+      search(Scan, span(0, if index == 0 { 20 } else { 100 }), forever, (chunk, _) => {
+        if index == 0 and chunk == 19 { _ = tasks.sleep(1h) }
+      })
+
+      expect index == 0 or Clock.monotonic() - start <= 5ms
+    }),
+    () => run_loader(Scan, read_at_once),
+  )
+}
+
+test "a search hears at once that its chunk can't be read" with Scan = coordinator(1) {
+  sim.set_max_delay(0ms)
+  start = Clock.monotonic()
+  tasks.cancel_when(
+    () => {
+      expect collect(span(2, 3)) fails SearchError.unreadable(2, _)
+    },
+    () => run_loader(Scan, read_with_bad_sector),
+  )
+
+  expect Clock.monotonic() - start == 10ms
+}
+
+test "a read that makes two more worthwhile wakes a second loader"
+    with Scan = coordinator(3, read_ahead: 1) {
+  sim.set_max_delay(0ms)
+  _ = tasks.cancel_when(
+    () => tasks.all(
+      () => collect(BitSet.of([0, 1]), work_time: 1s),
+      () => collect(BitSet.of([0, 2]), work_time: 1s),
+      () => {
+        _ = tasks.sleep(15ms)
+        expect Scan.report().reads == 3
+      },
+    ),
+    () => tasks.each_index(2, _ => run_loader(Scan, read_slowly)),
+  )
+}
+
+test "a loader that's stopped before it has woken a search doesn't leave it asleep"
+    with Scan = coordinator(1) {
+  sim.allow_panics(1)
+  tasks.cancel_when(
+    () => { expect collect(span(7, 8), patience: forever) == [7] },
+    () => {
+      _ = tasks.sleep(1s)
+      tasks.isolated(() => {
+        id = Scan.add_loader()
+        _ = Scan.start_load(id, false)
+        _ = Scan.finish_and_start_load(id, false, Frozen.of(Loaded<Int> {
+          chunk: 7,
+          items: [7, -7],
+        }))
+
+        panic("it was stopped with the search's key in hand")
+      }) catch _ {}
+
+      run_loader(Scan, read_slowly)
+    },
+  )
+}
+
+test "a loader that's canceled as a search panics leaves the cleaning up to another"
+    with Scan = coordinator(1) {
+  sim.allow_panics(1)
+  sim.set_max_delay(0ms)
+  start = Clock.monotonic()
+  tasks.cancel_when(
+    () => {
+      _ = tasks.sleep(1s)
+      expect collect(span(7, 8)) == [7]
+      expect Clock.monotonic() - start < 3s
+    },
+    () => tasks.all(
+      () => tasks.cancel_when(
+        () => {
+          tasks.isolated(() => search(Scan, span(0, 1), (_, _) => {
+            _ = tasks.sleep(2s)
+            panic("a bug in the search")
+          })) catch _ {}
+        },
+        () => run_loader(Scan, read_slowly),
+      ),
+      () => run_loader(Scan, read_slowly),
+    ),
+  )
+}

@@ -108,7 +108,8 @@ test "the decisions are the same while searches come and go" (seed: u32) {
 
 test "the decisions are the same in a small night's batch of ranges and patches" {
   set_time_limit(120s)
-  var rng = random.new(each(1, 2)), pair = Pair.new(400, 16, read_ahead: 2), joined = 0
+  (seed, buffer_count) = each((1, 16), (2, 16), (3, 70))  // A word has bits for 64 buffers.
+  var rng = random.new(seed), pair = Pair.new(400, buffer_count, read_ahead: 2), joined = 0
   while joined < 48 or not pair.seats.is_empty() {
     pair.work(edit rng)
     if joined == 48 or not rng.chance(0.05) { continue }
