@@ -274,9 +274,7 @@ fn fill<Item: Copy + Owned>(
 ) -> LoaderStep<Item> {
   // The chunk is read once, into an empty list, and just what a good read left there is offered.
   claim read_chunk.calls.size == 1 except [read]
-  claim before read_chunk<Item>(asked, items, _) { asked == chunk and items.is_empty() } except [
-    read,
-  ]
+  claim before read_chunk<Item>(asked, list, _) { asked == chunk and list.is_empty() } except [read]
   claim before offer<Item>(_, _, _, loaded) {
     any read_chunk<Item>(asked, items, _) returned _ {
       asked == loaded.chunk and identical(items, loaded.items)
@@ -352,6 +350,7 @@ internal fn Coordinator.join(edit self, chunks: BitSet, patience: Duration) -> S
       and member_in(@members, result) is some(member)
       and identical(member.asked_for, chunks)
       and member.given.size == 0
+      and member.patience == patience
       and member.error is none
   }
 
@@ -388,6 +387,10 @@ internal fn Coordinator.join(edit self, chunks: BitSet, patience: Duration) -> S
 internal fn Coordinator.ask(edit self, seat: Size, is_quick: Bool) -> SearchStep<Item>
     uses tasks, Clock {
   claim @is_answer(result.action, seat, old self)
+  claim if @schedule.status_of(seat) is :waiting(limit) {
+    member_in(@members, seat) is some(member) and limit == @now + member.patience
+  }
+
   claim @waits_safely(result.action, seat)
   claim if @must_wake_loaders(old @idle_loaders) { result.loaders == @loader_wake }
   claim every other: Size { other == seat or not @has_dozed_off(other, old self) }
@@ -575,6 +578,13 @@ fn Coordinator.next_load(
 }
 
 fn Coordinator.reserve_buffer(edit self, id: Size) -> LoaderAction<Item>? {
+  // The loader is told to read the chunk that the rules choose.
+  claim if result is some(action) {
+    action is :fill(chunk, _)
+      and (old @schedule).is_right_choice(chunk, @now)
+      and load_of(@loaders, id)?.chunk == chunk
+  }
+
   now = @read_clock()
   edit loader = @loaders.get(id) else panic("a loader keeps its id until it's removed")
   load = try @schedule.start_load(now)
@@ -768,6 +778,7 @@ spec fn Coordinator.keeps_account(self, seat: Size, before: Coordinator<Item>) -
   member = member_in(@members, seat) else return true
   member_in(before.members, seat) is some(was)
     and identical(member.asked_for, was.asked_for)
+    and member.patience == was.patience
     and member.given == was.given
 }
 
@@ -785,6 +796,7 @@ spec fn Coordinator.is_answer(
   was = member_in(before.members, seat) else return false
   member = member_in(@members, seat) else return false
   identical(member.asked_for, was.asked_for)
+    and member.patience == was.patience
     and (every other: Size { other == seat or @keeps_account(other, before) })
     and @totals.reads == before.totals.reads
     and @totals.deliveries == before.totals.deliveries + Int(action is :visit(_))

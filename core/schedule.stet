@@ -633,6 +633,10 @@ inline fn Schedule.cheapest_buffer(self) -> Size? {
 }
 
 fn Schedule.is_idle(self, index: Size) -> Bool {
+  claim result
+    == (@buffers[index].contents is not :loading
+      and every status in @statuses { not status.is_using(index) })
+
   @user_counts[index] == 0 and @buffers[index].contents is not :loading
 }
 
@@ -954,7 +958,7 @@ spec fn Schedule.outranks(self, chunk: Size, other: Size) -> Bool {
   chunk < other
 }
 
-spec fn Schedule.is_right_choice(self, chunk: Size, now: MonotonicTime) -> Bool {
+pub spec fn Schedule.is_right_choice(self, chunk: Size, now: MonotonicTime) -> Bool {
   if @has_overdue(now) {
     return any seat in 0..@statuses.size {
       @is_most_overdue(seat, now) and @is_best_for(seat, chunk)
