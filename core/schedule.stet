@@ -483,7 +483,8 @@ fn Schedule.chunk_for(self, purpose: Purpose) -> Size {
     :running_low(seats) => @most_relevant_to(seats)
   }
 
-  prove chunk is not none  // So the panic below never happens.
+  // So the panic below never happens.
+  prove chunk is not none
   chunk else panic("a load is only planned for a search that has a chunk in the backlog")
 }
 

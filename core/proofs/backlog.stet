@@ -147,6 +147,30 @@ proof fn top_level_has_wanters(levels: [SeatTable], pages: [Page], page_size: Pa
   }
 }
 
+spec fn Backlog.is_bounded(self, page: Int, bound: Int, favored: [u64], wanted_by: Size?) -> Bool {
+  0 <= page < @pages.size and every group in 0..@pages[page].groups.size {
+    @pages[page].groups.score(group, favored, wanted_by) <= bound
+  }
+}
+
+// A tie goes to the earlier page.
+spec fn Backlog.cannot_beat(
+  self,
+  page: Int,
+  best: Candidate,
+  favored: [u64],
+  wanted_by: Size?,
+) -> Bool {
+  @is_bounded(page, if page < best.page { best.score - 1 } else { best.score }, favored, wanted_by)
+}
+
+// The row of a level that a page is below.
+spec fn ancestor(page: Int, level: Int) -> Int {
+  claim if page >= 0 { result >= 0 }
+
+  if level <= 0 { page } else { ancestor(page, level - 1) / block_size }
+}
+
 proof fn ancestor_starts_sooner(page: Size, level: Size) {
   decreases level
   claim ancestor(page, level) * block_size.power(level) <= page
