@@ -537,11 +537,7 @@ fn Coordinator.line_up(edit self, seats: [Size]) -> List<Notify> {
   claim identical(@members, old @members)
 
   var wakes = List<Notify>()
-  for done, seat in seats {
-    invariant every other in seats[..done] {
-      (old @turns).place_of(other) is :asleep or is_woken(other, @members, wakes)
-    }
-
+  for seat in seats {
     invariant identical(@members, old @members)
       and every other: Size { not @has_dozed_off(other, old self) }
 

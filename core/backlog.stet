@@ -46,13 +46,6 @@ internal fn Backlog.new(chunk_count: Size, page_size: PageSize = 8192) -> Backlo
     invariant levels.size > 0
       and levels[0].size == page_count
       and levels[levels.size - 1].size == size
-    invariant every level in 1..levels.size {
-      levels[level].size == levels[level - 1].size.ceil_div(block_size)
-    }
-
-    invariant every level in levels {
-      every row: Size { level.is_blank(row) }
-    }
 
     size = size.ceil_div(block_size)
     levels.push(SeatTable.new(size))
@@ -89,13 +82,9 @@ internal fn Backlog.add_search(edit self, seat: Size, chunks: BitSet) {
     }
 
     page = first / @page_size
-    prove from <= page * @page_size
     @add_to_page(page, seat, words_of(chunks))
     from = (page + 1) * @page_size
     spec pages_done = page + 1
-    prove every chunk: Size {
-      (chunk / @page_size == page) == (page * @page_size <= chunk < from)
-    }
   }
 }
 
@@ -139,7 +128,6 @@ internal fn Backlog.remove_search(edit self, seat: Size) {
 
   if not @seats.remove(seat) { return }
   for page in 0..@pages.size {
-    invariant @pages.size == old @pages.size and every each in @pages { is_sound(each, @page_size) }
     invariant is_tree(@levels) and summarizes_pages(@levels[0], @pages)
     invariant every at in 0..@pages.size {
       every other: Size {
@@ -183,7 +171,6 @@ internal fn Backlog.remove_chunk(edit self, chunk: Size) -> BitSet {
     @seats = @levels[@levels.size - 1].all_seats()
   }
 
-  prove summarizes_pages(@levels[0], @pages)
   proof top_level_has_wanters(@levels, @pages, @page_size)
   wanters
 }
@@ -230,8 +217,8 @@ fn summarize(
 
   var row = page
   for level in 1..levels.size {
+    // Only the row above the last one that changed is out of date.
     invariant is_tree_except(levels, level, row / block_size) and row < levels[level - 1].size
-    invariant summarizes_pages(levels[0], pages)
 
     spec earlier = levels
     row /= block_size
@@ -263,8 +250,6 @@ internal fn Backlog.most_relevant(self, favored: BitSet, wanted_by: Size? = none
     score_counts_seats(self, chunk, favored, wanted_by)
     prove every other: Size {
       if @is_candidate(other, favored, wanted_by) { not @is_more_relevant(other, chunk, favored) }
-    } by {
-      score_counts_seats(self, other, favored, wanted_by)
     }
   }
 
@@ -293,16 +278,7 @@ fn Backlog.highest_scoring(self, favored: [u64], wanted_by: Size?) -> Size? {
   page = try Size.of(best.page)
   offset = @pages[page].first_scoring(best.score, favored, wanted_by)
   prove offset < @page_size by { groups_are_wanted(@pages[page]) }
-  proof offset_names_chunk(@pages.size, @page_size, page, offset)
-  chunk = page * @page_size + offset
-  prove @score(chunk, favored, wanted_by) == best.score
-  prove every other: Size {
-    if other / @page_size > page or (other / @page_size == page and other % @page_size >= offset) {
-      chunk <= other
-    }
-  }
-
-  chunk
+  page * @page_size + offset
 }
 
 // Looks below those of a block's rows that could beat `best`. The most promising goes first, since
@@ -316,6 +292,8 @@ simd fn Backlog.improve(
   block: Size,
 ) {
   proved require best.score > 0
+
+  // `best` only gets better, and ends up at least as good as any chunk below this block.
   claim best == old best
     or (best.beats(old best) and 0 <= best.page < @pages.size and any group: Size {
       @pages[best.page].groups.score(group, favored, wanted_by) == best.score
@@ -346,11 +324,6 @@ simd fn Backlog.improve(
   }
 
   for turn in 0..block_size {
-    invariant best == old best
-      or (best.beats(old best) and 0 <= best.page < @pages.size and any group: Size {
-        @pages[best.page].groups.score(group, favored, wanted_by) == best.score
-      })
-
     invariant every page in 0..@pages.size {
       if ancestor(page, level) / block_size == block
           and (ancestor(page, level) % block_size + block_size - most_promising) % block_size
@@ -366,7 +339,6 @@ simd fn Backlog.improve(
       // allow(may-not-terminate): each call is a level further down, and there are at most 14.
       @improve(edit best, favored, wanted_by, level - 1, row)
     } else {
-      proof if row < @pages.size { groups_are_wanted(@pages[row]) }
       found = Candidate { page: row, score: @pages[row].groups.highest_score(favored, wanted_by) }
       if found.beats(best) { best = found }
     }

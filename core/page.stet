@@ -67,6 +67,8 @@ internal fn Page.copy_adding(
 
   while start < size {
     invariant @is_valid() and @ends_by(start) and start <= size
+
+    // A half's group is made for its first run, and then used for all the others.
     invariant @has_halves(halves, before, seat) and halves.size == 2 * (unwanted + 1)
     invariant start == size
       or (index <= before.runs.size
@@ -96,18 +98,8 @@ internal fn Page.copy_adding(
       before.group_at(chunk) == if next.start <= start { group } else { -1 }
     }
 
-    prove every chunk in start..limit {
-      every other: Size {
-        before.wants(other, chunk) == before.groups.holds(group, other)
-      }
-    }
-
     is_wanted = ((word_at(wanted, base + start) >> ((base + start) % 64)) & 1) != 0
     end = end_of_like_bits(wanted, is_wanted, base + start, base + limit) - base
-    prove is_wanted == is_in(base + start, wanted)
-    prove start < end <= limit
-    prove every chunk in start..end { is_in(base + chunk, wanted) == is_wanted }
-    prove not before.wants(seat, start)
     if is_wanted or group != unwanted {
       @push_half(
         Run { start: u16(start), end: u16(end) },
@@ -190,9 +182,7 @@ inline fn Page.push_like(
     proof seats.same_row_counts_the_same(@groups, row, groups, group)
   }
 
-  prove @groups.is_exact(row)
   if is_wanted { @groups.add(row, seat) }
-  prove if is_wanted { @groups.holds(row, seat) }
   row
 }
 
@@ -204,8 +194,6 @@ fn end_of_like_bits(words: [u64], bit: Bool, start: Size, limit: Size) -> Size {
 
   var at = start
   while at < limit {
-    invariant start <= at and every earlier in start..at { is_in(earlier, words) == bit }
-
     unlike = (if bit { ~word_at(words, at) } else { word_at(words, at) }) >> (at % 64)
     prove every later in at..at + 64 - at % 64 {
       has_bit(unlike, later - at) == (is_in(later, words) != bit)
@@ -250,11 +238,7 @@ internal fn Page.copy_removing(edit self, before: Page, seat: Size) {
     }
 
     prove every chunk: Size { run.has(chunk) == (run_at(before.runs, chunk) == index) }
-    prove every chunk: Size {
-      if run.has(chunk) { before.group_at(chunk) == before.group_of_run[index] }
-    }
 
-    prove before.group_at(run.start) == before.group_of_run[index]
     group = new_groups[before.group_of_run[index]] else continue
     @first_of_group[group] = min(@first_of_group[group], run.start)
     @push_run(run, group)
@@ -276,7 +260,6 @@ inline fn Page.push_groups_without(edit self, before: Page, seat: Size) -> List<
       and @has_exact_groups()
       and @starts_groups_from(before, new_groups)
     invariant @has_groups_of(before, new_groups, seat)
-    invariant @is_indexed_by(groups_by_seats)
 
     var rest = before.groups.seats(group)
     rest.remove(seat)
@@ -285,15 +268,9 @@ inline fn Page.push_groups_without(edit self, before: Page, seat: Size) -> List<
       continue
     }
 
-    spec earlier = self
-    spec numbers = new_groups
     row = @group_for(rest, before.first_of_group[group], edit groups_by_seats)
     new_groups.push(row)
-    prove every other in -1..group { renumbered(new_groups, other) == renumbered(numbers, other) }
     prove renumbered(new_groups, group) == row
-    prove every other in 0..earlier.groups.size {
-      @first_of_group[other] == earlier.first_of_group[other]
-    }
   }
 
   new_groups

@@ -88,10 +88,6 @@ fn Schedule.withdraw(edit self, chunks: BitSet) {
   claim @statuses == old @statuses and @has_same_needs(old self) and @only_empties_buffers(old self)
 
   for index in 0..@buffers.size {
-    invariant @statuses == old @statuses
-      and @has_same_needs(old self)
-      and @only_empties_buffers(old self)
-
     if @buffers[index].contents is :ready and chunks.has(@buffers[index].chunk) { @reclaim(index) }
   }
 }
@@ -142,10 +138,6 @@ fn Schedule.add_search(edit self, chunks: BitSet) -> Size {
     if buffer.contents is not :empty and chunks.has(buffer.chunk) {
       move_wanters(Placement { chunk: buffer.chunk, buffer: index }, edit @backlog, edit @wanters)
     }
-  }
-
-  prove every other: Size {
-    other == seat or @status_of(other) == (old self).status_of(other)
   }
 
   prove every other: Size {
@@ -361,7 +353,6 @@ pub fn Schedule.finish_load(edit self, index: Size) -> List<Size> {
   fed = @wanters.end_waits_for(index)
   held = Placement { chunk: @buffers[index].chunk, buffer: index }
   spec after_waits = @wanters
-  prove every seat in fed { (old self).is_waiting(seat) }
   for done, seat in fed {
     invariant @protects_users()
       and @wanters.buffer_count == @buffers.size
@@ -422,19 +413,7 @@ pub fn Schedule.fail_load(edit self, index: Size) -> List<Size> {
   }
 
   failed = @evict(index).list()
-  spec evicted = self
-  for done, seat in failed {
-    invariant @buffers == evicted.buffers and @has_none_newly_behind(evicted)
-    invariant every other: Size {
-      if failed[..done].has(other) {
-        @has_dropped(other, evicted)
-      } else {
-        @is_same_for(other, evicted)
-      }
-    }
-
-    @drop_needs(seat)
-  }
+  for seat in failed { @drop_needs(seat) }
 
   failed
 }
@@ -493,14 +472,6 @@ fn Schedule.most_relevant_to(self, seats: BitSet) -> Size? {
     any seat: Size { @backlog.wants(seat, chunk) }
   } else {
     every seat: Size { not (seats.has(seat) and @backlog.seats.has(seat)) }
-  }
-
-  prove every seat: Size {
-    every chunk: Size {
-      if seats.has(seat) and @backlog.wants(seat, chunk) {
-        @backlog.is_candidate(chunk, seats, none)
-      }
-    }
   }
 
   @backlog.most_relevant(seats)

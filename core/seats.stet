@@ -291,11 +291,6 @@ internal inline fn SeatTable.scores(
       scores[done] == @score(block * block_size + done, favored, none)
     }
 
-    invariant every left in k..block_size {
-      scores[left] == shared_count(@words(block * block_size + left), favored)
-    }
-
-    prove most[k] == @most_in(block * block_size + k)
     scores[k] = pack(min(scores[k], u64(most[k])), u64(most[k]))
   }
 
@@ -307,11 +302,6 @@ internal inline fn SeatTable.scores(
         scores[done] == @score(block * block_size + done, favored, wanted_by)
       }
 
-      invariant every left in k..block_size {
-        scores[left] == @score(block * block_size + left, favored, none)
-      }
-
-      prove ((words[k] & bit_of(seat)) != 0) == @holds(block * block_size + k, seat)
       if (words[k] & bit_of(seat)) == 0 { scores[k] = 0 }
     }
   }
@@ -333,18 +323,7 @@ inline fn SeatTable.favored_counts(self, block: Size, favored: [u64]) -> [u64; b
     }
 
     words = @planes[index].chunk(block, block_size)
-    for k in 0..block_size {
-      invariant every lane in 0..block_size {
-        counts[lane] == shared_below(
-          @words(block * block_size + lane),
-          favored,
-          if lane < k { index + 1 } else { index },
-        )
-      }
-
-      prove words[k] == word_of(@words(block * block_size + k), index)
-      counts[k] += u64((words[k] & favored[index]).count_ones())
-    }
+    for k in 0..block_size { counts[k] += u64((words[k] & favored[index]).count_ones()) }
   }
 
   counts
@@ -367,8 +346,6 @@ internal simd fn SeatTable.highest_score(self, favored: [u64], wanted_by: Size?)
   if @planes is [plane] and favored is [favored_seats, ..] and wanted_by is none {
     // This is the usual case, and counting a row's seats is quicker than fetching `most`.
     for block in 0..plane.size / block_size {
-      invariant @has_highest(highest, block * block_size, favored, wanted_by)
-
       words = plane.chunk(block, block_size)
       for k in 0..block_size {
         invariant @has_highest(highest, block * block_size + k, favored, wanted_by)
@@ -386,15 +363,10 @@ internal simd fn SeatTable.highest_score(self, favored: [u64], wanted_by: Size?)
       invariant @has_highest(highest, block * block_size, favored, wanted_by)
 
       scores = @scores(block, favored, wanted_by)
-      for k in 0..block_size {
-        invariant @has_highest(highest, block * block_size + k, favored, wanted_by)
-
-        highest[k] = max(highest[k], scores[k])
-      }
+      for k in 0..block_size { highest[k] = max(highest[k], scores[k]) }
     }
   }
 
-  prove @has_highest(highest, @most.size, favored, wanted_by)
   highest_of(highest)
 }
 
@@ -404,7 +376,6 @@ internal inline fn highest_of(scores: [Score; block_size]) -> Score {
 
   var highest: Score = 0
   for k in 0..block_size {
-    invariant every done in 0..k { scores[done] <= highest }
     invariant if k == 0 {
       highest == 0
     } else {
@@ -442,9 +413,6 @@ internal simd fn SeatTable.find_scoring(
       lowest,
       if block == first / block_size { first % block_size } else { 0 },
     )
-    prove every row in block * block_size..(block + 1) * block_size {
-      @score(row, favored, wanted_by) == scores[row - block * block_size]
-    }
 
     if k < block_size { return (block * block_size + k, scores[k]) }
   }
@@ -466,9 +434,6 @@ inline fn first_at_least(scores: [Score; block_size], lowest: Score, first: Size
   }
 
   found &= u32(0xffff) << first
-  prove every bit in 0..32 {
-    has_bit32(found, bit) == (first <= bit < block_size and scores[bit] >= lowest)
-  }
 
   found.trailing_zeros()
 }

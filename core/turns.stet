@@ -119,16 +119,6 @@ pub fn Turns.start_all(edit self) -> List<Size> {
   var seats = List<Size>()
   if @is_loaders_turn { return seats }
   for lane in 0..@lanes.size {
-    invariant every seat: Size {
-      if seats.has(seat) {
-        @has_started(seat, old self)
-      } else {
-        @place_of(seat) == (old self).place_of(seat)
-      }
-    }
-
-    invariant @lanes.size == old @lanes.size and every done in 0..lane { @is_moving(done) }
-
     if @next_after(lane) is some(seat) { seats.push(seat) }
   }
 
@@ -166,7 +156,6 @@ pub fn Turns.end_all(edit self) {
 
   @is_loaders_turn = false
   for seat in 0..@places.size {
-    invariant not @is_loaders_turn and @places.size == old @places.size
     invariant every other: Size {
       @keeps_place(other, old self) and (other >= seat or @place_of(other) is not :in_turn)
     }

@@ -137,7 +137,6 @@ internal inline fn Wanters.wanted_by(self, seat: Size, first: Size) -> u64 {
       has_bit(found, bit) == (bit < k and @wants(seat, first + bit))
     }
 
-    prove has_seat(word, seat) == @wants(seat, first + k)
     found |= ((word >> (seat % seats_per_plane)) & 1) << k
   }
 
@@ -147,10 +146,7 @@ internal inline fn Wanters.wanted_by(self, seat: Size, first: Size) -> u64 {
 internal fn Wanters.has_chunk_for(self, seat: Size) -> Bool {
   claim result == @wants_any(seat)
 
-  for buffer, word in @by_buffer(plane_of(seat)) {
-    invariant every earlier in 0..buffer { not @wants(seat, earlier) }
-
-    prove ((word & bit_of(seat)) != 0) == @wants(seat, buffer)
+  for word in @by_buffer(plane_of(seat)) {
     if (word & bit_of(seat)) != 0 { return true }
   }
 

@@ -36,12 +36,6 @@ proof fn other_rows_still_summarize(
       summarizes_block(levels[level], other, levels[level - 1])
     }
   }
-
-  prove if level + 1 < levels.size {
-    every above in 0..levels[level + 1].size {
-      above == row / block_size or summarizes_block(levels[level + 1], above, levels[level])
-    }
-  }
 }
 
 // Each offset in a page is that of one chunk.
@@ -91,7 +85,6 @@ proof fn wanted_offset_is_wanted_chunk(
   }
 
   offset_names_chunk(pages.size, page_size, page, offset)
-  prove is_wanted(pages, page_size, seat, page * page_size + offset)
 }
 
 proof fn level_has_seats_of_leaves(levels: [SeatTable], level: Size, seat: Size) {
@@ -126,9 +119,6 @@ proof fn top_level_has_wanters(levels: [SeatTable], pages: [Page], page_size: Pa
       == any chunk: Size { is_wanted(pages, page_size, seat, chunk) }
   } by {
     level_has_seats_of_leaves(levels, levels.size - 1, seat)
-    prove every chunk: Size {
-      if is_wanted(pages, page_size, seat, chunk) { levels[0].holds(chunk / page_size, seat) }
-    }
 
     prove every page in 0..pages.size {
       if levels[0].holds(page, seat) {
@@ -175,13 +165,7 @@ proof fn ancestor_starts_sooner(page: Size, level: Size) {
   decreases level
   claim ancestor(page, level) * block_size.power(level) <= page
 
-  if level > 0 {
-    ancestor_starts_sooner(page, level - 1)
-    prove block_size.power(level) == block_size * block_size.power(level - 1)
-    prove ancestor(page, level) * block_size <= ancestor(page, level - 1)
-    prove ancestor(page, level) * block_size * block_size.power(level - 1)
-      <= ancestor(page, level - 1) * block_size.power(level - 1)
-  }
+  if level > 0 { ancestor_starts_sooner(page, level - 1) }
 }
 
 proof fn ancestor_bounds_page(

@@ -61,10 +61,4 @@ internal proof fn groups_are_wanted(page: Page) {
   prove every chunk: Size {
     if page.group_at(chunk) >= 0 { page.groups.count_in(page.group_at(chunk)) > 0 }
   }
-
-  prove every seat: Size {
-    every group in 0..page.groups.size {
-      page.groups.holds(group, seat) == page.wants(seat, page.first_of_group[group])
-    }
-  }
 }

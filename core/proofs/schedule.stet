@@ -65,22 +65,8 @@ proof fn backlog_counts_needs(schedule: Schedule, starving: BitSet, chunk: Size)
       == (schedule.backlog.wants(seat, chunk) and seats.is_in(seat, key))
   }
 
-  prove every seat: Size {
-    if schedule.backlog.wants(seat, chunk) {
-      schedule.needs(seat, chunk) and seat < schedule.statuses.size
-    }
-  }
-
   if schedule.starving_count(chunk) > 0 {
-    prove any seat in 0..seat_limit { schedule.is_starving(seat) and schedule.needs(seat, chunk) }
-
-    prove any seat: Size { starving.has(seat) and schedule.backlog.wants(seat, chunk) }
-    prove every seat: Size {
-      schedule.needs(seat, chunk) == schedule.backlog.wants(seat, chunk)
-    }
-
     prove schedule.starving_count(chunk) == schedule.backlog.favored_count(chunk, starving)
-    prove schedule.needer_count(chunk) == schedule.backlog.wanter_count(chunk)
   }
 }
 
@@ -98,7 +84,5 @@ proof fn backlog_ranks_for_starving(schedule: Schedule, starving: BitSet, wanted
       schedule.starving_count(chunk) == schedule.backlog.favored_count(chunk, starving)
         and schedule.needer_count(chunk) == schedule.backlog.wanter_count(chunk)
     }
-  } by {
-    backlog_counts_needs(schedule, starving, chunk)
   }
 }

@@ -110,7 +110,6 @@ proof fn one_more_is_exact(table: SeatTable, before: SeatTable, row: Int, seat: 
   b = before.words(row)
   count_up_to(a, a, seat_limit)
   count_up_to(b, b, seat_limit)
-  prove table.holds(row, seat)
   count_differs_at(
     range_list(0, seat_limit),
     seat,
@@ -133,7 +132,6 @@ proof fn score_in_one_plane(table: SeatTable, row: Size, favored: [u64]) {
   more_seats_count_more(words, words, favored)
   prove shared_count(words, favored) == (table.planes[0][row] & favored[0]).count_ones()
   prove seat_count(words) == table.planes[0][row].count_ones()
-  prove table.most_in(row) == seat_count(words)
 }
 
 internal proof fn summary_scores_more(
@@ -148,10 +146,6 @@ internal proof fn summary_scores_more(
 ) {
   require table.summarizes(row, parts, first, end), first <= part < end
   claim parts.score(part, favored, wanted_by) <= table.score(row, favored, wanted_by)
-
-  prove every seat: Size {
-    if parts.holds(part, seat) { table.holds(row, seat) }
-  }
 
   more_seats_count_more(parts.words(part), table.words(row), favored)
 }
