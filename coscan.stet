@@ -9,6 +9,7 @@ pub module
 
 import bitset { BitSet }
 import tasks { Notify }
+import ./core/loaded { Loaded }
 import ./core/pace { Pace }
 import ./core/schedule { Placement, Schedule }
 import ./core/turns { Turns, smallest_crowd }
@@ -107,9 +108,6 @@ pub port type Coordinator<Item: Copy + Owned> {
     @totals.reads == old @totals.reads
   }
 
-// A chunk's number goes wherever its items do, so they can't be mixed up with another's.
-internal type Loaded<Item: Owned> { chunk: Size, items: List<Item> }
-
 // A search that's under way.
 type Member {
   owner: Owner,
@@ -146,6 +144,8 @@ type SearchAction<Item: Owned> =
 internal type LoaderStep<Item: Owned> { action: LoaderAction<Item>, wakes: List<Notify> = [] }
 
 type LoaderAction<Item: Owned> = fill(Size, Frozen<Loaded<Item>>?) | wait(Notify, Duration) | finish
+
+type ReadOutcome<Item: Owned> = read(Loaded<Item>) | failed(ReadFailed)
 
 pub fn Coordinator.new(options: Options) -> Coordinator<Item> uses tasks {
   Coordinator {
@@ -221,6 +221,12 @@ fn visit_next<Item: Copy + Owned, E>(
   true
 }
 
+// A claim can't name the calls of a parameter, so those above name this.
+inline fn visit_chunk<Item: Owned, E>(loaded: Frozen<Loaded<Item>>, visit: fn(Size, [Item]) fails E)
+    fails E {
+  visit(loaded.chunk, loaded.items)
+}
+
 fn wake_others<Item: Owned>(take step: SearchStep<Item>) -> SearchAction<Item> {
   claim identical(result, step.action)
 
@@ -272,62 +278,28 @@ fn fill<Item: Copy + Owned>(
   take buffer: Frozen<Loaded<Item>>?,
   read: fn(Size, edit List<Item>) fails ReadFailed,
 ) -> LoaderStep<Item> {
-  // The chunk is read once, into an empty list, and just what a good read left there is offered.
-  claim read_chunk.calls.size == 1 except [read]
-  claim before read_chunk<Item>(asked, list, _) { asked == chunk and list.is_empty() } except [read]
-  claim before offer<Item>(_, _, _, loaded) {
-    any read_chunk<Item>(asked, items, _) returned _ {
-      asked == loaded.chunk and identical(items, loaded.items)
-    }
-  } except [read]
-
-  var items = match take buffer {
-    some(used) => {
-      Loaded { items: memory, .. } = used.into_owned()
-      memory
-    }
+  memory = match take buffer {
+    some(used) => used.into_owned().into_memory()
     none => List<Item>()
   }
 
-  items.clear()
-  var failure: ReadFailed? = none
   start = Clock.monotonic()
-  read_chunk(chunk, edit items, read) catch e { failure = e }
+  outcome: ReadOutcome<Item> = (:read(Loaded.read(chunk, memory, read))) catch e { :failed(e) }
   pace.record(Clock.monotonic() - start)
 
   // A cancel may have cut the read short, so neither its items nor its failure can be trusted.
   if not tasks.may_wait() {
     scan.abandon_load(id)
-    LoaderStep { action: :finish }
-  } else if failure is some(e) {
-    scan.fail_load(id, e)
-    scan.start_load(id, pace.is_quick())
-  } else {
-    offer(scan, id, pace.is_quick(), Loaded { chunk, items })
+    return LoaderStep { action: :finish }
   }
-}
 
-// A claim can't name the calls of a parameter, so the claims above name these three functions.
-inline fn visit_chunk<Item: Owned, E>(loaded: Frozen<Loaded<Item>>, visit: fn(Size, [Item]) fails E)
-    fails E {
-  visit(loaded.chunk, loaded.items)
-}
-
-inline fn read_chunk<Item: Owned>(
-  chunk: Size,
-  edit items: List<Item>,
-  read: fn(Size, edit List<Item>) fails ReadFailed,
-) fails ReadFailed {
-  read(chunk, edit items)
-}
-
-inline fn offer<Item: Copy + Owned>(
-  scan: port Coordinator<Item>,
-  id: Size,
-  is_quick: Bool,
-  take loaded: Loaded<Item>,
-) -> LoaderStep<Item> {
-  scan.finish_and_start_load(id, is_quick, Frozen.of(loaded))
+  match take outcome {
+    :read(loaded) => scan.finish_and_start_load(id, pace.is_quick(), Frozen.of(loaded))
+    :failed(failure) => {
+      scan.fail_load(id, failure)
+      scan.start_load(id, pace.is_quick())
+    }
+  }
 }
 
 // Returns the counts so far.

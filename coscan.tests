@@ -518,11 +518,8 @@ test "a loader that's stopped before it has woken a search doesn't leave it asle
       tasks.isolated(() => {
         id = Scan.add_loader()
         _ = Scan.start_load(id, false)
-        _ = Scan.finish_and_start_load(id, false, Frozen.of(Loaded<Int> {
-          chunk: 7,
-          items: [7, -7],
-        }))
-
+        loaded = Loaded<Int>.read(7, [], read_at_once)
+        _ = Scan.finish_and_start_load(id, false, Frozen.of(loaded))
         panic("it was stopped with the search's key in hand")
       }) catch _ {}
 
