@@ -23,6 +23,7 @@
 - Of the chunks that are ready for it, a search gets the one that the fewest others still need.
 - Loaders read ahead only while nobody is starving, only into a buffer whose chunk isn't being kept, and never for a search that has fallen behind.
 - Searches and loaders whose visits and reads have lately averaged under 10 µs take turns. So one may be woken a little after its chunk or a buffer is ready, and up to 5 ms after if another's turn stalls. A search whose patience is 5 ms or less is always woken at once, and so are the loaders for a search that's past its limit.
+- Timers are rounded up to a millisecond, so a limit may be noticed that much after it passes.
 - A failed read isn't retried. The searches that needed that chunk fail without getting the rest of theirs, and a later search causes a new read.
 - A read whose loader is canceled is thrown away, and left to another loader. With no loader running, searches wait until they're canceled.
 - If a panic or a limit stops a search without ending the program, its buffer and its chunks are given up. If one stops a loader, that counts as a failed read.

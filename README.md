@@ -66,11 +66,29 @@ These times are for 48 searches, on four cores with AVX-512. bench/night.stet me
 Most of a delivery's time goes on waking threads, and on the lock. So when visits take only microseconds, searches take turns, and each uses several chunks every time that it's woken.
 
 ## What's proved
-These are proved of the scheduler in core/schedule.stet, for calls that return:
-- A load never goes into a buffer that a search is using or that another load is filling, and no search is given a buffer while it's being filled.
-- A load is only planned to put one search first if that search is waiting, and is past its limit.
+These hold for any number of searches, chunks and buffers, and in whatever order threads take the coordinator's lock. They're about calls that return, and the generic code is proved for the item types that this project uses. A program that imports the package doesn't have to prove any of it again.
+
+- **Each chunk once.** The coordinator only hands a search a chunk that it asked for and hasn't had. It only says that a search has finished without an error once that search has had them all. It refuses a search just if it's closed or a chunk doesn't exist, and a failed read fails just the searches that need that chunk.
+- **The right items.** A visit is given the chunk that the coordinator last handed out. Its items are what a read of that chunk, which didn't fail, left in an empty list, since core/loaded.stet has no other way to make one.
+- **No chunk is replaced while in use.** A load never goes into a buffer that a search is using or that another load is filling, and no search is given a buffer while it's being filled.
+- **The most starving searches.** If some search is starving and none is past its limit, the chunk that's read is the one that the most starving searches want, with ties broken as NOTES.md says.
+- **The limit.** If a starving search is past its limit and a buffer is idle, the schedule gives out a load. It's the best of the chunks of the search whose limit passed first. Nobody goes first before their limit.
+- **Few reads.** No chunk is read that nobody needs, or that's already on offer or on its way. Unless a starving search is past its limit, nobody falls behind, and no load drops a chunk that a search still needs if that search hasn't fallen behind.
+- **No needless wait.** A search only waits while it needs a chunk and none is ready. A loader only waits if no starving search could be served.
+- **Wakes are asked for.** When a read ends, each search that was waiting for it is named for a wake, unless it was told to nap for at most 5 ms. A search whose patience is 5 ms or less never naps. When a search asks for a chunk or is told to go on waiting, the loaders that are recorded as asleep are named for a wake if a starving search could be served, and so are napping ones if it's past its limit.
+- **Turns pass nobody over.** core/turns.stet returns each search whose turn it starts, and a search only leaves the line in that way or by its own call. A lane is only blocked while one of its searches has a turn, or the loaders do.
+- **The report** counts just the reads and the visits that the coordinator has handed out.
+
+The claims that users rely on are in coscan.stet and core/schedule.stet. They rest on proofs about the index's pages, groups and summaries and about the schedule's bits, and core/proofs/ has the lemmas.
+
+### Where the proofs stop
+- A proof can't follow a thread from one call of the lock to the next. So the coordinator is proved, and so is what a search or a loader does with each chunk that it's handed. That they pass their own seat and chunks to the coordinator, and leave when they're done, is only tested. So are the two one-line functions that call your `visit` and your `read`.
+- Nothing is proved about time, or that a search ever ends.
+- It isn't proved that nothing panics. Indexes and counts are checked as the code runs. So is that a search asks for one chunk at a time, that a loader brings back the chunk that it was given, and that a load ends only once.
 
 ## What's only tested
-- If a starving search is past its limit and a buffer is idle, a loader that asks gets a load, of one of the chunks of the search whose limit passed first. core/schedule.stet states most of this in four `tested` claims.
-- Each search gets each of its chunks exactly once, the chosen chunk is the one that the most starving searches want, and searches that start together share one read of each chunk as long as no limit passes. A referee checks every decision in random histories, the scheduler's decisions are compared with a plain one's, and the index of wanted chunks is compared with a look at every chunk.
-- All that coscan.stet does around the scheduler: the buffers' contents, waking threads and taking turns, cancels, failed reads, panics and the report's counts. Those are tested with simulated tasks and threads, and a script runs 72 searches on real threads.
+- That the wakes which the coordinator names are made, that its record of idle loaders stays right, and the wakes that follow a cancel, a failed read, a panic, a close or the start of a turn. On a simulated clock, each wait is timed: a stalled turn makes no wake more than 5 ms late, and if nobody stalls, taking turns loses no time.
+- That a search that gives up, fails or dawdles leaves no other waiting forever, and that a panic or a cancel frees what it held. Those are tested with simulated tasks and threads, and a script runs 72 searches on real threads.
+- That searches which start together share one read of each chunk, as long as no limit passes.
+- When loaders read ahead and which chunk they choose for that, which buffer is taken when several could be, and which ready chunk a search gets first. A referee checks random histories against the rules, and each decision is compared with a plain scheduler's.
+- The report's text, and the simulated archive.
