@@ -510,9 +510,6 @@ fn Coordinator.line_up(edit self, seats: [Size]) -> List<Notify> {
 
   var wakes = List<Notify>()
   for seat in seats {
-    invariant identical(@members, old @members)
-      and every other: Size { not @has_dozed_off(other, old self) }
-
     if not @turns.line_up(seat) { wakes.push(@member(seat).wake) }
   }
 

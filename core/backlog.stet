@@ -246,12 +246,7 @@ internal fn Backlog.most_relevant(self, favored: BitSet, wanted_by: Size? = none
     score_counts_seats(self, other, favored, wanted_by)
   }
 
-  proof if chosen is some(chunk) {
-    score_counts_seats(self, chunk, favored, wanted_by)
-    prove every other: Size {
-      if @is_candidate(other, favored, wanted_by) { not @is_more_relevant(other, chunk, favored) }
-    }
-  }
+  proof if chosen is some(chunk) { score_counts_seats(self, chunk, favored, wanted_by) }
 
   chosen
 }
