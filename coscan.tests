@@ -291,6 +291,23 @@ test "a stream of searches for a popular chunk can't shut out an overdue one"
   )
 }
 
+test "a search that's repeated without a pause can't shut out an overdue one"
+    with Scan = coordinator(1) {
+  sim.set_max_delay(0ms)
+  start = Clock.monotonic()
+  with_loader(
+    () => tasks.all(
+      () => {
+        _ = tasks.sleep(500ms)
+        expect collect(span(9, 10), patience: 2s) == [9]
+        expect Clock.monotonic() - start < 3.1s
+      },
+      // Each of these arrives just as the only buffer is given up, before the loader has woken.
+      () => for _ in 0..30 { expect collect(span(0, 1), work_time: 1s) == [0] },
+    )
+  )
+}
+
 expect "{SearchError.no_such_chunk(7)}" == "the catalog has no chunk 7"
 expect "{SearchError.closed}" == "the coordinator is closed to new searches"
 expect "{SearchError.canceled}" == "the search was canceled, or passed its deadline"
