@@ -1,4 +1,5 @@
 import cores
+import random
 import sim
 
 locked port Scan = Coordinator<Int>
@@ -306,6 +307,44 @@ test "a search that's repeated without a pause can't shut out an overdue one"
       () => for _ in 0..30 { expect collect(span(0, 1), work_time: 1s) == [0] },
     )
   )
+}
+
+// Searches a few of the first chunks again and again, until it's canceled.
+fn keep_searching(seed: Int) {
+  var rng = random.new(seed)
+  first = rng.below(4)
+  chunks = span(first, first + 1 + rng.below(2))
+  patience = [0s, 30ms, forever][rng.below(3)]
+  work_time = 1ms * (1 + rng.below(20))
+  pause = [0s, 0s, 3ms][rng.below(3)]
+  loop {
+    search(Scan, chunks, patience, (_, _) => { _ = tasks.sleep(work_time) }) catch :canceled {
+      return
+    }
+
+    if pause > 0s { _ = tasks.sleep(pause) }
+  }
+}
+
+test "an overdue search is soon served, whatever other searches keep coming" (seed: u32) {
+  sim.set_max_delay(0ms)
+  var rng = random.new(seed)
+  rivals = List.filled_by(1 + rng.below(6), _ => rng.below(1 << 32))
+  patience = 1ms * rng.below(50)
+
+  // After its limit, each rival may still have one read, and two visits, ahead of its own read.
+  longest_wait = patience + 1ms + (10ms + 2 * 20ms) * rivals.size + 10ms
+  with Scan = coordinator(1 + rng.below(4), read_ahead: rng.below(3)) {
+    with_loader(
+      () => tasks.cancel_when(
+        () => {
+          _ = tasks.sleep(200ms)
+          expect tasks.limit_waits(longest_wait + 1ms, () => collect(span(9, 10), patience)) == [9]
+        },
+        () => tasks.each_index(rivals.size, index => keep_searching(rivals[index])),
+      )
+    )
+  }
 }
 
 expect "{SearchError.no_such_chunk(7)}" == "the catalog has no chunk 7"

@@ -78,6 +78,10 @@ pub fn Schedule.join(edit self, chunks: BitSet, now: MonotonicTime) -> Size {
   claim (old self).has_overdue(now)
     or (@buffers == old @buffers and @has_none_newly_behind(old self))
 
+  // Newcomers can't keep an overdue search from a buffer, however late its loader is. One only
+  // finds a chunk ready if a buffer is left that nothing but a load can take.
+  claim if (old self).has_overdue(now) and @has_ready(result) { @has_unwanted_buffer() }
+
   // A stream of newcomers could keep every buffer in use forever, and shut an overdue search out.
   if @cheapest_buffer() is none and @most_overdue(now) is not none { @withdraw(chunks) }
   @add_search(chunks)
@@ -874,6 +878,12 @@ spec fn Status.is_using(self, index: Int) -> Bool { self is :using(held) and hel
 
 pub spec fn Schedule.has_idle_buffer(self) -> Bool {
   any index in 0..@buffers.size { @is_idle(index) }
+}
+
+spec fn Schedule.has_unwanted_buffer(self) -> Bool {
+  any index in 0..@buffers.size {
+    @is_idle(index) and every seat: Size { not @wanters.wants(seat, index) }
+  }
 }
 
 spec fn Schedule.is_past_limit(self, seat: Size, now: MonotonicTime) -> Bool {
