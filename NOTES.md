@@ -19,7 +19,7 @@
 - Among chunks that equally many starving searches want, the one that the most searches want in all is read first, and then the one with the lowest number.
 - A search is past its limit only once it has waited longer than its patience. If several are, the one whose limit passed first goes first, and gets whichever of its chunks feeds the most starving searches. Once one of its chunks is being read, it has had its turn.
 - A search that's past its limit may take any buffer that isn't in use or being filled. The searches that still needed that buffer's chunk have then *fallen behind*: no chunk is kept for them until they next have to wait.
-- While a search is past its limit and every buffer is busy, a new search doesn't get the chunks that are in use. They're read again later, for it and for any other that still needs them.
+- While a starving search is past its limit, a new search can't get in its way. The buffer that a loader would take is emptied as the new search arrives. If every buffer is busy, the new search doesn't get the chunks that are in use. They're read again later, for it and for any other that still needs them.
 - Of the chunks that are ready for it, a search gets the one that the fewest others still need.
 - Loaders read ahead only while nobody is starving, only into a buffer whose chunk isn't being kept, and never for a search that has fallen behind.
 - Searches and loaders whose visits and reads have lately averaged under 10 µs take turns. So one may be woken a little after its chunk or a buffer is ready, and up to 5 ms after if another's turn stalls. A search whose patience is 5 ms or less is always woken at once, and so are the loaders for a search that's past its limit.

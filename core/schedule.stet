@@ -82,14 +82,25 @@ pub fn Schedule.join(edit self, chunks: BitSet, now: MonotonicTime) -> Size {
   // finds a chunk ready if a buffer is left that nothing but a load can take.
   claim if (old self).has_overdue(now) and @has_ready(result) { @has_unwanted_buffer() }
 
-  // A stream of newcomers could keep every buffer in use forever, and shut an overdue search out.
-  if @cheapest_buffer() is none and @most_overdue(now) is not none { @withdraw(chunks) }
+  if @most_overdue(now) is not none { @make_way(chunks) }
   @add_search(chunks)
+}
+
+// Keeps a newcomer that wants these chunks out of an overdue search's way. The buffer that a loader
+// would take is emptied at once, since the newcomer may get to it first.
+fn Schedule.make_way(edit self, chunks: BitSet) {
+  claim @statuses == old @statuses and @has_same_needs(old self) and @only_empties_buffers(old self)
+  claim (any index in 0..@buffers.size { @is_idle(index) and @buffers[index].contents is :empty })
+    or @offers_none_of(chunks)
+
+  index = @cheapest_buffer() else return @withdraw(chunks)
+  if @buffers[index].contents is :ready { @reclaim(index) }
 }
 
 // Stops offering any of these chunks that are ready.
 fn Schedule.withdraw(edit self, chunks: BitSet) {
   claim @statuses == old @statuses and @has_same_needs(old self) and @only_empties_buffers(old self)
+  claim @offers_none_of(chunks)
 
   for index in 0..@buffers.size {
     if @buffers[index].contents is :ready and chunks.has(@buffers[index].chunk) { @reclaim(index) }
@@ -883,6 +894,12 @@ pub spec fn Schedule.has_idle_buffer(self) -> Bool {
 spec fn Schedule.has_unwanted_buffer(self) -> Bool {
   any index in 0..@buffers.size {
     @is_idle(index) and every seat: Size { not @wanters.wants(seat, index) }
+  }
+}
+
+spec fn Schedule.offers_none_of(self, chunks: BitSet) -> Bool {
+  every buffer in @buffers {
+    buffer.contents is not :ready or not chunks.has(buffer.chunk)
   }
 }
 

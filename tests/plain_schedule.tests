@@ -40,10 +40,14 @@ pub fn PlainSchedule.new(
 pub fn PlainSchedule.status(self, seat: Size) -> Status { @searches[seat].status }
 
 pub fn PlainSchedule.join(edit self, chunks: BitSet, now: MonotonicTime) -> Size {
-  if @cheapest_buffer() is none and @most_overdue(now) is not none {
-    for index in 0..@buffers.size {
-      if @buffers[index].contents is :ready and chunks.has(@buffers[index].chunk) {
-        @reclaim(index)
+  if @most_overdue(now) is not none {
+    if @cheapest_buffer() is some(index) {
+      @reclaim(index)
+    } else {
+      for index in 0..@buffers.size {
+        if @buffers[index].contents is :ready and chunks.has(@buffers[index].chunk) {
+          @reclaim(index)
+        }
       }
     }
   }

@@ -81,16 +81,20 @@ fn Referee.join(edit self, edit rng: random.Rng) {
   density = rng.float()
   chunks = List<Size>.filled_by(@chunk_count, chunk => chunk).filter(_ => rng.chance(density))
 
-  // A newcomer can't add to the wait of an overdue search that has no buffer to take.
-  if @longest_overdue() > 0s and every buffer in 0..@shelves.size { @is_busy(buffer) } {
-    for chunk in chunks {
-      if @shelves.find(Shelf { chunk }) is some(buffer) { @drop_chunk(buffer) }
-    }
-  }
-
+  if @longest_overdue() > 0s { @make_way(chunks) }
   seat = @schedule.join(BitSet.of(chunks), @now)
   expect not @searches.has(seat)
   @searches[seat] = Watched { needs: Set.of(chunks), patience: 1s * rng.below(6) }
+}
+
+// A newcomer can't take the buffer that an overdue search would get, or add to its wait for one.
+fn Referee.make_way(edit self, chunks: [Size]) {
+  var trial = copy @schedule
+  if trial.start_load(@now) is some(load) { return @drop_chunk(load.buffer) }
+  expect every buffer in 0..@shelves.size { @is_busy(buffer) }
+  for chunk in chunks {
+    if @shelves.find(Shelf { chunk }) is some(buffer) { @drop_chunk(buffer) }
+  }
 }
 
 fn Referee.leave(edit self, seat: Size) {
