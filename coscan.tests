@@ -309,6 +309,25 @@ test "a search that's repeated without a pause can't shut out an overdue one"
   )
 }
 
+test "searches whose patience is negative can't shut out an overdue one"
+    with Scan = coordinator(8) {
+  sim.set_max_delay(0ms)
+  start = Clock.monotonic()
+  with_loader(
+    () => tasks.all(
+      () => {
+        _ = tasks.sleep(100ms)
+        expect collect(span(99, 100), patience: 50ms) == [99]
+        expect Clock.monotonic() - start < 200ms
+      },
+      // This is what's left of the time until a deadline that has been missed.
+      () => tasks.each_index(2, i => {
+        expect collect(span(40 * i, 40 * i + 40), patience: 0s - 1m).size == 40
+      }),
+    )
+  )
+}
+
 // Searches a few of the first chunks again and again, until it's canceled.
 fn keep_searching(seed: Int) {
   var rng = random.new(seed)
