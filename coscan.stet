@@ -363,6 +363,9 @@ internal fn Coordinator.ask(edit self, seat: Size, is_quick: Bool) -> SearchStep
     member_in(@members, seat) is some(member) and limit == @now + member.patience
   }
 
+  // A search that asks now doesn't go ahead of one whose limit has already passed.
+  claim if @schedule.status_of(seat) is :waiting(limit) { limit >= @now }
+
   claim @waits_safely(result.action, seat)
   claim if @must_wake_loaders(old @idle_loaders) { result.loaders == @loader_wake }
   claim every other: Size { other == seat or not @has_dozed_off(other, old self) }

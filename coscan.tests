@@ -333,7 +333,7 @@ fn keep_searching(seed: Int) {
   var rng = random.new(seed)
   first = rng.below(4)
   chunks = span(first, first + 1 + rng.below(2))
-  patience = [0s, 30ms, forever][rng.below(3)]
+  patience = [-forever, -1m, 0s, 30ms, forever][rng.below(5)]
   work_time = 1ms * (1 + rng.below(20))
   pause = [0s, 0s, 3ms][rng.below(3)]
   loop {
