@@ -17,7 +17,7 @@
 
 ## Other rules
 - Among chunks that equally many starving searches want, the one that the most searches want in all is read first, and then the one with the lowest number.
-- A search is past its limit only once it has waited longer than its patience. If several are, the one whose limit passed first goes first, and gets whichever of its chunks feeds the most starving searches. Once one of its chunks is being read, it has had its turn.
+- A search is past its limit only once it has waited longer than its patience, and a negative patience counts as 0s. If several are, the one whose limit passed first goes first, and gets whichever of its chunks feeds the most starving searches. Once one of its chunks is being read, it has had its turn.
 - A search that's past its limit may take any buffer that isn't in use or being filled. The searches that still needed that buffer's chunk have then *fallen behind*: no chunk is kept for them until they next have to wait.
 - While a starving search is past its limit, a new search can't get in its way. The buffer that a loader would take is emptied as the new search arrives. If every buffer is busy, the new search doesn't get the chunks that are in use. They're read again later, for it and for any other that still needs them.
 - Of the chunks that are ready for it, a search gets the one that the fewest others still need.

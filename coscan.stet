@@ -108,11 +108,13 @@ pub port type Coordinator<Item: Copy + Owned> {
     @totals.reads == old @totals.reads
   }
 
+internal type Patience = Duration where it >= 0s
+
 // A search that's under way.
 type Member {
   owner: Owner,
   wake: Notify,
-  patience: Duration,
+  patience: Patience,
   error: SearchError? = none,
   is_asking: Bool = false,  // It has called `ask`, and hasn't yet been given a chunk.
   asked_for: ProofOnly<BitSet>,
@@ -165,7 +167,8 @@ pub fn span(first: Size, end: Size) -> BitSet {
 
 // Calls `visit` once for each of the `chunks`, with its number and its items, in whatever order
 // lets reads be shared. Once the search has waited longer than `patience` for a chunk, it goes
-// ahead of the others. If `visit` fails, the search ends with that failure.
+// ahead of the others. A negative patience counts as 0s. If `visit` fails, the search ends with
+// that failure.
 //
 // Careful: the chunk's buffer is in use until `visit` returns. So a `visit` that waits for another
 // search may wait forever, unless there's a buffer left over for that one.
@@ -178,7 +181,7 @@ pub fn search<Item: Copy + Owned, E>(
   // It only succeeds once the coordinator has said that there's nothing left.
   claim if succeeds { last visit_next<Item> returned false } except [visit]
 
-  seat = scan.join(chunks, patience)
+  seat = scan.join(chunks, max(patience, 0s))
   {
     var pace = Pace.new()
     while visit_next(scan, seat, edit pace, visit) {}
@@ -315,7 +318,7 @@ pub fn Coordinator.close_after(edit self, search_count: Size) uses tasks, Clock 
   @wake_loaders_if_needed()
 }
 
-internal fn Coordinator.join(edit self, chunks: BitSet, patience: Duration) -> Size
+internal fn Coordinator.join(edit self, chunks: BitSet, patience: Patience) -> Size
     fails SearchError uses tasks, Clock {
   claim if succeeds {
     member_in(old @members, result) is none
