@@ -190,6 +190,26 @@ test "a loader that panics fails its chunk's searches, and frees its buffer"
   )
 }
 
+test "a search that begins after a loader has panicked gets a new read" with Scan = coordinator(1) {
+  sim.allow_panics(1)
+  tasks.cancel_when(
+    () => tasks.all(
+      () => {
+        expect collect(span(0, 1)) fails SearchError.unreadable(0, _)
+      },
+      () => {
+        _ = tasks.sleep(30s)
+        expect collect(span(0, 1)) == [0]
+      },
+    ),
+    () => {
+      tasks.isolated(() => run_loader(Scan, (_, _) => panic("a bug in the loader"))) catch _ {}
+      _ = tasks.sleep(1m)
+      run_loader(Scan, read_slowly)
+    },
+  )
+}
+
 expect "{Report { reads: 1, deliveries: 3 }}"
   == "1 read, where separate scans would make 3: 66.6% saved"
 
