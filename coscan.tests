@@ -210,6 +210,45 @@ test "a search that begins after a loader has panicked gets a new read" with Sca
   )
 }
 
+test "a read that goes wrong fails just the searches that were waiting for its chunk" (seed: u32) {
+  sim.allow_panics(1)
+  sim.set_max_delay(0ms)
+  var rng = random.new(seed)
+  start = Clock.monotonic()
+  (panics, goes_wrong_after) = (rng.chance(0.5), 2ms * (1 + rng.below(20)))
+
+  // The other loader may then be idle, or busy, or not yet running.
+  other_loader_delay = 1ms * (1 + rng.below(60))
+  searches = List.filled_by(5, _ => (1ms + 2ms * rng.below(40), rng.below(3)))
+  with Scan = coordinator(1 + rng.below(3)) {
+    tasks.cancel_when(
+      () => tasks.map([(0s, 0)] + searches, ((delay, first)) => {
+        _ = tasks.sleep(delay)
+        chunks = span(first, first + 2)
+        if first == 0 and delay < goes_wrong_after {
+          expect collect(chunks) fails SearchError.unreadable(0, _)
+        } else {
+          expect collect(chunks).sorted() == chunks.list()
+        }
+      }),
+      () => tasks.all(
+        () => {
+          tasks.isolated(() => run_loader(Scan, (chunk, edit items) => {
+            if Clock.monotonic() > start { return read_slowly(chunk, edit items) }
+            _ = tasks.sleep(goes_wrong_after)
+            if panics { panic("a bug in the loader") }
+            fail ReadFailed { reason: "bad sector" }
+          })) catch _ {}
+        },
+        () => {
+          _ = tasks.sleep(other_loader_delay)
+          run_loader(Scan, read_slowly)
+        },
+      ),
+    )
+  }
+}
+
 expect "{Report { reads: 1, deliveries: 3 }}"
   == "1 read, where separate scans would make 3: 66.6% saved"
 
