@@ -181,6 +181,8 @@ pub fn search<Item: Copy + Owned, E>(
   // It only succeeds once the coordinator has said that there's nothing left.
   claim if succeeds { last visit_next<Item> returned false } except [visit]
 
+  // If a loader was stopped before this search began, its read mustn't count against this one.
+  scan.free_what_stopped_work_held()
   seat = scan.join(chunks, max(patience, 0s))
   {
     var pace = Pace.new()
@@ -629,7 +631,7 @@ fn Coordinator.current_owner(self) -> Owner {
   Owner { unit: tasks.current_unit(), end_wake: @loader_wake.wake_one_at_end() }
 }
 
-fn Coordinator.free_what_stopped_work_held(edit self) {
+internal fn Coordinator.free_what_stopped_work_held(edit self) uses tasks, Clock {
   claim @keeps_accounts(old self) and @totals.reads == old @totals.reads
   claim every seat: Size { not @has_dozed_off(seat, old self) }
 
