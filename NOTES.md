@@ -5,6 +5,9 @@
 - **When is a search starving?** Here, when it has asked for its next chunk, and none that it needs is in a buffer or being read.
 - **What is a search's limit?** Here, a time that each search chooses, called its patience. It applies to each wait for a chunk, and not to the whole search.
 - **Should a fast search wait for a slow one, to save a read?** The spec asks for few reads, so here it does, but only up to its limit.
+- **Should a search whose patience is `forever` wait for one that has stalled?** Here it does, even if they share no chunks, when the idle buffers hold chunks that were read ahead for the stalled one. So such a search, started inside another's `visit`, can wait forever. It could take those buffers instead, at the cost of reading them again.
+- **Should searches fail when the last loader is canceled or stopped?** Here they wait for another loader, even after a close. Failing them would end that wait, but also the searches that a restarted loader would have served.
+- **Should a search that's past its limit go first again if the read that it's waiting for stalls?** Here it doesn't, since it can't finish without that chunk. Its other chunks are only read as reading ahead, or for other searches.
 
 ## Rules that must always hold
 1. My search gets each chunk that I asked for exactly once, and no others. If it can't, it fails and says why.

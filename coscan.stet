@@ -23,7 +23,8 @@ pub data Options {
   // The catalog's chunks are numbered from 0.
   chunk_count: Size,
 
-  // At most this many chunks are in memory at once.
+  // At most this many chunks are in memory at once, apart from the copies that `run_loader` warns
+  // of.
   buffer_count: BufferCount,
 
   // While nobody is starving, loaders fill spare buffers until each search has this many chunks
@@ -171,7 +172,8 @@ pub fn span(first: Size, end: Size) -> BitSet {
 // that failure.
 //
 // Careful: the chunk's buffer is in use until `visit` returns. So a `visit` that waits for another
-// search may wait forever, unless there's a buffer left over for that one.
+// search may wait forever, unless there's a buffer left over for that one. Its patience mustn't be
+// `forever` either, since the other buffers may be kept for this search.
 pub fn search<Item: Copy + Owned, E>(
   scan: port Coordinator<Item>,
   chunks: BitSet,
@@ -245,6 +247,9 @@ fn wake_others<Item: Owned>(take step: SearchStep<Item>) -> SearchAction<Item> {
 // The list keeps its memory from one chunk to the next.
 //
 // If `read` fails, so do the searches that need that chunk, and the others carry on.
+//
+// Careful: in `tasks.isolated`, a pool or a server's request, the runtime copies a buffer each time
+// that it's refilled. That takes time, and room for one more chunk.
 pub fn run_loader<Item: Copy + Owned>(
   scan: port Coordinator<Item>,
   read: fn(Size, edit List<Item>) fails ReadFailed,
