@@ -73,22 +73,25 @@ These hold for any number of searches, chunks and buffers, and in whatever order
 - **No chunk is replaced while in use.** A load never goes into a buffer that a search is using or that another load is filling, and no search is given a buffer while it's being filled.
 - **The most starving searches.** If some search is starving and none is past its limit, the chunk that's read is the one that the most starving searches want, with ties broken as NOTES.md says.
 - **The limit.** If a starving search is past its limit and a buffer is idle, the schedule gives out a load. It's the best of the chunks of the search whose limit passed first. Nobody goes first before their limit.
+- **Newcomers don't get in the way.** While a starving search is past its limit, a new search only finds a chunk ready if an idle buffer is left that no search wants. And no wait begins with a limit that has already passed.
 - **Few reads.** No chunk is read that nobody needs, or that's already on offer or on its way. Unless a starving search is past its limit, nobody falls behind, and no load drops a chunk that a search still needs if that search hasn't fallen behind.
 - **No needless wait.** A search only waits while it needs a chunk and none is ready. A loader only waits if no starving search could be served.
-- **Wakes are asked for.** When a read ends, each search that was waiting for it is named for a wake, unless it was told to nap for at most 5 ms. A search whose patience is 5 ms or less never naps. When a search asks for a chunk or is told to go on waiting, the loaders that are recorded as asleep are named for a wake if a starving search could be served, and so are napping ones if it's past its limit.
-- **Turns pass nobody over.** core/turns.stet returns each search whose turn it starts, and a search only leaves the line in that way or by its own call. A lane is only blocked while one of its searches has a turn, or the loaders do.
+- **Wakes are asked for.** When a read ends, the coordinator asks to wake each search that was waiting for it, unless that search will wake by itself within 5 ms. One whose patience is 5 ms or less is never left to do so. When a search asks for a chunk or goes on waiting, the coordinator asks to wake the loaders that it has down as asleep, if a starving search could be served. Loaders that will wake within 5 ms may be left to, unless that search is past its limit.
+- **Turns pass nobody over.** A search that's in line keeps its place until its turn comes or it leaves by itself, and only a turn that's under way holds a line up.
 - **The report** counts just the reads and the visits that the coordinator has handed out.
 
 The claims that users rely on are in coscan.stet and core/schedule.stet. They rest on proofs about the index's pages, groups and summaries and about the schedule's bits, and core/proofs/ has the lemmas.
 
 ### Where the proofs stop
-- A proof can't follow a thread from one call of the lock to the next. So the coordinator is proved, and so is what a search or a loader does with each chunk that it's handed. That they pass their own seat and chunks to the coordinator, and leave when they're done, is only tested. So are the two one-line functions that call your `visit` and your `read`.
-- Nothing is proved about time, or that a search ever ends.
+- A proof can't follow a thread from one call of the lock to the next. So the coordinator is proved, and so is what a search or a loader does with each chunk that it's handed. That they pass their own seat, chunks and patience to the coordinator, and leave when they're done, is only tested. So are the two one-line functions that call your `visit` and your `read`.
+- Nothing is proved about time, or that a search ever ends. The rules about limits go by the time when the coordinator last read the clock.
+- It isn't proved that a search only fails for one of the reasons that `search` lists.
 - It isn't proved that nothing panics. Indexes and counts are checked as the code runs. So is that a search asks for one chunk at a time, that a loader brings back the chunk that it was given, and that a load ends only once.
 
 ## What's only tested
 - That the wakes which the coordinator names are made, that its record of idle loaders stays right, and the wakes that follow a cancel, a failed read, a panic, a close or the start of a turn. On a simulated clock, each wait is timed: a stalled turn makes no wake more than 5 ms late, and if nobody stalls, taking turns loses no time.
 - That a search that gives up, fails or dawdles leaves no other waiting forever, and that a panic or a cancel frees what it held. Those are tested with simulated tasks and threads, and a script runs 72 searches on real threads.
+- That a search that's past its limit is soon served, whatever searches keep coming, and that a read that fails or panics doesn't fail a search that begins afterward. Both are tested on random crowds.
 - That searches which start together share one read of each chunk, as long as no limit passes.
-- When loaders read ahead and which chunk they choose for that, which buffer is taken when several could be, and which ready chunk a search gets first. A referee checks random histories against the rules, and each decision is compared with a plain scheduler's.
+- When loaders read ahead and which chunk they choose for that, which buffer is taken when several could be, which ready chunk a search gets first, and that chunks are kept again for a search that fell behind. A referee checks random histories against the rules, and each decision is compared with a plain scheduler's.
 - The report's text, and the simulated archive.
