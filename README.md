@@ -77,7 +77,7 @@ These hold for any number of searches, chunks and buffers, and in whatever order
 - **Few reads.** No chunk is read that nobody needs, or that's already on offer or on its way. Unless a starving search is past its limit, nobody falls behind, and no load drops a chunk that a search still needs if that search hasn't fallen behind.
 - **No needless wait.** A search only waits while it needs a chunk and none is ready. A loader only waits if no starving search could be served.
 - **Wakes are asked for.** When a read ends, the coordinator asks to wake each search that was waiting for it, unless that search will wake by itself within 5 ms. One whose patience is 5 ms or less is never left to do so. When a search asks for a chunk or goes on waiting, the coordinator asks to wake the loaders that it has down as asleep, if a starving search could be served. Loaders that will wake within 5 ms may be left to, unless that search is past its limit.
-- **Turns pass nobody over.** A search that's in line keeps its place until its turn comes or it leaves by itself, and only a turn that's under way holds a line up.
+- **Turns pass nobody over.** A search stays in line until its turn comes, or it leaves by itself. A line is only blocked while one of its searches has a turn, or the loaders do.
 - **The report** counts just the reads and the visits that the coordinator has handed out.
 
 The claims that users rely on are in coscan.stet and core/schedule.stet. They rest on proofs about the index's pages, groups and summaries and about the schedule's bits, and core/proofs/ has the lemmas.

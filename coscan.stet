@@ -23,8 +23,7 @@ pub data Options {
   // The catalog's chunks are numbered from 0.
   chunk_count: Size,
 
-  // At most this many chunks are in memory at once, apart from the copies that `run_loader` warns
-  // of.
+  // At most this many chunks are in memory at once, apart from copies (see `run_loader`).
   buffer_count: BufferCount,
 
   // While nobody is starving, loaders fill spare buffers until each search has this many chunks
