@@ -108,6 +108,12 @@ pub port type Coordinator<Item: Copy + Owned> {
     @totals.reads == old @totals.reads
   }
 
+  // A limit can't pass early: the time is never made up, and no wait's limit is moved.
+  claim every pub method { @now == old @now or is_fresh(@now) }
+  claim every pub method except [ask] {
+    every seat: Size { @keeps_limit(seat, old self) }
+  }
+
 internal type Patience = Duration where it >= 0s
 
 // A search that's under way.
@@ -150,6 +156,8 @@ type LoaderAction<Item: Owned> = fill(Size, Frozen<Loaded<Item>>?) | wait(Notify
 type ReadOutcome<Item: Owned> = read(Loaded<Item>) | failed(ReadFailed)
 
 pub fn Coordinator.new(options: Options) -> Coordinator<Item> uses tasks {
+  claim result.now == MonotonicTime.distant_past()
+
   Coordinator {
     chunk_count: options.chunk_count,
     schedule: Schedule.new(options.chunk_count, options.buffer_count, options.read_ahead),
@@ -343,6 +351,8 @@ internal fn Coordinator.join(edit self, chunks: BitSet, patience: Patience) -> S
     (succeeds and seat == result) or @keeps_account(seat, old self)
   }
 
+  claim before Schedule.join(_, _, now) { is_fresh(now) }
+
   if @searches_until_closed == 0 { fail :closed }
   @searches_until_closed = @searches_until_closed.map(count => count - 1)
   if chunks.first_from(@chunk_count) is some(chunk) {
@@ -368,9 +378,14 @@ internal fn Coordinator.join(edit self, chunks: BitSet, patience: Patience) -> S
 internal fn Coordinator.ask(edit self, seat: Size, is_quick: Bool) -> SearchStep<Item>
     uses tasks, Clock {
   claim @is_answer(result.action, seat, old self)
+
+  // A wait is timed from this call, so the visit before it doesn't count.
   claim if @schedule.status_of(seat) is :waiting(limit) {
     member_in(@members, seat) is some(member) and limit == @now + member.patience
   }
+
+  claim if @schedule.is_waiting(seat) { is_fresh(@now) }
+  claim every other: Size { other == seat or @keeps_limit(other, old self) }
 
   // A search that asks now doesn't go ahead of one whose limit has already passed.
   claim if @schedule.status_of(seat) is :waiting(limit) { limit >= @now }
@@ -539,6 +554,8 @@ fn Coordinator.next_load(
   claim if result.action is :wait(key, timeout) { @idles_safely(key, timeout) }
   claim every seat: Size { not @has_dozed_off(seat, old self) }
   claim wakes.is_prefix_of(result.wakes)
+  claim @now == old @now or is_fresh(@now)
+  claim every seat: Size { @keeps_limit(seat, old self) }
 
   @free_what_stopped_work_held()
   if @is_done() { return LoaderStep { action: :finish, wakes } }
@@ -561,6 +578,8 @@ fn Coordinator.reserve_buffer(edit self, id: Size) -> LoaderAction<Item>? {
       and (old @schedule).is_right_choice(chunk, @now)
       and load_of(@loaders, id)?.chunk == chunk
   }
+
+  claim before Schedule.start_load(_, time) { is_fresh(time) }
 
   now = @read_clock()
   edit loader = @loaders.get(id) else panic("a loader keeps its id until it's removed")
@@ -643,10 +662,14 @@ internal fn Coordinator.free_what_stopped_work_held(edit self) uses tasks, Clock
   if replace(edit @ends_seen, ends) == ends { return }
   owners_before = @member_count + @loaders.size
   for seat in 0..@members.size {
+    invariant @now == old @now or is_fresh(@now)
+
     if @members[seat] is some(member) and member.owner.unit.has_ended() { @leave(seat) }
   }
 
   for id, loader in copy @loaders {
+    invariant @now == old @now or is_fresh(@now)
+
     if not loader.owner.unit.has_ended() { continue }
 
     // Its read isn't left to another loader, since a chunk that stopped one may stop them all.
@@ -791,6 +814,16 @@ spec fn Coordinator.is_answer(
           member.given.count_of(chunk) == Int(was.asked_for.has(chunk))
         })
     }
+}
+
+// The clock gave this time during the call that the claim is about.
+spec fn is_fresh(time: MonotonicTime) -> Bool {
+  any Clock.monotonic returned reading { reading == time }
+}
+
+// If the search is waiting, it already was, and with the same limit.
+spec fn Coordinator.keeps_limit(self, seat: Size, before: Coordinator<Item>) -> Bool {
+  not @schedule.is_waiting(seat) or @schedule.status_of(seat) == before.schedule.status_of(seat)
 }
 
 spec fn is_woken(seat: Size, members: [Member?], wakes: [Notify]) -> Bool {
