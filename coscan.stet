@@ -219,11 +219,13 @@ fn visit_next<Item: Copy + Owned, E>(
   claim if succeeds { visit_chunk.calls.size == Int(result) } except [visit]
   claim if succeeds and not result { last wake_others<Item> returned :finish(none) } except [visit]
 
-  if not tasks.may_wait() { fail SearchError.canceled }
+  if not may_wait() { fail SearchError.canceled }
   var action = wake_others(scan.ask(seat, pace.is_quick()))
   while action is :wait(wake, timeout) {
+    invariant last wake_others<Item> returned given and identical(given, action)
+
     _ = wake.wait(timeout)
-    if tasks.is_canceled() { fail SearchError.canceled }
+    if is_canceled() { fail SearchError.canceled }
     action = wake_others(scan.look_again(seat))
   }
 
@@ -240,6 +242,10 @@ inline fn visit_chunk<Item: Owned, E>(loaded: Frozen<Loaded<Item>>, visit: fn(Si
     fails E {
   visit(loaded.chunk, loaded.items)
 }
+
+// A claim can't name the calls of a function in `tasks` either, so those in proved.stet name these.
+inline fn may_wait() -> Bool uses tasks { tasks.may_wait() }
+inline fn is_canceled() -> Bool uses tasks { tasks.is_canceled() }
 
 fn wake_others<Item: Owned>(take step: SearchStep<Item>) -> SearchAction<Item> {
   claim identical(result, step.action)
@@ -284,7 +290,7 @@ fn start_load<Item: Copy + Owned>(
   id: Size,
   is_quick: Bool,
 ) -> LoaderStep<Item> {
-  if tasks.may_wait() { scan.start_load(id, is_quick) } else { LoaderStep { action: :finish } }
+  if may_wait() { scan.start_load(id, is_quick) } else { LoaderStep { action: :finish } }
 }
 
 fn fill<Item: Copy + Owned>(
@@ -305,7 +311,7 @@ fn fill<Item: Copy + Owned>(
   pace.record(Clock.monotonic() - start)
 
   // A cancel may have cut the read short, so neither its items nor its failure can be trusted.
-  if not tasks.may_wait() {
+  if not may_wait() {
     scan.abandon_load(id)
     return LoaderStep { action: :finish }
   }

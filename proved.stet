@@ -1,14 +1,17 @@
-// Claims about what a search says to its coordinator. A claim can't name the calls of a port
-// parameter, so these call the real `search` with a port that has a name. Nothing runs them.
+// Claims about what searches and loaders say to their coordinator. A claim can't name the calls of
+// a port parameter, so these functions call the real ones with a port that has a name. They never
+// run.
 
 import bitset { BitSet }
-import ./coscan { Coordinator }
+import tasks { Notify }
+import ./coscan { Coordinator, ReadFailed, SearchError }
 
 locked port Scan = Coordinator<Int>
 
 // This stands for the caller's own code, which may fail at any call.
 port Caller {
   visit(chunk: Size) fails VisitFailed
+  read(chunk: Size) fails ReadFailed
 }
 
 data VisitFailed { code: Int }
@@ -23,7 +26,46 @@ pub fn any_search(chunks: BitSet, patience: Duration) {
   claim before Scan.look_again(seat) { is_own_seat(seat) }
   claim before Scan.leave(seat) { is_own_seat(seat) }
 
+  // Each step that it takes is one that the coordinator gave it.
+  claim before coscan.wake_others<Int>(step) {
+    (last Scan.ask returned given and identical(given, step))
+      or (last Scan.look_again returned given and identical(given, step))
+  }
+
+  // It makes up no failure, however long it waits.
+  claim if fails VisitFailed(failure) { Caller.visit failed failure }
+  claim if fails SearchError(error) {
+    was_reported(error) or (error is :canceled and was_canceled())
+  }
+
+  // Nor does it cancel itself, or set a deadline of its own.
+  claim never uses tasks except [tasks.may_wait, tasks.is_canceled, Notify.wait, Notify.wake_all]
+
   coscan.search(Scan, chunks, patience, (chunk, _) => Caller.visit(chunk))
+}
+
+pub fn any_loader() {
+  // It only reports a failure if its latest read failed, and wasn't cut short by a cancel.
+  claim before Scan.fail_load(_, failure) {
+    Caller.read failed failure
+      and not (last Caller.read returned _)
+      and last coscan.may_wait returned true
+  }
+
+  // It sets no deadline of its own, which could make a slow read fail.
+  claim never uses tasks except [tasks.may_wait, Notify.wait, Notify.wake_all]
+
+  coscan.run_loader(Scan, (chunk, _) => Caller.read(chunk))
+}
+
+spec fn was_canceled() -> Bool {
+  coscan.may_wait returned false or coscan.is_canceled returned true
+}
+
+// The coordinator refused the search with this error, or ended it with that.
+spec fn was_reported(error: SearchError) -> Bool {
+  Scan.join failed error
+    or (last coscan.wake_others<Int> returned :finish(some(given)) and given == error)
 }
 
 spec fn is_own_seat(seat: Size) -> Bool { last Scan.join returned own and own == seat }
