@@ -114,6 +114,15 @@ pub port type Coordinator<Item: Copy + Owned> {
     every seat: Size { @keeps_limit(seat, old self) }
   }
 
+  // A search that has joined is only failed by a read that went wrong, and never by waiting.
+  claim every pub method except [fail_load] { @fails_only_for_stopped_reads(old self) }
+
+  // It never closes by itself, or changes the catalog's size.
+  claim every pub method except [close, close_after, join] {
+    @searches_until_closed == old @searches_until_closed
+  }
+  claim every pub method { @chunk_count == old @chunk_count }
+
 internal type Patience = Duration where it >= 0s
 
 // A search that's under way.
@@ -157,6 +166,7 @@ type ReadOutcome<Item: Owned> = read(Loaded<Item>) | failed(ReadFailed)
 
 pub fn Coordinator.new(options: Options) -> Coordinator<Item> uses tasks {
   claim result.now == MonotonicTime.distant_past()
+  claim result.chunk_count == options.chunk_count and result.searches_until_closed is none
 
   Coordinator {
     chunk_count: options.chunk_count,
@@ -243,9 +253,10 @@ inline fn visit_chunk<Item: Owned, E>(loaded: Frozen<Loaded<Item>>, visit: fn(Si
   visit(loaded.chunk, loaded.items)
 }
 
-// A claim can't name the calls of a function in `tasks` either, so those in proved.stet name these.
+// A claim can't name the calls of a function in `tasks` either, so claims name these.
 inline fn may_wait() -> Bool uses tasks { tasks.may_wait() }
 inline fn is_canceled() -> Bool uses tasks { tasks.is_canceled() }
+inline fn has_ended(unit: tasks.UnitId) -> Bool uses tasks { unit.has_ended() }
 
 fn wake_others<Item: Owned>(take step: SearchStep<Item>) -> SearchAction<Item> {
   claim identical(result, step.action)
@@ -334,6 +345,13 @@ pub fn Coordinator.close(edit self) uses tasks, Clock { @close_after(0) }
 // Closes the coordinator once `search` has been called this many more times, as for a batch. It
 // doesn't put off a close that would have come sooner.
 pub fn Coordinator.close_after(edit self, search_count: Size) uses tasks, Clock {
+  claim @searches_until_closed
+    == if old @searches_until_closed is some(left) and left < search_count {
+      left
+    } else {
+      search_count
+    }
+
   @searches_until_closed = min(search_count, @searches_until_closed else search_count)
   @wake_loaders_if_needed()
 }
@@ -352,6 +370,18 @@ internal fn Coordinator.join(edit self, chunks: BitSet, patience: Patience) -> S
   claim fails
     == (old @searches_until_closed == 0
       or any chunk: Size { chunk >= @chunk_count and chunks.has(chunk) })
+
+  // A refusal gives its true reason, and each call counts once toward a close.
+  claim if fails SearchError(error) {
+    match error {
+      :closed => old @searches_until_closed == 0
+      :no_such_chunk(chunk) => chunk >= @chunk_count and chunks.has(chunk)
+      :unreadable(_, _) | :canceled => false
+    }
+  }
+
+  claim @searches_until_closed == (old @searches_until_closed).map(left => max(left - 1, 0))
+
   claim @totals == old @totals
   claim every seat: Size {
     (succeeds and seat == result) or @keeps_account(seat, old self)
@@ -474,7 +504,7 @@ fn Coordinator.next_turn(edit self, seat: Size) -> Notify? {
 }
 
 internal fn Coordinator.leave(edit self, seat: Size) uses tasks, Clock {
-  claim @schedule.status_of(seat) is :vacant
+  claim @schedule.status_of(seat) is :vacant and @has_no_new_needs(old self)
 
   @member(seat).owner.end_wake.cancel()
   @schedule.leave(seat)
@@ -493,6 +523,8 @@ internal fn Coordinator.add_loader(edit self) -> Size uses tasks {
 }
 
 internal fn Coordinator.remove_loader(edit self, id: Size) uses tasks {
+  claim has_no_new_loads(@loaders, old @loaders)
+
   @loader(id).owner.end_wake.cancel()
   _ = @loaders.swap_remove(id)
 
@@ -562,6 +594,7 @@ fn Coordinator.next_load(
   claim wakes.is_prefix_of(result.wakes)
   claim @now == old @now or is_fresh(@now)
   claim every seat: Size { @keeps_limit(seat, old self) }
+  claim @fails_only_for_stopped_reads(old self)
 
   @free_what_stopped_work_held()
   if @is_done() { return LoaderStep { action: :finish, wakes } }
@@ -625,6 +658,8 @@ internal fn Coordinator.fail_load(edit self, id: Size, failure: ReadFailed) uses
     }
   }
 
+  claim @has_no_new_needs(old self) and has_no_new_loads(@loaders, old @loaders)
+
   load = @take_load(id)
   failed = @schedule.fail_load(load.buffer)
   for done, seat in failed {
@@ -669,14 +704,17 @@ internal fn Coordinator.free_what_stopped_work_held(edit self) uses tasks, Clock
   owners_before = @member_count + @loaders.size
   for seat in 0..@members.size {
     invariant @now == old @now or is_fresh(@now)
+    invariant @fails_only_for_stopped_reads(old self) and @has_no_new_needs(old self)
 
-    if @members[seat] is some(member) and member.owner.unit.has_ended() { @leave(seat) }
+    if @members[seat] is some(member) and has_ended(member.owner.unit) { @leave(seat) }
   }
 
   for id, loader in copy @loaders {
     invariant @now == old @now or is_fresh(@now)
+    invariant @fails_only_for_stopped_reads(old self) and @has_no_new_needs(old self)
+    invariant has_no_new_loads(@loaders, old @loaders)
 
-    if not loader.owner.unit.has_ended() { continue }
+    if not has_ended(loader.owner.unit) { continue }
 
     // Its read isn't left to another loader, since a chunk that stopped one may stop them all.
     if loader.load is not none {
@@ -820,6 +858,40 @@ spec fn Coordinator.is_answer(
           member.given.count_of(chunk) == Int(was.asked_for.has(chunk))
         })
     }
+}
+
+// A search only has a new error if a loader was stopped as it read a chunk that the search needed.
+spec fn Coordinator.fails_only_for_stopped_reads(self, before: Coordinator<Item>) -> Bool {
+  every seat: Size {
+    if member_in(@members, seat)?.error is some(error) {
+      member_in(before.members, seat)?.error == error
+        or (error is :unreadable(chunk, _)
+          and before.schedule.needs(seat, chunk)
+          and has_stopped_read(before.loaders, chunk))
+    }
+  }
+}
+
+spec fn has_stopped_read(loaders: Map<Size, Loader>, chunk: Size) -> Bool {
+  any id: Size {
+    loaders.get(id) is some(loader)
+      and loader.load?.chunk == chunk
+      and has_ended(loader.owner.unit) returned true
+  }
+}
+
+spec fn Coordinator.has_no_new_needs(self, before: Coordinator<Item>) -> Bool {
+  every seat: Size {
+    every chunk: Size {
+      not @schedule.needs(seat, chunk) or before.schedule.needs(seat, chunk)
+    }
+  }
+}
+
+spec fn has_no_new_loads(loaders: Map<Size, Loader>, before: Map<Size, Loader>) -> Bool {
+  every id: Size {
+    load_of(loaders, id) is none or load_of(loaders, id) == load_of(before, id)
+  }
 }
 
 // The clock gave this time during the call that the claim is about.

@@ -1,6 +1,6 @@
 // Claims about what searches and loaders say to their coordinator. A claim can't name the calls of
-// a port parameter, so these functions call the real ones with a port that has a name. They never
-// run.
+// a port parameter, so these are on functions that call the real `search` and `run_loader` with a
+// port that has a name. No program includes this file.
 
 import bitset { BitSet }
 import tasks { Notify }
@@ -38,7 +38,8 @@ pub fn any_search(chunks: BitSet, patience: Duration) {
     was_reported(error) or (error is :canceled and was_canceled())
   }
 
-  // Nor does it cancel itself, or set a deadline of its own.
+  // Nor does it bring one about, by a close, a failed read, a cancel or a deadline of its own.
+  claim never_closes() and Scan.fail_load never called
   claim never uses tasks except [tasks.may_wait, tasks.is_canceled, Notify.wait, Notify.wake_all]
 
   coscan.search(Scan, chunks, patience, (chunk, _) => Caller.visit(chunk))
@@ -52,11 +53,14 @@ pub fn any_loader() {
       and last coscan.may_wait returned true
   }
 
-  // It sets no deadline of its own, which could make a slow read fail.
+  // It doesn't close the coordinator, or set a deadline that could make a slow read fail.
+  claim never_closes()
   claim never uses tasks except [tasks.may_wait, Notify.wait, Notify.wake_all]
 
   coscan.run_loader(Scan, (chunk, _) => Caller.read(chunk))
 }
+
+spec fn never_closes() -> Bool { Scan.close never called and Scan.close_after never called }
 
 spec fn was_canceled() -> Bool {
   coscan.may_wait returned false or coscan.is_canceled returned true
