@@ -423,6 +423,12 @@ internal fn Coordinator.ask(edit self, seat: Size, is_quick: Bool) -> SearchStep
   claim if @schedule.is_waiting(seat) { is_fresh(@now) }
   claim every other: Size { other == seat or @keeps_limit(other, old self) }
 
+  // Whatever the patience, even `forever`, the limit only passes once the wait has outlasted it.
+  claim if @schedule.status_of(seat) is :waiting(limit)
+      and member_in(@members, seat) is some(member) {
+    every time: MonotonicTime { (time > limit) == (time - @now > member.patience) }
+  }
+
   // A search that asks now doesn't go ahead of one whose limit has already passed.
   claim if @schedule.status_of(seat) is :waiting(limit) { limit >= @now }
 
