@@ -2,6 +2,7 @@
 
 import bitset { BitSet }
 import coscan { Report }
+import random
 import sim
 import tasks
 
@@ -171,4 +172,58 @@ test "an overdue search doesn't go first again while the read of one of its chun
 
   expect Reads.chunks() == [0, 1]
   expect is_about(Reads.times()[0], 2s) and is_about(Reads.times()[1], 2s + 1h)
+}
+
+test "patience applies to each wait, and not to the whole search" {
+  chunks = coscan.span(0, 10).list()
+  outcomes = run_all([
+    Search { chunks, patience: 2s },
+    Search { chunks, patience: forever, visit_time: 1.5s },
+  ])
+
+  expect Reads.chunks() == chunks
+  expect is_about(outcomes[0].ended_at, 12s)
+}
+
+// Returns a time from 20 ms to 9 years, which is as likely to be of one magnitude as another. A
+// sleep of `forever` (about 31 years) never ends, so three of these have to add up to less.
+fn random_time(edit rng: random.Rng) -> Duration { 20ms + 1ms * rng.below(1 << rng.below(39)) }
+
+test "a search goes first just when its wait has outlasted its patience, on any scale" (seed: u32) {
+  var rng = random.new(seed)
+  (patience, visit_time) = (random_time(edit rng), random_time(edit rng))
+
+  // The loader's start, one read and two visits come before the wait for chunk 2.
+  limit = 11ms + 2 * visit_time + patience
+
+  // The slow search frees a buffer either just before that limit or just after it. Shortly before
+  // both, a newcomer has the coordinator look at the clock.
+  margin = each(-5ms, 5ms)
+  _ = run_all([
+    Search { patience, visit_time },
+    Search { patience: forever, visit_time: limit + margin - 11ms },
+    Search { chunks: [2], patience: forever, starts_at: limit - 10ms },
+  ])
+
+  if margin < 0s {
+    expect Reads.chunks() == [0, 1, 2] and Reads.times()[2] == limit + margin
+  } else {
+    expect Reads.chunks() == [0, 1, 2, 1] and limit < Reads.times()[2] <= limit + 1ms
+  }
+}
+
+const decade = 24h * 3_653
+
+test "waiting a decade for a loader, and another for a read, doesn't fail a search" {
+  start = start_clock()
+  search = Search { chunks: [0], patience: each(0s, 1s, 1h, decade, forever) }
+  outcome = tasks.cancel_when(
+    () => run_search(search, start),
+    () => {
+      _ = tasks.sleep(decade)
+      run_loader(start, read_time: decade)
+    },
+  )
+
+  expect outcome == Outcome { chunks: [0], ended_at: 2 * decade }
 }
