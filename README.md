@@ -46,7 +46,11 @@ It ends with a line like `190 reads, where separate scans would make 1,000: 81.0
 | `Scan.close()`, `Scan.close_after(n)` | Refuses new searches, now or after n more. |
 | `Scan.report()` | Returns the reads so far, and how many separate scans would have made. |
 
-`patience` trades reads against waiting. A fast search waits up to that long for slower ones to use the buffered chunks. After that it goes first, and may take a buffer whose chunk then has to be read again. `Options.read_ahead` is how many chunks to have ready for each busy search. NOTES.md has the exact rules.
+`patience` trades reads against waiting. Each time that a fast search asks for a chunk, it waits up to that long for slower ones to use the buffered chunks. After that it goes first, and may take a buffer whose chunk then has to be read again. `Options.read_ahead` is how many chunks to have ready for each busy search. NOTES.md has the exact rules.
+
+Waiting never fails a search by itself, so **two things can leave your program hanging:**
+- **A search whose patience is `forever` never goes first.** It waits for buffers that are kept for a stalled search, even if the two share no chunks. Started inside another search's `visit`, it may never end. If any search might stall, give the others a finite patience.
+- **When the last loader is canceled, or stopped by a panic or a limit, searches wait for another.** Neither a close nor their patience ends that wait. Restart the loader by calling `run_loader` again, which works after a close too, or else cancel the searches.
 
 ## The demo
 `stet build demo/main.stet -o tmp/demo && tmp/demo` runs 36 asteroid searches on the slow archive in simulated_archive.stet, which your programs can import too. They start at different times. As separate scans they make 6,094 reads in 6.1 s, and cooperatively they find the same matches with about 1,000 reads in 1.1 s.
@@ -73,6 +77,8 @@ These hold for any number of searches, chunks and buffers, and in whatever order
 - **No chunk is replaced while in use.** A load never goes into a buffer that a search is using or that another load is filling, and no search is given a buffer while it's being filled.
 - **The most starving searches.** If some search is starving and none is past its limit, the chunk that's read is the one that the most starving searches want, with ties broken as NOTES.md says.
 - **The limit.** If a starving search is past its limit and a buffer is idle, the schedule gives out a load. It's the best of the chunks of the search whose limit passed first. Nobody goes first before their limit.
+- **Your patience, in full.** A search joins with the chunks and the patience that you gave, however long, or with 0s for a negative one. Each wait is timed from a reading of the clock that's taken as the search asks, so its own visits don't count. That wait's limit never moves, and is only judged by times that the clock has given. So a search is only past its limit once this wait has lasted longer than its patience.
+- **No failure without its cause.** A search only fails with its `visit`'s own failure, as canceled once its task has been canceled or has passed a deadline, or with an error from the coordinator. That only says that it's closed after your `close` or `close_after`, and only calls a chunk missing if the search asked for it and it's outside the catalog. It only calls one unreadable if the search needed it, and its read failed or its loader was stopped. Searches and loaders set no deadlines of their own, so waiting never fails a search by itself.
 - **Newcomers don't get in the way.** While a starving search is past its limit, a new search only finds a chunk ready if an idle buffer is left that no search wants. And no wait begins with a limit that has already passed.
 - **Few reads.** No chunk is read that nobody needs, or that's already on offer or on its way. Unless a starving search is past its limit, nobody falls behind, and no load drops a chunk that a search still needs if that search hasn't fallen behind.
 - **No needless wait.** A search only waits while it needs a chunk and none is ready. A loader only waits if no starving search could be served.
@@ -80,18 +86,19 @@ These hold for any number of searches, chunks and buffers, and in whatever order
 - **Turns pass nobody over.** A search stays in line until its turn comes, or it leaves by itself. A line is only blocked while one of its searches has a turn, or the loaders do.
 - **The report** counts just the reads and the visits that the coordinator has handed out.
 
-The claims that users rely on are in coscan.stet and core/schedule.stet. They rest on proofs about the index's pages, groups and summaries and about the schedule's bits, and core/proofs/ has the lemmas.
+The claims that users rely on are in coscan.stet, proved.stet and core/schedule.stet. They rest on proofs about the index's pages, groups and summaries and about the schedule's bits, and core/proofs/ has the lemmas.
 
 ### Where the proofs stop
-- A proof can't follow a thread from one call of the lock to the next. So the coordinator is proved, and so is what a search or a loader does with each chunk that it's handed. That they pass their own seat, chunks and patience to the coordinator, and leave when they're done, is only tested. So are the two one-line functions that call your `visit` and your `read`.
-- Nothing is proved about time, or that a search ever ends. The rules about limits go by the time when the coordinator last read the clock.
-- It isn't proved that a search only fails for one of the reasons that `search` lists.
+- A proof can't follow a thread from one call of the lock to the next. So each of the coordinator's calls is proved by itself, and so is what a search or a loader does with whatever it's told. That a loader passes its own id, and that both leave when they're done, is only tested. So are the one-line functions that call your `visit` and your `read`, and those that ask the runtime whether work was canceled or stopped.
+- It's proved that a limit never passes early, given a clock that never goes back. How soon a limit is noticed isn't proved, and nor is that a search ever ends.
 - It isn't proved that nothing panics. Indexes and counts are checked as the code runs. So is that a search asks for one chunk at a time, that a loader brings back the chunk that it was given, and that a load ends only once.
 
 ## What's only tested
 - That the wakes which the coordinator names are made, that its record of idle loaders stays right, and the wakes that follow a cancel, a failed read, a panic, a close or the start of a turn. On a simulated clock, each wait is timed: a stalled turn makes no wake more than 5 ms late, and if nobody stalls, taking turns loses no time.
 - That a search that gives up, fails or dawdles leaves no other waiting forever, and that a panic or a cancel frees what it held. Those are tested with simulated tasks and threads, and a script runs 72 searches on real threads.
 - That a search that's past its limit is soon served, whatever searches keep coming, and that a read that fails or panics doesn't fail a search that begins afterward. Both are tested on random crowds.
+- That a search goes first within a millisecond of its limit, if a loader and a buffer are free. That's tested on a simulated clock, for patiences and visits from 20 ms to 9 years.
+- That a search is still served after waiting ten years for a loader or a read, and that a new loader or a cancel ends a wait for a loader, even after a close.
 - That searches which start together share one read of each chunk, as long as no limit passes.
 - When loaders read ahead and which chunk they choose for that, which buffer is taken when several could be, which ready chunk a search gets first, and that chunks are kept again for a search that fell behind. A referee checks random histories against the rules, and each decision is compared with a plain scheduler's.
 - The report's text, and the simulated archive.

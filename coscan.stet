@@ -270,7 +270,9 @@ fn wake_others<Item: Owned>(take step: SearchStep<Item>) -> SearchAction<Item> {
 // canceled. `read` is given a chunk's number and an empty list, to which it adds the chunk's items.
 // The list keeps its memory from one chunk to the next.
 //
-// If `read` fails, so do the searches that need that chunk, and the others carry on.
+// If `read` fails, so do the searches that need that chunk, and the others carry on. If the last
+// loader is canceled or stopped, searches wait for another, even after a close. So restart it, or
+// cancel them.
 //
 // Careful: in `tasks.isolated`, a pool or a server's request, the runtime copies a buffer each time
 // that it's refilled. That takes time, and room for one more chunk.
@@ -423,7 +425,7 @@ internal fn Coordinator.ask(edit self, seat: Size, is_quick: Bool) -> SearchStep
   claim if @schedule.is_waiting(seat) { is_fresh(@now) }
   claim every other: Size { other == seat or @keeps_limit(other, old self) }
 
-  // Whatever the patience, even `forever`, the limit only passes once the wait has outlasted it.
+  // However long the patience, the limit only passes once the wait has outlasted it.
   claim if @schedule.status_of(seat) is :waiting(limit)
       and member_in(@members, seat) is some(member) {
     every time: MonotonicTime { (time > limit) == (time - @now > member.patience) }
