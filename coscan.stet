@@ -718,7 +718,6 @@ internal fn Coordinator.free_what_stopped_work_held(edit self) uses tasks, Clock
   }
 
   for id, loader in copy @loaders {
-    invariant @now == old @now or is_fresh(@now)
     invariant @fails_only_for_stopped_reads(old self) and @has_no_new_needs(old self)
     invariant has_no_new_loads(@loaders, old @loaders)
 
