@@ -34,6 +34,9 @@ pub data Options {
 // What a loader's `read` fails with.
 pub data ReadFailed { reason: Text }
 
+// A chunk that a search didn't get, and why its last try failed.
+pub data Miss { chunk: Size, reason: Text }
+
 // Why a search didn't get all of its chunks.
 pub type SearchError = no_such_chunk(Size) | unreadable(Size, ReadFailed) | closed | canceled
 
@@ -54,6 +57,12 @@ pub data Report {
 
   // The chunks that searches have been given. Separate scans would have made a read for each.
   deliveries: Size = 0,
+
+  // The reads that failed, or whose loaders were stopped. One that was canceled doesn't count.
+  failed_reads: Size = 0,
+
+  // A chunk that couldn't be read counts once for each search that missed it.
+  misses: Size = 0,
 }
 
 // This is negative if reading ahead has wasted more reads than sharing has saved.
@@ -62,12 +71,19 @@ pub fn Report.saved_reads(self) -> Int { @deliveries - @reads }
 Report is Shown {
   fn text(self) -> Text {
     counts = "{@reads.with_noun("read", "reads")}, where separate scans would make {@deliveries.with_commas()}"
-    if @saved_reads() <= 0 { return "{counts}: no saving" }
-
-    // It's rounded down, so that the saving is never overstated.
-    tenths = @saved_reads() * 1000 / @deliveries
-    "{counts}: {tenths / 10}.{tenths % 10}% saved"
+    summary = "{counts}: {@saving()}"
+    if @failed_reads == 0 { return summary }
+    failures = @failed_reads.with_noun("failed read", "failed reads")
+    "{summary}; {failures}, {@misses.with_noun("miss", "misses")}"
   }
+}
+
+fn Report.saving(self) -> Text {
+  if @saved_reads() <= 0 { return "no saving" }
+
+  // It's rounded down, so that the saving is never overstated.
+  tenths = @saved_reads() * 1000 / @deliveries
+  "{tenths / 10}.{tenths % 10}% saved"
 }
 
 // The state that searches and loaders share. A chunk is a list of Items, which may be bytes or
@@ -98,7 +114,7 @@ pub port type Coordinator<Item: Copy + Owned> {
   claim has_own_loads(@loaders, @schedule)
   claim @member_count == @members.count(member => member is not none)
 
-  // Each chunk that a search asked for has been given to it once, or is still to come.
+  // Each chunk that a search asked for has been given to it once, or missed, or is still to come.
   claim every seat: Size { is_accounted_for(seat, @members, @schedule) }
   claim every pub method except [join, ask, look_again] { @keeps_accounts(old self) }
   claim every pub method except [ask] {
@@ -130,6 +146,8 @@ type Member {
   owner: Owner,
   wake: Notify,
   patience: Patience,
+  may_miss: Size,
+  missed: Map<Size, ReadFailed> = Map(),
   error: SearchError? = none,
   is_asking: Bool = false,  // It has called `ask`, and hasn't yet been given a chunk.
   asked_for: ProofOnly<BitSet>,
@@ -186,7 +204,7 @@ pub fn span(first: Size, end: Size) -> BitSet {
 // Calls `visit` once for each of the `chunks`, with its number and its items, in whatever order
 // lets reads be shared. Once the search has waited longer than `patience` for a chunk, it goes
 // ahead of the others. A negative patience counts as 0s. If `visit` fails, the search ends with
-// that failure.
+// that failure. It also fails if a chunk can't be read: to carry on, use `search_lossy`.
 //
 // Careful: the chunk's buffer is in use until `visit` returns. So a `visit` that waits for another
 // search may wait forever, unless there's a buffer left over for that one. Its patience mustn't be
@@ -197,21 +215,44 @@ pub fn search<Item: Copy + Owned, E>(
   patience: Duration = 1s,
   visit: fn(Size, [Item]) fails E,
 ) fails SearchError | E uses tasks, Clock {
+  var missed = List<Miss>()
+  search_lossy(scan, chunks, edit missed, patience, may_miss: 0, visit)
+}
+
+// This is like `search`, but carries on without as many as `may_miss` chunks that can't be read.
+// One more fails it as unreadable. Whether it succeeds, fails or is canceled, `missed` is set to
+// all the chunks that it missed, in order of number.
+pub fn search_lossy<Item: Copy + Owned, E>(
+  scan: port Coordinator<Item>,
+  chunks: BitSet,
+  edit missed: List<Miss>,
+  patience: Duration = 1s,
+  may_miss: Size = 0,
+  visit: fn(Size, [Item]) fails E,
+) fails SearchError | E uses tasks, Clock {
   // It only succeeds once the coordinator has said that there's nothing left.
   claim if succeeds { last visit_next<Item> returned false } except [visit]
 
+  missed.clear()
+
   // If a loader was stopped before this search began, its read mustn't count against this one.
   scan.free_what_stopped_work_held()
-  seat = scan.join(chunks, max(patience, 0s))
+  seat = scan.join(chunks, max(patience, 0s), may_miss)
   {
     var pace = Pace.new()
     while visit_next(scan, seat, edit pace, visit) {}
   } catch e {
-    scan.leave(seat)
+    // If one was stopped since, and no other has noticed, this search has a miss to hear of.
+    scan.free_what_stopped_work_held()
+    missed = in_order(scan.leave(seat))
     fail e
   }
 
-  scan.leave(seat)
+  missed = in_order(scan.leave(seat))
+}
+
+fn in_order(missed: Map<Size, ReadFailed>) -> List<Miss> {
+  missed.keys().sorted().map(chunk => Miss { chunk, reason: missed[chunk].reason })
 }
 
 // Returns false if the search has no chunks left. Its reference to the buffer ends with this call,
@@ -270,7 +311,7 @@ fn wake_others<Item: Owned>(take step: SearchStep<Item>) -> SearchAction<Item> {
 // canceled. `read` is given a chunk's number and an empty list, to which it adds the chunk's items.
 // The list keeps its memory from one chunk to the next.
 //
-// If `read` fails, so do the searches that need that chunk, and the others carry on. If the last
+// If `read` fails, the searches that need that chunk miss it, and the others carry on. If the last
 // loader is canceled or stopped, searches wait for another, even after a close. So restart it, or
 // cancel them.
 //
@@ -332,6 +373,8 @@ fn fill<Item: Copy + Owned>(
   match take outcome {
     :read(loaded) => scan.finish_and_start_load(id, pace.is_quick(), Frozen.of(loaded))
     :failed(failure) => {
+      // A search that was stopped during the read no longer needs the chunk, so can't miss it.
+      scan.free_what_stopped_work_held()
       scan.fail_load(id, failure)
       scan.start_load(id, pace.is_quick())
     }
@@ -358,7 +401,7 @@ pub fn Coordinator.close_after(edit self, search_count: Size) uses tasks, Clock 
   @wake_loaders_if_needed()
 }
 
-internal fn Coordinator.join(edit self, chunks: BitSet, patience: Patience) -> Size
+internal fn Coordinator.join(edit self, chunks: BitSet, patience: Patience, may_miss: Size) -> Size
     fails SearchError uses tasks, Clock {
   claim if succeeds {
     member_in(old @members, result) is none
@@ -402,6 +445,7 @@ internal fn Coordinator.join(edit self, chunks: BitSet, patience: Patience) -> S
     owner: @current_owner(),
     wake: Notify.new(),
     patience,
+    may_miss,
     asked_for: proof_only(chunks),
   }
 
@@ -511,16 +555,18 @@ fn Coordinator.next_turn(edit self, seat: Size) -> Notify? {
   @member(try @turns.next_after(seat)).wake
 }
 
-internal fn Coordinator.leave(edit self, seat: Size) uses tasks, Clock {
+// Returns the chunks that the search missed.
+internal fn Coordinator.leave(edit self, seat: Size) -> Map<Size, ReadFailed> uses tasks, Clock {
   claim @schedule.status_of(seat) is :vacant and @has_no_new_needs(old self)
 
-  @member(seat).owner.end_wake.cancel()
+  member = @members[seat].take() else panic("a search keeps its seat until it leaves")
+  member.owner.end_wake.cancel()
   @schedule.leave(seat)
-  @members[seat] = none
   @member_count -= 1
   @turns.leave(seat)
   if @next_turn(seat) is some(key) { key.wake_all() }
   @wake_loaders_if_needed()
+  take member.missed
 }
 
 internal fn Coordinator.add_loader(edit self) -> Size uses tasks {
@@ -655,41 +701,39 @@ internal fn Coordinator.abandon_load(edit self, id: Size) uses tasks, Clock {
 }
 
 internal fn Coordinator.fail_load(edit self, id: Size, failure: ReadFailed) uses tasks, Clock {
-  // It fails the searches that needed the chunk, and no others.
+  // The searches that needed the chunk miss it, and no others do.
   claim load_of(old @loaders, id) is some(load) and every seat: Size {
     if member_in(@members, seat) is some(member) {
-      if (old @schedule).needs(seat, load.chunk) {
-        member.error == :unreadable(load.chunk, failure)
-      } else {
-        member.error == member_in(old @members, seat)?.error
-      }
+      member_in(old @members, seat) is some(was)
+        and if (old @schedule).needs(seat, load.chunk) {
+          member.has_missed(load.chunk, failure, was)
+        } else {
+          identical(member, was)
+        }
     }
   }
 
   claim @has_no_new_needs(old self) and has_no_new_loads(@loaders, old @loaders)
 
   load = @take_load(id)
-  failed = @schedule.fail_load(load.buffer)
-  for done, seat in failed {
-    invariant @members.size == old @members.size
-      and @member_count == @members.count(member => member is not none)
-    invariant every other in 0..@members.size {
-      if (old @members)[other] is some(was) {
-        @members[other] is some(member)
-          and identical(member, Member { ..was, error: member.error })
-          and member.error
-            == if failed[..done].has(other) { :unreadable(load.chunk, failure) } else { was.error }
-      } else {
-        @members[other] is none
-      }
-    }
-
+  seats = @schedule.fail_load(load.buffer)
+  @totals.failed_reads += 1
+  @totals.misses += seats.size
+  for seat in seats {
     edit member = @members[seat] else panic("a search keeps its seat until it leaves")
-    member.error = :unreadable(load.chunk, failure)
-    member.wake.wake_all()
+    member.miss(load.chunk, failure)
+    if member.error is not none { @schedule.drop_needs(seat) }
+    if member.error is not none or @schedule.status(seat) is :finished { member.wake.wake_all() }
   }
 
   @wake_loaders_if_needed()
+}
+
+fn Member.miss(edit self, chunk: Size, failure: ReadFailed) {
+  claim @has_missed(chunk, failure, old self)
+
+  @missed[chunk] = failure
+  if @missed.size > @may_miss { @error = :unreadable(chunk, failure) }
 }
 
 fn Coordinator.take_load(edit self, id: Size) -> Placement {
@@ -714,7 +758,7 @@ internal fn Coordinator.free_what_stopped_work_held(edit self) uses tasks, Clock
     invariant @now == old @now or is_fresh(@now)
     invariant @fails_only_for_stopped_reads(old self) and @has_no_new_needs(old self)
 
-    if @members[seat] is some(member) and has_ended(member.owner.unit) { @leave(seat) }
+    if @members[seat] is some(member) and has_ended(member.owner.unit) { _ = @leave(seat) }
   }
 
   for id, loader in copy @loaders {
@@ -819,9 +863,23 @@ spec fn is_accounted_for(seat: Size, members: [Member?], schedule: Schedule) -> 
   member = member_in(members, seat) else return status is :vacant
   status is not :vacant and (member.is_asking or status is not :waiting(_)) and every chunk: Size {
     is_handed_over = member.is_asking and status is :using(held) and held.chunk == chunk
-    times = member.given.count_of(chunk) + Int(is_handed_over) + Int(schedule.needs(seat, chunk))
+    times = member.times_settled(chunk) + Int(is_handed_over) + Int(schedule.needs(seat, chunk))
     times == Int(member.asked_for.has(chunk)) or (times == 0 and member.error is not none)
   }
+}
+
+// How often the search has been given this chunk, or has missed it.
+spec fn Member.times_settled(self, chunk: Size) -> Int {
+  @given.count_of(chunk) + Int(@missed.has(chunk))
+}
+
+// The search has one more miss, and has failed just if that's one too many.
+spec fn Member.has_missed(self, chunk: Size, failure: ReadFailed, was: Member) -> Bool {
+  identical(self, Member { ..was, missed: @missed, error: @error })
+    and (every other: Size {
+      @missed.get(other) == if other == chunk { some(failure) } else { was.missed.get(other) }
+    })
+    and @error == if @missed.size > @may_miss { :unreadable(chunk, failure) } else { was.error }
 }
 
 // Unless the search has left, nothing has changed what it asked for or has been given.
@@ -861,9 +919,8 @@ spec fn Coordinator.is_answer(
         member.given == was.given and @schedule.has_needs(seat) and not @schedule.has_ready(seat)
       :finish(error) => member.given == was.given
         and error == member.error
-        and (error is not none or every chunk: Size {
-          member.given.count_of(chunk) == Int(was.asked_for.has(chunk))
-        })
+        and (error is not none
+          or every chunk: Size { member.times_settled(chunk) == Int(was.asked_for.has(chunk)) })
     }
 }
 

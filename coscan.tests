@@ -257,12 +257,35 @@ expect "{Report {}}" == "0 reads, where separate scans would make 0: no saving"
 expect "{Report { reads: 3, deliveries: 2 }}"
   == "3 reads, where separate scans would make 2: no saving"
 
-shared port Witness = Tally { count_read, count_visit, counts }
+expect "{Report { reads: 5, deliveries: 6, failed_reads: 2 }}"
+  == "5 reads, where separate scans would make 6: 16.6% saved; 2 failed reads, 0 misses"
+
+expect "{Report { reads: 4, deliveries: 3, failed_reads: 1, misses: 1 }}"
+  == "4 reads, where separate scans would make 3: no saving; 1 failed read, 1 miss"
+
+test "a search that has panicked misses nothing afterward" with Scan = coordinator(2) {
+  sim.allow_panics(1)
+  sim.set_max_delay(0ms)
+  Scan.close_after(1)
+  _ = tasks.all(
+    () => run_loader(Scan, read_with_bad_sector),
+    () => {
+      // Chunk 2 is being read ahead as this visits chunk 1.
+      tasks.isolated(() => search(Scan, span(1, 3), (_, _) => panic("a bug"))) catch _ {}
+    },
+  )
+
+  expect Scan.report() == Report { reads: 2, deliveries: 1, failed_reads: 1 }
+}
+
+shared port Witness = Tally { count_read, count_visit, count_failure, count_miss, counts }
 
 type Tally { seen: Report = Report {} }
 
 fn Tally.count_read(edit self) { @seen.reads += 1 }
 fn Tally.count_visit(edit self) { @seen.deliveries += 1 }
+fn Tally.count_failure(edit self) { @seen.failed_reads += 1 }
+fn Tally.count_miss(edit self) { @seen.misses += 1 }
 fn Tally.counts(self) -> Report { @seen }
 
 test "the report counts what really happened, even if reads fail and searches are canceled"
@@ -271,11 +294,22 @@ test "the report counts what really happened, even if reads fail and searches ar
     only: [],
     () => tasks.cancel_when(
       () => tasks.each_index(4, first => tasks.limit_waits(1ms * Sim.below(90), () => {
-        search(Scan, span(first, 8), 15ms, (_, _) => Witness.count_visit()) catch _ {}
+        var missed = List<Miss>()
+        search_lossy(
+          Scan,
+          span(first, 8),
+          edit missed,
+          15ms,
+          (_, _) => Witness.count_visit(),
+        ) catch _ {}
+        for _ in missed { Witness.count_miss() }
       })),
       () => run_loader(Scan, (chunk, edit items) => {
         Witness.count_read()
-        read_with_bad_sector(chunk, edit items)
+        read_with_bad_sector(chunk, edit items) catch e {
+          if not tasks.is_canceled() { Witness.count_failure() }
+          fail e
+        }
       }),
     ),
   )

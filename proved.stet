@@ -18,7 +18,7 @@ data VisitFailed { code: Int }
 
 pub fn any_search(chunks: BitSet, patience: Duration) {
   // It joins with the chunks and the patience that it was given, and then uses its own seat.
-  claim before Scan.join(asked_for, allowed) {
+  claim before Scan.join(asked_for, allowed, _) {
     identical(asked_for, chunks) and allowed == if patience < 0s { 0s } else { patience }
   }
 

@@ -225,7 +225,7 @@ fn Schedule.wait(edit self, seat: Size, limit: MonotonicTime) {
   claim @is_same_except(seat, old self) and @buffers == old @buffers and @has_same_needs(old self)
   claim @status_of(seat) == if @has_needs(seat) { :waiting(limit) } else { :finished }
 
-  if not @backlog.seats.has(seat) and not @wanters.has_chunk_for(seat) {
+  if not needs_any(seat, @backlog, @wanters) {
     @statuses[seat] = :finished
     return
   }
@@ -233,6 +233,10 @@ fn Schedule.wait(edit self, seat: Size, limit: MonotonicTime) {
   @statuses[seat] = :waiting(limit)
   @wanters.start_waiting(seat)
   if limit < @first_limit { @first_limit = limit }
+}
+
+inline fn needs_any(seat: Size, backlog: Backlog, wanters: Wanters) -> Bool {
+  backlog.seats.has(seat) or wanters.has_chunk_for(seat)
 }
 
 // Frees a search's seat, whether or not it has finished.
@@ -414,8 +418,7 @@ pub fn Schedule.abandon_load(edit self, index: Size) {
   _ = @evict(index)
 }
 
-// Records that a chunk can't be read, and returns the seats that needed it. They get no more
-// chunks.
+// Records that a chunk can't be read, and returns the seats that needed it, and no longer do.
 pub fn Schedule.fail_load(edit self, index: Size) -> List<Size> {
   require @buffers[index].contents is :loading
   claim @buffers[index].contents is :empty and @has_same_buffers_except(index, old self)
@@ -424,13 +427,23 @@ pub fn Schedule.fail_load(edit self, index: Size) -> List<Size> {
   }
 
   claim every seat: Size {
-    if result.has(seat) { @has_dropped(seat, old self) } else { @is_same_for(seat, old self) }
+    if result.has(seat) {
+      @has_lost((old self).placement(index).chunk, seat, old self)
+    } else {
+      @is_same_for(seat, old self)
+    }
   }
 
-  failed = @evict(index).list()
-  for seat in failed { @drop_needs(seat) }
+  seats = @wanters.remove_all(index).list()
+  @buffers[index] = Buffer {}
+  for seat in seats {
+    if @statuses[seat] is :waiting(_) and not needs_any(seat, @backlog, @wanters) {
+      @wanters.clear(seat)
+      @statuses[seat] = :finished
+    }
+  }
 
-  failed
+  seats
 }
 
 // Dropping a chunk that a search needs costs a second read, so only an overdue search may do that.
@@ -712,7 +725,8 @@ inline fn hand_over(
   statuses[seat] = :using(held)
 }
 
-fn Schedule.drop_needs(edit self, seat: Size) {
+// Gives a search no more chunks, though it keeps any that it's using.
+pub fn Schedule.drop_needs(edit self, seat: Size) {
   claim @has_none_newly_behind(old self)
   claim @has_dropped(seat, old self)
     and @is_same_except(seat, old self)
@@ -807,6 +821,19 @@ pub spec fn Schedule.has_given(self, held: Placement, seat: Size, before: Schedu
 pub spec fn Schedule.has_dropped(self, seat: Size, before: Schedule) -> Bool {
   not @has_needs(seat)
     and @status_of(seat) == if before.is_waiting(seat) { :finished } else { before.status_of(seat) }
+}
+
+// The search needs all that it did but this chunk. Any wait goes on, unless nothing is left.
+pub spec fn Schedule.has_lost(self, lost: Size, seat: Size, before: Schedule) -> Bool {
+  (every chunk: Size {
+    @needs(seat, chunk) == (before.needs(seat, chunk) and chunk != lost)
+  })
+    and @status_of(seat)
+      == if before.is_waiting(seat) and not @has_needs(seat) {
+        :finished
+      } else {
+        before.status_of(seat)
+      }
 }
 
 pub spec fn Schedule.has_same_needs(self, before: Schedule) -> Bool {

@@ -73,12 +73,8 @@ pub fn PlainSchedule.ask(edit self, seat: Size, limit: MonotonicTime) {
   }
 
   edit search = @searches[seat]
-  search.status = if search.in_backlog + search.in_buffers == 0 {
-    :finished
-  } else {
-    :waiting(limit)
-  }
-
+  search.status = :waiting(limit)
+  search.finish_if_done()
   search.is_behind = false
 }
 
@@ -116,13 +112,19 @@ pub fn PlainSchedule.finish_load(edit self, index: Size) -> List<Size> {
 pub fn PlainSchedule.abandon_load(edit self, index: Size) { _ = @evict(index) }
 
 pub fn PlainSchedule.fail_load(edit self, index: Size) -> List<Size> {
-  failed = @evict(index).list()
-  for seat in failed {
-    @drop_needs(seat)
-    if @searches[seat].status is :waiting(_) { @searches[seat].status = :finished }
+  chunk = @buffers[index].chunk
+  seats = @evict(index).list()
+  @backlog[chunk].clear()
+  for seat in seats {
+    @searches[seat].in_backlog -= 1
+    @searches[seat].finish_if_done()
   }
 
-  failed
+  seats
+}
+
+fn Search.finish_if_done(edit self) {
+  if @status is :waiting(_) and @in_backlog + @in_buffers == 0 { @status = :finished }
 }
 
 fn Search.is_starving(self) -> Bool { @status is :waiting(_) and @in_buffers == 0 }
@@ -251,11 +253,12 @@ fn PlainSchedule.hand_over(edit self, index: Size, seat: Size) {
   @searches[seat].status = :using(Placement { chunk: buffer.chunk, buffer: index })
 }
 
-fn PlainSchedule.drop_needs(edit self, seat: Size) {
+pub fn PlainSchedule.drop_needs(edit self, seat: Size) {
   for edit wanters in @backlog { wanters.remove(seat) }
   for edit buffer in @buffers { buffer.wanted_by.remove(seat) }
   @searches[seat].in_backlog = 0
   @searches[seat].in_buffers = 0
+  @searches[seat].finish_if_done()
 }
 
 fn PlainSchedule.stop_using(edit self, seat: Size) {

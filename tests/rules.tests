@@ -187,14 +187,21 @@ fn Referee.abandon_load(edit self, buffer: Size) {
   @shelves[buffer] = Shelf {}
 }
 
-fn Referee.fail_load(edit self, buffer: Size) {
+fn Referee.fail_load(edit self, buffer: Size, edit rng: random.Rng) {
   Shelf { chunk: some(chunk), is_loading: true } = @shelves[buffer] else return
   failed = @schedule.fail_load(buffer)
   @shelves[buffer] = Shelf {}
   for seat in @searches.keys() {
     edit search = @searches.get(seat) else panic("no such search")
     expect failed.has(seat) == search.needs.has(chunk)
-    if failed.has(seat) { search.needs.clear() }
+    search.needs.swap_remove(chunk)
+
+    // It may be one miss too many.
+    if failed.has(seat) and rng.chance(0.5) {
+      @schedule.drop_needs(seat)
+      search.needs.clear()
+    }
+
     if search.waiting_since is not none { @observe(seat) }
   }
 }
@@ -225,7 +232,7 @@ test "the rules hold while searches come and go" (seed: u32) {
       0 | 1 => referee.join(edit rng)
       2 => if rng.choice(referee.searches.keys()) is some(seat) { referee.leave(seat) }
       3 => referee.abandon_load(rng.below(referee.shelves.size))
-      4 => referee.fail_load(rng.below(referee.shelves.size))
+      4 => referee.fail_load(rng.below(referee.shelves.size), edit rng)
       5..=10 => referee.now += 1s
       else => referee.work(edit rng)
     }

@@ -62,7 +62,16 @@ fn Pair.end_load(edit self, edit rng: random.Rng, outcome: Outcome) {
       @real.abandon_load(buffer)
       @plain.abandon_load(buffer)
     }
-    :failure => { expect @real.fail_load(buffer) == @plain.fail_load(buffer) }
+    :failure => {
+      seats = @real.fail_load(buffer)
+      expect seats == @plain.fail_load(buffer)
+
+      // For some of them, it's one miss too many.
+      for seat in seats.filter(_ => rng.chance(0.5)) {
+        @real.drop_needs(seat)
+        @plain.drop_needs(seat)
+      }
+    }
   }
 }
 
