@@ -153,6 +153,11 @@ internal fn Backlog.remove_search(edit self, seat: Size) {
   }
 }
 
+// Returns whether any seat wants a chunk.
+internal fn Backlog.has(self, chunk: Size) -> Bool {
+  @pages[chunk / @page_size].group_of(chunk % @page_size) is not none
+}
+
 // Takes a chunk out of the backlog, and returns the seats that wanted it.
 internal fn Backlog.remove_chunk(edit self, chunk: Size) -> BitSet {
   claim every seat: Size { result.has(seat) == (old self).wants(seat, chunk) }

@@ -6,6 +6,7 @@ part proofs/schedule
 import bitset { BitSet }
 import masks { clear_first_set_bit, first_set_bit }
 import ./backlog { Backlog }
+import ./rests { Rests }
 import ./seats { seat_limit }
 import ./wanters { Wanters }
 
@@ -29,7 +30,7 @@ type Purpose = overdue(Size) | starving | running_low(BitSet)
 // The buffer that the next load will fill, and why.
 type Plan { buffer: Size, purpose: Purpose }
 
-// Each chunk that a search still needs is either in `backlog` or in `wanters`.
+// Each chunk that a search still needs is in just one of `backlog`, `wanters` and `rests`.
 pub type Schedule {
   backlog: Backlog,
   wanters: Wanters,
@@ -44,6 +45,11 @@ pub type Schedule {
 
   // No waiting search has an earlier limit than this, so until then none has to be looked at.
   first_limit: MonotonicTime = MonotonicTime.distant_past(),
+
+  rests: Rests = Rests.new(),
+
+  // The tries that each chunk has used, if it has used any.
+  failures: Map<Size, Size> = Map(),
 }
   claim @wanters.buffer_count == @buffers.size
   claim @protects_users()
@@ -124,6 +130,7 @@ fn Schedule.add_search(edit self, chunks: BitSet) -> Size {
   @statuses[seat] = :between_chunks
   @wanters.make_room_for(seat)
   @backlog.add_search(seat, chunks)
+  for chunk in @rests.add_search(seat, chunks) { _ = @backlog.remove_chunk(chunk) }
   for index, buffer in @buffers {
     invariant @wanters.buffer_count == @buffers.size
       and @wanters.has_same_waiting(old @wanters)
@@ -225,7 +232,7 @@ fn Schedule.wait(edit self, seat: Size, limit: MonotonicTime) {
   claim @is_same_except(seat, old self) and @buffers == old @buffers and @has_same_needs(old self)
   claim @status_of(seat) == if @has_needs(seat) { :waiting(limit) } else { :finished }
 
-  if not needs_any(seat, @backlog, @wanters) {
+  if not needs_any(seat, @backlog, @wanters, @rests) {
     @statuses[seat] = :finished
     return
   }
@@ -235,8 +242,8 @@ fn Schedule.wait(edit self, seat: Size, limit: MonotonicTime) {
   if limit < @first_limit { @first_limit = limit }
 }
 
-inline fn needs_any(seat: Size, backlog: Backlog, wanters: Wanters) -> Bool {
-  backlog.seats.has(seat) or wanters.has_chunk_for(seat)
+inline fn needs_any(seat: Size, backlog: Backlog, wanters: Wanters, rests: Rests) -> Bool {
+  backlog.seats.has(seat) or wanters.has_chunk_for(seat) or rests.has_chunk_for(seat)
 }
 
 // Frees a search's seat, whether or not it has finished.
@@ -371,6 +378,7 @@ pub fn Schedule.finish_load(edit self, index: Size) -> List<Size> {
   @buffers[index].contents = :ready
   fed = @wanters.end_waits_for(index)
   held = Placement { chunk: @buffers[index].chunk, buffer: index }
+  if not @failures.is_empty() { @failures.swap_remove(held.chunk) }
   spec after_waits = @wanters
   for done, seat in fed {
     invariant @protects_users()
@@ -418,7 +426,32 @@ pub fn Schedule.abandon_load(edit self, index: Size) {
   _ = @evict(index)
 }
 
-// Records that a chunk can't be read, and returns the seats that needed it, and no longer do.
+pub fn Schedule.tries_used(self, chunk: Size) -> Size { @failures.get(chunk) else 0 }
+
+// Records that a read has failed, and that its chunk isn't to be tried again before `until`.
+pub fn Schedule.rest_load(edit self, index: Size, until: MonotonicTime) {
+  require @buffers[index].contents is :loading
+  claim @statuses == old @statuses and @has_same_needs(old self)
+  claim @buffers[index].contents is :empty and @has_same_buffers_except(index, old self)
+
+  seats = @wanters.remove_all(index)
+  chunk = replace(edit @buffers[index], Buffer {}).chunk
+  if seats.is_empty() { return }
+  @failures.get_or_insert(chunk, 0) += 1
+  @rests.start(chunk, seats, until)
+}
+
+// Has each chunk whose rest is over compete with the others again.
+pub fn Schedule.end_rests(edit self, now: MonotonicTime) {
+  claim @statuses == old @statuses and @buffers == old @buffers and @has_same_needs(old self)
+
+  while @rests.end_one(now) is some((chunk, seats)) { @backlog.set_wanters(chunk, seats) }
+}
+
+pub fn Schedule.next_rest_end(self) -> MonotonicTime? { @rests.next_end() }
+
+// Records that a chunk's last try has failed, and returns the seats that needed it, and no longer
+// do.
 pub fn Schedule.fail_load(edit self, index: Size) -> List<Size> {
   require @buffers[index].contents is :loading
   claim @buffers[index].contents is :empty and @has_same_buffers_except(index, old self)
@@ -435,9 +468,9 @@ pub fn Schedule.fail_load(edit self, index: Size) -> List<Size> {
   }
 
   seats = @wanters.remove_all(index).list()
-  @buffers[index] = Buffer {}
+  @failures.swap_remove(replace(edit @buffers[index], Buffer {}).chunk)
   for seat in seats {
-    if @statuses[seat] is :waiting(_) and not needs_any(seat, @backlog, @wanters) {
+    if @statuses[seat] is :waiting(_) and not needs_any(seat, @backlog, @wanters, @rests) {
       @wanters.clear(seat)
       @statuses[seat] = :finished
     }
@@ -469,7 +502,7 @@ fn Schedule.plan(self, now: MonotonicTime) -> Plan? {
   buffer = try @cheapest_buffer()
   if @most_overdue(now) is some(seat) { return Plan { buffer, purpose: :overdue(seat) } }
   if @wanters.kept_for_count(buffer) > 0 { return none }
-  if @wanters.has_starving() { return Plan { buffer, purpose: :starving } }
+  if @wanters.has_starving(@backlog.seats) { return Plan { buffer, purpose: :starving } }
   low = @wanters.running_low(@backlog.seats, @read_ahead)
   if low.is_empty() { none } else { Plan { buffer, purpose: :running_low(low) } }
 }
@@ -514,7 +547,7 @@ fn Schedule.most_starved_for(self, wanted_by: Size?) -> Size? {
     if @is_choice(other, wanted_by) { result is some(chunk) and not @outranks(other, chunk) }
   }
 
-  starving = @wanters.starving()
+  starving = @wanters.starving(@backlog.seats)
   proof backlog_ranks_for_starving(self, starving, wanted_by)
   @backlog.most_relevant(starving, wanted_by)
 }
@@ -527,7 +560,7 @@ fn Schedule.most_overdue(self, now: MonotonicTime) -> Size? {
   if not @may_have_overdue(now) { return none }
 
   var overdue_seat: Size? = none, earliest = now
-  for seat in @wanters.starving().iter() {
+  for seat in @wanters.starving(@backlog.seats).iter() {
     invariant if overdue_seat is some(found) {
       @is_overdue(found, now) and @statuses[found] == :waiting(earliest)
     } else {
@@ -732,9 +765,20 @@ pub fn Schedule.drop_needs(edit self, seat: Size) {
     and @is_same_except(seat, old self)
     and @buffers == old @buffers
 
-  @backlog.remove_search(seat)
+  had_needs = needs_any(seat, @backlog, @wanters, @rests)
   @wanters.clear(seat)
+  if not had_needs { return }
+  @backlog.remove_search(seat)
+  @rests.remove_search(seat)
   if @statuses[seat] is :waiting(_) { @statuses[seat] = :finished }
+  @failures.retain(
+    (chunk, _) => @rests.has(chunk) or @backlog.has(chunk) or is_awaited(chunk, @wanters, @buffers)
+  )
+}
+
+// Returns whether a chunk is in a buffer, or on its way, for some search that needs it.
+fn is_awaited(chunk: Size, wanters: Wanters, buffers: [Buffer]) -> Bool {
+  any index in 0..buffers.size { buffers[index].chunk == chunk and wanters.count(index) > 0 }
 }
 
 inline fn Schedule.stop_using(edit self, seat: Size) {
@@ -755,12 +799,13 @@ inline fn Schedule.stop_using(edit self, seat: Size) {
 
 // The search has yet to be given this chunk.
 pub spec fn Schedule.needs(self, seat: Size, chunk: Size) -> Bool {
-  is_needed(@backlog, @wanters, @buffers, seat, chunk)
+  is_needed(@backlog, @wanters, @rests, @buffers, seat, chunk)
 }
 
 spec fn is_needed(
   backlog: Backlog,
   wanters: Wanters,
+  rests: Rests,
   buffers: [Buffer],
   seat: Size,
   chunk: Size,
@@ -768,12 +813,18 @@ spec fn is_needed(
   opaque
 
   backlog.wants(seat, chunk)
+    or rests.wants(seat, chunk)
     or any index in 0..buffers.size { wanters.wants(seat, index) and buffers[index].chunk == chunk }
 }
 
 pub spec fn Schedule.has_needs(self, seat: Size) -> Bool {
   any chunk: Size { @needs(seat, chunk) }
 }
+
+// When this chunk's rest ends, or none if it isn't resting.
+pub spec fn Schedule.rest_end(self, chunk: Size) -> MonotonicTime? { @rests.end_of(chunk) }
+
+pub spec fn Schedule.is_resting(self, chunk: Size) -> Bool { @rest_end(chunk) is not none }
 
 pub spec fn Schedule.status_of(self, seat: Size) -> Status {
   if seat < @statuses.size { @statuses[seat] } else { :vacant }
@@ -946,7 +997,8 @@ spec fn Schedule.is_most_overdue(self, seat: Size, now: MonotonicTime) -> Bool {
   @is_overdue(seat, now) and @statuses[seat] is :waiting(limit) and not @has_overdue(limit)
 }
 
-// The search has asked for a chunk, and none that it needs is in a buffer or being read.
+// The search has asked for a chunk, none that it needs is in a buffer or being read, and it needs
+// one that isn't resting.
 spec fn Schedule.is_starving(self, seat: Size) -> Bool {
   opaque
 
@@ -954,15 +1006,18 @@ spec fn Schedule.is_starving(self, seat: Size) -> Bool {
 
   @is_waiting(seat)
     and every buffer in @buffers { buffer.contents is :empty or not @needs(seat, buffer.chunk) }
+    and any chunk: Size { @needs(seat, chunk) and not @is_resting(chunk) }
 }
 
 spec fn Schedule.has_starving(self) -> Bool {
   any seat: Size { @is_starving(seat) }
 }
 
+// Counts the starving searches that a read could feed now, which is none if its chunk is resting.
 spec fn Schedule.starving_count(self, chunk: Size) -> Int {
   opaque
 
+  if @is_resting(chunk) { return 0 }
   range_list(0, seat_limit).count(seat => @is_starving(seat) and @needs(seat, chunk))
 }
 
@@ -1004,7 +1059,9 @@ spec fn Schedule.is_best_for(self, seat: Size, chunk: Size) -> Bool {
 }
 
 spec fn Schedule.is_worth_reading(self, chunk: Size) -> Bool {
-  (any seat: Size { @needs(seat, chunk) }) and every buffer in @buffers { not buffer.has(chunk) }
+  (any seat: Size { @needs(seat, chunk) })
+    and not @is_resting(chunk)
+    and every buffer in @buffers { not buffer.has(chunk) }
 }
 
 // The buffer is idle, and any search that still needs its chunk has fallen behind.

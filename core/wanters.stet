@@ -6,7 +6,7 @@
 
 import bitset { BitSet }
 import masks { clear_first_set_bit, first_set_bit }
-import ./seats { bit_of, has_seat, plane_of, seats_per_plane }
+import ./seats { bit_of, has_seat, plane_of, seats_per_plane, words_of }
 
 // Each plane of 64 seats has a word for each buffer, and then two more.
 //
@@ -247,17 +247,18 @@ internal fn Wanters.clear(edit self, seat: Size) {
   }
 }
 
-internal fn Wanters.has_starving(self) -> Bool {
-  claim result == any seat: Size { @is_starving(seat) }
+// Only the `readable` seats, which want a chunk that could be read now, can be starving.
+internal fn Wanters.has_starving(self, readable: BitSet) -> Bool {
+  claim result == any seat: Size { @is_starving(seat, readable) }
 
   for plane in 0..@planes.size {
     invariant every seat: Size {
-      if seat / seats_per_plane < plane { not @is_starving(seat) }
+      if seat / seats_per_plane < plane { not @is_starving(seat, readable) }
     }
 
-    starving = @starving_in(plane)
+    starving = @starving_in(plane, readable)
     prove if starving != 0 {
-      @is_starving(plane * seats_per_plane + first_set_bit(starving))
+      @is_starving(plane * seats_per_plane + first_set_bit(starving), readable)
     }
 
     if starving != 0 { return true }
@@ -266,15 +267,15 @@ internal fn Wanters.has_starving(self) -> Bool {
   false
 }
 
-internal fn Wanters.starving(self) -> BitSet {
-  claim every seat: Size { result.has(seat) == @is_starving(seat) }
+internal fn Wanters.starving(self, readable: BitSet) -> BitSet {
+  claim every seat: Size { result.has(seat) == @is_starving(seat, readable) }
 
-  BitSet.of_words(List.filled_by(@planes.size, plane => @starving_in(plane)))
+  BitSet.of_words(List.filled_by(@planes.size, plane => @starving_in(plane, readable)))
 }
 
-fn Wanters.starving_in(self, plane: Size) -> u64 {
+fn Wanters.starving_in(self, plane: Size, readable: BitSet) -> u64 {
   claim every seat: Size {
-    if seat / seats_per_plane == plane { has_seat(result, seat) == @is_starving(seat) }
+    if seat / seats_per_plane == plane { has_seat(result, seat) == @is_starving(seat, readable) }
   }
 
   var fed: u64 = 0
@@ -286,7 +287,8 @@ fn Wanters.starving_in(self, plane: Size) -> u64 {
     fed |= word
   }
 
-  @waiting(plane) & ~fed
+  // A BitSet leaves out the zeros at its end.
+  @waiting(plane) & ~fed & (words_of(readable).get(plane) else 0)
 }
 
 // Returns those of the `seats` that want fewer than `enough` of the buffers. Any that are behind
@@ -344,8 +346,8 @@ internal spec fn Wanters.wants_any(self, seat: Int) -> Bool {
   any buffer in 0..@buffer_count { @wants(seat, buffer) }
 }
 
-internal spec fn Wanters.is_starving(self, seat: Int) -> Bool {
-  @is_waiting(seat) and not @wants_any(seat)
+internal spec fn Wanters.is_starving(self, seat: Int, readable: BitSet) -> Bool {
+  @is_waiting(seat) and not @wants_any(seat) and readable.has(seat)
 }
 
 internal spec fn Wanters.has_same_wants(self, other: Wanters) -> Bool {

@@ -26,6 +26,10 @@ pub type PlainSchedule {
   read_ahead: Size,
   searches: List<Search> = [],
   loads_started: Size = 0,
+
+  // By chunk. A resting chunk stays in the backlog, and each decision passes over it.
+  tries_used: List<Size>,
+  rest_ends: List<MonotonicTime?>,
 }
 
 pub fn PlainSchedule.new(
@@ -34,7 +38,13 @@ pub fn PlainSchedule.new(
   read_ahead: Size = 0,
 ) -> PlainSchedule {
   buffers = List.filled(buffer_count, Buffer {})
-  PlainSchedule { backlog: List.filled(chunk_count, BitSet.new()), buffers, read_ahead }
+  PlainSchedule {
+    backlog: List.filled(chunk_count, BitSet.new()),
+    buffers,
+    read_ahead,
+    tries_used: List.filled(chunk_count, 0),
+    rest_ends: List.filled(chunk_count, none),
+  }
 }
 
 pub fn PlainSchedule.status(self, seat: Size) -> Status { @searches[seat].status }
@@ -99,6 +109,7 @@ pub fn PlainSchedule.start_load(edit self, now: MonotonicTime) -> Placement? {
 
 pub fn PlainSchedule.finish_load(edit self, index: Size) -> List<Size> {
   @buffers[index].contents = :ready
+  @forget_tries(@buffers[index].chunk)
   var fed = List<Size>()
   for seat in @buffers[index].wanted_by.list() {
     if @searches[seat].status is not :waiting(_) { continue }
@@ -111,10 +122,44 @@ pub fn PlainSchedule.finish_load(edit self, index: Size) -> List<Size> {
 
 pub fn PlainSchedule.abandon_load(edit self, index: Size) { _ = @evict(index) }
 
+pub fn PlainSchedule.rest_load(edit self, index: Size, until: MonotonicTime) {
+  chunk = @buffers[index].chunk
+  _ = @evict(index)
+  @tries_used[chunk] += 1
+  @rest_ends[chunk] = until
+  @forget_unneeded_tries()
+}
+
+pub fn PlainSchedule.end_rests(edit self, now: MonotonicTime) {
+  for edit end in @rest_ends {
+    if end is some(time) and time <= now { end = none }
+  }
+}
+
+pub fn PlainSchedule.next_rest_end(self) -> MonotonicTime? {
+  @rest_ends.filter_map(end => end).min()
+}
+
+pub fn PlainSchedule.all_tries_used(self) -> [Size] { @tries_used }
+
+fn PlainSchedule.forget_tries(edit self, chunk: Size) {
+  @tries_used[chunk] = 0
+  @rest_ends[chunk] = none
+}
+
+fn PlainSchedule.forget_unneeded_tries(edit self) {
+  for chunk in 0..@backlog.size {
+    is_needed = not @backlog[chunk].is_empty()
+      or @buffers.any(buffer => buffer.chunk == chunk and not buffer.wanted_by.is_empty())
+    if not is_needed { @forget_tries(chunk) }
+  }
+}
+
 pub fn PlainSchedule.fail_load(edit self, index: Size) -> List<Size> {
   chunk = @buffers[index].chunk
   seats = @evict(index).list()
   @backlog[chunk].clear()
+  @forget_tries(chunk)
   for seat in seats {
     @searches[seat].in_backlog -= 1
     @searches[seat].finish_if_done()
@@ -130,15 +175,15 @@ fn Search.finish_if_done(edit self) {
 fn Search.is_starving(self) -> Bool { @status is :waiting(_) and @in_buffers == 0 }
 
 fn Search.is_running_low(self, read_ahead: Size) -> Bool {
-  @in_backlog > 0 and @in_buffers < read_ahead and not @is_behind
+  @in_buffers < read_ahead and not @is_behind
 }
 
 fn PlainSchedule.plan(self, now: MonotonicTime) -> Plan? {
   buffer = try @cheapest_buffer()
   if @most_overdue(now) is some(seat) { return Plan { buffer, purpose: :overdue(seat) } }
   if @kept_for_count(@buffers[buffer]) > 0 { return none }
-  if @searches.any(Search.is_starving) { return Plan { buffer, purpose: :starving } }
-  if not @searches.any(search => search.is_running_low(@read_ahead)) { return none }
+  if not @seats_where(Search.is_starving).is_empty() { return Plan { buffer, purpose: :starving } }
+  if @seats_where(search => search.is_running_low(@read_ahead)).is_empty() { return none }
   Plan { buffer, purpose: :running_low }
 }
 
@@ -155,6 +200,7 @@ fn PlainSchedule.chunk_for(self, purpose: Purpose) -> Size {
 fn PlainSchedule.most_relevant(self, favored: BitSet, wanted_by: Size? = none) -> Size? {
   var best: Size? = none, best_counts = (0, 0)
   for chunk, wanters in @backlog {
+    if @rest_ends[chunk] is not none { continue }
     if wanted_by is some(seat) and not wanters.has(seat) { continue }
     counts = (Int(wanters.count_shared(favored)), Int(wanters.count()))
     if counts.0 > 0 and counts > best_counts { (best, best_counts) = (chunk, counts) }
@@ -165,8 +211,8 @@ fn PlainSchedule.most_relevant(self, favored: BitSet, wanted_by: Size? = none) -
 
 fn PlainSchedule.most_overdue(self, now: MonotonicTime) -> Size? {
   var overdue_seat: Size? = none, earliest = now
-  for seat, search in @searches {
-    if search.is_starving() and search.status is :waiting(limit) and limit < earliest {
+  for seat in @seats_where(Search.is_starving).iter() {
+    if @searches[seat].status is :waiting(limit) and limit < earliest {
       overdue_seat = seat
       earliest = limit
     }
@@ -181,10 +227,15 @@ fn PlainSchedule.kept_for_count(self, buffer: Buffer) -> Size {
   count
 }
 
+// Only a search that needs a read of a chunk that isn't resting can be starving or running low.
 fn PlainSchedule.seats_where(self, test: fn(Search) -> Bool) -> BitSet {
   var seats = BitSet.new()
+  for chunk, wanters in @backlog {
+    if @rest_ends[chunk] is none { seats.add_all(wanters) }
+  }
+
   for seat, search in @searches {
-    if test(search) { seats.add(seat) }
+    if not test(search) { seats.remove(seat) }
   }
 
   seats
@@ -258,6 +309,7 @@ pub fn PlainSchedule.drop_needs(edit self, seat: Size) {
   for edit buffer in @buffers { buffer.wanted_by.remove(seat) }
   @searches[seat].in_backlog = 0
   @searches[seat].in_buffers = 0
+  @forget_unneeded_tries()
   @searches[seat].finish_if_done()
 }
 

@@ -21,6 +21,7 @@ type Referee {
   read_ahead: Size,
   shelves: List<Shelf>,
   searches: Map<Size, Watched> = Map(),
+  rest_ends: Map<Size, MonotonicTime> = Map(),
   reads: Size = 0,
   now: MonotonicTime = MonotonicTime.distant_past(),
 }
@@ -39,8 +40,14 @@ fn Referee.new(edit rng: random.Rng) -> Referee {
 
 fn Referee.is_buffered(self, chunk: Size) -> Bool { @shelves.any(shelf => shelf.chunk == chunk) }
 
+fn Referee.is_resting(self, chunk: Size) -> Bool {
+  @rest_ends.get(chunk) is some(end) and @now < end
+}
+
 fn Referee.is_starving(self, search: Watched) -> Bool {
-  search.waiting_since is not none and not search.needs.any(chunk => @is_buffered(chunk))
+  search.waiting_since is not none
+    and not search.needs.any(chunk => @is_buffered(chunk))
+    and search.needs.any(chunk => not @is_resting(chunk))
 }
 
 fn Referee.is_running_low(self, search: Watched) -> Bool {
@@ -155,7 +162,7 @@ fn Referee.start_load(edit self) {
 }
 
 fn Referee.check_choice(self, load: Placement) {
-  expect not @is_busy(load.buffer) and not @is_buffered(load.chunk)
+  expect not @is_busy(load.buffer) and not @is_buffered(load.chunk) and not @is_resting(load.chunk)
   if @longest_overdue() > 0s {
     expect @searches.any(
       (_, search) => @overdue_by(search) == @longest_overdue() and search.needs.has(load.chunk)
@@ -165,7 +172,10 @@ fn Referee.check_choice(self, load: Placement) {
   }
 
   expect not @is_kept(load.buffer)
-  for other in 0..@chunk_count { expect @starving_count(other) <= @starving_count(load.chunk) }
+  for other in 0..@chunk_count {
+    expect @is_resting(other) or @starving_count(other) <= @starving_count(load.chunk)
+  }
+
   expect @starving_count(load.chunk) > 0
     or @searches.any((_, search) => @is_running_low(search) and search.needs.has(load.chunk))
 }
@@ -185,6 +195,22 @@ fn Referee.abandon_load(edit self, buffer: Size) {
   if not @shelves[buffer].is_loading { return }
   @schedule.abandon_load(buffer)
   @shelves[buffer] = Shelf {}
+}
+
+fn Referee.rest_load(edit self, buffer: Size, pause: Duration) {
+  Shelf { chunk: some(chunk), is_loading: true } = @shelves[buffer] else return
+  @schedule.rest_load(buffer, @now + pause)
+  @shelves[buffer] = Shelf {}
+  @rest_ends[chunk] = @now + pause
+}
+
+fn Referee.pass_time(edit self, time: Duration) {
+  @now += time
+  @schedule.end_rests(@now)
+}
+
+fn Referee.forget_unneeded_rests(edit self) {
+  @rest_ends.retain((chunk, _) => @searches.any((_, search) => search.needs.has(chunk)))
 }
 
 fn Referee.fail_load(edit self, buffer: Size, edit rng: random.Rng) {
@@ -227,17 +253,22 @@ fn Referee.finish_all(edit self, edit rng: random.Rng) {
 test "the rules hold while searches come and go" (seed: u32) {
   var rng = random.new(seed)
   var referee = Referee.new(edit rng)
+  has_rests = rng.chance(0.5)
   for _ in 0..300 {
+    referee.forget_unneeded_rests()
     match rng.below(40) {
       0 | 1 => referee.join(edit rng)
       2 => if rng.choice(referee.searches.keys()) is some(seat) { referee.leave(seat) }
       3 => referee.abandon_load(rng.below(referee.shelves.size))
       4 => referee.fail_load(rng.below(referee.shelves.size), edit rng)
-      5..=10 => referee.now += 1s
+      5..=10 => referee.pass_time(1s)
+      11..=15 if has_rests =>
+        referee.rest_load(rng.below(referee.shelves.size), 1s * rng.between(1, 5))
       else => referee.work(edit rng)
     }
   }
 
+  if has_rests { referee.pass_time(5s) }
   referee.finish_all(edit rng)
 }
 

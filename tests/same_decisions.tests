@@ -49,7 +49,7 @@ fn Pair.start_load(edit self) {
   if started is some(load) { @loading.push(load.buffer) }
 }
 
-type Outcome = finish | abandon | failure
+type Outcome = finish | abandon | rest | failure
 
 fn Pair.end_load(edit self, edit rng: random.Rng, outcome: Outcome) {
   if @loading.is_empty() { return }
@@ -62,6 +62,11 @@ fn Pair.end_load(edit self, edit rng: random.Rng, outcome: Outcome) {
       @real.abandon_load(buffer)
       @plain.abandon_load(buffer)
     }
+    :rest => {
+      until = @now + 1s * rng.below(5)
+      @real.rest_load(buffer, until)
+      @plain.rest_load(buffer, until)
+    }
     :failure => {
       seats = @real.fail_load(buffer)
       expect seats == @plain.fail_load(buffer)
@@ -73,6 +78,13 @@ fn Pair.end_load(edit self, edit rng: random.Rng, outcome: Outcome) {
       }
     }
   }
+}
+
+fn Pair.end_rests(edit self) {
+  @real.end_rests(@now)
+  @plain.end_rests(@now)
+  expect @real.next_rest_end() == @plain.next_rest_end()
+  for chunk, count in @plain.all_tries_used() { expect @real.tries_used(chunk) == count }
 }
 
 // Takes a step that a well-behaved search or loader might take next.
@@ -103,13 +115,16 @@ test "the decisions are the same while searches come and go" (seed: u32) {
     if chunks.is_empty() { _ = pair.seats.pop() }
   }
 
+  has_rests = rng.chance(0.5)
   for _ in 0..200 {
+    pair.end_rests()
     match rng.below(40) {
       0..=2 => pair.join(some_chunks(edit rng, chunk_count))
       3 => if rng.choice(pair.seats) is some(seat) { pair.leave(seat) }
       4 => pair.end_load(edit rng, :abandon)
       5 => pair.end_load(edit rng, :failure)
       6..=9 => pair.now += 1s
+      10..=14 if has_rests => pair.end_load(edit rng, :rest)
       else => pair.work(edit rng)
     }
   }

@@ -31,7 +31,7 @@ proof fn buffered_needs_are_wants(schedule: Schedule) {
 
 proof fn starving_bits_are_right(schedule: Schedule) {
   claim every seat: Size {
-    schedule.is_starving(seat) == schedule.wanters.is_starving(seat)
+    schedule.is_starving(seat) == schedule.wanters.is_starving(seat, schedule.backlog.seats)
   }
 
   claim every chunk: Size { schedule.starving_count(chunk) >= 0 }
@@ -47,7 +47,10 @@ proof fn starving_bits_are_right(schedule: Schedule) {
 }
 
 proof fn backlog_counts_needs(schedule: Schedule, starving: BitSet, chunk: Size) {
-  require every seat: Size { starving.has(seat) == schedule.wanters.is_starving(seat) }
+  require every seat: Size {
+    starving.has(seat) == schedule.wanters.is_starving(seat, schedule.backlog.seats)
+  }
+
   claim (schedule.starving_count(chunk) > 0)
     == any seat: Size { starving.has(seat) and schedule.backlog.wants(seat, chunk) }
   claim if schedule.starving_count(chunk) > 0 {
@@ -71,7 +74,10 @@ proof fn backlog_counts_needs(schedule: Schedule, starving: BitSet, chunk: Size)
 }
 
 proof fn backlog_ranks_for_starving(schedule: Schedule, starving: BitSet, wanted_by: Size?) {
-  require every seat: Size { starving.has(seat) == schedule.wanters.is_starving(seat) }
+  require every seat: Size {
+    starving.has(seat) == schedule.wanters.is_starving(seat, schedule.backlog.seats)
+  }
+
   claim every chunk: Size {
     schedule.is_choice(chunk, wanted_by)
       == schedule.backlog.is_candidate(chunk, starving, wanted_by)
