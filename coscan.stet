@@ -18,6 +18,7 @@ import ./core/turns { Turns, smallest_crowd }
 const longest_nap = 5ms
 
 pub type BufferCount = Size where it >= 1
+pub type TryCount = Size where it >= 1
 
 pub data Options {
   // The catalog's chunks are numbered from 0.
@@ -29,6 +30,13 @@ pub data Options {
   // While nobody is starving, loaders fill spare buffers until each search has this many chunks
   // ready or on their way.
   read_ahead: Size = 2,
+
+  // Searches only miss a chunk once this many reads of it have failed in a row.
+  tries: TryCount = 1,
+
+  // A chunk rests for this long between tries, while loaders read others. A negative pause counts
+  // as 0s.
+  pause: Duration = 0s,
 }
 
 // What a loader's `read` fails with.
@@ -52,7 +60,7 @@ SearchError is Shown {
 }
 
 pub data Report {
-  // The reads that loaders have begun, including any that failed or were canceled.
+  // The reads that loaders have begun, including every try, and any that were canceled.
   reads: Size = 0,
 
   // The chunks that searches have been given. Separate scans would have made a read for each.
@@ -90,6 +98,8 @@ fn Report.saving(self) -> Text {
 // decoded records.
 pub port type Coordinator<Item: Copy + Owned> {
   chunk_count: Size,
+  tries: TryCount,
+  pause: Duration,
   schedule: Schedule,
   turns: Turns = Turns.new(),
 
@@ -188,6 +198,8 @@ pub fn Coordinator.new(options: Options) -> Coordinator<Item> uses tasks {
 
   Coordinator {
     chunk_count: options.chunk_count,
+    tries: options.tries,
+    pause: max(options.pause, 0s),
     schedule: Schedule.new(options.chunk_count, options.buffer_count, options.read_ahead),
     buffers: List.filled_by(options.buffer_count, _ => none),
     loader_wake: Notify.new(),
@@ -311,9 +323,9 @@ fn wake_others<Item: Owned>(take step: SearchStep<Item>) -> SearchAction<Item> {
 // canceled. `read` is given a chunk's number and an empty list, to which it adds the chunk's items.
 // The list keeps its memory from one chunk to the next.
 //
-// If `read` fails, the searches that need that chunk miss it, and the others carry on. If the last
-// loader is canceled or stopped, searches wait for another, even after a close. So restart it, or
-// cancel them.
+// If `read` fails, its chunk is tried again as the options say, and after the last try the searches
+// that need it miss it. If the last loader is canceled or stopped, searches wait for another, even
+// after a close. So restart it, or cancel them.
 //
 // Careful: in `tasks.isolated`, a pool or a server's request, the runtime copies a buffer each time
 // that it's refilled. That takes time, and room for one more chunk.
@@ -449,7 +461,7 @@ internal fn Coordinator.join(edit self, chunks: BitSet, patience: Patience, may_
     asked_for: proof_only(chunks),
   }
 
-  seat = @schedule.join(chunks, @read_clock())
+  seat = @schedule.join(chunks, @end_rests())
   @members.grow_to(seat + 1, none)
   @members[seat] = member
   @member_count += 1
@@ -674,7 +686,7 @@ fn Coordinator.reserve_buffer(edit self, id: Size) -> LoaderAction<Item>? {
 
   claim before Schedule.start_load(_, time) { is_fresh(time) }
 
-  now = @read_clock()
+  now = @end_rests()
   edit loader = @loaders.get(id) else panic("a loader keeps its id until it's removed")
   load = try @schedule.start_load(now)
   loader.load = load
@@ -683,13 +695,15 @@ fn Coordinator.reserve_buffer(edit self, id: Size) -> LoaderAction<Item>? {
 }
 
 fn Coordinator.go_idle(edit self, naps: Bool) -> LoaderAction<Item> {
+  // Each idle loader has its own timer, since any other may be busy or gone by then.
+  timeout = if @schedule.next_rest_end() is some(end) { end - @now } else { forever }
   if not naps {
     @idle_loaders = :some_sleeping
-    return :wait(@loader_wake, forever)
+    return :wait(@loader_wake, timeout)
   }
 
   if @idle_loaders is :nobody { @idle_loaders = :all_napping }
-  :wait(@loader_wake, longest_nap)
+  :wait(@loader_wake, min(timeout, longest_nap))
 }
 
 internal fn Coordinator.end_stalled_turns(edit self) uses nothing { @turns.end_all() }
@@ -701,6 +715,25 @@ internal fn Coordinator.abandon_load(edit self, id: Size) uses tasks, Clock {
 }
 
 internal fn Coordinator.fail_load(edit self, id: Size, failure: ReadFailed) uses tasks, Clock {
+  load = @loader(id).load else panic("a load ends only once")
+  if @schedule.tries_used(load.chunk) + 1 < @tries {
+    @rest_load(id)
+  } else {
+    @lose_chunk(id, failure)
+  }
+}
+
+fn Coordinator.rest_load(edit self, id: Size) {
+  load = @take_load(id)
+  @schedule.rest_load(load.buffer, @read_clock() + @pause)
+  @totals.failed_reads += 1
+
+  // Idle loaders have to set their timers, even if there's nothing for them to read now.
+  if replace(edit @idle_loaders, :nobody) is not :nobody { @loader_wake.wake_all() }
+}
+
+// Ends a load whose failure was its chunk's last try.
+fn Coordinator.lose_chunk(edit self, id: Size, failure: ReadFailed) {
   // The searches that needed the chunk miss it, and no others do.
   claim load_of(old @loaders, id) is some(load) and every seat: Size {
     if member_in(@members, seat) is some(member) {
@@ -769,7 +802,7 @@ internal fn Coordinator.free_what_stopped_work_held(edit self) uses tasks, Clock
 
     // Its read isn't left to another loader, since a chunk that stopped one may stop them all.
     if loader.load is not none {
-      @fail_load(id, ReadFailed { reason: "its loader was stopped" })
+      @lose_chunk(id, ReadFailed { reason: "its loader was stopped" })
     }
 
     @remove_loader(id)
@@ -802,6 +835,13 @@ fn Coordinator.loaders_to_wake(edit self) -> Notify? {
 fn Coordinator.wake_loaders_if_needed(edit self) {
   _ = @read_clock()
   if @loaders_to_wake() is some(key) { key.wake_all() }
+}
+
+// Ends the rests that are over, and returns the time. Who's starving depends on that, so this comes
+// before a load is chosen or a search joins.
+fn Coordinator.end_rests(edit self) -> MonotonicTime {
+  @schedule.end_rests(@read_clock())
+  @now
 }
 
 fn Coordinator.read_clock(edit self) -> MonotonicTime {
