@@ -155,7 +155,11 @@ internal fn Backlog.remove_search(edit self, seat: Size) {
 
 // Returns whether any seat wants a chunk.
 internal fn Backlog.has(self, chunk: Size) -> Bool {
-  @pages[chunk / @page_size].group_of(chunk % @page_size) is not none
+  claim result == any seat: Size { @wants(seat, chunk) }
+
+  page = @pages[chunk / @page_size]
+  proof groups_are_wanted(page)
+  page.group_of(chunk % @page_size) is not none
 }
 
 // Takes a chunk out of the backlog, and returns the seats that wanted it.

@@ -12,25 +12,64 @@ internal type Rests {
   ends: Heap<End> = Heap(),
   counts: Map<Size, Int> = Map(),  // How many resting chunks each seat wants.
 }
+  claim every chunk: Size {
+    @end_of(chunk) is none or any seat: Size { @wants(seat, chunk) }
+  }
+  claim is_heap(@ends.items(), is_sooner)
+  claim every end: End {
+    @ends.items().count_of(end) == Int(@end_of(end.chunk) == end.time)
+  }
+  claim every seat: Size {
+    count_in(@counts, seat) == @by_chunk.values().count(rest => rest.seats.has(seat))
+  }
 
-internal fn Rests.new() -> Rests { Rests {} }
+internal fn Rests.new() -> Rests {
+  claim every chunk: Size { result.end_of(chunk) is none }
 
-// Starts the rest of a chunk that isn't resting, and that at least one seat wants.
+  Rests {}
+}
+
 internal fn Rests.start(edit self, chunk: Size, take seats: BitSet, ends_at: MonotonicTime) {
+  proved require @end_of(chunk) is none and any seat: Size { seats.has(seat) }
+  claim @end_of(chunk) == ends_at and @is_same_except(chunk, old self)
+  claim every seat: Size { @wants(seat, chunk) == seats.has(seat) }
+
   add_to_each(edit @counts, seats, 1)
   @by_chunk[chunk] = Rest { ends_at, seats }
   @ends.push(End { time: ends_at, chunk }, is_sooner)
 }
 
-internal fn Rests.has(self, chunk: Size) -> Bool { @by_chunk.has(chunk) }
+internal fn Rests.has(self, chunk: Size) -> Bool {
+  claim result == (@end_of(chunk) is not none)
 
-internal fn Rests.next_end(self) -> MonotonicTime? { @ends.peek()?.time }
+  @by_chunk.has(chunk)
+}
+
+internal fn Rests.next_end(self) -> MonotonicTime? {
+  claim every chunk: Size {
+    if @end_of(chunk) is some(end) { result is some(first) and first <= end }
+  }
+
+  prove every chunk, rest in @by_chunk {
+    @ends.items().count_of(End { time: rest.ends_at, chunk }) == 1
+  }
+
+  @ends.peek()?.time
+}
 
 // Ends a rest that's over, if there is one, and returns its chunk and the seats that want it.
 internal fn Rests.end_one(edit self, now: MonotonicTime) -> (Size, BitSet)? {
-  End { time, chunk } = try @ends.peek()
-  if time > now { return none }
-  @ends.pop(is_sooner)
+  claim if result is some((chunk, seats)) {
+    (old self).is_over(chunk, now)
+      and @end_of(chunk) is none
+      and @is_same_except(chunk, old self)
+      and every seat: Size { seats.has(seat) == (old self).wants(seat, chunk) }
+  } else {
+    identical(self, old self) and every chunk: Size { not @is_over(chunk, now) }
+  }
+
+  if (try @next_end()) > now { return none }
+  End { time: _, chunk } = @ends.pop(is_sooner) else panic("there's a next end")
   rest = @by_chunk.swap_remove(chunk) else panic("each end is that of a rest")
   add_to_each(edit @counts, rest.seats, -1)
   (chunk, take rest.seats)
@@ -38,6 +77,18 @@ internal fn Rests.end_one(edit self, now: MonotonicTime) -> (Size, BitSet)? {
 
 // Has a new search want those of its chunks that are resting, and returns them.
 internal fn Rests.add_search(edit self, seat: Size, chunks: BitSet) -> List<Size> {
+  claim every chunk: Size { @end_of(chunk) == (old self).end_of(chunk) }
+  claim every chunk: Size {
+    result.has(chunk) == (chunks.has(chunk) and @end_of(chunk) is not none)
+  }
+
+  claim every other: Size {
+    every chunk: Size {
+      @wants(other, chunk)
+        == ((old self).wants(other, chunk) or (other == seat and result.has(chunk)))
+    }
+  }
+
   if @by_chunk.is_empty() { return [] }
 
   // A small search isn't slowed by a large outage, nor a large search by a small one.
@@ -52,16 +103,44 @@ internal fn Rests.add_search(edit self, seat: Size, chunks: BitSet) -> List<Size
 
 // Forgets all that a search wants, and the rests of any chunks that no other wants.
 internal fn Rests.remove_search(edit self, seat: Size) {
+  claim every chunk: Size {
+    @end_of(chunk) is none or @end_of(chunk) == (old self).end_of(chunk)
+  }
+
+  claim every other: Size {
+    every chunk: Size {
+      @wants(other, chunk) == ((old self).wants(other, chunk) and other != seat)
+    }
+  }
+
   @counts.swap_remove(seat)
   for _, edit rest in @by_chunk { rest.seats.remove(seat) }
   @by_chunk.retain((_, rest) => not rest.seats.is_empty())
   @ends.retain(end => @by_chunk.has(end.chunk), is_sooner)
 }
 
-internal fn Rests.has_chunk_for(self, seat: Size) -> Bool { (@counts.get(seat) else 0) > 0 }
+internal fn Rests.has_chunk_for(self, seat: Size) -> Bool {
+  claim result == any chunk: Size { @wants(seat, chunk) }
+
+  count_in(@counts, seat) > 0
+}
+
+fn count_in(counts: Map<Size, Int>, seat: Size) -> Int { counts.get(seat) else 0 }
 
 fn add_to_each(edit counts: Map<Size, Int>, seats: BitSet, change: Int) {
-  for seat in seats.iter() { counts.get_or_insert(seat, 0) += change }
+  claim every seat: Size {
+    count_in(counts, seat) == count_in(old counts, seat) + if seats.has(seat) { change } else { 0 }
+  }
+
+  for seat in seats.iter() {
+    invariant every other: Size {
+      count_in(counts, other)
+        == count_in(old counts, other)
+          + if seats.has(other) and not _rest.has(other) { change } else { 0 }
+    }
+
+    counts.get_or_insert(seat, 0) += change
+  }
 }
 
 fn is_sooner(a: End, b: End) -> Bool { a.time < b.time }
@@ -69,7 +148,23 @@ fn is_sooner(a: End, b: End) -> Bool { a.time < b.time }
 // The claims above are written in these terms.
 
 internal spec fn Rests.wants(self, seat: Size, chunk: Size) -> Bool {
+  opaque
+
+  claim if result { @end_of(chunk) is not none }
+
   @by_chunk.get(chunk) is some(rest) and rest.seats.has(seat)
 }
 
 internal spec fn Rests.end_of(self, chunk: Size) -> MonotonicTime? { @by_chunk.get(chunk)?.ends_at }
+
+internal spec fn Rests.is_over(self, chunk: Size, now: MonotonicTime) -> Bool {
+  @end_of(chunk) is some(end) and end <= now
+}
+
+internal spec fn Rests.is_same_except(self, changed: Size, before: Rests) -> Bool {
+  every chunk: Size {
+    chunk == changed
+      or (@end_of(chunk) == before.end_of(chunk)
+        and every seat: Size { @wants(seat, chunk) == before.wants(seat, chunk) })
+  }
+}

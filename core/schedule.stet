@@ -55,8 +55,19 @@ pub type Schedule {
   claim @protects_users()
   claim @knows_who_waits()
   claim places_chunks_once(@backlog, @wanters, @buffers)
+  claim keeps_rests_apart(@backlog, @rests, @buffers)
   claim @statuses_match_needs()
   claim every pub method except [join, start_load] { @has_none_newly_behind(old self) }
+
+  // Only the end of a read changes a chunk's count, and only time ends its rest, but both are
+  // forgotten as soon as no search needs it.
+  claim @only_counts_needed_chunks()
+  claim every pub method except [finish_load, rest_load, fail_load] {
+    every chunk: Size { @keeps_tries(chunk, old self) }
+  }
+  claim every pub method except [rest_load, end_rests] {
+    every chunk: Size { @keeps_rest(chunk, old self) }
+  }
 
 // While nobody is starving, spare buffers are filled until each search has `read_ahead` chunks.
 pub fn Schedule.new(chunk_count: Size, buffer_count: Size, read_ahead: Size = 0) -> Schedule {
@@ -130,7 +141,19 @@ fn Schedule.add_search(edit self, chunks: BitSet) -> Size {
   @statuses[seat] = :between_chunks
   @wanters.make_room_for(seat)
   @backlog.add_search(seat, chunks)
-  for chunk in @rests.add_search(seat, chunks) { _ = @backlog.remove_chunk(chunk) }
+  resting = @rests.add_search(seat, chunks)
+  spec with_all = @backlog
+  for done, moved in resting {
+    invariant every other: Size {
+      every chunk: Size {
+        @backlog.wants(other, chunk)
+          == (with_all.wants(other, chunk) and not resting[..done].has(chunk))
+      }
+    }
+
+    _ = @backlog.remove_chunk(moved)
+  }
+
   for index, buffer in @buffers {
     invariant @wanters.buffer_count == @buffers.size
       and @wanters.has_same_waiting(old @wanters)
@@ -150,7 +173,9 @@ fn Schedule.add_search(edit self, chunks: BitSet) -> Size {
       every chunk: Size {
         @backlog.wants(other, chunk)
           == if other == seat {
-            chunks.has(chunk) and not any at in 0..index { @buffers[at].has(chunk) }
+            chunks.has(chunk)
+              and not @is_resting(chunk)
+              and not any at in 0..index { @buffers[at].has(chunk) }
           } else {
             (old @backlog).wants(other, chunk)
           }
@@ -243,6 +268,8 @@ fn Schedule.wait(edit self, seat: Size, limit: MonotonicTime) {
 }
 
 inline fn needs_any(seat: Size, backlog: Backlog, wanters: Wanters, rests: Rests) -> Bool {
+  claim result == wants_any(seat, backlog, wanters, rests)
+
   backlog.seats.has(seat) or wanters.has_chunk_for(seat) or rests.has_chunk_for(seat)
 }
 
@@ -289,7 +316,7 @@ pub fn Schedule.start_load(edit self, now: MonotonicTime) -> Placement? {
   // The chunk is the one that the most starving searches want, unless one is overdue.
   claim if result is some(load) { (old self).is_right_choice(load.chunk, now) }
 
-  // No read is made for nobody, or of a chunk that's already in a buffer or on its way.
+  // No read is made for nobody, or of a chunk that's resting, in a buffer or on its way.
   claim if result is some(load) { (old self).is_worth_reading(load.chunk) }
 
   // Unless a search is overdue, no chunk is dropped that's being kept, and nobody falls behind.
@@ -367,6 +394,7 @@ pub fn Schedule.finish_load(edit self, index: Size) -> List<Size> {
   require @buffers[index].contents is :loading
   spec load = (old self).placement(index)
   claim @is_ready(load) and @has_same_buffers_except(index, old self)
+  claim @has_set_tries(load.chunk, 0, old self)
   claim every seat: Size {
     result.has(seat) == ((old self).is_waiting(seat) and (old self).needs(seat, load.chunk))
   }
@@ -434,49 +462,104 @@ pub fn Schedule.rest_load(edit self, index: Size, until: MonotonicTime) {
   claim @statuses == old @statuses and @has_same_needs(old self)
   claim @buffers[index].contents is :empty and @has_same_buffers_except(index, old self)
 
+  spec failed = (old self).placement(index).chunk
+  claim @has_rested(failed, until, old self)
+
   seats = @wanters.remove_all(index)
   chunk = replace(edit @buffers[index], Buffer {}).chunk
   if seats.is_empty() { return }
   @failures.get_or_insert(chunk, 0) += 1
   @rests.start(chunk, seats, until)
+  prove every seat: Size { @rests.wants(seat, chunk) == (old self).needs(seat, chunk) }
+  prove @has_same_needs(old self)
 }
 
 // Has each chunk whose rest is over compete with the others again.
 pub fn Schedule.end_rests(edit self, now: MonotonicTime) {
   claim @statuses == old @statuses and @buffers == old @buffers and @has_same_needs(old self)
 
-  while @rests.end_one(now) is some((chunk, seats)) { @backlog.set_wanters(chunk, seats) }
+  claim @has_only_ended_rests_by(now, old self) and @has_no_rest_over(now)
+
+  while @end_rest(now) {
+    invariant @has_same_needs(old self) and @has_only_ended_rests_by(now, old self)
+  }
 }
 
-pub fn Schedule.next_rest_end(self) -> MonotonicTime? { @rests.next_end() }
+// Returns false if no rest is over.
+inline fn Schedule.end_rest(edit self, now: MonotonicTime) -> Bool {
+  claim @has_same_needs(old self) and @has_only_ended_rests_by(now, old self)
+  claim result or @has_no_rest_over(now)
+
+  (chunk, seats) = @rests.end_one(now) else return false
+  @backlog.set_wanters(chunk, seats)
+  prove @has_same_needs(old self)
+  true
+}
+
+pub fn Schedule.next_rest_end(self) -> MonotonicTime? {
+  claim every chunk: Size {
+    if @rest_end(chunk) is some(end) { result is some(first) and first <= end }
+  }
+
+  @rests.next_end()
+}
 
 // Records that a chunk's last try has failed, and returns the seats that needed it, and no longer
 // do.
 pub fn Schedule.fail_load(edit self, index: Size) -> List<Size> {
   require @buffers[index].contents is :loading
   claim @buffers[index].contents is :empty and @has_same_buffers_except(index, old self)
-  claim every seat: Size {
-    result.has(seat) == (old self).needs(seat, (old self).placement(index).chunk)
-  }
+  spec lost = (old self).placement(index).chunk
+  claim @has_set_tries(lost, 0, old self)
+  claim every seat: Size { result.has(seat) == (old self).needs(seat, lost) }
 
   claim every seat: Size {
-    if result.has(seat) {
-      @has_lost((old self).placement(index).chunk, seat, old self)
-    } else {
-      @is_same_for(seat, old self)
-    }
+    if result.has(seat) { @has_lost(lost, seat, old self) } else { @is_same_for(seat, old self) }
   }
 
   seats = @wanters.remove_all(index).list()
   @failures.swap_remove(replace(edit @buffers[index], Buffer {}).chunk)
-  for seat in seats {
-    if @statuses[seat] is :waiting(_) and not needs_any(seat, @backlog, @wanters, @rests) {
-      @wanters.clear(seat)
-      @statuses[seat] = :finished
+  prove every seat: Size { seats.has(seat) == (old self).needs(seat, lost) }
+  end_needless_waits(seats, edit @statuses, edit @wanters, @backlog, @rests)
+  prove every seat: Size {
+    every chunk: Size {
+      @needs(seat, chunk) == ((old self).needs(seat, chunk) and chunk != lost)
     }
   }
 
+  prove every seat: Size {
+    @has_needs(seat) == wants_any(seat, @backlog, @wanters, @rests)
+  }
+
   seats
+}
+
+// Finishes those of these searches that are waiting, and have nothing left to wait for.
+fn end_needless_waits(
+  seats: [Size],
+  edit statuses: List<Status>,
+  edit wanters: Wanters,
+  backlog: Backlog,
+  rests: Rests,
+) {
+  claim has_ended_waits(seats, statuses, wanters, old statuses, old wanters, backlog, rests)
+
+  for done, seat in seats {
+    invariant has_ended_waits(
+      seats[..done],
+      statuses,
+      wanters,
+      old statuses,
+      old wanters,
+      backlog,
+      rests,
+    )
+
+    if statuses[seat] is :waiting(_) and not needs_any(seat, backlog, wanters, rests) {
+      wanters.clear(seat)
+      statuses[seat] = :finished
+    }
+  }
 }
 
 // Dropping a chunk that a search needs costs a second read, so only an overdue search may do that.
@@ -766,19 +849,34 @@ pub fn Schedule.drop_needs(edit self, seat: Size) {
     and @buffers == old @buffers
 
   had_needs = needs_any(seat, @backlog, @wanters, @rests)
-  @wanters.clear(seat)
-  if not had_needs { return }
+  prove had_needs == @has_needs(seat)
   @backlog.remove_search(seat)
-  @rests.remove_search(seat)
+  @wanters.clear(seat)
+  if @rests.has_chunk_for(seat) { @rests.remove_search(seat) }
   if @statuses[seat] is :waiting(_) { @statuses[seat] = :finished }
-  @failures.retain(
-    (chunk, _) => @rests.has(chunk) or @backlog.has(chunk) or is_awaited(chunk, @wanters, @buffers)
-  )
+  prove every other: Size {
+    every chunk: Size {
+      @needs(other, chunk) == ((old self).needs(other, chunk) and other != seat)
+    }
+  }
+
+  if had_needs {
+    @failures.retain((chunk, _) => is_wanted(chunk, @backlog, @wanters, @rests, @buffers))
+  }
 }
 
-// Returns whether a chunk is in a buffer, or on its way, for some search that needs it.
-fn is_awaited(chunk: Size, wanters: Wanters, buffers: [Buffer]) -> Bool {
-  any index in 0..buffers.size { buffers[index].chunk == chunk and wanters.count(index) > 0 }
+fn is_wanted(
+  chunk: Size,
+  backlog: Backlog,
+  wanters: Wanters,
+  rests: Rests,
+  buffers: [Buffer],
+) -> Bool {
+  claim result == any seat: Size { is_needed(backlog, wanters, rests, buffers, seat, chunk) }
+
+  rests.has(chunk) or backlog.has(chunk) or any index in 0..wanters.buffer_count {
+    buffers[index].chunk == chunk and wanters.is_wanted(index)
+  }
 }
 
 inline fn Schedule.stop_using(edit self, seat: Size) {
@@ -825,6 +923,56 @@ pub spec fn Schedule.has_needs(self, seat: Size) -> Bool {
 pub spec fn Schedule.rest_end(self, chunk: Size) -> MonotonicTime? { @rests.end_of(chunk) }
 
 pub spec fn Schedule.is_resting(self, chunk: Size) -> Bool { @rest_end(chunk) is not none }
+
+pub spec fn Schedule.has_needer(self, chunk: Size) -> Bool {
+  any seat: Size { @needs(seat, chunk) }
+}
+
+pub spec fn Schedule.keeps_tries(self, chunk: Size, before: Schedule) -> Bool {
+  @tries_used(chunk) == before.tries_used(chunk)
+    or (@tries_used(chunk) == 0 and not @has_needer(chunk))
+}
+
+pub spec fn Schedule.keeps_rest(self, chunk: Size, before: Schedule) -> Bool {
+  @rest_end(chunk) == before.rest_end(chunk) or not (@is_resting(chunk) or @has_needer(chunk))
+}
+
+pub spec fn Schedule.has_set_tries(self, changed: Size, count: Int, before: Schedule) -> Bool {
+  every chunk: Size {
+    @tries_used(chunk) == if chunk == changed { count } else { before.tries_used(chunk) }
+  }
+}
+
+// If any search needs the chunk, it has used one more try, and is resting. No other has changed.
+pub spec fn Schedule.has_rested(self, chunk: Size, until: MonotonicTime, before: Schedule) -> Bool {
+  (every other: Size { other == chunk or @rest_end(other) == before.rest_end(other) })
+    and if before.has_needer(chunk) {
+      @rest_end(chunk) == until and @has_set_tries(chunk, before.tries_used(chunk) + 1, before)
+    } else {
+      not @is_resting(chunk) and @has_set_tries(chunk, 0, before)
+    }
+}
+
+pub spec fn Schedule.has_ended_rest(
+  self,
+  chunk: Size,
+  now: MonotonicTime,
+  before: Schedule,
+) -> Bool {
+  before.rest_end(chunk) is some(end) and end <= now and not @is_resting(chunk)
+}
+
+pub spec fn Schedule.has_only_ended_rests_by(self, now: MonotonicTime, before: Schedule) -> Bool {
+  every chunk: Size {
+    @rest_end(chunk) == before.rest_end(chunk) or @has_ended_rest(chunk, now, before)
+  }
+}
+
+pub spec fn Schedule.has_no_rest_over(self, now: MonotonicTime) -> Bool {
+  every chunk: Size {
+    if @rest_end(chunk) is some(end) { now < end }
+  }
+}
 
 pub spec fn Schedule.status_of(self, seat: Size) -> Status {
   if seat < @statuses.size { @statuses[seat] } else { :vacant }
@@ -926,6 +1074,27 @@ spec fn places_chunks_once(backlog: Backlog, wanters: Wanters, buffers: [Buffer]
         and every other in 0..buffers.size {
           other == index or not buffers[other].has(buffer.chunk)
         }
+    }
+  }
+}
+
+// A resting chunk can't be chosen, and has no buffer.
+spec fn keeps_rests_apart(backlog: Backlog, rests: Rests, buffers: [Buffer]) -> Bool {
+  (every seat: Size {
+    every chunk: Size {
+      if backlog.wants(seat, chunk) { rests.end_of(chunk) is none }
+    }
+  })
+    and every buffer in buffers {
+      buffer.contents is :empty or rests.end_of(buffer.chunk) is none
+    }
+}
+
+spec fn Schedule.only_counts_needed_chunks(self) -> Bool {
+  every chunk: Size {
+    if @failures.has(chunk) {
+      @has_needer(chunk)
+        and every buffer in @buffers { buffer.contents is not :ready or buffer.chunk != chunk }
     }
   }
 }

@@ -97,6 +97,15 @@ internal inline fn Wanters.count(self, buffer: Size) -> Size {
   @planes.sum(words => words[buffer].count_ones())
 }
 
+internal fn Wanters.is_wanted(self, buffer: Size) -> Bool {
+  proved require buffer < @buffer_count
+  claim result == any seat: Size { @wants(seat, buffer) }
+
+  plane = @planes.find_where(words => words[buffer] != 0) else return false
+  prove @wants(plane * seats_per_plane + first_set_bit(@planes[plane][buffer]), buffer)
+  true
+}
+
 // Counts the seats that a buffer's chunk is kept for.
 internal inline fn Wanters.kept_for_count(self, buffer: Size) -> Size {
   proved require buffer < @buffer_count

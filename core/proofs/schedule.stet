@@ -20,6 +20,39 @@ spec fn Schedule.is_choice(self, chunk: Size, wanted_by: Size?) -> Bool {
   @starving_count(chunk) > 0 and if wanted_by is some(seat) { @needs(seat, chunk) }
 }
 
+spec fn wants_any(seat: Size, backlog: Backlog, wanters: Wanters, rests: Rests) -> Bool {
+  backlog.seats.has(seat) or wanters.wants_any(seat) or any chunk: Size { rests.wants(seat, chunk) }
+}
+
+// Those of the `seats` that were waiting for nothing have finished, and that's all.
+spec fn has_ended_waits(
+  seats: [Size],
+  statuses: [Status],
+  wanters: Wanters,
+  old_statuses: [Status],
+  old_wanters: Wanters,
+  backlog: Backlog,
+  rests: Rests,
+) -> Bool {
+  statuses.size == old_statuses.size
+    and wanters.buffer_count == old_wanters.buffer_count
+    and wanters.has_same_wants(old_wanters)
+    and (every index: Size {
+      statuses.count(status => status.is_using(index))
+        == old_statuses.count(status => status.is_using(index))
+    })
+    and every seat: Size {
+      has_ended = seats.has(seat)
+        and seat < statuses.size
+        and old_statuses[seat] is :waiting(_)
+        and not wants_any(seat, backlog, old_wanters, rests)
+      (seat >= statuses.size
+          or statuses[seat] == if has_ended { :finished } else { old_statuses[seat] })
+        and wanters.is_waiting(seat) == (old_wanters.is_waiting(seat) and not has_ended)
+        and (old_wanters.is_behind(seat) or not wanters.is_behind(seat))
+    }
+}
+
 proof fn buffered_needs_are_wants(schedule: Schedule) {
   claim every index, buffer in schedule.buffers {
     every seat: Size {
@@ -37,7 +70,9 @@ proof fn starving_bits_are_right(schedule: Schedule) {
   claim every chunk: Size { schedule.starving_count(chunk) >= 0 }
   claim every seat: Size {
     every chunk: Size {
-      if schedule.is_starving(seat) and schedule.needs(seat, chunk) {
+      if schedule.is_starving(seat)
+          and schedule.needs(seat, chunk)
+          and not schedule.is_resting(chunk) {
         schedule.starving_count(chunk) > 0
       }
     }
@@ -64,7 +99,7 @@ proof fn backlog_counts_needs(schedule: Schedule, starving: BitSet, chunk: Size)
   starving_bits_are_right(schedule)
   key = seats.words_of(starving)
   prove every seat: Size {
-    (schedule.is_starving(seat) and schedule.needs(seat, chunk))
+    (schedule.is_starving(seat) and schedule.needs(seat, chunk) and not schedule.is_resting(chunk))
       == (schedule.backlog.wants(seat, chunk) and seats.is_in(seat, key))
   }
 
