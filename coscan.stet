@@ -143,11 +143,19 @@ pub port type Coordinator<Item: Copy + Owned> {
   // A search that has joined is only failed by a read that went wrong, and never by waiting.
   claim every pub method except [fail_load] { @fails_only_for_stopped_reads(old self) }
 
-  // It never closes by itself, or changes the catalog's size.
+  // Nor does it miss a chunk in any other way, or lose track of one that it has missed.
+  claim every pub method except [fail_load] { @misses_only_stopped_reads(old self) }
+
+  // Only a failed read uses a try or starts a rest, and no rest that's needed ends early.
+  claim every pub method except [fail_load] { @uses_no_tries(old self) and @keeps_rests(old self) }
+
+  // It never closes by itself, or changes its options.
   claim every pub method except [close, close_after, join] {
     @searches_until_closed == old @searches_until_closed
   }
-  claim every pub method { @chunk_count == old @chunk_count }
+  claim every pub method {
+    @chunk_count == old @chunk_count and @tries == old @tries and @pause == old @pause
+  }
 
 internal type Patience = Duration where it >= 0s
 
@@ -163,6 +171,7 @@ type Member {
   asked_for: ProofOnly<BitSet>,
   given: ProofOnly<List<Size>> = proof_only([]),
 }
+  claim (@error is none) == (@missed.size <= @may_miss)
 
 // Napping loaders wake by themselves before long, so they can be left until it's their turn.
 type IdleLoaders = nobody | all_napping | some_sleeping
@@ -195,6 +204,8 @@ type ReadOutcome<Item: Owned> = read(Loaded<Item>) | failed(ReadFailed)
 pub fn Coordinator.new(options: Options) -> Coordinator<Item> uses tasks {
   claim result.now == MonotonicTime.distant_past()
   claim result.chunk_count == options.chunk_count and result.searches_until_closed is none
+  claim result.tries == options.tries
+    and result.pause == if options.pause < 0s { 0s } else { options.pause }
 
   Coordinator {
     chunk_count: options.chunk_count,
@@ -264,6 +275,8 @@ pub fn search_lossy<Item: Copy + Owned, E>(
 }
 
 fn in_order(missed: Map<Size, ReadFailed>) -> List<Miss> {
+  claim lists_in_order(result, missed)
+
   missed.keys().sorted().map(chunk => Miss { chunk, reason: missed[chunk].reason })
 }
 
@@ -421,6 +434,8 @@ internal fn Coordinator.join(edit self, chunks: BitSet, patience: Patience, may_
       and identical(member.asked_for, chunks)
       and member.given.size == 0
       and member.patience == patience
+      and member.may_miss == may_miss
+      and member.missed.is_empty()
       and member.error is none
   }
 
@@ -444,7 +459,7 @@ internal fn Coordinator.join(edit self, chunks: BitSet, patience: Patience, may_
     (succeeds and seat == result) or @keeps_account(seat, old self)
   }
 
-  claim before Schedule.join(_, _, now) { is_fresh(now) }
+  claim before Schedule.join(books, _, now) { is_fresh(now) and books.has_no_rest_over(now) }
 
   if @searches_until_closed == 0 { fail :closed }
   @searches_until_closed = @searches_until_closed.map(count => count - 1)
@@ -461,7 +476,8 @@ internal fn Coordinator.join(edit self, chunks: BitSet, patience: Patience, may_
     asked_for: proof_only(chunks),
   }
 
-  seat = @schedule.join(chunks, @end_rests())
+  @end_rests()
+  seat = @schedule.join(chunks, @now)
   @members.grow_to(seat + 1, none)
   @members[seat] = member
   @member_count += 1
@@ -570,6 +586,8 @@ fn Coordinator.next_turn(edit self, seat: Size) -> Notify? {
 // Returns the chunks that the search missed.
 internal fn Coordinator.leave(edit self, seat: Size) -> Map<Size, ReadFailed> uses tasks, Clock {
   claim @schedule.status_of(seat) is :vacant and @has_no_new_needs(old self)
+  claim member_in(old @members, seat) is some(was) and identical(result, was.missed)
+  claim @keeps_needed_rests(old self)
 
   member = @members[seat].take() else panic("a search keeps its seat until it leaves")
   member.owner.end_wake.cancel()
@@ -660,12 +678,15 @@ fn Coordinator.next_load(
   claim wakes.is_prefix_of(result.wakes)
   claim @now == old @now or is_fresh(@now)
   claim every seat: Size { @keeps_limit(seat, old self) }
-  claim @fails_only_for_stopped_reads(old self)
+  claim @fails_only_for_stopped_reads(old self) and @misses_only_stopped_reads(old self)
+  claim @uses_no_tries(old self) and @keeps_rests(old self)
+  claim before Schedule.start_load(books, time) { is_fresh(time) and books.has_no_rest_over(time) }
 
   @free_what_stopped_work_held()
   if @is_done() { return LoaderStep { action: :finish, wakes } }
 
   takes_turns = is_quick and @member_count >= smallest_crowd
+  @end_rests()
   started = @reserve_buffer(id)
   @turns.set_loaders_turn(takes_turns and started is not none)
   for seat in @turns.start_all() { wakes.push(@member(seat).wake) }
@@ -681,14 +702,12 @@ fn Coordinator.reserve_buffer(edit self, id: Size) -> LoaderAction<Item>? {
   claim if result is some(action) {
     action is :fill(chunk, _)
       and (old @schedule).is_right_choice(chunk, @now)
+      and not (old @schedule).is_resting(chunk)
       and load_of(@loaders, id)?.chunk == chunk
   }
 
-  claim before Schedule.start_load(_, time) { is_fresh(time) }
-
-  now = @end_rests()
   edit loader = @loaders.get(id) else panic("a loader keeps its id until it's removed")
-  load = try @schedule.start_load(now)
+  load = try @schedule.start_load(@now)
   loader.load = load
   @totals.reads += 1
   :fill(load.chunk, @buffers[load.buffer].take())
@@ -715,6 +734,17 @@ internal fn Coordinator.abandon_load(edit self, id: Size) uses tasks, Clock {
 }
 
 internal fn Coordinator.fail_load(edit self, id: Size, failure: ReadFailed) uses tasks, Clock {
+  // If the chunk has tries left, it rests, and no search is affected. Otherwise it's missed.
+  claim load_of(old @loaders, id) is some(load)
+    and if (old @schedule).tries_used(load.chunk) + 1 < @tries {
+      @has_rested(load.chunk, old self)
+    } else {
+      @has_lost(load.chunk, failure, old self)
+    }
+
+  claim @totals.failed_reads == old @totals.failed_reads + 1
+  claim @has_no_new_needs(old self) and has_no_new_loads(@loaders, old @loaders)
+
   load = @loader(id).load else panic("a load ends only once")
   if @schedule.tries_used(load.chunk) + 1 < @tries {
     @rest_load(id)
@@ -724,6 +754,8 @@ internal fn Coordinator.fail_load(edit self, id: Size, failure: ReadFailed) uses
 }
 
 fn Coordinator.rest_load(edit self, id: Size) {
+  claim load_of(old @loaders, id) is some(load) and @has_rested(load.chunk, old self)
+
   load = @take_load(id)
   @schedule.rest_load(load.buffer, @read_clock() + @pause)
   @totals.failed_reads += 1
@@ -734,32 +766,88 @@ fn Coordinator.rest_load(edit self, id: Size) {
 
 // Ends a load whose failure was its chunk's last try.
 fn Coordinator.lose_chunk(edit self, id: Size, failure: ReadFailed) {
-  // The searches that needed the chunk miss it, and no others do.
-  claim load_of(old @loaders, id) is some(load) and every seat: Size {
-    if member_in(@members, seat) is some(member) {
-      member_in(old @members, seat) is some(was)
-        and if (old @schedule).needs(seat, load.chunk) {
-          member.has_missed(load.chunk, failure, was)
-        } else {
-          identical(member, was)
-        }
-    }
-  }
+  claim load_of(old @loaders, id) is some(load) and @has_lost(load.chunk, failure, old self)
+  claim @keeps_accounts(old self)
+  claim @only_drops_needs(old self) and has_no_new_loads(@loaders, old @loaders)
+  claim @totals.failed_reads == old @totals.failed_reads + 1
 
-  claim @has_no_new_needs(old self) and has_no_new_loads(@loaders, old @loaders)
+  @end_if_over(@record_misses(id, failure))
+  @wake_loaders_if_needed()
+}
+
+// Returns the seats of the searches that have missed a loader's chunk.
+fn Coordinator.record_misses(edit self, id: Size, failure: ReadFailed) -> List<Size> {
+  claim load_of(old @loaders, id) is some(load) and @has_lost(load.chunk, failure, old self)
+  claim @only_drops_needs(old self) and has_no_new_loads(@loaders, old @loaders)
+  claim @totals.failed_reads == old @totals.failed_reads + 1
+  claim every seat: Size {
+    result.has(seat) or identical(member_in(@members, seat), member_in(old @members, seat))
+  }
 
   load = @take_load(id)
   seats = @schedule.fail_load(load.buffer)
   @totals.failed_reads += 1
   @totals.misses += seats.size
-  for seat in seats {
+  for done, seat in seats {
+    invariant @members.size == old @members.size
+      and @member_count == @members.count(member => member is not none)
+    invariant every other in 0..@members.size {
+      if (old @members)[other] is some(was) {
+        @members[other] is some(member)
+          and if seats[..done].has(other) {
+            member.has_missed(load.chunk, failure, was)
+          } else {
+            identical(member, was)
+          }
+      } else {
+        @members[other] is none
+      }
+    }
+
     edit member = @members[seat] else panic("a search keeps its seat until it leaves")
     member.miss(load.chunk, failure)
+  }
+
+  prove every seat: Size {
+    if member_in(old @members, seat) is some(was) {
+      member_in(@members, seat) is some(member)
+        and if seats.has(seat) {
+          member.has_missed(load.chunk, failure, was)
+        } else {
+          identical(member, was)
+        }
+    } else {
+      member_in(@members, seat) is none
+    }
+  }
+
+  prove every seat: Size { is_accounted_for(seat, @members, @schedule) } by {
+    prove is_accounted_for(seat, old @members, old @schedule)
+    cases seats.has(seat)
+  }
+
+  seats
+}
+
+// Ends those of these searches that have missed one chunk too many, or all that they had left.
+fn Coordinator.end_if_over(edit self, seats: [Size]) {
+  claim @only_drops_needs(old self)
+  claim every seat in seats {
+    if member_in(@members, seat)?.error is not none { not @schedule.has_needs(seat) }
+  }
+
+  for done, seat in seats {
+    invariant @only_drops_needs(old self)
+    invariant holds_its_chunks(@buffers, @schedule) and has_own_loads(@loaders, @schedule)
+    invariant every other: Size { is_accounted_for(other, @members, @schedule) }
+    invariant every other in seats[..done] {
+      if member_in(@members, other)?.error is not none { not @schedule.has_needs(other) }
+    }
+
+    member = @members[seat] else panic("a search keeps its seat until it leaves")
     if member.error is not none { @schedule.drop_needs(seat) }
     if member.error is not none or @schedule.status(seat) is :finished { member.wake.wake_all() }
   }
-
-  @wake_loaders_if_needed()
 }
 
 fn Member.miss(edit self, chunk: Size, failure: ReadFailed) {
@@ -784,11 +872,15 @@ internal fn Coordinator.free_what_stopped_work_held(edit self) uses tasks, Clock
   claim @keeps_accounts(old self) and @totals.reads == old @totals.reads
   claim every seat: Size { not @has_dozed_off(seat, old self) }
 
+  claim @keeps_needed_rests(old self)
+
   ends = tasks.end_wake_count()
   if replace(edit @ends_seen, ends) == ends { return }
   owners_before = @member_count + @loaders.size
   for seat in 0..@members.size {
     invariant @now == old @now or is_fresh(@now)
+    invariant @misses_only_stopped_reads(old self)
+    invariant @uses_no_tries(old self) and @keeps_needed_rests(old self)
     invariant @fails_only_for_stopped_reads(old self) and @has_no_new_needs(old self)
 
     if @members[seat] is some(member) and has_ended(member.owner.unit) { _ = @leave(seat) }
@@ -797,6 +889,8 @@ internal fn Coordinator.free_what_stopped_work_held(edit self) uses tasks, Clock
   for id, loader in copy @loaders {
     invariant @fails_only_for_stopped_reads(old self) and @has_no_new_needs(old self)
     invariant has_no_new_loads(@loaders, old @loaders)
+    invariant @misses_only_stopped_reads(old self)
+    invariant @uses_no_tries(old self) and @keeps_needed_rests(old self)
 
     if not has_ended(loader.owner.unit) { continue }
 
@@ -837,12 +931,9 @@ fn Coordinator.wake_loaders_if_needed(edit self) {
   if @loaders_to_wake() is some(key) { key.wake_all() }
 }
 
-// Ends the rests that are over, and returns the time. Who's starving depends on that, so this comes
+// Reads the clock, and ends the rests that are over. Who's starving depends on that, so this comes
 // before a load is chosen or a search joins.
-fn Coordinator.end_rests(edit self) -> MonotonicTime {
-  @schedule.end_rests(@read_clock())
-  @now
-}
+fn Coordinator.end_rests(edit self) { @schedule.end_rests(@read_clock()) }
 
 fn Coordinator.read_clock(edit self) -> MonotonicTime {
   @now = Clock.monotonic()
@@ -908,6 +999,18 @@ spec fn is_accounted_for(seat: Size, members: [Member?], schedule: Schedule) -> 
   }
 }
 
+internal spec fn lists_in_order(list: [Miss], missed: Map<Size, ReadFailed>) -> Bool {
+  (every index in 1..list.size { list[index - 1].chunk < list[index].chunk })
+    and (every chunk: Size {
+      if missed.has(chunk) {
+        any miss in list { miss.chunk == chunk }
+      }
+    })
+    and every miss in list {
+      missed.get(miss.chunk) is some(failure) and failure.reason == miss.reason
+    }
+}
+
 // How often the search has been given this chunk, or has missed it.
 spec fn Member.times_settled(self, chunk: Size) -> Int {
   @given.count_of(chunk) + Int(@missed.has(chunk))
@@ -928,6 +1031,7 @@ spec fn Coordinator.keeps_account(self, seat: Size, before: Coordinator<Item>) -
   member_in(before.members, seat) is some(was)
     and identical(member.asked_for, was.asked_for)
     and member.patience == was.patience
+    and member.may_miss == was.may_miss
     and member.given == was.given
 }
 
@@ -946,6 +1050,7 @@ spec fn Coordinator.is_answer(
   member = member_in(@members, seat) else return false
   identical(member.asked_for, was.asked_for)
     and member.patience == was.patience
+    and member.may_miss == was.may_miss
     and (every other: Size { other == seat or @keeps_account(other, before) })
     and @totals.reads == before.totals.reads
     and @totals.deliveries == before.totals.deliveries + Int(action is :visit(_))
@@ -974,6 +1079,73 @@ spec fn Coordinator.fails_only_for_stopped_reads(self, before: Coordinator<Item>
           and has_stopped_read(before.loaders, chunk))
     }
   }
+}
+
+// A search only has a new miss if a loader was stopped as it read that chunk, which it needed.
+spec fn Coordinator.misses_only_stopped_reads(self, before: Coordinator<Item>) -> Bool {
+  every seat: Size {
+    every chunk: Size {
+      member_in(@members, seat) is none
+        or miss_of(@members, seat, chunk) == miss_of(before.members, seat, chunk)
+        or (before.schedule.needs(seat, chunk) and has_stopped_read(before.loaders, chunk))
+    }
+  }
+}
+
+spec fn miss_of(members: [Member?], seat: Size, chunk: Size) -> ReadFailed? {
+  if member_in(members, seat) is some(member) { member.missed.get(chunk) } else { none }
+}
+
+// The searches that needed the chunk have missed it, and no others have. Its count starts again.
+spec fn Coordinator.has_lost(
+  self,
+  chunk: Size,
+  failure: ReadFailed,
+  before: Coordinator<Item>,
+) -> Bool {
+  @schedule.tries_used(chunk) == 0 and @keeps_needed_rests(before) and every seat: Size {
+    if member_in(@members, seat) is some(member) {
+      member_in(before.members, seat) is some(was)
+        and if before.schedule.needs(seat, chunk) {
+          member.has_missed(chunk, failure, was)
+        } else {
+          identical(member, was)
+        }
+    }
+  }
+}
+
+// The chunk's pause is timed from this call.
+spec fn Coordinator.has_rested(self, chunk: Size, before: Coordinator<Item>) -> Bool {
+  is_fresh(@now)
+    and @schedule.has_rested(chunk, @now + @pause, before.schedule)
+    and @schedule.has_same_needs(before.schedule)
+    and identical(@members, before.members)
+}
+
+spec fn Coordinator.uses_no_tries(self, before: Coordinator<Item>) -> Bool {
+  every chunk: Size {
+    @schedule.tries_used(chunk) <= before.schedule.tries_used(chunk)
+  }
+}
+
+spec fn Coordinator.keeps_needed_rests(self, before: Coordinator<Item>) -> Bool {
+  every chunk: Size { @schedule.keeps_rest(chunk, before.schedule) }
+}
+
+// A rest has only ended if its time is up, or no search needs its chunk.
+spec fn Coordinator.keeps_rests(self, before: Coordinator<Item>) -> Bool {
+  every chunk: Size {
+    @schedule.keeps_rest(chunk, before.schedule)
+      or @schedule.has_ended_rest(chunk, @now, before.schedule)
+  }
+}
+
+spec fn Coordinator.only_drops_needs(self, before: Coordinator<Item>) -> Bool {
+  @has_no_new_needs(before)
+    and @uses_no_tries(before)
+    and @keeps_needed_rests(before)
+    and every seat: Size { @keeps_limit(seat, before) }
 }
 
 spec fn has_stopped_read(loaders: Map<Size, Loader>, chunk: Size) -> Bool {
@@ -1040,9 +1212,13 @@ spec fn Coordinator.must_wake_loaders(self, idle_loaders: IdleLoaders) -> Bool {
   }
 }
 
-// A loader only waits if no load is owed, and either naps or is known to be asleep.
+// A loader only waits if no load is owed, and either naps or is known to be asleep. It looks again
+// by the time that any rest ends.
 spec fn Coordinator.idles_safely(self, key: Notify, timeout: Duration) -> Bool {
   key == @loader_wake
     and not @schedule.is_owed_a_load(@now)
+    and (every chunk: Size {
+      if @schedule.rest_end(chunk) is some(end) { @now < end and timeout <= end - @now }
+    })
     and (@idle_loaders is :some_sleeping or (@idle_loaders is :all_napping and timeout <= 5ms))
 }

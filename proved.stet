@@ -4,7 +4,7 @@
 
 import bitset { BitSet }
 import tasks { Notify }
-import ./coscan { Coordinator, ReadFailed, SearchError }
+import ./coscan { Coordinator, Miss, ReadFailed, SearchError }
 
 locked port Scan = Coordinator<Int>
 
@@ -18,8 +18,10 @@ data VisitFailed { code: Int }
 
 pub fn any_search(chunks: BitSet, patience: Duration) {
   // It joins with the chunks and the patience that it was given, and then uses its own seat.
-  claim before Scan.join(asked_for, allowed, _) {
-    identical(asked_for, chunks) and allowed == if patience < 0s { 0s } else { patience }
+  claim before Scan.join(asked_for, allowed, may_miss) {
+    identical(asked_for, chunks)
+      and may_miss == 0
+      and allowed == if patience < 0s { 0s } else { patience }
   }
 
   claim before Scan.ask(seat, _) { is_own_seat(seat) }
@@ -43,6 +45,49 @@ pub fn any_search(chunks: BitSet, patience: Duration) {
   claim never uses tasks except [tasks.may_wait, tasks.is_canceled, Notify.wait, Notify.wake_all]
 
   coscan.search(Scan, chunks, patience, (chunk, _) => Caller.visit(chunk))
+}
+
+// This claims all the same of a search that may miss chunks, and then what it says of those.
+pub fn any_lossy_search(
+  chunks: BitSet,
+  edit missed: List<Miss>,
+  patience: Duration,
+  may_miss: Size,
+) {
+  claim before Scan.join(asked_for, allowed, miss_limit) {
+    identical(asked_for, chunks)
+      and miss_limit == may_miss
+      and allowed == if patience < 0s { 0s } else { patience }
+  }
+
+  claim before Scan.ask(seat, _) { is_own_seat(seat) }
+  claim before Scan.look_again(seat) { is_own_seat(seat) }
+  claim before Scan.leave(seat) { is_own_seat(seat) }
+  claim before coscan.wake_others<Int>(step) {
+    (last Scan.ask returned given and identical(given, step))
+      or (last Scan.look_again returned given and identical(given, step))
+  }
+
+  claim if fails VisitFailed(failure) { Caller.visit failed failure }
+  claim if fails SearchError(error) {
+    was_reported(error) or (error is :canceled and was_canceled())
+  }
+
+  claim never_closes() and Scan.fail_load never called
+  claim never uses tasks except [tasks.may_wait, tasks.is_canceled, Notify.wait, Notify.wake_all]
+
+  // However it ends, it lists just the misses that the coordinator had recorded when it left.
+  claim (last Scan.leave returned recorded and coscan.lists_in_order(missed, recorded))
+    or (Scan.join failed _ and missed.is_empty())
+
+  coscan.search_lossy(
+    Scan,
+    chunks,
+    edit missed,
+    patience,
+    may_miss,
+    (chunk, _) => Caller.visit(chunk),
+  )
 }
 
 pub fn any_loader() {
