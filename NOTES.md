@@ -1,5 +1,8 @@
 # Notes
 
+## Open questions
+- Is it all right that one kind of old program needs an edit? `Report` and `Options` have new fields, so a pattern that lists all of their old ones, such as `Report { reads, deliveries } = …`, now needs a `..`. Stet has no way to add a field that avoids that and still lets callers build the record. Code that builds them or reads their fields is unaffected.
+
 ## Rules that must always hold
 1. When my search succeeds, each chunk that I asked for was either visited once or listed once as missed, and never both. It gets no others. If it misses more than I allowed, it fails and says why.
 2. A chunk is never replaced while my search is using it.
