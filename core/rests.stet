@@ -107,15 +107,23 @@ internal fn Rests.remove_search(edit self, seat: Size) {
     @end_of(chunk) is none or @end_of(chunk) == (old self).end_of(chunk)
   }
 
-  claim every other: Size {
-    every chunk: Size {
-      @wants(other, chunk) == ((old self).wants(other, chunk) and other != seat)
-    }
-  }
+  claim @has_removed(seat, old self)
 
   @counts.swap_remove(seat)
   for _, edit rest in @by_chunk { rest.seats.remove(seat) }
-  @by_chunk.retain((_, rest) => not rest.seats.is_empty())
+  prove every chunk: Size { @end_of(chunk) == (old self).end_of(chunk) }
+  prove @has_removed(seat, old self)
+  spec emptied = @by_chunk
+  @by_chunk.retain((_, rest) => rest.is_wanted())
+  prove every chunk: Size {
+    if @by_chunk.get(chunk) is some(rest) {
+      identical(emptied.get(chunk), some(rest)) and rest.is_wanted()
+    } else {
+      if emptied.get(chunk) is some(dropped) { not dropped.is_wanted() }
+    }
+  }
+
+  prove @has_removed(seat, old self)
   @ends.retain(end => @by_chunk.has(end.chunk), is_sooner)
 }
 
@@ -143,13 +151,17 @@ fn add_to_each(edit counts: Map<Size, Int>, seats: BitSet, change: Int) {
   }
 }
 
+fn Rest.is_wanted(self) -> Bool {
+  claim result == any seat: Size { @seats.has(seat) }
+
+  not @seats.is_empty()
+}
+
 fn is_sooner(a: End, b: End) -> Bool { a.time < b.time }
 
 // The claims above are written in these terms.
 
 internal spec fn Rests.wants(self, seat: Size, chunk: Size) -> Bool {
-  opaque
-
   claim if result { @end_of(chunk) is not none }
 
   @by_chunk.get(chunk) is some(rest) and rest.seats.has(seat)
@@ -166,5 +178,13 @@ internal spec fn Rests.is_same_except(self, changed: Size, before: Rests) -> Boo
     chunk == changed
       or (@end_of(chunk) == before.end_of(chunk)
         and every seat: Size { @wants(seat, chunk) == before.wants(seat, chunk) })
+  }
+}
+
+internal spec fn Rests.has_removed(self, seat: Size, before: Rests) -> Bool {
+  every other: Size {
+    every chunk: Size {
+      @wants(other, chunk) == (before.wants(other, chunk) and other != seat)
+    }
   }
 }
