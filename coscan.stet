@@ -823,7 +823,6 @@ fn Coordinator.record_misses(edit self, id: Size, failure: ReadFailed) -> List<S
 
   prove every seat: Size { is_accounted_for(seat, @members, @schedule) } by {
     prove is_accounted_for(seat, old @members, old @schedule)
-    cases seats.has(seat)
   }
 
   seats
@@ -836,13 +835,10 @@ fn Coordinator.end_if_over(edit self, seats: [Size]) {
     if member_in(@members, seat)?.error is not none { not @schedule.has_needs(seat) }
   }
 
-  for done, seat in seats {
+  for seat in seats {
     invariant @only_drops_needs(old self)
     invariant holds_its_chunks(@buffers, @schedule) and has_own_loads(@loaders, @schedule)
     invariant every other: Size { is_accounted_for(other, @members, @schedule) }
-    invariant every other in seats[..done] {
-      if member_in(@members, other)?.error is not none { not @schedule.has_needs(other) }
-    }
 
     member = @members[seat] else panic("a search keeps its seat until it leaves")
     if member.error is not none { @schedule.drop_needs(seat) }

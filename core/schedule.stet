@@ -480,9 +480,7 @@ pub fn Schedule.end_rests(edit self, now: MonotonicTime) {
 
   claim @has_only_ended_rests_by(now, old self) and @has_no_rest_over(now)
 
-  while @end_rest(now) {
-    invariant @has_same_needs(old self) and @has_only_ended_rests_by(now, old self)
-  }
+  while @end_rest(now) {}
 }
 
 // Returns false if no rest is over.
