@@ -100,7 +100,14 @@ pub fn Schedule.join(edit self, chunks: BitSet, now: MonotonicTime) -> Size {
   claim if (old self).has_overdue(now) and @has_ready(result) { @has_unwanted_buffer() }
 
   if @most_overdue(now) is not none { @make_way(chunks) }
-  @add_search(chunks)
+  spec before = self
+  seat = @add_search(chunks)
+
+  // The newcomer only wants chunks that it asked for, and isn't yet using a buffer.
+  proof buffered_needs_are_wants(self)
+  prove if before.offers_none_of(chunks) { not @has_ready(seat) }
+  prove every index in 0..@buffers.size { @is_idle(index) == before.is_idle(index) }
+  seat
 }
 
 // Keeps a newcomer that wants these chunks out of an overdue search's way. The buffer that a loader
