@@ -238,6 +238,8 @@ pub fn search<Item: Copy + Owned, E>(
   patience: Duration = 1s,
   visit: fn(Size, [Item]) fails E,
 ) fails SearchError | E uses tasks, Clock {
+  claim if succeeds { last visit_next<Item> returned false } except [visit]
+
   var missed = List<Miss>()
   search_lossy(scan, chunks, edit missed, patience, may_miss: 0, visit)
 }
