@@ -272,6 +272,9 @@ fn Schedule.wait(edit self, seat: Size, limit: MonotonicTime) {
   @statuses[seat] = :waiting(limit)
   @wanters.start_waiting(seat)
   if limit < @first_limit { @first_limit = limit }
+
+  // So each chunk that has used a try is still needed.
+  prove @has_same_needs(old self)
 }
 
 inline fn needs_any(seat: Size, backlog: Backlog, wanters: Wanters, rests: Rests) -> Bool {
