@@ -2,23 +2,24 @@
 // of the backlog meanwhile, so that choosing a load never has to step around them.
 
 import bitset { BitSet }
+import sorted { SortedMap }
 
 type Rest { ends_at: MonotonicTime, seats: BitSet }
 
 type End { time: MonotonicTime, chunk: Size }
 
+End is Ordered
+
 internal type Rests {
   by_chunk: Map<Size, Rest> = Map(),
-  ends: Heap<End> = Heap(),
-  counts: Map<Size, Int> = Map(),  // How many resting chunks each seat wants.
+  ends: SortedMap<End, ()> = SortedMap.new(),  // A SortedSet has no claims to prove ours from.
+  counts: Map<Size, Int> = Map(),              // How many resting chunks each seat wants.
 }
   claim every chunk: Size {
     @end_of(chunk) is none or any seat: Size { @wants(seat, chunk) }
   }
-  claim is_heap(@ends.items(), is_sooner)
-  claim every end: End {
-    @ends.items().count_of(end) == Int(@end_of(end.chunk) == end.time)
-  }
+  claim @ends.is_valid()
+  claim every end: End { @ends.has(end) == (@end_of(end.chunk) == end.time) }
   claim every seat: Size {
     count_in(@counts, seat) == @by_chunk.values().count(rest => rest.seats.has(seat))
   }
@@ -36,7 +37,7 @@ internal fn Rests.start(edit self, chunk: Size, take seats: BitSet, ends_at: Mon
 
   add_to_each(edit @counts, seats, 1)
   @by_chunk[chunk] = Rest { ends_at, seats }
-  @ends.push(End { time: ends_at, chunk }, is_sooner)
+  _ = @ends.put(End { time: ends_at, chunk }, ())
 }
 
 internal fn Rests.has(self, chunk: Size) -> Bool {
@@ -50,11 +51,9 @@ internal fn Rests.next_end(self) -> MonotonicTime? {
     if @end_of(chunk) is some(end) { result is some(first) and first <= end }
   }
 
-  prove every chunk, rest in @by_chunk {
-    @ends.items().count_of(End { time: rest.ends_at, chunk }) == 1
-  }
+  prove every chunk, rest in @by_chunk { @ends.has(End { time: rest.ends_at, chunk }) }
 
-  @ends.peek()?.time
+  (try @ends.first()).key.time
 }
 
 // Ends a rest that's over, if there is one, and returns its chunk and the seats that want it.
@@ -69,7 +68,7 @@ internal fn Rests.end_one(edit self, now: MonotonicTime) -> (Size, BitSet)? {
   }
 
   if (try @next_end()) > now { return none }
-  End { time: _, chunk } = @ends.pop(is_sooner) else panic("there's a next end")
+  chunk = (@ends.pop_first() else panic("there's a next end")).key.chunk
   rest = @by_chunk.swap_remove(chunk) else panic("each end is that of a rest")
   add_to_each(edit @counts, rest.seats, -1)
   (chunk, take rest.seats)
@@ -124,7 +123,7 @@ internal fn Rests.remove_search(edit self, seat: Size) {
   }
 
   prove @has_removed(seat, old self)
-  @ends.retain(end => @by_chunk.has(end.chunk), is_sooner)
+  @ends.retain((end, _) => @by_chunk.has(end.chunk))
 }
 
 internal fn Rests.has_chunk_for(self, seat: Size) -> Bool {
@@ -156,8 +155,6 @@ fn Rest.is_wanted(self) -> Bool {
 
   not @seats.is_empty()
 }
-
-fn is_sooner(a: End, b: End) -> Bool { a.time < b.time }
 
 // The claims above are written in these terms.
 
