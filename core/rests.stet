@@ -74,6 +74,14 @@ internal fn Rests.end_one(edit self, now: MonotonicTime) -> (Size, BitSet)? {
   (chunk, take rest.seats)
 }
 
+// Ends a chunk's rest early, if it has one, and returns the seats that want the chunk.
+internal fn Rests.cut_short(edit self, chunk: Size) -> BitSet? {
+  rest = try @by_chunk.swap_remove(chunk)
+  _ = @ends.remove(End { time: rest.ends_at, chunk })
+  add_to_each(edit @counts, rest.seats, -1)
+  take rest.seats
+}
+
 // Has a new search want those of its chunks that are resting, and returns them.
 internal fn Rests.add_search(edit self, seat: Size, chunks: BitSet) -> List<Size> {
   claim every chunk: Size { @end_of(chunk) == (old self).end_of(chunk) }

@@ -21,7 +21,8 @@ type Contents = empty | loading | ready
 type Buffer {
   contents: Contents = :empty,
   chunk: Size = 0,
-  load_number: Size = 0,  // The higher this is, the more recently the chunk was read.
+  load_number: Size = 0,      // The higher this is, the more recently the chunk was read.
+  is_outdated: Bool = false,  // The chunk is being read, and was rewritten after that began.
 }
 
 // Whom a load is for, in order of priority.
@@ -401,7 +402,7 @@ fn Schedule.reserve(edit self, load: Placement) {
 // Records that a chunk has been read, and returns the seats that were waiting and now have it.
 // They get it at once, so that it can't be replaced before their threads have woken.
 pub fn Schedule.finish_load(edit self, index: Size) -> List<Size> {
-  require @buffers[index].contents is :loading
+  require @buffers[index].contents is :loading and not @buffers[index].is_outdated
   spec load = (old self).placement(index)
   claim @is_ready(load) and @has_same_buffers_except(index, old self)
   claim @has_set_tries(load.chunk, 0, old self)
@@ -463,6 +464,23 @@ pub fn Schedule.abandon_load(edit self, index: Size) {
 
   _ = @evict(index)
 }
+
+// Forgets a chunk's copy, its failures and its rest. Any read of it that's under way is outdated.
+pub fn Schedule.mark_rewritten(edit self, chunk: Size) {
+  @failures.swap_remove(chunk)
+  if @rests.cut_short(chunk) is some(seats) { @backlog.set_wanters(chunk, seats) }
+  index = @buffers.find_where(buffer => buffer.contents is not :empty and buffer.chunk == chunk)
+    else return
+
+  if @buffers[index].contents is :loading {
+    @buffers[index].is_outdated = true
+  } else {
+    _ = @evict(index)
+  }
+}
+
+// An outdated load has to be abandoned, however its read ends.
+pub fn Schedule.is_outdated(self, index: Size) -> Bool { @buffers[index].is_outdated }
 
 pub fn Schedule.tries_used(self, chunk: Size) -> Size { @failures.get(chunk) else 0 }
 

@@ -118,3 +118,16 @@ test "one starving search comes before reading ahead for many" {
   _ = schedule.join_and_ask([8])
   expect schedule.load() == 8 and schedule.load() == 0
 }
+
+test "a rewritten chunk's buffer isn't refilled until its user is done" {
+  var schedule = Schedule.new(9, 1)
+  early = schedule.join_and_ask([6])
+  expect schedule.load() == 6
+  schedule.mark_rewritten(6)
+  late = schedule.join_and_ask([6])
+  expect schedule.chunk_in_use(early) == 6 and schedule.chunk_in_use(late) is none
+  expect schedule.load() is none
+  schedule.ask(early, at(1h))
+  expect schedule.status(early) == :finished
+  expect schedule.load() == 6 and schedule.chunk_in_use(late) == 6
+}

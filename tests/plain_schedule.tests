@@ -30,6 +30,9 @@ pub type PlainSchedule {
   // By chunk. A resting chunk stays in the backlog, and each decision passes over it.
   tries_used: List<Size>,
   rest_ends: List<MonotonicTime?>,
+
+  // Each rewritten chunk, and how many loads had started by then.
+  rewrites: List<(Size, Size)> = [],
 }
 
 pub fn PlainSchedule.new(
@@ -121,6 +124,19 @@ pub fn PlainSchedule.finish_load(edit self, index: Size) -> List<Size> {
 }
 
 pub fn PlainSchedule.abandon_load(edit self, index: Size) { _ = @evict(index) }
+
+pub fn PlainSchedule.mark_rewritten(edit self, chunk: Size) {
+  @rewrites.push((chunk, @loads_started))
+  @forget_tries(chunk)
+  for index in 0..@buffers.size {
+    if @buffers[index].contents is :ready and @is_outdated(index) { _ = @evict(index) }
+  }
+}
+
+pub fn PlainSchedule.is_outdated(self, index: Size) -> Bool {
+  buffer = @buffers[index]
+  @rewrites.any(((chunk, started)) => chunk == buffer.chunk and buffer.load_number <= started)
+}
 
 pub fn PlainSchedule.rest_load(edit self, index: Size, until: MonotonicTime) {
   chunk = @buffers[index].chunk

@@ -13,7 +13,7 @@ type Watched {
   has_lost_a_chunk: Bool = false,  // This is since it last had to wait.
 }
 
-type Shelf { chunk: Size? = none, is_loading: Bool = false }
+type Shelf { chunk: Size? = none, is_loading: Bool = false, is_outdated: Bool = false }
 
 type Referee {
   schedule: Schedule,
@@ -182,6 +182,8 @@ fn Referee.check_choice(self, load: Placement) {
 
 fn Referee.finish_load(edit self, buffer: Size) {
   if not @shelves[buffer].is_loading { return }
+  expect @schedule.is_outdated(buffer) == @shelves[buffer].is_outdated
+  if @shelves[buffer].is_outdated { return @abandon_load(buffer) }
   waiting = @searches.keys().filter(seat => @schedule.status(seat) is :waiting(_))
   @shelves[buffer].is_loading = false
   fed = @schedule.finish_load(buffer)
@@ -198,10 +200,19 @@ fn Referee.abandon_load(edit self, buffer: Size) {
 }
 
 fn Referee.rest_load(edit self, buffer: Size, pause: Duration) {
-  Shelf { chunk: some(chunk), is_loading: true } = @shelves[buffer] else return
+  Shelf { chunk: some(chunk), is_loading: true, is_outdated: false } = @shelves[buffer] else return
   @schedule.rest_load(buffer, @now + pause)
   @shelves[buffer] = Shelf {}
   @rest_ends[chunk] = @now + pause
+}
+
+fn Referee.mark_rewritten(edit self, chunk: Size) {
+  @schedule.mark_rewritten(chunk)
+  @rest_ends.swap_remove(chunk)
+  for edit shelf in @shelves {
+    if shelf.chunk != chunk { continue }
+    if shelf.is_loading { shelf.is_outdated = true } else { shelf.chunk = none }
+  }
 }
 
 fn Referee.pass_time(edit self, time: Duration) {
@@ -214,7 +225,7 @@ fn Referee.forget_unneeded_rests(edit self) {
 }
 
 fn Referee.fail_load(edit self, buffer: Size, edit rng: random.Rng) {
-  Shelf { chunk: some(chunk), is_loading: true } = @shelves[buffer] else return
+  Shelf { chunk: some(chunk), is_loading: true, is_outdated: false } = @shelves[buffer] else return
   failed = @schedule.fail_load(buffer)
   @shelves[buffer] = Shelf {}
   for seat in @searches.keys() {
@@ -253,8 +264,9 @@ fn Referee.finish_all(edit self, edit rng: random.Rng) {
 test "the rules hold while searches come and go" (seed: u32) {
   var rng = random.new(seed)
   var referee = Referee.new(edit rng)
-  has_rests = rng.chance(0.5)
+  (has_rests, has_rewrites) = (rng.chance(0.5), rng.chance(0.5))
   for _ in 0..300 {
+    if has_rewrites and rng.chance(0.3) { referee.mark_rewritten(rng.below(referee.chunk_count)) }
     referee.forget_unneeded_rests()
     match rng.below(40) {
       0 | 1 => referee.join(edit rng)

@@ -54,7 +54,8 @@ type Outcome = finish | abandon | rest | failure
 fn Pair.end_load(edit self, edit rng: random.Rng, outcome: Outcome) {
   if @loading.is_empty() { return }
   buffer = @loading.swap_remove(rng.below(@loading.size))
-  match outcome {
+  expect @real.is_outdated(buffer) == @plain.is_outdated(buffer)
+  match if @plain.is_outdated(buffer) { Outcome.abandon } else { outcome } {
     :finish => {
       expect @real.finish_load(buffer) == @plain.finish_load(buffer)
     }
@@ -78,6 +79,11 @@ fn Pair.end_load(edit self, edit rng: random.Rng, outcome: Outcome) {
       }
     }
   }
+}
+
+fn Pair.mark_rewritten(edit self, chunk: Size) {
+  @real.mark_rewritten(chunk)
+  @plain.mark_rewritten(chunk)
 }
 
 fn Pair.end_rests(edit self) {
@@ -115,8 +121,9 @@ test "the decisions are the same while searches come and go" (seed: u32) {
     if chunks.is_empty() { _ = pair.seats.pop() }
   }
 
-  has_rests = rng.chance(0.5)
+  (has_rests, has_rewrites) = (rng.chance(0.5), rng.chance(0.5))
   for _ in 0..200 {
+    if has_rewrites and rng.chance(0.3) { pair.mark_rewritten(rng.below(chunk_count)) }
     pair.end_rests()
     match rng.below(40) {
       0..=2 => pair.join(some_chunks(edit rng, chunk_count))
