@@ -60,7 +60,7 @@ SearchError is Shown {
 }
 
 pub data Report {
-  // The reads that loaders have begun, including every try, and any that were canceled.
+  // The reads that loaders have begun, including every try, and any that were thrown away.
   reads: Size = 0,
 
   // The chunks that searches have been given. Separate scans would have made a read for each.
@@ -428,6 +428,23 @@ pub fn Coordinator.close_after(edit self, search_count: Size) uses tasks, Clock 
   @wake_loaders_if_needed()
 }
 
+// Call this once a chunk has been rewritten in storage. No search is then given items from a read
+// of it that began earlier, though one that already has them keeps them. The chunk's failures and
+// any rest are forgotten. This works at any time, even after a close, and never waits for storage
+// or for a search. It only fails with `:no_such_chunk`.
+//
+// Careful: a chunk that's rewritten during every read of it is never delivered.
+pub fn Coordinator.mark_rewritten(edit self, chunk: Size) fails SearchError uses tasks, Clock {
+  if chunk >= @chunk_count { fail :no_such_chunk(chunk) }
+
+  // If a loader has been stopped, its read has already failed, and mustn't count as under way.
+  @free_what_stopped_work_held()
+  @schedule.mark_rewritten(chunk)
+
+  // Even a napping loader is woken, since a whole nap would leave no time to begin the read.
+  if @schedule.can_load(@read_clock()) { @wake_idle_loaders() }
+}
+
 internal fn Coordinator.join(edit self, chunks: BitSet, patience: Patience, may_miss: Size) -> Size
     fails SearchError uses tasks, Clock {
   claim if succeeds {
@@ -646,6 +663,12 @@ internal fn Coordinator.finish_and_start_load(
   load = @take_load(id)
   if loaded.chunk != load.chunk { panic("a loader reads the chunk that it's given") }
   @buffers[load.buffer] = loaded
+  if @schedule.is_outdated(load.buffer) {
+    // The buffer only keeps these items so that their memory is used again.
+    @schedule.abandon_load(load.buffer)
+    return @next_load(id, is_quick, [])
+  }
+
   fed = @schedule.finish_load(load.buffer)
   @next_load(id, is_quick, @line_up(fed))
 }
@@ -748,11 +771,19 @@ internal fn Coordinator.fail_load(edit self, id: Size, failure: ReadFailed) uses
   claim @has_no_new_needs(old self) and has_no_new_loads(@loaders, old @loaders)
 
   load = @loader(id).load else panic("a load ends only once")
-  if @schedule.tries_used(load.chunk) + 1 < @tries {
+  if @schedule.is_outdated(load.buffer) {
+    @fail_outdated_load(id)
+  } else if @schedule.tries_used(load.chunk) + 1 < @tries {
     @rest_load(id)
   } else {
     @lose_chunk(id, failure)
   }
+}
+
+// The failure is counted, but says nothing about the chunk as it is now.
+fn Coordinator.fail_outdated_load(edit self, id: Size) {
+  @abandon_load(id)
+  @totals.failed_reads += 1
 }
 
 fn Coordinator.rest_load(edit self, id: Size) {
@@ -763,7 +794,7 @@ fn Coordinator.rest_load(edit self, id: Size) {
   @totals.failed_reads += 1
 
   // Idle loaders have to set their timers, even if there's nothing for them to read now.
-  if replace(edit @idle_loaders, :nobody) is not :nobody { @loader_wake.wake_all() }
+  @wake_idle_loaders()
 }
 
 // Ends a load whose failure was its chunk's last try.
@@ -892,8 +923,10 @@ internal fn Coordinator.free_what_stopped_work_held(edit self) uses tasks, Clock
 
     if not has_ended(loader.owner.unit) { continue }
 
-    // Its read isn't left to another loader, since a chunk that stopped one may stop them all.
-    if loader.load is not none {
+    if loader.load is some(load) and @schedule.is_outdated(load.buffer) {
+      @fail_outdated_load(id)
+    } else if loader.load is not none {
+      // Its read isn't left to another loader, since a chunk that stopped one may stop them all.
       @lose_chunk(id, ReadFailed { reason: "its loader was stopped" })
     }
 
@@ -927,6 +960,10 @@ fn Coordinator.loaders_to_wake(edit self) -> Notify? {
 fn Coordinator.wake_loaders_if_needed(edit self) {
   _ = @read_clock()
   if @loaders_to_wake() is some(key) { key.wake_all() }
+}
+
+fn Coordinator.wake_idle_loaders(edit self) {
+  if replace(edit @idle_loaders, :nobody) is not :nobody { @loader_wake.wake_all() }
 }
 
 // Reads the clock, and ends the rests that are over. Who's starving depends on that, so this comes

@@ -721,3 +721,22 @@ test "a loader that's canceled as a search panics leaves the cleaning up to anot
     ),
   )
 }
+
+test "a waiting search keeps a chunk that's rewritten after its read ends, and before it wakes"
+    with Scan = coordinator(1) {
+  _ = tasks.all(
+    () => { expect collect(span(7, 8), patience: forever) == [7] },
+    () => {
+      _ = tasks.sleep(1s)
+      id = Scan.add_loader()
+      _ = Scan.start_load(id, false)
+      loaded = Loaded<Int>.read(7, [], read_at_once)
+      step = Scan.finish_and_start_load(id, false, Frozen.of(loaded))
+      Scan.mark_rewritten(7)
+      for key in step.wakes { key.wake_all() }
+      Scan.remove_loader(id)
+    },
+  )
+
+  expect Scan.report() == Report { reads: 1, deliveries: 1 }
+}
