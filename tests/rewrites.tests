@@ -2,12 +2,13 @@
 // clock.
 
 import bitset { BitSet }
+import cores
 import coscan { ReadFailed, Report, SearchError }
 import sim
 import tasks
 
 locked port Scan = coscan.Coordinator<Int>
-shared port Storage = Versions { rewrite, begin_read, chunks_read, read_times }
+shared port Storage = Versions { rewrite, version, begin_read, chunks_read, read_times }
 
 const chunk_count = 100
 
@@ -17,6 +18,7 @@ type Versions {
 }
 
 fn Versions.rewrite(edit self, chunk: Size) { @by_chunk[chunk] += 1 }
+fn Versions.version(self, chunk: Size) -> Int { @by_chunk[chunk] }
 fn Versions.chunks_read(self) -> List<Size> { @reads.map(entry => entry.0) }
 fn Versions.read_times(self) -> List<Duration> { @reads.map(entry => entry.1) }
 
@@ -245,4 +247,21 @@ test "a chunk that's rewritten during every read keeps a loader busy until that 
 
   expect outcomes[0] == Outcome { visits: [(0, 11)], ended_at: 11s }
   expect outcomes[1] == Outcome { visits: [(1, 1)], ended_at: other_ends_at }
+}
+
+test "threads that run in any order each get a version no older than the one that they wrote" {
+  loaders = Loaders { read_time: each(0s, 10ms) }
+  start = Clock.monotonic()
+  Scan.close_after(6)
+  simulate(only: [], () => cores.each(5, thread => {
+    if thread >= 3 { return loaders.run(start) }
+    for _ in 0..2 {
+      Storage.rewrite(0)
+      written = Storage.version(0)
+      Scan.mark_rewritten(0)
+      outcome = run_search(Search { chunks: [0, 1], patience: 15ms }, start)
+      expect outcome.error is none
+      expect outcome.visits.sorted() is [(0, version), (1, 1)] and version >= written
+    }
+  }))
 }

@@ -1,5 +1,6 @@
-// Runs random crowds of searches and loaders on storage that fails at random. A witness works out
-// from the reads alone, by the rules in NOTES.md, what rests and what each search misses.
+// Runs random crowds of searches and loaders on storage that fails and is rewritten at random. A
+// witness works out from the reads and rewrites alone, by the rules in NOTES.md, what rests, what
+// each search misses and which reads have to be thrown away.
 
 import bitset { BitSet }
 import cores
@@ -9,7 +10,17 @@ import sim
 import tasks
 
 locked port Scan = coscan.Coordinator<Int>
-shared port Witness = Books { join, visit, leave, begin_read, end_read, report }
+
+shared port Witness = Books {
+  join,
+  visit,
+  leave,
+  begin_read,
+  end_read,
+  rewrite,
+  all_versions,
+  report,
+}
 
 const chunk_count = 8
 
@@ -22,10 +33,18 @@ type Books {
   is_roomy: Bool,  // There's a loader and a buffer for every chunk, so no read has cause to wait.
   searches: Map<Size, Watched> = Map(),
   troubles: Map<Size, Trouble> = Map(),
+  versions: List<Int> = List.filled(chunk_count, 1),
+  being_read: Map<Size, Int> = Map(),  // The version that each read began with, by chunk.
   seen: Report = Report {},
 }
 
 fn Books.report(self) -> Report { @seen }
+fn Books.all_versions(self) -> List<Int> { @versions }
+
+fn Books.rewrite(edit self, chunk: Size) {
+  @versions[chunk] += 1
+  @troubles.swap_remove(chunk)
+}
 
 fn Books.join(edit self, id: Size, chunks: [Size], may_miss: Size) {
   @searches[id] = Watched { needs: Set.of(chunks), may_miss }
@@ -49,15 +68,24 @@ fn Books.forget_unneeded(edit self) {
 
 fn Books.begin_read(edit self, chunk: Size, now: MonotonicTime) {
   @seen.reads += 1
+  expect not @being_read.has(chunk)
+  @being_read[chunk] = @versions[chunk]
   trouble = @troubles.get(chunk) else return
   expect now >= trouble.rests_until
   expect not @is_roomy or now <= trouble.rests_until + 5ms
 }
 
-fn Books.end_read(edit self, chunk: Size, fault: Text?, now: MonotonicTime) {
+// Returns the version that was read, or 0 if no search may be given it.
+fn Books.end_read(edit self, chunk: Size, fault: Text?, now: MonotonicTime) -> Int {
+  if fault is not none { @seen.failed_reads += 1 }
+  if @being_read.swap_remove(chunk) != @versions[chunk] { return 0 }
+  @end_try(chunk, fault, now)
+  @versions[chunk]
+}
+
+fn Books.end_try(edit self, chunk: Size, fault: Text?, now: MonotonicTime) {
   failures = 1 + (@troubles.swap_remove(chunk)?.failures else 0)
   reason = fault else return
-  @seen.failed_reads += 1
   if failures < @options.tries {
     @troubles[chunk] = Trouble { failures, rests_until: now + max(@options.pause, 0s) }
   } else {
@@ -83,6 +111,7 @@ fn run_search(id: Size, seed: Int) {
   var visited = List<Size>(), missed = List<Miss>(), error: SearchError? = none
   tasks.limit_waits(if rng.chance(0.3) { 1ms * rng.below(200) } else { forever }, () => {
     Witness.join(id, chunks, may_miss)
+    var versions_when_asked = Witness.all_versions()
     coscan.search_lossy(
       Scan,
       BitSet.of(chunks),
@@ -90,10 +119,13 @@ fn run_search(id: Size, seed: Int) {
       patience,
       may_miss,
       (chunk, items) => {
-        expect items == [chunk]
+        expect items is [number, version]
+          and number == chunk
+          and version >= versions_when_asked[chunk]
         Witness.visit(id, chunk)
         visited.push(chunk)
         if visit_time > 0s { _ = tasks.sleep(visit_time) }
+        versions_when_asked = Witness.all_versions()
       },
     )
   }) catch e {
@@ -120,10 +152,19 @@ fn run_loader(seed: Int, failure_rate: F64) {
     Witness.begin_read(chunk, Clock.monotonic())
     _ = tasks.sleep(1ms * rng.between(6, 20))
     fault: Text? = if rng.chance(failure_rate) { "fault {rng.below(1000)}" } else { none }
-    Witness.end_read(chunk, fault, Clock.monotonic())
-    items.push(chunk)
+    items.extend([chunk, Witness.end_read(chunk, fault, Clock.monotonic())])
     if fault is some(reason) { fail ReadFailed { reason } }
   })
+}
+
+fn run_rewriter(seed: Int) {
+  var rng = random.new(seed)
+  for _ in 0..[0, 0, 10, 100][rng.below(4)] {
+    _ = tasks.sleep(1ms * rng.below(20))
+    chunk = rng.below(chunk_count)
+    Witness.rewrite(chunk)
+    Scan.mark_rewritten(chunk)
+  }
 }
 
 test "rests, misses and the report follow from the reads that really failed" (seed: u32) {
@@ -140,12 +181,14 @@ test "rests, misses and the report follow from the reads that really failed" (se
 
   (search_count, failure_rate) = (rng.between(1, 8), rng.float())
   loader_count = if is_roomy { chunk_count } else { rng.between(1, 3) }
-  seeds = List.filled_by(search_count + loader_count, _ => rng.below(1 << 32))
+  seeds = List.filled_by(search_count + 1 + loader_count, _ => rng.below(1 << 32))
   with Scan = coscan.Coordinator<Int>.new(options), Witness = Books { options, is_roomy } {
     Scan.close_after(search_count)
     tasks.each_index(seeds.size, id => {
       if id < search_count {
         run_search(id, seeds[id])
+      } else if id == search_count {
+        run_rewriter(seeds[id])
       } else {
         run_loader(seeds[id], failure_rate)
       }
