@@ -140,14 +140,20 @@ pub port type Coordinator<Item: Copy + Owned> {
     every seat: Size { @keeps_limit(seat, old self) }
   }
 
-  // A search that has joined is only failed by a read that went wrong, and never by waiting.
+  // A search that has joined is only failed by a read that went wrong, and never by waiting or by
+  // a rewrite.
   claim every pub method except [fail_load] { @fails_only_for_stopped_reads(old self) }
 
   // Nor does it miss a chunk in any other way, or lose track of one that it has missed.
   claim every pub method except [fail_load] { @misses_only_stopped_reads(old self) }
 
-  // Only a failed read uses a try or starts a rest, and no rest that's needed ends early.
-  claim every pub method except [fail_load] { @uses_no_tries(old self) and @keeps_rests(old self) }
+  // Only a failed read uses a try or starts a rest, and only a rewrite ends a needed rest early.
+  claim every pub method except [fail_load] { @uses_no_tries(old self) }
+  claim every pub method except [fail_load, mark_rewritten] { @keeps_rests(old self) }
+
+  // No rewrite is forgotten or made up, and only the end of a read puts items on offer.
+  claim every pub method except [mark_rewritten] { @schedule.has_same_rewrites(old @schedule) }
+  claim every pub method except [finish_and_start_load] { @offers_nothing_new(old self) }
 
   // It never closes by itself, or changes its options.
   claim every pub method except [close, close_after, join] {
@@ -435,6 +441,15 @@ pub fn Coordinator.close_after(edit self, search_count: Size) uses tasks, Clock 
 //
 // Careful: a chunk that's rewritten during every read of it is never delivered.
 pub fn Coordinator.mark_rewritten(edit self, chunk: Size) fails SearchError uses tasks, Clock {
+  claim fails == (chunk >= @chunk_count)
+  claim if fails SearchError(error) { error == :no_such_chunk(chunk) and identical(self, old self) }
+  claim if succeeds { @schedule.has_forgotten(chunk) }
+  claim if succeeds {
+    every held: Placement { held.chunk != chunk or not @schedule.is_ready(held) }
+  }
+
+  claim every other: Size { other == chunk or @schedule.keeps_rest(other, old @schedule) }
+
   if chunk >= @chunk_count { fail :no_such_chunk(chunk) }
 
   // If a loader has been stopped, its read has already failed, and mustn't count as under way.
@@ -626,7 +641,7 @@ internal fn Coordinator.add_loader(edit self) -> Size uses tasks {
 }
 
 internal fn Coordinator.remove_loader(edit self, id: Size) uses tasks {
-  claim has_no_new_loads(@loaders, old @loaders)
+  claim @has_no_new_loads(old self)
 
   @loader(id).owner.end_wake.cancel()
   _ = @loaders.swap_remove(id)
@@ -653,8 +668,16 @@ internal fn Coordinator.finish_and_start_load(
   claim @totals.reads == old @totals.reads + Int(result.action is :fill(_, _))
   claim if result.action is :wait(key, timeout) { @idles_safely(key, timeout) }
 
-  // Each search that was waiting for the chunk is woken at once, unless it's only napping.
-  claim every seat: Size {
+  // These items are all that's newly on offer, and only if their read wasn't outdated.
+  claim every held: Placement {
+    @offers_nothing_new_in(held, old self)
+      or (load_of(old @loaders, id) == held
+        and not (old self).has_outdated_load(id)
+        and identical(@buffers.get(held.buffer), some(some(old loaded))))
+  }
+
+  // Each search that was waiting for them is then woken at once, unless it's only napping.
+  claim (old self).has_outdated_load(id) or every seat: Size {
     if (old @schedule).is_waiting(seat) and (old @schedule).needs(seat, loaded.chunk) {
       (old @turns).place_of(seat) is :asleep or is_woken(seat, old @members, result.wakes)
     }
@@ -666,10 +689,12 @@ internal fn Coordinator.finish_and_start_load(
   if @schedule.is_outdated(load.buffer) {
     // The buffer only keeps these items so that their memory is used again.
     @schedule.abandon_load(load.buffer)
+    prove @has_no_new_loads(old self)
     return @next_load(id, is_quick, [])
   }
 
   fed = @schedule.finish_load(load.buffer)
+  prove @has_no_new_loads(old self) and @has_no_new_needs(old self)
   @next_load(id, is_quick, @line_up(fed))
 }
 
@@ -705,6 +730,7 @@ fn Coordinator.next_load(
   claim every seat: Size { @keeps_limit(seat, old self) }
   claim @fails_only_for_stopped_reads(old self) and @misses_only_stopped_reads(old self)
   claim @uses_no_tries(old self) and @keeps_rests(old self)
+  claim @offers_nothing_new(old self)
   claim before Schedule.start_load(books, time) { is_fresh(time) and books.has_no_rest_over(time) }
 
   @free_what_stopped_work_held()
@@ -759,16 +785,19 @@ internal fn Coordinator.abandon_load(edit self, id: Size) uses tasks, Clock {
 }
 
 internal fn Coordinator.fail_load(edit self, id: Size, failure: ReadFailed) uses tasks, Clock {
-  // If the chunk has tries left, it rests, and no search is affected. Otherwise it's missed.
+  // No search is affected if the read was outdated, or if the chunk has tries left, and so rests.
+  // Otherwise it's missed.
   claim load_of(old @loaders, id) is some(load)
-    and if (old @schedule).tries_used(load.chunk) + 1 < @tries {
+    and if (old self).has_outdated_load(id) {
+      @has_done_no_harm(old self)
+    } else if (old @schedule).tries_used(load.chunk) + 1 < @tries {
       @has_rested(load.chunk, old self)
     } else {
       @has_lost(load.chunk, failure, old self)
     }
 
   claim @totals.failed_reads == old @totals.failed_reads + 1
-  claim @has_no_new_needs(old self) and has_no_new_loads(@loaders, old @loaders)
+  claim @has_no_new_needs(old self) and @has_no_new_loads(old self)
 
   load = @loader(id).load else panic("a load ends only once")
   if @schedule.is_outdated(load.buffer) {
@@ -782,11 +811,17 @@ internal fn Coordinator.fail_load(edit self, id: Size, failure: ReadFailed) uses
 
 // The failure is counted, but says nothing about the chunk as it is now.
 fn Coordinator.fail_outdated_load(edit self, id: Size) {
+  claim @has_done_no_harm(old self) and @only_drops_needs(old self) and @keeps_accounts(old self)
+  claim @has_no_new_loads(old self) and @offers_nothing_new(old self)
+  claim @totals == Report { ..old @totals, failed_reads: @totals.failed_reads }
+  claim @totals.failed_reads == old @totals.failed_reads + 1
+
   @abandon_load(id)
   @totals.failed_reads += 1
 }
 
 fn Coordinator.rest_load(edit self, id: Size) {
+  proved require not @has_outdated_load(id)
   claim load_of(old @loaders, id) is some(load) and @has_rested(load.chunk, old self)
 
   load = @take_load(id)
@@ -799,9 +834,11 @@ fn Coordinator.rest_load(edit self, id: Size) {
 
 // Ends a load whose failure was its chunk's last try.
 fn Coordinator.lose_chunk(edit self, id: Size, failure: ReadFailed) {
+  proved require not @has_outdated_load(id)
+  claim @offers_nothing_new(old self)
   claim load_of(old @loaders, id) is some(load) and @has_lost(load.chunk, failure, old self)
   claim @keeps_accounts(old self)
-  claim @only_drops_needs(old self) and has_no_new_loads(@loaders, old @loaders)
+  claim @only_drops_needs(old self) and @has_no_new_loads(old self)
   claim @totals.failed_reads == old @totals.failed_reads + 1
 
   @end_if_over(@record_misses(id, failure))
@@ -810,8 +847,10 @@ fn Coordinator.lose_chunk(edit self, id: Size, failure: ReadFailed) {
 
 // Returns the seats of the searches that have missed a loader's chunk.
 fn Coordinator.record_misses(edit self, id: Size, failure: ReadFailed) -> List<Size> {
+  proved require not @has_outdated_load(id)
+  claim @offers_nothing_new(old self)
   claim load_of(old @loaders, id) is some(load) and @has_lost(load.chunk, failure, old self)
-  claim @only_drops_needs(old self) and has_no_new_loads(@loaders, old @loaders)
+  claim @only_drops_needs(old self) and @has_no_new_loads(old self)
   claim @totals.failed_reads == old @totals.failed_reads + 1
   claim every seat: Size {
     result.has(seat) or identical(member_in(@members, seat), member_in(old @members, seat))
@@ -917,7 +956,7 @@ internal fn Coordinator.free_what_stopped_work_held(edit self) uses tasks, Clock
 
   for id, loader in copy @loaders {
     invariant @fails_only_for_stopped_reads(old self) and @has_no_new_needs(old self)
-    invariant has_no_new_loads(@loaders, old @loaders)
+    invariant @has_no_new_loads(old self)
     invariant @misses_only_stopped_reads(old self)
     invariant @uses_no_tries(old self) and @keeps_needed_rests(old self)
 
@@ -1111,7 +1150,7 @@ spec fn Coordinator.fails_only_for_stopped_reads(self, before: Coordinator<Item>
       member_in(before.members, seat)?.error == error
         or (error is :unreadable(chunk, _)
           and before.schedule.needs(seat, chunk)
-          and has_stopped_read(before.loaders, chunk))
+          and before.has_stopped_read(chunk))
     }
   }
 }
@@ -1122,7 +1161,7 @@ spec fn Coordinator.misses_only_stopped_reads(self, before: Coordinator<Item>) -
     every chunk: Size {
       member_in(@members, seat) is none
         or miss_of(@members, seat, chunk) == miss_of(before.members, seat, chunk)
-        or (before.schedule.needs(seat, chunk) and has_stopped_read(before.loaders, chunk))
+        or (before.schedule.needs(seat, chunk) and before.has_stopped_read(chunk))
     }
   }
 }
@@ -1183,10 +1222,39 @@ spec fn Coordinator.only_drops_needs(self, before: Coordinator<Item>) -> Bool {
     and every seat: Size { @keeps_limit(seat, before) }
 }
 
-spec fn has_stopped_read(loaders: Map<Size, Loader>, chunk: Size) -> Bool {
+spec fn Coordinator.has_outdated_load(self, id: Size) -> Bool {
+  load_of(@loaders, id) is some(load) and @schedule.is_outdated_load(load)
+}
+
+// No search has failed or missed a chunk, no try has been used, and no rest has begun.
+spec fn Coordinator.has_done_no_harm(self, before: Coordinator<Item>) -> Bool {
+  identical(@members, before.members)
+    and @schedule.has_same_needs(before.schedule)
+    and @uses_no_tries(before)
+    and @keeps_needed_rests(before)
+}
+
+spec fn Coordinator.offers_nothing_new(self, before: Coordinator<Item>) -> Bool {
+  every held: Placement { @offers_nothing_new_in(held, before) }
+}
+
+// If this chunk is on offer in this buffer, it already was, and with the same items.
+spec fn Coordinator.offers_nothing_new_in(
+  self,
+  held: Placement,
+  before: Coordinator<Item>,
+) -> Bool {
+  not @schedule.is_ready(held)
+    or (before.schedule.is_ready(held)
+      and identical(@buffers.get(held.buffer), before.buffers.get(held.buffer)))
+}
+
+// A loader was stopped as it read this chunk, and that read wasn't outdated.
+spec fn Coordinator.has_stopped_read(self, chunk: Size) -> Bool {
   any id: Size {
-    loaders.get(id) is some(loader)
+    @loaders.get(id) is some(loader)
       and loader.load?.chunk == chunk
+      and not @has_outdated_load(id)
       and has_ended(loader.owner.unit) returned true
   }
 }
@@ -1199,9 +1267,11 @@ spec fn Coordinator.has_no_new_needs(self, before: Coordinator<Item>) -> Bool {
   }
 }
 
-spec fn has_no_new_loads(loaders: Map<Size, Loader>, before: Map<Size, Loader>) -> Bool {
+spec fn Coordinator.has_no_new_loads(self, before: Coordinator<Item>) -> Bool {
   every id: Size {
-    load_of(loaders, id) is none or load_of(loaders, id) == load_of(before, id)
+    load_of(@loaders, id) is none
+      or (load_of(@loaders, id) == load_of(before.loaders, id)
+        and @has_outdated_load(id) == before.has_outdated_load(id))
   }
 }
 

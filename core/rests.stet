@@ -76,6 +76,12 @@ internal fn Rests.end_one(edit self, now: MonotonicTime) -> (Size, BitSet)? {
 
 // Ends a chunk's rest early, if it has one, and returns the seats that want the chunk.
 internal fn Rests.cut_short(edit self, chunk: Size) -> BitSet? {
+  claim @end_of(chunk) is none and @is_same_except(chunk, old self)
+  claim (result is none) == ((old self).end_of(chunk) is none)
+  claim if result is some(seats) {
+    every seat: Size { seats.has(seat) == (old self).wants(seat, chunk) }
+  }
+
   rest = try @by_chunk.swap_remove(chunk)
   _ = @ends.remove(End { time: rest.ends_at, chunk })
   add_to_each(edit @counts, rest.seats, -1)

@@ -51,6 +51,9 @@ pub type Schedule {
 
   // The tries that each chunk has used, if it has used any.
   failures: Map<Size, Size> = Map(),
+
+  // How many loads had started when each chunk was last rewritten.
+  rewrites: ProofOnly<SpecMap<Size, Size>> = proof_only(SpecMap()),
 }
   claim @wanters.buffer_count == @buffers.size
   claim @protects_users()
@@ -61,14 +64,19 @@ pub type Schedule {
   claim every pub method except [join, start_load] { @has_none_newly_behind(old self) }
 
   // Only the end of a read changes a chunk's count, and only time ends its rest, but both are
-  // forgotten as soon as no search needs it.
+  // forgotten when it's rewritten, or as soon as no search needs it.
   claim @only_counts_needed_chunks()
-  claim every pub method except [finish_load, rest_load, fail_load] {
+  claim every pub method except [finish_load, rest_load, fail_load, mark_rewritten] {
     every chunk: Size { @keeps_tries(chunk, old self) }
   }
-  claim every pub method except [rest_load, end_rests] {
+  claim every pub method except [rest_load, end_rests, mark_rewritten] {
     every chunk: Size { @keeps_rest(chunk, old self) }
   }
+
+  // A search is only given a chunk that's ready, and none is ready whose read began before its last
+  // rewrite.
+  claim offers_nothing_outdated(@buffers, @rewrites, @loads_started)
+  claim every pub method except [mark_rewritten] { @has_same_rewrites(old self) }
 
 // While nobody is starving, spare buffers are filled until each search has `read_ahead` chunks.
 pub fn Schedule.new(chunk_count: Size, buffer_count: Size, read_ahead: Size = 0) -> Schedule {
@@ -340,7 +348,9 @@ pub fn Schedule.start_load(edit self, now: MonotonicTime) -> Placement? {
   // No search gains or loses a chunk, and no other buffer changes.
   claim @statuses == old @statuses and @has_same_needs(old self)
   claim if result is some(load) {
-    @is_loading(load) and @has_same_buffers_except(load.buffer, old self)
+    @is_loading(load)
+      and not @is_outdated_load(load)
+      and @has_same_buffers_except(load.buffer, old self)
   } else {
     @buffers == old @buffers
   }
@@ -382,7 +392,9 @@ fn Schedule.reserve(edit self, load: Placement) {
   claim @statuses == old @statuses
     and @has_same_needs(old self)
     and @wanters.has_same_behind(old @wanters)
-  claim @is_loading(load) and @has_same_buffers_except(load.buffer, old self)
+  claim @is_loading(load)
+    and not @is_outdated_load(load)
+    and @has_same_buffers_except(load.buffer, old self)
 
   @loads_started += 1
   @buffers[load.buffer] = Buffer {
@@ -402,7 +414,8 @@ fn Schedule.reserve(edit self, load: Placement) {
 // Records that a chunk has been read, and returns the seats that were waiting and now have it.
 // They get it at once, so that it can't be replaced before their threads have woken.
 pub fn Schedule.finish_load(edit self, index: Size) -> List<Size> {
-  require @buffers[index].contents is :loading and not @buffers[index].is_outdated
+  require @buffers[index].contents is :loading
+  proved require not @is_outdated_load(@placement(index))
   spec load = (old self).placement(index)
   claim @is_ready(load) and @has_same_buffers_except(index, old self)
   claim @has_set_tries(load.chunk, 0, old self)
@@ -467,16 +480,47 @@ pub fn Schedule.abandon_load(edit self, index: Size) {
 
 // Forgets a chunk's copy, its failures and its rest. Any read of it that's under way is outdated.
 pub fn Schedule.mark_rewritten(edit self, chunk: Size) {
+  claim @has_forgotten(chunk) and @has_set_tries(chunk, 0, old self)
+
+  // No search gains or loses a chunk, and no other chunk is affected.
+  claim @statuses == old @statuses and @has_same_needs(old self)
+  claim @has_rewritten(chunk, old self)
+  claim every other: Size {
+    other == chunk or @rest_end(other) == (old self).rest_end(other)
+  }
+
+  @forget_failures(chunk)
+  @outdate(chunk)
+}
+
+fn Schedule.forget_failures(edit self, chunk: Size) {
+  claim @has_same_needs(old self) and @has_set_tries(chunk, 0, old self)
+  claim every other: Size {
+    @rest_end(other) == if other == chunk { none } else { (old self).rest_end(other) }
+  }
+
   @failures.swap_remove(chunk)
   if @rests.cut_short(chunk) is some(seats) { @backlog.set_wanters(chunk, seats) }
-  index = @buffers.find_where(buffer => buffer.contents is not :empty and buffer.chunk == chunk)
-    else return
+  prove @has_same_needs(old self)
+}
 
-  if @buffers[index].contents is :loading {
-    @buffers[index].is_outdated = true
-  } else {
-    _ = @evict(index)
+fn Schedule.outdate(edit self, chunk: Size) {
+  claim @statuses == old @statuses
+    and @has_same_needs(old self)
+    and @has_none_newly_behind(old self)
+  claim @has_rewritten(chunk, old self)
+
+  found = @buffers.find_where(buffer => buffer.contents is not :empty and buffer.chunk == chunk)
+  if found is some(index) {
+    if @buffers[index].contents is :loading {
+      @buffers[index].is_outdated = true
+    } else {
+      _ = @evict(index)
+    }
   }
+
+  @rewrites = proof_only(@rewrites.with_entry(chunk, @loads_started))
+  prove @has_same_needs(old self)
 }
 
 // An outdated load has to be abandoned, however its read ends.
@@ -487,6 +531,7 @@ pub fn Schedule.tries_used(self, chunk: Size) -> Size { @failures.get(chunk) els
 // Records that a read has failed, and that its chunk isn't to be tried again before `until`.
 pub fn Schedule.rest_load(edit self, index: Size, until: MonotonicTime) {
   require @buffers[index].contents is :loading
+  proved require not @is_outdated_load(@placement(index))
   claim @statuses == old @statuses and @has_same_needs(old self)
   claim @buffers[index].contents is :empty and @has_same_buffers_except(index, old self)
 
@@ -534,6 +579,7 @@ pub fn Schedule.next_rest_end(self) -> MonotonicTime? {
 // do.
 pub fn Schedule.fail_load(edit self, index: Size) -> List<Size> {
   require @buffers[index].contents is :loading
+  proved require not @is_outdated_load(@placement(index))
   claim @buffers[index].contents is :empty and @has_same_buffers_except(index, old self)
   spec lost = (old self).placement(index).chunk
   claim @has_set_tries(lost, 0, old self)
@@ -1014,6 +1060,61 @@ pub spec fn Schedule.is_loading(self, load: Placement) -> Bool {
   load.buffer < @buffers.size
     and @buffers[load.buffer].contents is :loading
     and @buffers[load.buffer].chunk == load.chunk
+}
+
+pub spec fn Schedule.is_outdated_load(self, load: Placement) -> Bool {
+  load.buffer < @buffers.size and @buffers[load.buffer].is_outdated
+}
+
+// A read is outdated just if it began before its chunk's last rewrite, and then it's never ready.
+spec fn offers_nothing_outdated(
+  buffers: [Buffer],
+  rewrites: SpecMap<Size, Size>,
+  loads_started: Int,
+) -> Bool {
+  (every chunk: Size { last_rewrite(rewrites, chunk) <= loads_started })
+    and every buffer in buffers {
+      began_before = buffer.load_number <= last_rewrite(rewrites, buffer.chunk)
+      buffer.load_number <= loads_started and match buffer.contents {
+        :empty => true
+        :loading => buffer.is_outdated == began_before
+        :ready => not began_before
+      }
+    }
+}
+
+// Loads are numbered from 1, so none began before a chunk that was never rewritten.
+spec fn last_rewrite(rewrites: SpecMap<Size, Size>, chunk: Size) -> Int {
+  rewrites.get(chunk) else 0
+}
+
+pub spec fn Schedule.has_same_rewrites(self, before: Schedule) -> Bool {
+  identical(@rewrites, before.rewrites)
+}
+
+// Every read so far began before the chunk's last rewrite, and its count and its rest are gone.
+pub spec fn Schedule.has_forgotten(self, chunk: Size) -> Bool {
+  last_rewrite(@rewrites, chunk) == @loads_started
+    and @tries_used(chunk) == 0
+    and not @is_resting(chunk)
+}
+
+// Only this chunk's buffer has changed. It's no longer on offer, or its read goes on, outdated.
+spec fn Schedule.has_rewritten(self, chunk: Size, before: Schedule) -> Bool {
+  (every other: Size {
+    last_rewrite(@rewrites, other)
+      == if other == chunk { @loads_started } else { last_rewrite(before.rewrites, other) }
+  })
+    and @buffers.size == before.buffers.size
+    and every index, was in before.buffers {
+      if not was.has(chunk) {
+        @buffers[index] == was
+      } else if was.contents is :loading {
+        @buffers[index] == Buffer { ..was, is_outdated: true }
+      } else {
+        @buffers[index].contents is :empty
+      }
+    }
 }
 
 pub spec fn Schedule.is_ready(self, load: Placement) -> Bool {
