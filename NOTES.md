@@ -1,6 +1,7 @@
 # Notes
 
 ## Open questions
+- Should a chunk that's rewritten during every read give way to others? It doesn't, since it competes by the usual rules, which may choose it every time. So with one loader or one buffer, it can hold up searches that don't need it for as long as the rewrites go on. That includes one that's past its limit, if a search for that chunk passed its own limit first.
 - Should a rewrite excuse a read whose loader was stopped before the call, if nothing had yet noticed? It doesn't. That read was no longer under way, so the searches that need its chunk miss it, as they would have if another loader had been there to notice.
 
 ## Rules that must always hold

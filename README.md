@@ -44,14 +44,16 @@ It ends with a line like `190 reads, where separate scans would make 1,000: 81.0
 | `search(Scan, chunks, patience, visit)` | Calls `visit` once for each chunk in a `BitSet`. It fails if a chunk doesn't exist or can't be read, if it's canceled, if the coordinator is closed, or if `visit` fails. |
 | `search_lossy(Scan, chunks, edit missed, patience, may_miss, visit)` | The same, but carries on without as many as `may_miss` chunks that can't be read, and lists them in `missed`. |
 | `run_loader(Scan, read)` | Fills buffers until the coordinator is closed and its searches have ended. Run as many as your storage can serve at once. |
+| `Scan.mark_rewritten(chunk)` | Says that a chunk was rewritten in storage, so that its old copy is given to no more searches. It fails if the chunk doesn't exist. |
 | `Scan.close()`, `Scan.close_after(n)` | Refuses new searches, now or after n more. |
 | `Scan.report()` | Returns the reads so far, how many separate scans would have made, and the failed reads and misses. |
 
 `patience` trades reads against waiting. Each time that a fast search asks for a chunk, it waits up to that long for slower ones to use the buffered chunks. After that it goes first, and may take a buffer whose chunk then has to be read again. `Options.read_ahead` is how many chunks to have ready for each busy search. NOTES.md has the exact rules.
 
-Waiting never fails a search by itself, so **two things can leave your program hanging:**
+Waiting never fails a search by itself, so **three things can leave your program hanging:**
 - **A search whose patience is `forever` never goes first.** It waits for buffers that are kept for a stalled search, even if the two share no chunks. Started inside another search's `visit`, it may never end. If any search might stall, give the others a finite patience.
 - **When the last loader is canceled, or stopped by a panic or a limit, searches wait for another.** Neither a close nor their patience ends that wait. Restart the loader by calling `run_loader` again, which works after a close too, or else cancel the searches.
+- **A chunk that's rewritten during every read of it is never delivered.** Its searches wait until one read gets through. Meanwhile the rules may choose it again and again, which keeps a loader and a buffer busy, so if you have only one of either, other chunks may wait too.
 
 ### When reads fail
 A chunk gets one try, unless you ask for more. Between tries it *rests* for the pause, and holds no loader and no buffer:
@@ -74,13 +76,29 @@ fn add_up(first_chunk: Size) {
 
 A sixth miss would fail it as unreadable. `missed` is set even if the search fails or is canceled, so you can read it in a `catch`. Once a read has failed, the report ends like `; 3 failed reads, 2 misses`.
 
+### When a chunk is rewritten
+If you recalibrate or repair a chunk while the coordinator runs, say so once the new data is in storage:
+
+```stet
+fn recalibrate(chunk: Size) {
+  write_chunk(chunk)  // This stands for your own write.
+  Scan.mark_rewritten(chunk)
+}
+```
+
+From then on, no search is given items from a read of that chunk that began before the call. The copy in a buffer is dropped, and a read that's under way is thrown away when it ends, without using a try or causing a miss. The chunk's failures and any rest are forgotten, and it's read again by the usual rules, for the searches that still need it.
+
+A search that has already had the chunk, or missed it, doesn't get it again. A waiting search counts as given its chunk at the moment when the read ends, so its visit of the old copy may begin just after your call.
+
+You can make the call from any thread or task at any time, even after a close. It doesn't count toward `close_after`, and never waits for storage or for a search. For a chunk outside the catalog, it fails with `SearchError.no_such_chunk`, and changes nothing.
+
 ## The demo
 `stet build demo/main.stet -o tmp/demo && tmp/demo` runs 36 asteroid searches on the slow archive in simulated_archive.stet, which your programs can import too. They start at different times. As separate scans they make 6,094 reads in 6.1 s, and cooperatively they find the same matches with about 1,000 reads in 1.1 s.
 
 ## What it costs
 Memory is the buffers, which searches read in place, and an index of the wanted chunks. That takes 6 bytes for each run of chunks that the same searches want, and 14 for each different set of searches in a page of 8,192 chunks. So ranges cost next to nothing, and randomly scattered chunks cost 20 bytes each, plus room to grow. Each 64 simultaneous searches after the first 64 add 8 bytes to a set. A loader that runs in `tasks.isolated`, a pool or a server's request needs room for one more chunk, since the runtime copies a buffer each time that it's refilled there.
 
-A resting chunk takes about 130 bytes, and each search keeps its own list of misses, with their reasons. Resting chunks don't slow the choice of a load, but a search that ends early looks at every chunk that's between tries.
+A resting chunk takes about 130 bytes, and each search keeps its own list of misses, with their reasons. Resting chunks don't slow the choice of a load, but a search that ends early looks at every chunk that's between tries. Memory doesn't grow with the number of rewrites.
 
 These times are for 48 searches, on four cores with AVX-512. bench/night.stet measures the first, and bench/main.stet the rest.
 
@@ -97,9 +115,11 @@ Most of a delivery's time goes on waking threads, and on the lock. So when visit
 These hold for any number of searches, chunks and buffers, and in whatever order threads take the coordinator's lock. They're about calls that return, and the generic code is proved for the item types that this project uses. A program that imports the package doesn't have to prove any of it again.
 
 - **Each chunk once.** The coordinator only hands a search a chunk that it asked for and hasn't had. It only says that a search has finished without an error once that search has had or missed each of them, and never both. It refuses a search just if it's closed or a chunk doesn't exist.
+- **No old copies.** A search is only given a chunk that's on offer. Once you've said that a chunk was rewritten, no read of it that the coordinator had handed out by then is ever on offer again. Just those reads count as *outdated*, and only the end of a read that isn't outdated puts items on offer. The call fails just if the chunk is outside the catalog, and then changes nothing.
+- **Rewrites do no harm.** Neither the call nor an outdated read fails a search or makes it miss a chunk, even if that read fails or its loader is stopped. Nor does either use a try or start a rest, so what's said below of reads that end or fail leaves outdated ones out. The call may notice a loader that had already been stopped, whose chunk is then missed as usual. It forgets its own chunk's count and rest, and doesn't count toward a close.
 - **Misses.** When a chunk's last try fails, just the searches that need it miss it, with that try's reason. The only other way to miss a chunk is for its loader to be stopped while the search needs it. A miss fails a search just if it's more than the search allowed. However `search_lossy` returns or fails, it lists just the misses that the coordinator recorded, in order of number.
-- **Tries.** A read that fails with tries left frees its buffer, and fails no search. If any search needs the chunk, it uses one try, and rests for your pause from then. Nothing else adds to the count or starts a rest. The count is only forgotten by a good read, by a last try, or when no search needs the chunk.
-- **Rests.** No chunk is read while it rests, and a rest only ends once its time is up or no search needs its chunk. Rests that are over are ended before a load is chosen or a search joins, and a loader is never told to wait past the end of one that has begun. A search that needs only resting chunks doesn't count as starving below.
+- **Tries.** A read that fails with tries left frees its buffer, and fails no search. If any search needs the chunk, it uses one try, and rests for your pause from then. Nothing else adds to the count or starts a rest. The count is only forgotten by a good read, by a last try, by a rewrite, or when no search needs the chunk.
+- **Rests.** No chunk is read while it rests, and a rest only ends once its time is up, its chunk is rewritten, or no search needs its chunk. Rests that are over are ended before a load is chosen or a search joins, and a loader is never told to wait past the end of one that has begun. A search that needs only resting chunks doesn't count as starving below.
 - **The right items.** A visit is given the chunk that the coordinator last handed out. Its items are what a read of that chunk, which didn't fail, left in an empty list, since core/loaded.stet has no other way to make one.
 - **No chunk is replaced while in use.** A load never goes into a buffer that a search is using or that another load is filling, and no search is given a buffer while it's being filled.
 - **The most starving searches.** If some search is starving and none is past its limit, the chunk that's read is the one that the most starving searches want, of those that aren't resting, with ties broken as NOTES.md says.
@@ -116,18 +136,19 @@ These hold for any number of searches, chunks and buffers, and in whatever order
 The claims that users rely on are in coscan.stet, proved.stet and core/schedule.stet. They rest on proofs about the index's pages, groups and summaries and about the schedule's bits, and core/proofs/ has the lemmas.
 
 ### Where the proofs stop
-- A proof can't follow a thread from one call of the lock to the next. So each of the coordinator's calls is proved by itself, and so is what a search or a loader does with whatever it's told. That a loader passes its own id, and that both leave when they're done, is only tested. So are the one-line functions that call your `visit` and your `read`, and those that ask the runtime whether work was canceled or stopped.
+- A proof can't follow a thread from one call of the lock to the next. So each of the coordinator's calls is proved by itself, and so is what a search or a loader does with whatever it's told. That a loader passes its own id and reads afresh for each load, and that both leave when they're done, is only tested. So are the one-line functions that call your `visit` and your `read`, and those that ask the runtime whether work was canceled or stopped.
 - It's proved that a limit never passes early, given a clock that never goes back. How soon a limit is noticed isn't proved, and nor is that a search ever ends.
 - It isn't proved that nothing panics. Indexes and counts are checked as the code runs. So is that a search asks for one chunk at a time, that a loader brings back the chunk that it was given, and that a load ends only once.
 
 ## What's only tested
-- That the wakes which the coordinator names are made, that its record of idle loaders stays right, and the wakes that follow a cancel, a miss, a panic, a close, or the start of a rest or a turn. On a simulated clock, each wait is timed: a stalled turn makes no wake more than 5 ms late, and if nobody stalls, taking turns loses no time.
+- That the wakes which the coordinator names are made, that its record of idle loaders stays right, and the wakes that follow a cancel, a miss, a panic, a close, a rewrite, or the start of a rest or a turn. On a simulated clock, each wait is timed: a stalled turn makes no wake more than 5 ms late, and if nobody stalls, taking turns loses no time.
 - That a search that gives up, fails or dawdles leaves no other waiting forever, and that a panic or a cancel frees what it held. Those are tested with simulated tasks and threads, and a script runs 72 searches on real threads.
 - That a search that's past its limit is soon served, whatever searches keep coming, and that a read that fails or panics doesn't fail a search that begins afterward. Both are tested on random crowds.
 - That a search goes first within a millisecond of its limit, if a loader and a buffer are free. That's tested on a simulated clock, for patiences and visits from 20 ms to 9 years.
 - That a search is still served after waiting ten years for a loader or a read, and that a new loader or a cancel ends a wait for a loader, even after a close.
 - That a chunk is read within 5 ms of the end of its rest, if a loader and a buffer are free, that a stopped loader's read is its chunk's last try, and that a search misses no more after one too many.
-- The report's counts of failed reads and misses. On random crowds with random faults, a witness works those out from the reads alone, along with each search's misses. A script runs 72 searches on real threads, with 100,000 chunks lost.
-- That searches which start together share one read of each chunk, as long as no limit passes and no read fails.
+- That a rewritten chunk is read again at once, if the rules choose it and a loader is free, and that the call works from other threads and from a canceled task. A script makes 1,000,000 rewrites of 200,000 resting chunks, as 72 searches run on real threads.
+- The report's counts of failed reads and misses. On random crowds with random faults and rewrites, a witness works those out from the reads and rewrites alone, along with each search's misses. A script runs 72 searches on real threads, with 100,000 chunks lost.
+- That searches which start together share one read of each chunk, as long as no limit passes, no read fails and nothing is rewritten.
 - When loaders read ahead and which chunk they choose for that, which buffer is taken when several could be, which ready chunk a search gets first, and that chunks are kept again for a search that fell behind. A referee checks random histories against the rules, and each decision is compared with a plain scheduler's.
 - The report's text, and the simulated archive.
