@@ -221,7 +221,7 @@ test "an outdated read whose loader is canceled is no failure, and a canceled ta
 
 test "a loader that's napping through the searches' turns reads a rewritten chunk at once" {
   sim.set_max_delay(0ms)
-  start = Clock.monotonic()
+  start = Clock.monotonic() + 1ms
   tasks.cancel_when(
     () => tasks.each_index(8, index => {
       coscan.search(Scan, coscan.span(0, 22), forever, (chunk, items) => {
@@ -232,7 +232,10 @@ test "a loader that's napping through the searches' turns reads a rewritten chun
         _ = tasks.sleep(1s)
       })
     }),
-    () => Loaders { read_time: 0s }.run(start),
+    () => {
+      sleep_until(start)
+      Loaders { read_time: 0s }.run(start)
+    },
   )
 
   expect Storage.chunks_read()[21..] == [21, 21] and Storage.read_times()[21..] == [0s, 1ms]
