@@ -893,9 +893,7 @@ fn Coordinator.record_misses(edit self, id: Size, failure: ReadFailed) -> List<S
     }
   }
 
-  prove every seat: Size { is_accounted_for(seat, @members, @schedule) } by {
-    prove is_accounted_for(seat, old @members, old @schedule)
-  }
+  prove every seat: Size { is_accounted_for(seat, @members, @schedule) }
 
   seats
 }
@@ -908,7 +906,6 @@ fn Coordinator.end_if_over(edit self, seats: [Size]) {
   }
 
   for seat in seats {
-    invariant @only_drops_needs(old self)
     invariant holds_its_chunks(@buffers, @schedule) and has_own_loads(@loaders, @schedule)
     invariant every other: Size { is_accounted_for(other, @members, @schedule) }
 

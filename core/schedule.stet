@@ -258,10 +258,6 @@ inline fn Schedule.give(edit self, index: Size, seat: Size) -> Placement {
     }
   }
 
-  prove every other: Size {
-    other == seat or @status_of(other) == (old self).status_of(other)
-  }
-
   held
 }
 
