@@ -676,6 +676,10 @@ internal fn Coordinator.finish_and_start_load(
         and identical(@buffers.get(held.buffer), some(some(old loaded))))
   }
 
+  claim before Schedule.finish_load(books, index) {
+    not books.is_outdated_load(books.placement(index))
+  }
+
   // Each search that was waiting for them is then woken at once, unless it's only napping.
   claim (old self).has_outdated_load(id) or every seat: Size {
     if (old @schedule).is_waiting(seat) and (old @schedule).needs(seat, loaded.chunk) {

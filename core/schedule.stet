@@ -410,8 +410,7 @@ fn Schedule.reserve(edit self, load: Placement) {
 // Records that a chunk has been read, and returns the seats that were waiting and now have it.
 // They get it at once, so that it can't be replaced before their threads have woken.
 pub fn Schedule.finish_load(edit self, index: Size) -> List<Size> {
-  require @buffers[index].contents is :loading
-  proved require not @is_outdated_load(@placement(index))
+  require @buffers[index].contents is :loading and not @is_outdated(index)
   spec load = (old self).placement(index)
   claim @is_ready(load) and @has_same_buffers_except(index, old self)
   claim @has_set_tries(load.chunk, 0, old self)
@@ -526,8 +525,7 @@ pub fn Schedule.tries_used(self, chunk: Size) -> Size { @failures.get(chunk) els
 
 // Records that a read has failed, and that its chunk isn't to be tried again before `until`.
 pub fn Schedule.rest_load(edit self, index: Size, until: MonotonicTime) {
-  require @buffers[index].contents is :loading
-  proved require not @is_outdated_load(@placement(index))
+  require @buffers[index].contents is :loading and not @is_outdated(index)
   claim @statuses == old @statuses and @has_same_needs(old self)
   claim @buffers[index].contents is :empty and @has_same_buffers_except(index, old self)
 
@@ -574,8 +572,7 @@ pub fn Schedule.next_rest_end(self) -> MonotonicTime? {
 // Records that a chunk's last try has failed, and returns the seats that needed it, and no longer
 // do.
 pub fn Schedule.fail_load(edit self, index: Size) -> List<Size> {
-  require @buffers[index].contents is :loading
-  proved require not @is_outdated_load(@placement(index))
+  require @buffers[index].contents is :loading and not @is_outdated(index)
   claim @buffers[index].contents is :empty and @has_same_buffers_except(index, old self)
   spec lost = (old self).placement(index).chunk
   claim @has_set_tries(lost, 0, old self)
