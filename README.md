@@ -53,7 +53,7 @@ It ends with a line like `190 reads, where separate scans would make 1,000: 81.0
 Waiting never fails a search by itself, so **three things can leave your program hanging:**
 - **A search whose patience is `forever` never goes first.** It waits for buffers that are kept for a stalled search, even if the two share no chunks. Started inside another search's `visit`, it may never end. If any search might stall, give the others a finite patience.
 - **When the last loader is canceled, or stopped by a panic or a limit, searches wait for another.** Neither a close nor their patience ends that wait. Restart the loader by calling `run_loader` again, which works after a close too, or else cancel the searches.
-- **A chunk that's rewritten during every read of it is never delivered.** Its searches wait until one read gets through. Meanwhile the rules may choose it again and again, which keeps a loader and a buffer busy, so if you have only one of either, other chunks may wait too.
+- **A chunk that's rewritten during every read of it is never delivered.** Its searches wait until one read gets through. Meanwhile the rules may choose it again and again, which keeps a loader and a buffer busy. Its searches may get no other chunks either, and if such chunks take up all of your loaders or buffers, other searches wait too.
 
 ### When reads fail
 A chunk gets one try, unless you ask for more. Between tries it *rests* for the pause, and holds no loader and no buffer:
@@ -112,38 +112,55 @@ These times are for 48 searches, on four cores with AVX-512. bench/night.stet me
 Most of a delivery's time goes on waking threads, and on the lock. So when visits take only microseconds, searches take turns, and each uses several chunks every time that it's woken.
 
 ## What's proved
-These hold for any number of searches, chunks and buffers, and in whatever order threads take the coordinator's lock. They're about calls that return, and the generic code is proved for the item types that this project uses. A program that imports the package doesn't have to prove any of it again.
+These hold for any number of searches, chunks and buffers, and in whatever order threads take the coordinator's lock. The gaps that they share are under "Where the proofs stop". A program that imports the package doesn't have to prove any of it again.
 
-- **Each chunk once.** The coordinator only hands a search a chunk that it asked for and hasn't had. It only says that a search has finished without an error once that search has had or missed each of them, and never both. It refuses a search just if it's closed or a chunk doesn't exist.
-- **No old copies.** A search is only given a chunk that's on offer. Once you've said that a chunk was rewritten, no read of it that the coordinator had handed out by then is ever on offer again. Just those reads count as *outdated*, and only the end of a read that isn't outdated puts items on offer. The call fails just if the chunk is outside the catalog, and then changes nothing.
-- **Rewrites do no harm.** Neither the call nor an outdated read fails a search or makes it miss a chunk, even if that read fails or its loader is stopped. Nor does either use a try or start a rest, so what's said below of reads that end or fail leaves outdated ones out. The call may notice a loader that had already been stopped, whose chunk is then missed as usual. It forgets its own chunk's count and rest, and doesn't count toward a close.
-- **Misses.** When a chunk's last try fails, just the searches that need it miss it, with that try's reason. The only other way to miss a chunk is for its loader to be stopped while the search needs it. A miss fails a search just if it's more than the search allowed. However `search_lossy` returns or fails, it lists just the misses that the coordinator recorded, in order of number.
-- **Tries.** A read that fails with tries left frees its buffer, and fails no search. If any search needs the chunk, it uses one try, and rests for your pause from then. Nothing else adds to the count or starts a rest. The count is only forgotten by a good read, by a last try, by a rewrite, or when no search needs the chunk.
-- **Rests.** No chunk is read while it rests, and a rest only ends once its time is up, its chunk is rewritten, or no search needs its chunk. Rests that are over are ended before a load is chosen or a search joins, and a loader is never told to wait past the end of one that has begun. A search that needs only resting chunks doesn't count as starving below.
-- **The right items.** A visit is given the chunk that the coordinator last handed out. Its items are what a read of that chunk, which didn't fail, left in an empty list, since core/loaded.stet has no other way to make one.
-- **No chunk is replaced while in use.** A load never goes into a buffer that a search is using or that another load is filling, and no search is given a buffer while it's being filled.
-- **The most starving searches.** If some search is starving and none is past its limit, the chunk that's read is the one that the most starving searches want, of those that aren't resting, with ties broken as NOTES.md says.
-- **The limit.** If a starving search is past its limit and a buffer is idle, the schedule gives out a load. It's the best of the chunks of the search whose limit passed first. Nobody goes first before their limit.
-- **Your patience, in full.** A search joins with the chunks and the patience that you gave, however long, or with 0s for a negative one. Each wait is timed from a reading of the clock that's taken as the search asks, so its own visits don't count. That wait's limit never moves, and is only judged by times that the clock has given. So a search is only past its limit once this wait has lasted longer than its patience.
-- **No failure without its cause.** A search only fails with its `visit`'s own failure, as canceled once its task has been canceled or has passed a deadline, or with an error from the coordinator. That only says that it's closed after your `close` or `close_after`, and only calls a chunk missing if the search asked for it and it's outside the catalog. It only calls one unreadable if the search needed it, and its last try failed or its loader was stopped. Searches and loaders set no deadlines of their own, so waiting never fails a search by itself.
-- **Newcomers don't get in the way.** While a starving search is past its limit, a new search only finds a chunk ready if an idle buffer is left that no search wants. And no wait begins with a limit that has already passed.
-- **Few reads.** No chunk is read that nobody needs, or that's already on offer or on its way. Unless a starving search is past its limit, nobody falls behind, and no load drops a chunk that a search still needs if that search hasn't fallen behind.
-- **No needless wait.** A search only waits while it needs a chunk and none is ready. A loader only waits if no starving search could be served.
-- **Wakes are asked for.** When a read ends, the coordinator asks to wake each search that was waiting for it, unless that search will wake by itself within 5 ms. One whose patience is 5 ms or less is never left to do so. When a search asks for a chunk or goes on waiting, the coordinator asks to wake the loaders that it has down as asleep, if a starving search could be served. Loaders that will wake within 5 ms may be left to, unless that search is past its limit.
-- **Turns pass nobody over.** A search stays in line until its turn comes, or it leaves by itself. A line is only blocked while one of its searches has a turn, or the loaders do.
+A chunk is *ready* when it's in a buffer, and searches can be given it. A buffer is *idle* when nobody is using or filling it. A search is *starving* when it's waiting, none of its chunks is ready or being read, and it needs one that isn't resting. It's past its *limit* once that wait has outlasted its patience.
+
+### What your search gets
+- **Each chunk once.** A search is only given a chunk that it asked for and hasn't had. It only succeeds once it has had or missed each of them, and never both.
+- **The right items.** A visit gets just the items that a successful read of its chunk put in an empty list.
+- **No chunk is replaced while in use.** A read only goes into an idle buffer, and no search is given a buffer while it's being filled.
+- **No failure without its cause.** A search is refused just if you closed the coordinator, or it asks for a chunk outside the catalog. After that, it only fails if its `visit` fails, its task is canceled or passes a deadline, or it misses too many chunks. Waiting never fails it by itself.
 - **The report** counts just the reads and the visits that the coordinator has handed out.
 
-The claims that users rely on are in coscan.stet, proved.stet and core/schedule.stet. They rest on proofs about the index's pages, groups and summaries and about the schedule's bits, and core/proofs/ has the lemmas.
+### Which chunk is read next
+- **The most starving searches.** Of the chunks that aren't resting, a loader reads the one that the most starving searches want, unless the next rule applies. Ties are broken as NOTES.md says. The choice while nobody is starving is only tested.
+- **The limit.** If a starving search is past its limit and a buffer is idle, the next loader to look for work reads one of that search's chunks. If there are several such searches, the one whose limit passed first goes first. So this doesn't bound your wait: a search whose reads keep failing, or keep being thrown away, stays ahead of yours.
+- **Your patience, in full.** A search never goes first before its wait has outlasted the patience that you gave, or 0s if that's negative. Each wait is timed from when the search asks for its next chunk, so its own visits don't count.
+- **Newcomers don't get in the way.** While a starving search is past its limit, a new search only finds a chunk ready if that leaves an idle buffer that no search wants. And no wait begins with a limit that has already passed.
+- **Shared reads.** No chunk is read that nobody needs, or that's already ready or being read. Only a starving search that's past its limit can take a buffer whose chunk is being kept for others. They have then *fallen behind*, and chunks aren't kept for them. That chunks are later kept for them again is only tested, and so is the total number of reads.
+
+### Failed reads
+- **Tries.** A read that fails with tries left frees its buffer, and fails no search. If any search needs the chunk, it uses one try, and rests for your pause from then. Nothing else uses a try or starts a rest. The count is only forgotten after a successful read, a last try or a rewrite, or when no search needs the chunk.
+- **Rests.** No chunk is read while it rests. A rest only ends once its time is up, its chunk is rewritten, or no search needs its chunk. A chunk whose time is up competes for the very next read, and a loader is never told to wait past the end of a rest that has begun.
+- **Misses.** When a chunk's last try fails, just the searches that need it miss it, with the reason that its loader reports. The only other way to miss a chunk is for its loader to be stopped while the search needs it. A miss fails a search just if it's more than the search allowed. However `search_lossy` returns or fails, it lists just its misses, in order of number.
+
+### Rewrites
+- **No old copies.** Once you've said that a chunk was rewritten, no search is given items from a read of it that began before then. One that had already been given them may still visit them. The call fails just if the chunk is outside the catalog, and then changes nothing. Otherwise it forgets the chunk's count and rest. It never counts toward a close.
+- **Rewrites do no harm.** Neither the call nor a read that it throws away fails a search, causes a miss, uses a try or starts a rest, even if that read fails or its loader is stopped. But the call may notice a loader that had already been stopped, whose chunk is then missed as usual.
+
+### Waiting
+- **No needless wait.** A search is only told to wait while it needs a chunk and none is ready for it. A loader is only told to wait if these rules let it serve no starving search.
+- **Waking searches.** When a read makes a chunk ready, the coordinator asks to wake each search that was waiting for it. It may skip one that will wake by itself within 5 ms, unless that one's patience is 5 ms or less.
+- **Waking loaders.** When a search asks for a chunk or goes on waiting, and a starving search could be served, the coordinator asks to wake the loaders that it has recorded as asleep. It may skip those that will wake within 5 ms, unless a starving search is past its limit.
+- **Turns pass nobody over.** When quick searches take turns, each stays in line until its turn comes, or it leaves by itself. A line is only blocked while one of its searches has a turn, or the loaders do.
+
+The claims that users rely on are in coscan.stet, proved.stet and core/schedule.stet. They rest on proofs about the rest of core/, and core/proofs/ has the lemmas.
 
 ### Where the proofs stop
-- A proof can't follow a thread from one call of the lock to the next. So each of the coordinator's calls is proved by itself, and so is what a search or a loader does with whatever it's told. That a loader passes its own id and reads afresh for each load, and that both leave when they're done, is only tested. So are the one-line functions that call your `visit` and your `read`, and those that ask the runtime whether work was canceled or stopped.
-- It's proved that a limit never passes early, given a clock that never goes back. How soon a limit is noticed isn't proved, and nor is that a search ever ends.
-- It isn't proved that nothing panics. Indexes and counts are checked as the code runs. So is that a search asks for one chunk at a time, that a loader brings back the chunk that it was given, and that a load ends only once.
+- **Each call to the coordinator is proved by itself.** The code that makes those calls is only partly proved, so these are only tested:
+  - A loader reads afresh each time, and reports how each read ended, under its own id and with that try's reason.
+  - Searches and loaders leave when they're done, and make the wakes that the coordinator asks for.
+  - `span` gives the right chunks, and the one-line functions that call your `visit` and `read`, or ask whether work was canceled or stopped, do just that.
+- **The proofs would let the coordinator throw too much away.** It's only tested that it keeps a successful read, that a rewrite leaves other chunks' copies, reads and counts alone, and that it only removes a search, and frees its buffer, once that search has ended or been stopped.
+- **It isn't proved that a search ever ends,** or how soon a limit is noticed. That a limit never passes early assumes a clock that never goes back.
+- **It isn't proved that nothing panics,** and the rules are about calls that return. Indexes and counts are checked as the code runs. So is that a search asks for one chunk at a time, that a loader brings back the chunk that it was given, and that a read ends only once.
+- The generic code is proved for the item types that this project uses.
 
 ## What's only tested
 - That the wakes which the coordinator names are made, that its record of idle loaders stays right, and the wakes that follow a cancel, a miss, a panic, a close, a rewrite, or the start of a rest or a turn. On a simulated clock, each wait is timed: a stalled turn makes no wake more than 5 ms late, and if nobody stalls, taking turns loses no time.
 - That a search that gives up, fails or dawdles leaves no other waiting forever, and that a panic or a cancel frees what it held. Those are tested with simulated tasks and threads, and a script runs 72 searches on real threads.
-- That a search that's past its limit is soon served, whatever searches keep coming, and that a read that fails or panics doesn't fail a search that begins afterward. Both are tested on random crowds.
+- That a search that's past its limit is soon served, whatever searches keep coming, as long as reads succeed and aren't thrown away. Also that a read that fails or panics doesn't fail a search that begins afterward. Both are tested on random crowds.
 - That a search goes first within a millisecond of its limit, if a loader and a buffer are free. That's tested on a simulated clock, for patiences and visits from 20 ms to 9 years.
 - That a search is still served after waiting ten years for a loader or a read, and that a new loader or a cancel ends a wait for a loader, even after a close.
 - That a chunk is read within 5 ms of the end of its rest, if a loader and a buffer are free, that a stopped loader's read is its chunk's last try, and that a search misses no more after one too many.
