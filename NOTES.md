@@ -1,14 +1,13 @@
 # Notes
 
 ## Open questions
-- Should a chunk that's rewritten during every read give way to others? It doesn't, since it competes by the usual rules, which may choose it every time. So with one loader or one buffer, it can hold up searches that don't need it for as long as the rewrites go on. That includes one that's past its limit, if a search for that chunk passed its own limit first.
-- Should a rewrite excuse a read whose loader was stopped before the call, if nothing had yet noticed? It doesn't. That read was no longer under way, so the searches that need its chunk miss it, as they would have if another loader had been there to notice.
+None.
 
 ## Rules that must always hold
 1. When my search succeeds, each chunk that I asked for was either visited once or listed once as missed, and never both. It gets no others. If it misses more than I allowed, it fails and says why.
 2. A chunk is never replaced while my search is using it.
 3. The next chunk to be read is the one that the greatest number of starving searches want, of those that aren't resting, unless rule 4 applies.
-4. If my search has waited past its limit, it goes first, unless it needs only resting chunks.
+4. If my search has waited past its limit, it goes ahead of every search that hasn't, unless it needs only resting chunks.
 5. Until some search waits past its limit, no chunk is dropped while a search still needs it, unless it's rewritten. So searches that start together share one successful read of each chunk that isn't.
 6. A search that gives up, fails or dawdles never leaves mine waiting forever, as long as my limit isn't `forever`, a loader runs and some buffer isn't in use.
 7. The report's counts are the reads, deliveries, failed reads and misses that really happened.
@@ -18,6 +17,7 @@
 11. No chunk is read while it rests, and a resting chunk never holds up another.
 12. Once I've said that a chunk was rewritten, no search is given items from a read of it that began before I said so.
 13. A rewrite never by itself fails my search, or makes it miss a chunk.
+14. While my search is starving and past its limit, no other search goes first twice before one of my chunks is read.
 
 ## Other rules
 - A search is *starving* when it has asked for its next chunk, none that it needs is in a buffer or being read, and it needs one that isn't resting.
@@ -25,7 +25,8 @@
 - A fast search waits for a slow one to save a read, up to its limit.
 - A search whose patience is `forever` never goes first. So it waits for buffers that are kept for a stalled search, even if the two share no chunks.
 - Among chunks that equally many starving searches want, the one that the most searches want in all is read first, and then the one with the lowest number.
-- If several searches are past their limits, the one whose limit passed first goes first, and gets whichever of its chunks feeds the most starving searches.
+- Searches that are past their limits form a *line*, which each joins at the back as its limit passes. The first in line that's starving *goes first*, and gets whichever of its chunks feeds the most starving searches.
+- When a read fails or is thrown away, for any reason, each search in line that needed its chunk goes to the back, even one that misses the chunk and waits on. Those that move together keep their order, and are still past their limits. If the read's loader was stopped, they move when that's noticed.
 - A search that's past its limit doesn't go first again while one of its chunks is being read, even if that read stalls.
 - A search that's past its limit may take any buffer that isn't in use or being filled. The searches that still needed that buffer's chunk have then *fallen behind*: no chunk is kept for them until they next have to wait.
 - While a starving search is past its limit, a new search can't get in its way. The buffer that a loader would take is emptied as the new search arrives. If every buffer is busy, the new search doesn't get the chunks that are in use. They're read again later, for it and for any other that still needs them.
@@ -48,5 +49,7 @@
 - A waiting search is given its chunk at the moment when the read ends. So its visit of the old copy may begin after a rewrite that came later than that.
 - A rewritten chunk competes to be read again by the usual rules. If they choose it and a loader is free, its read begins within 5 ms.
 - A read is *outdated* if its chunk is rewritten while it's under way, which is from when its loader is given the chunk until it reports back. The chunk still counts as being read until then, and the read is thrown away however it ends. The report counts it, and its failure if it fails, but it uses no try, starts no rest, makes no search miss the chunk and restarts no wait.
+- A search that needs a chunk which is rewritten during every read may get no other chunk meanwhile.
+- A rewrite doesn't excuse a read whose loader had already been stopped, even if nothing had yet noticed.
 - A program can say that a chunk was rewritten from any thread or task at any time, even after a close. That doesn't count as a search, and never waits for storage or for a search. For a chunk outside the catalog it fails, and changes nothing.
 - Memory doesn't grow with the number of rewrites.

@@ -48,12 +48,12 @@ It ends with a line like `190 reads, where separate scans would make 1,000: 81.0
 | `Scan.close()`, `Scan.close_after(n)` | Refuses new searches, now or after n more. |
 | `Scan.report()` | Returns the reads so far, how many separate scans would have made, and the failed reads and misses. |
 
-`patience` trades reads against waiting. Each time that a fast search asks for a chunk, it waits up to that long for slower ones to use the buffered chunks. After that it goes first, and may take a buffer whose chunk then has to be read again. `Options.read_ahead` is how many chunks to have ready for each busy search. NOTES.md has the exact rules.
+`patience` trades reads against waiting. Each time that a fast search asks for a chunk, it waits up to that long for slower ones to use the buffered chunks. After that it goes first, and may take a buffer whose chunk then has to be read again. Searches that have waited that long form a line, and one goes to the back whenever a read of its chunk fails or is thrown away. So however bad its chunks are, another search only goes ahead of yours once before one of yours is read. `Options.read_ahead` is how many chunks to have ready for each busy search. NOTES.md has the exact rules.
 
 Waiting never fails a search by itself, so **three things can leave your program hanging:**
 - **A search whose patience is `forever` never goes first.** It waits for buffers that are kept for a stalled search, even if the two share no chunks. Started inside another search's `visit`, it may never end. If any search might stall, give the others a finite patience.
 - **When the last loader is canceled, or stopped by a panic or a limit, searches wait for another.** Neither a close nor their patience ends that wait. Restart the loader by calling `run_loader` again, which works after a close too, or else cancel the searches.
-- **A chunk that's rewritten during every read of it is never delivered.** Its searches wait until one read gets through. Meanwhile the rules may choose it again and again, which keeps a loader and a buffer busy. Its searches may get no other chunks either, and if such chunks take up all of your loaders or buffers, other searches wait too.
+- **A chunk that's rewritten during every read of it is never delivered.** Its searches wait until one read gets through. Meanwhile the rules may choose it again and again, which keeps a loader and a buffer busy. Its searches may get no other chunks either. If such chunks take up all of your loaders or buffers, other searches may only get their turns as their patience runs out.
 
 ### When reads fail
 A chunk gets one try, unless you ask for more. Between tries it *rests* for the pause, and holds no loader and no buffer:

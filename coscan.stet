@@ -692,7 +692,7 @@ internal fn Coordinator.finish_and_start_load(
   @buffers[load.buffer] = loaded
   if @schedule.is_outdated(load.buffer) {
     // The buffer only keeps these items so that their memory is used again.
-    @schedule.abandon_load(load.buffer)
+    @schedule.abandon_load(load.buffer, @read_clock())
     prove @has_no_new_loads(old self)
     return @next_load(id, is_quick, [])
   }
@@ -784,7 +784,7 @@ internal fn Coordinator.end_stalled_turns(edit self) uses nothing { @turns.end_a
 
 internal fn Coordinator.abandon_load(edit self, id: Size) uses tasks, Clock {
   load = @take_load(id)
-  @schedule.abandon_load(load.buffer)
+  @schedule.abandon_load(load.buffer, @read_clock())
   @wake_loaders_if_needed()
 }
 
@@ -829,7 +829,8 @@ fn Coordinator.rest_load(edit self, id: Size) {
   claim load_of(old @loaders, id) is some(load) and @has_rested(load.chunk, old self)
 
   load = @take_load(id)
-  @schedule.rest_load(load.buffer, @read_clock() + @pause)
+  now = @read_clock()
+  @schedule.rest_load(load.buffer, now, until: now + @pause)
   @totals.failed_reads += 1
 
   // Idle loaders have to set their timers, even if there's nothing for them to read now.
@@ -861,7 +862,7 @@ fn Coordinator.record_misses(edit self, id: Size, failure: ReadFailed) -> List<S
   }
 
   load = @take_load(id)
-  seats = @schedule.fail_load(load.buffer)
+  seats = @schedule.fail_load(load.buffer, @read_clock())
   @totals.failed_reads += 1
   @totals.misses += seats.size
   for done, seat in seats {

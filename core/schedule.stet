@@ -6,6 +6,7 @@ part proofs/schedule
 import bitset { BitSet }
 import masks { clear_first_set_bit, first_set_bit }
 import ./backlog { Backlog }
+import ./line { Line, Place }
 import ./rests { Rests }
 import ./seats { seat_limit }
 import ./wanters { Wanters }
@@ -47,6 +48,7 @@ pub type Schedule {
   // No waiting search has an earlier limit than this, so until then none has to be looked at.
   first_limit: MonotonicTime = MonotonicTime.distant_past(),
 
+  line: Line = Line.new(),
   rests: Rests = Rests.new(),
 
   // The tries that each chunk has used, if it has used any.
@@ -211,7 +213,7 @@ fn Schedule.add_search(edit self, chunks: BitSet) -> Size {
 }
 
 // The search is done with any chunk that it was using, and asks for another. Its status then says
-// whether it has one. If it's still starving after `limit`, it goes first.
+// whether it has one. If it's still waiting after `limit`, it joins the line to go first.
 pub fn Schedule.ask(edit self, seat: Size, limit: MonotonicTime) {
   claim @is_same_except(seat, old self) and @buffers == old @buffers
   claim match @status_of(seat) {
@@ -276,6 +278,7 @@ fn Schedule.wait(edit self, seat: Size, limit: MonotonicTime) {
 
   @statuses[seat] = :waiting(limit)
   @wanters.start_waiting(seat)
+  @line.forget(seat)
   if limit < @first_limit { @first_limit = limit }
 
   // So each chunk that has used a try is still needed.
@@ -465,12 +468,37 @@ pub fn Schedule.finish_load(edit self, index: Size) -> List<Size> {
 }
 
 // Gives up on a load, so that its chunk can be chosen again.
-pub fn Schedule.abandon_load(edit self, index: Size) {
+pub fn Schedule.abandon_load(edit self, index: Size, now: MonotonicTime) {
   require @buffers[index].contents is :loading
   claim @statuses == old @statuses and @has_same_needs(old self)
   claim @buffers[index].contents is :empty and @has_same_buffers_except(index, old self)
 
+  @send_back(index, now)
   _ = @evict(index)
+}
+
+// A load has come to nothing, so the searches in line that need its chunk go to the back. Otherwise
+// they'd keep the loaders to themselves for as long as their reads went wrong.
+fn Schedule.send_back(edit self, index: Size, now: MonotonicTime) {
+  proved require index < @buffers.size
+
+  if not @may_have_overdue(now) { return }
+
+  var places = List<Place>()
+  for seat in @wanters.seats(index).iter() {
+    if @place_in_line(seat, now) is some(place) { places.push(place) }
+  }
+
+  @line.send_back(places, now)
+}
+
+// Returns none unless the search is past its limit.
+fn Schedule.place_in_line(self, seat: Size, now: MonotonicTime) -> Place? {
+  if @statuses[seat] is :waiting(limit) and now > limit {
+    @line.place_of(seat, limit)
+  } else {
+    none
+  }
 }
 
 // Forgets a chunk's copy, its failures and its rest. Any read of it that's under way is outdated.
@@ -524,7 +552,7 @@ pub fn Schedule.is_outdated(self, index: Size) -> Bool { @buffers[index].is_outd
 pub fn Schedule.tries_used(self, chunk: Size) -> Size { @failures.get(chunk) else 0 }
 
 // Records that a read has failed, and that its chunk isn't to be tried again before `until`.
-pub fn Schedule.rest_load(edit self, index: Size, until: MonotonicTime) {
+pub fn Schedule.rest_load(edit self, index: Size, now: MonotonicTime, until: MonotonicTime) {
   require @buffers[index].contents is :loading and not @is_outdated(index)
   claim @statuses == old @statuses and @has_same_needs(old self)
   claim @buffers[index].contents is :empty and @has_same_buffers_except(index, old self)
@@ -532,6 +560,7 @@ pub fn Schedule.rest_load(edit self, index: Size, until: MonotonicTime) {
   spec failed = (old self).placement(index).chunk
   claim @has_rested(failed, until, old self)
 
+  @send_back(index, now)
   seats = @wanters.remove_all(index)
   chunk = replace(edit @buffers[index], Buffer {}).chunk
   if seats.is_empty() { return }
@@ -571,7 +600,7 @@ pub fn Schedule.next_rest_end(self) -> MonotonicTime? {
 
 // Records that a chunk's last try has failed, and returns the seats that needed it, and no longer
 // do.
-pub fn Schedule.fail_load(edit self, index: Size) -> List<Size> {
+pub fn Schedule.fail_load(edit self, index: Size, now: MonotonicTime) -> List<Size> {
   require @buffers[index].contents is :loading and not @is_outdated(index)
   claim @buffers[index].contents is :empty and @has_same_buffers_except(index, old self)
   spec lost = (old self).placement(index).chunk
@@ -582,6 +611,7 @@ pub fn Schedule.fail_load(edit self, index: Size) -> List<Size> {
     if result.has(seat) { @has_lost(lost, seat, old self) } else { @is_same_for(seat, old self) }
   }
 
+  @send_back(index, now)
   seats = @wanters.remove_all(index).list()
   @failures.swap_remove(replace(edit @buffers[index], Buffer {}).chunk)
   prove every seat: Size { seats.has(seat) == (old self).needs(seat, lost) }
@@ -629,7 +659,7 @@ fn end_needless_waits(
 
 // Dropping a chunk that a search needs costs a second read, so only an overdue search may do that.
 fn Schedule.plan(self, now: MonotonicTime) -> Plan? {
-  // An overdue search always gets the next idle buffer, unless another's limit passed earlier.
+  // An overdue search always gets the next idle buffer, unless another is ahead of it in line.
   claim if @has_overdue(now) and @has_idle_buffer() {
     result is some(plan) and plan.purpose is :overdue(seat) and @is_most_overdue(seat, now)
   }
@@ -700,30 +730,21 @@ fn Schedule.most_starved_for(self, wanted_by: Size?) -> Size? {
   @backlog.most_relevant(starving, wanted_by)
 }
 
-// Returns the starving search whose limit passed first, or none if no limit has passed.
+// Returns the first search in line that's starving.
 fn Schedule.most_overdue(self, now: MonotonicTime) -> Size? {
   claim if result is some(seat) { @is_most_overdue(seat, now) } else { not @has_overdue(now) }
 
   proof starving_bits_are_right(self)
   if not @may_have_overdue(now) { return none }
 
-  var overdue_seat: Size? = none, earliest = now
+  var first: Place? = none
   for seat in @wanters.starving(@backlog.seats).iter() {
-    invariant if overdue_seat is some(found) {
-      @is_overdue(found, now) and @statuses[found] == :waiting(earliest)
-    } else {
-      earliest == now
-    }
-
-    invariant every other: Size { _rest.has(other) or not @is_overdue(other, earliest) }
-
-    if @statuses[seat] is :waiting(limit) and limit < earliest {
-      overdue_seat = seat
-      earliest = limit
-    }
+    place = @place_in_line(seat, now) else continue
+    if first is some(ahead) and ahead < place { continue }
+    first = place
   }
 
-  overdue_seat
+  first?.seat
 }
 
 fn Schedule.earliest_limit(self) -> MonotonicTime? {
@@ -1283,7 +1304,16 @@ pub spec fn Schedule.has_overdue(self, now: MonotonicTime) -> Bool {
 }
 
 spec fn Schedule.is_most_overdue(self, seat: Size, now: MonotonicTime) -> Bool {
-  @is_overdue(seat, now) and @statuses[seat] is :waiting(limit) and not @has_overdue(limit)
+  @is_overdue(seat, now)
+    and every other: Size { not (@is_overdue(other, now) and @is_ahead(other, seat)) }
+}
+
+// Both searches are waiting, and this one is ahead in line, or will be once both limits have
+// passed.
+spec fn Schedule.is_ahead(self, seat: Size, other: Size) -> Bool {
+  @status_of(seat) is :waiting(limit)
+    and @status_of(other) is :waiting(other_limit)
+    and @line.place_of(seat, limit) < @line.place_of(other, other_limit)
 }
 
 // The search has asked for a chunk, none that it needs is in a buffer or being read, and it needs

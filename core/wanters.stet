@@ -71,6 +71,13 @@ internal fn Wanters.remove(edit self, buffer: Size, seat: Size) {
   @planes[plane_of(seat)][buffer] &= ~bit_of(seat)
 }
 
+internal inline fn Wanters.seats(self, buffer: Size) -> BitSet {
+  proved require buffer < @buffer_count
+  claim every seat: Size { result.has(seat) == @wants(seat, buffer) }
+
+  BitSet.of_words(@planes.map(words => words[buffer]))
+}
+
 // Returns the seats that wanted a buffer's chunk, and no longer do.
 internal fn Wanters.remove_all(edit self, buffer: Size) -> BitSet {
   proved require buffer < @buffer_count
@@ -83,7 +90,7 @@ internal fn Wanters.remove_all(edit self, buffer: Size) -> BitSet {
   }
 
   if @count(buffer) == 0 { return BitSet.new() }
-  seats = BitSet.of_words(@planes.map(words => words[buffer]))
+  seats = @seats(buffer)
   for edit words in @planes { words[buffer] = 0 }
   seats
 }

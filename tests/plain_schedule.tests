@@ -27,6 +27,9 @@ pub type PlainSchedule {
   searches: List<Search> = [],
   loads_started: Size = 0,
 
+  // The searches that were past their limits when a read last came to nothing, from first to last.
+  line: List<Size> = [],
+
   // By chunk. A resting chunk stays in the backlog, and each decision passes over it.
   tries_used: List<Size>,
   rest_ends: List<MonotonicTime?>,
@@ -79,6 +82,7 @@ pub fn PlainSchedule.join(edit self, chunks: BitSet, now: MonotonicTime) -> Size
 }
 
 pub fn PlainSchedule.ask(edit self, seat: Size, limit: MonotonicTime) {
+  @line.retain(other => other != seat)
   @stop_using(seat)
   if @ready_buffer_for(seat) is some(index) {
     @hand_over(index, seat)
@@ -123,7 +127,26 @@ pub fn PlainSchedule.finish_load(edit self, index: Size) -> List<Size> {
   fed
 }
 
-pub fn PlainSchedule.abandon_load(edit self, index: Size) { _ = @evict(index) }
+pub fn PlainSchedule.abandon_load(edit self, index: Size, now: MonotonicTime) {
+  @send_back(@evict(index).list(), now)
+}
+
+fn PlainSchedule.send_back(edit self, seats: [Size], now: MonotonicTime) {
+  line = @line_at(now)
+  @line = line.filter(seat => not seats.has(seat)) + line.filter(seat => seats.has(seat))
+}
+
+fn PlainSchedule.line_at(self, now: MonotonicTime) -> List<Size> {
+  var arrivals = List<(MonotonicTime, Size)>()
+  for seat, search in @searches {
+    if search.status is :waiting(limit) and now > limit and not @line.has(seat) {
+      arrivals.push((limit, seat))
+    }
+  }
+
+  @line.filter(seat => @searches[seat].status is :waiting(_))
+    + arrivals.sorted().map(arrival => arrival.1)
+}
 
 pub fn PlainSchedule.mark_rewritten(edit self, chunk: Size) {
   @rewrites.push((chunk, @loads_started))
@@ -138,9 +161,9 @@ pub fn PlainSchedule.is_outdated(self, index: Size) -> Bool {
   @rewrites.any(((chunk, started)) => chunk == buffer.chunk and buffer.load_number <= started)
 }
 
-pub fn PlainSchedule.rest_load(edit self, index: Size, until: MonotonicTime) {
+pub fn PlainSchedule.rest_load(edit self, index: Size, now: MonotonicTime, until: MonotonicTime) {
   chunk = @buffers[index].chunk
-  _ = @evict(index)
+  @abandon_load(index, now)
   @tries_used[chunk] += 1
   @rest_ends[chunk] = until
   @forget_unneeded_tries()
@@ -171,9 +194,10 @@ fn PlainSchedule.forget_unneeded_tries(edit self) {
   }
 }
 
-pub fn PlainSchedule.fail_load(edit self, index: Size) -> List<Size> {
+pub fn PlainSchedule.fail_load(edit self, index: Size, now: MonotonicTime) -> List<Size> {
   chunk = @buffers[index].chunk
   seats = @evict(index).list()
+  @send_back(seats, now)
   @backlog[chunk].clear()
   @forget_tries(chunk)
   for seat in seats {
@@ -226,15 +250,8 @@ fn PlainSchedule.most_relevant(self, favored: BitSet, wanted_by: Size? = none) -
 }
 
 fn PlainSchedule.most_overdue(self, now: MonotonicTime) -> Size? {
-  var overdue_seat: Size? = none, earliest = now
-  for seat in @seats_where(Search.is_starving).iter() {
-    if @searches[seat].status is :waiting(limit) and limit < earliest {
-      overdue_seat = seat
-      earliest = limit
-    }
-  }
-
-  overdue_seat
+  starving = @seats_where(Search.is_starving)
+  @line_at(now).filter(seat => starving.has(seat)).first()
 }
 
 fn PlainSchedule.kept_for_count(self, buffer: Buffer) -> Size {

@@ -241,8 +241,8 @@ test "a loader that's napping through the searches' turns reads a rewritten chun
   expect Storage.chunks_read()[21..] == [21, 21] and Storage.read_times()[21..] == [0s, 1ms]
 }
 
-test "a chunk that's rewritten during every read keeps a loader busy until that stops" {
-  (count, other_ends_at) = each((1, 12s), (2, 1s))
+test "a chunk that's rewritten during every read is read until that stops, in turn with others" {
+  (count, other_ends_at) = each((1, 2s), (2, 1s))
   searches = [Search { chunks: [0], patience: 0s }, Search { chunks: [1], patience: 0.1s }]
   outcomes = run_all(searches, Loaders { count, read_time: 1s }, start => {
     for second in 0..10 { rewrite_at(start + 0.5s + 1s * second, 0) }

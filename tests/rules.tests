@@ -21,6 +21,7 @@ type Referee {
   read_ahead: Size,
   shelves: List<Shelf>,
   searches: Map<Size, Watched> = Map(),
+  line: List<Size> = [],
   rest_ends: Map<Size, MonotonicTime> = Map(),
   reads: Size = 0,
   now: MonotonicTime = MonotonicTime.distant_past(),
@@ -54,14 +55,13 @@ fn Referee.is_running_low(self, search: Watched) -> Bool {
   search.needs.count(chunk => @is_buffered(chunk)) < @read_ahead and not search.has_lost_a_chunk
 }
 
-// Returns how far a starving search is past its limit, or 0s.
-fn Referee.overdue_by(self, search: Watched) -> Duration {
-  since = search.waiting_since else return 0s
-  if @is_starving(search) { max(@now - since - search.patience, 0s) } else { 0s }
+fn Referee.first_overdue(self) -> Size? {
+  @line.filter(seat => @is_starving(@searches[seat])).first()
 }
 
-fn Referee.longest_overdue(self) -> Duration {
-  @searches.map((_, search) => @overdue_by(search)).max() else 0s
+fn Referee.send_back(edit self, chunk: Size) {
+  moved = @line.filter(seat => @searches[seat].needs.has(chunk))
+  @line = @line.filter(seat => not moved.has(seat)) + moved
 }
 
 fn Referee.starving_count(self, chunk: Size) -> Int {
@@ -88,7 +88,7 @@ fn Referee.join(edit self, edit rng: random.Rng) {
   density = rng.float()
   chunks = List<Size>.filled_by(@chunk_count, chunk => chunk).filter(_ => rng.chance(density))
 
-  if @longest_overdue() > 0s { @make_way(chunks) }
+  if @first_overdue() is not none { @make_way(chunks) }
   seat = @schedule.join(BitSet.of(chunks), @now)
   expect not @searches.has(seat)
   @searches[seat] = Watched { needs: Set.of(chunks), patience: 1s * rng.below(6) }
@@ -107,6 +107,7 @@ fn Referee.make_way(edit self, chunks: [Size]) {
 fn Referee.leave(edit self, seat: Size) {
   @schedule.leave(seat)
   _ = @searches.swap_remove(seat)
+  @line.retain(other => other != seat)
 }
 
 fn Referee.ask(edit self, seat: Size) {
@@ -128,6 +129,7 @@ fn Referee.observe(edit self, seat: Size) {
       search.needs.swap_remove(held.chunk)
       search.holds = held.buffer
       search.waiting_since = none
+      @line.retain(other => other != seat)
     }
     :waiting(_) => {
       search.has_lost_a_chunk = false
@@ -148,7 +150,7 @@ fn Referee.start_load(edit self) {
   expect can_load == (started is not none)
   load = started else {
     has_room = any buffer in 0..@shelves.size {
-      not @is_busy(buffer) and (@longest_overdue() > 0s or not @is_kept(buffer))
+      not @is_busy(buffer) and (@first_overdue() is not none or not @is_kept(buffer))
     }
 
     expect not (has_room and @searches.any((_, search) => @is_starving(search)))
@@ -163,11 +165,8 @@ fn Referee.start_load(edit self) {
 
 fn Referee.check_choice(self, load: Placement) {
   expect not @is_busy(load.buffer) and not @is_buffered(load.chunk) and not @is_resting(load.chunk)
-  if @longest_overdue() > 0s {
-    expect @searches.any(
-      (_, search) => @overdue_by(search) == @longest_overdue() and search.needs.has(load.chunk)
-    )
-
+  if @first_overdue() is some(seat) {
+    expect @searches[seat].needs.has(load.chunk)
     return
   }
 
@@ -194,14 +193,16 @@ fn Referee.finish_load(edit self, buffer: Size) {
 }
 
 fn Referee.abandon_load(edit self, buffer: Size) {
-  if not @shelves[buffer].is_loading { return }
-  @schedule.abandon_load(buffer)
+  Shelf { chunk: some(chunk), is_loading: true, .. } = @shelves[buffer] else return
+  @schedule.abandon_load(buffer, @now)
+  @send_back(chunk)
   @shelves[buffer] = Shelf {}
 }
 
 fn Referee.rest_load(edit self, buffer: Size, pause: Duration) {
   Shelf { chunk: some(chunk), is_loading: true, is_outdated: false } = @shelves[buffer] else return
-  @schedule.rest_load(buffer, @now + pause)
+  @schedule.rest_load(buffer, @now, @now + pause)
+  @send_back(chunk)
   @shelves[buffer] = Shelf {}
   @rest_ends[chunk] = @now + pause
 }
@@ -218,6 +219,12 @@ fn Referee.mark_rewritten(edit self, chunk: Size) {
 fn Referee.pass_time(edit self, time: Duration) {
   @now += time
   @schedule.end_rests(@now)
+  limits = @searches.filter_map(
+    (seat, search) => search.waiting_since.map(since => (since + search.patience, seat))
+  )
+  for (limit, seat) in limits.sorted() {
+    if @now > limit { _ = @line.push_unique(seat) }
+  }
 }
 
 fn Referee.forget_unneeded_rests(edit self) {
@@ -226,7 +233,8 @@ fn Referee.forget_unneeded_rests(edit self) {
 
 fn Referee.fail_load(edit self, buffer: Size, edit rng: random.Rng) {
   Shelf { chunk: some(chunk), is_loading: true, is_outdated: false } = @shelves[buffer] else return
-  failed = @schedule.fail_load(buffer)
+  failed = @schedule.fail_load(buffer, @now)
+  @send_back(chunk)
   @shelves[buffer] = Shelf {}
   for seat in @searches.keys() {
     edit search = @searches.get(seat) else panic("no such search")

@@ -60,17 +60,17 @@ fn Pair.end_load(edit self, edit rng: random.Rng, outcome: Outcome) {
       expect @real.finish_load(buffer) == @plain.finish_load(buffer)
     }
     :abandon => {
-      @real.abandon_load(buffer)
-      @plain.abandon_load(buffer)
+      @real.abandon_load(buffer, @now)
+      @plain.abandon_load(buffer, @now)
     }
     :rest => {
       until = @now + 1s * rng.below(5)
-      @real.rest_load(buffer, until)
-      @plain.rest_load(buffer, until)
+      @real.rest_load(buffer, @now, until)
+      @plain.rest_load(buffer, @now, until)
     }
     :failure => {
-      seats = @real.fail_load(buffer)
-      expect seats == @plain.fail_load(buffer)
+      seats = @real.fail_load(buffer, @now)
+      expect seats == @plain.fail_load(buffer, @now)
 
       // For some of them, it's one miss too many.
       for seat in seats.filter(_ => rng.chance(0.5)) {
