@@ -1,6 +1,7 @@
 // Runs coordinators that were copied from one value side by side, on the simulated clock.
 
 import coscan { Options, Report }
+import random
 import sim
 import tasks
 
@@ -64,5 +65,60 @@ test "a search's panic frees its seat and its buffer at once, in a copied coordi
         expect Clock.monotonic() - start == search_ends_at
       }
     })
+  }
+}
+
+// A search's visit of chunk 3 panics.
+type Work = loader | search(Size)
+
+data Job { work: Work, is_north: Bool, starts_at: Duration }
+
+// Returns how and when the job ended.
+fn run_job(scan: port Coordinator, job: Job) -> (Text, Duration) {
+  start = Clock.monotonic()
+  _ = tasks.sleep(job.starts_at)
+  ending = tasks.isolated(() => tasks.limit_waits(5s, () => {
+    match job.work {
+      :loader => coscan.run_loader(scan, read_chunk)
+      :search(first) => coscan.search(scan, coscan.span(first, first + 2), (chunk, _) => {
+        _ = tasks.sleep(25ms)
+        if chunk == 3 { panic("a bug in the search") }
+      }) catch e {
+        return "{e}"
+      }
+    }
+
+    "returned"
+  })) catch _ {
+    "stopped"
+  }
+
+  (ending, Clock.monotonic() - start)
+}
+
+test "what happens on a coordinator doesn't depend on its copy's searches and loaders" (seed: u32) {
+  sim.allow_panics(32)
+  sim.set_max_delay(0ms)
+  var rng = random.new(seed)
+  options = Options { chunk_count: 10, buffer_count: rng.between(1, 4) }
+  jobs = List.filled_by(16, _ => Job {
+    work: if rng.chance(0.4) { :loader } else { :search(rng.below(9)) },
+    is_north: rng.chance(0.5),
+    starts_at: 20ms * rng.below(4),
+  })
+
+  alone = with North = Coordinator.new(options) {
+    (tasks.map(jobs.filter(job => job.is_north), job => run_job(North, job)), North.report())
+  }
+
+  fresh = Coordinator.new(options)
+  with North = copy fresh, South = fresh {
+    endings = tasks.map(jobs, job => {
+      if job.is_north { return some(run_job(North, job)) }
+      _ = run_job(South, job)
+      none
+    })
+
+    expect (endings.filter_map(ending => ending), North.report()) == alone
   }
 }
