@@ -207,7 +207,8 @@ type LoaderAction<Item: Owned> = fill(Size, Frozen<Loaded<Item>>?) | wait(Notify
 
 type ReadOutcome<Item: Owned> = read(Loaded<Item>) | failed(ReadFailed)
 
-pub fn Coordinator.new(options: Options) -> Coordinator<Item> uses tasks {
+// This uses no port, so a copy of its result is just like the result of another call.
+pub fn Coordinator.new(options: Options) -> Coordinator<Item> uses nothing {
   claim result.now == MonotonicTime.distant_past()
   claim result.chunk_count == options.chunk_count and result.searches_until_closed is none
   claim result.tries == options.tries
