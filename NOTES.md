@@ -18,6 +18,7 @@ None.
 12. Once I've said that a chunk was rewritten, no search is given items from a read of it that began before I said so.
 13. A rewrite never by itself fails my search, or makes it miss a chunk.
 14. While my search is starving and past its limit, no other search goes first twice before one of my chunks is read.
+15. What happens on one coordinator never depends on the searches or loaders of another, even its copy.
 
 ## Other rules
 - A search is *starving* when it has asked for its next chunk, none that it needs is in a buffer or being read, and it needs one that isn't resting.

@@ -50,6 +50,8 @@ It ends with a line like `190 reads, where separate scans would make 1,000: 81.0
 
 `patience` trades reads against waiting. Each time that a fast search asks for a chunk, it waits up to that long for slower ones to use the buffered chunks. After that it goes first, and may take a buffer whose chunk then has to be read again. Searches that have waited that long form a line, and one goes to the back whenever a read of its chunk fails or is thrown away. So however bad its chunks are, another search only goes ahead of yours once before one of yours is read. `Options.read_ahead` is how many chunks to have ready for each busy search. NOTES.md has the exact rules.
 
+You can run several coordinators. A copy of a new one behaves just like one that was made separately.
+
 Waiting never fails a search by itself, so **three things can leave your program hanging:**
 - **A search whose patience is `forever` never goes first.** It waits for buffers that are kept for a stalled search, even if the two share no chunks. Started inside another search's `visit`, it may never end. If any search might stall, give the others a finite patience.
 - **When the last loader is canceled, or stopped by a panic or a limit, searches wait for another.** Neither a close nor their patience ends that wait. Restart the loader by calling `run_loader` again, which works after a close too, or else cancel the searches.

@@ -111,7 +111,7 @@ pub port type Coordinator<Item: Copy + Owned> {
   loaders: Map<Size, Loader> = Map(),  // By id.
   next_loader_id: Size = 0,
   ends_seen: Int = 0,
-  loader_wake: Notify,
+  loader_wake: Notify? = none,
   idle_loaders: IdleLoaders = :nobody,
   searches_until_closed: Size? = none,
   totals: Report = Report {},
@@ -154,6 +154,9 @@ pub port type Coordinator<Item: Copy + Owned> {
   // No rewrite is forgotten or made up, and only the end of a read puts items on offer.
   claim every pub method except [mark_rewritten] { @schedule.has_same_rewrites(old @schedule) }
   claim every pub method except [finish_and_start_load] { @offers_nothing_new(old self) }
+
+  // Loaders are woken by the same key that they were told to wait on.
+  claim every pub method { old @loader_wake is none or @loader_wake == old @loader_wake }
 
   // It never closes by itself, or changes its options.
   claim every pub method except [close, close_after, join] {
@@ -220,7 +223,6 @@ pub fn Coordinator.new(options: Options) -> Coordinator<Item> uses nothing {
     pause: max(options.pause, 0s),
     schedule: Schedule.new(options.chunk_count, options.buffer_count, options.read_ahead),
     buffers: List.filled_by(options.buffer_count, _ => none),
-    loader_wake: Notify.new(),
   }
 }
 
@@ -542,7 +544,7 @@ internal fn Coordinator.ask(edit self, seat: Size, is_quick: Bool) -> SearchStep
   claim if @schedule.status_of(seat) is :waiting(limit) { limit >= @now }
 
   claim @waits_safely(result.action, seat)
-  claim if @must_wake_loaders(old @idle_loaders) { result.loaders == @loader_wake }
+  claim if @must_wake_loaders(old @idle_loaders) { @is_loader_key(result.loaders) }
   claim every other: Size { other == seat or not @has_dozed_off(other, old self) }
 
   edit member = @member(seat)
@@ -562,7 +564,7 @@ internal fn Coordinator.look_again(edit self, seat: Size) -> SearchStep<Item> us
   claim @is_answer(result.action, seat, old self)
   claim @waits_safely(result.action, seat)
   claim if result.action is not :visit(_) and @must_wake_loaders(old @idle_loaders) {
-    result.loaders == @loader_wake
+    @is_loader_key(result.loaders)
   }
 
   if not @member(seat).is_asking {
@@ -596,7 +598,7 @@ fn Coordinator.wait_or_finish(edit self, seat: Size, takes_turns: Bool) -> Searc
     or (member_in(@members, seat) is some(member) and member.patience > 5ms)
   claim result.action is not :visit(_) and @is_answer(result.action, seat, old self)
   claim @waits_safely(result.action, seat)
-  claim if @must_wake_loaders(old @idle_loaders) { result.loaders == @loader_wake }
+  claim if @must_wake_loaders(old @idle_loaders) { @is_loader_key(result.loaders) }
   claim every other: Size {
     (takes_turns and other == seat) or not @has_dozed_off(other, old self)
   }
@@ -648,7 +650,7 @@ internal fn Coordinator.remove_loader(edit self, id: Size) uses tasks {
   _ = @loaders.swap_remove(id)
 
   // The end of an Owner wakes only one loader, which may have been this one.
-  @loader_wake.wake_all()
+  @loader_key().wake_all()
 }
 
 internal fn Coordinator.start_load(edit self, id: Size, is_quick: Bool) -> LoaderStep<Item>
@@ -774,11 +776,11 @@ fn Coordinator.go_idle(edit self, naps: Bool) -> LoaderAction<Item> {
   timeout = if @schedule.next_rest_end() is some(end) { end - @now } else { forever }
   if not naps {
     @idle_loaders = :some_sleeping
-    return :wait(@loader_wake, timeout)
+    return :wait(@loader_key(), timeout)
   }
 
   if @idle_loaders is :nobody { @idle_loaders = :all_napping }
-  :wait(@loader_wake, min(timeout, longest_nap))
+  :wait(@loader_key(), min(timeout, longest_nap))
 }
 
 internal fn Coordinator.end_stalled_turns(edit self) uses nothing { @turns.end_all() }
@@ -935,8 +937,8 @@ fn Coordinator.take_load(edit self, id: Size) -> Placement {
   @loader(id).load.take() else panic("a load ends only once")
 }
 
-fn Coordinator.current_owner(self) -> Owner {
-  Owner { unit: tasks.current_unit(), end_wake: @loader_wake.wake_one_at_end() }
+fn Coordinator.current_owner(edit self) -> Owner {
+  Owner { unit: tasks.current_unit(), end_wake: @loader_key().wake_one_at_end() }
 }
 
 internal fn Coordinator.free_what_stopped_work_held(edit self) uses tasks, Clock {
@@ -977,15 +979,24 @@ internal fn Coordinator.free_what_stopped_work_held(edit self) uses tasks, Clock
 
   // What was stopped may have been given keys, and not yet woken them.
   if @member_count + @loaders.size == owners_before { return }
-  @loader_wake.wake_all()
+  @loader_key().wake_all()
   for member in @members {
     if member is some(present) { present.wake.wake_all() }
   }
 }
 
+// Returns the key that loaders wait on. It's made when it's first needed, so that copies of a new
+// coordinator each get their own.
+fn Coordinator.loader_key(edit self) -> Notify {
+  if @loader_wake is some(key) { return key }
+  key = Notify.new()
+  @loader_wake = key
+  key
+}
+
 // Every change ends with this. A wake costs far more than finding out whether one is needed.
 fn Coordinator.loaders_to_wake(edit self) -> Notify? {
-  claim if @must_wake_loaders(old @idle_loaders) { result == @loader_wake }
+  claim if @must_wake_loaders(old @idle_loaders) { @is_loader_key(result) }
   claim result is not none or @idle_loaders == old @idle_loaders
 
   if @idle_loaders is :nobody { return none }
@@ -995,7 +1006,7 @@ fn Coordinator.loaders_to_wake(edit self) -> Notify? {
 
   if not @is_done() and not @schedule.can_load(@now) { return none }
   @idle_loaders = :nobody
-  @loader_wake
+  @loader_key()
 }
 
 // This is for changes that are too rare for the wake's time to matter.
@@ -1005,7 +1016,7 @@ fn Coordinator.wake_loaders_if_needed(edit self) {
 }
 
 fn Coordinator.wake_idle_loaders(edit self) {
-  if replace(edit @idle_loaders, :nobody) is not :nobody { @loader_wake.wake_all() }
+  if replace(edit @idle_loaders, :nobody) is not :nobody { @loader_key().wake_all() }
 }
 
 // Reads the clock, and ends the rests that are over. Who's starving depends on that, so this comes
@@ -1311,6 +1322,10 @@ spec fn Coordinator.waits_safely(self, action: SearchAction<Item>, seat: Size) -
   }
 }
 
+spec fn Coordinator.is_loader_key(self, key: Notify?) -> Bool {
+  key is not none and key == @loader_wake
+}
+
 // Napping loaders are only woken early for a search that's overdue.
 spec fn Coordinator.must_wake_loaders(self, idle_loaders: IdleLoaders) -> Bool {
   match idle_loaders {
@@ -1323,7 +1338,7 @@ spec fn Coordinator.must_wake_loaders(self, idle_loaders: IdleLoaders) -> Bool {
 // A loader only waits if no load is owed, and either naps or is known to be asleep. It looks again
 // by the time that any rest ends.
 spec fn Coordinator.idles_safely(self, key: Notify, timeout: Duration) -> Bool {
-  key == @loader_wake
+  @is_loader_key(key)
     and not @schedule.is_owed_a_load(@now)
     and (every chunk: Size {
       if @schedule.rest_end(chunk) is some(end) { @now < end and timeout <= end - @now }
