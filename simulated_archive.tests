@@ -51,3 +51,9 @@ test "detections are the same as if they were made one at a time" (chunk: Size, 
   make_up(chunk, 0, edit detections)
   expect detections == plain_detections(0, 1) + plain_detections(chunk, Int(count) + 1)
 }
+
+test "a right ascension that rounds up to 360 is 0"
+    with Storage = Archive.new(Options { detections_per_chunk: 2000, read_time: 0s }) {
+  expect detections_in(3718)[883]
+    == Detection { right_ascension: 0.0, declination: -35.106808, magnitude: 14.083158 }
+}
