@@ -36,6 +36,10 @@ pub fn Archive.read_count(self) -> Size uses nothing { @reads }
 // Waits for a drive to read a chunk, and adds its detections, which are the same every time.
 pub fn read_chunk(archive: port Archive, chunk: Size, edit detections: List<Detection>)
     fails ReadFailed uses tasks, Clock {
+  claim every index in old detections.size..detections.size {
+    0.0 <= detections[index].right_ascension < 360.0
+  }
+
   QueuedRead { time_left, detection_count } = archive.queue_read()
 
   // Even a sleep of no time costs more than a small chunk does.
