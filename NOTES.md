@@ -19,6 +19,7 @@ None.
 13. A rewrite never by itself fails my search, or makes it miss a chunk.
 14. While my search is starving and past its limit, no other search goes first twice before one of my chunks is read.
 15. What happens on one coordinator never depends on the searches or loaders of another, even its copy.
+16. In the simulated archive, a right ascension is at least 0, and less than 360.
 
 ## Other rules
 - A search is *starving* when it has asked for its next chunk, none that it needs is in a buffer or being read, and it needs one that isn't resting.

@@ -36,9 +36,7 @@ pub fn Archive.read_count(self) -> Size uses nothing { @reads }
 // Waits for a drive to read a chunk, and adds its detections, which are the same every time.
 pub fn read_chunk(archive: port Archive, chunk: Size, edit detections: List<Detection>)
     fails ReadFailed uses tasks, Clock {
-  claim every index in old detections.size..detections.size {
-    0.0 <= detections[index].right_ascension < 360.0
-  }
+  claim are_in_range(detections, from: old detections.size)
 
   QueuedRead { time_left, detection_count } = archive.queue_read()
 
@@ -53,6 +51,8 @@ const batch_size = 4 * lanes
 
 // Random bits have to be drawn one after another, but a batch of them is then scaled side by side.
 simd fn make_up(chunk: Size, count: Size, edit detections: List<Detection>) {
+  claim are_in_range(detections, from: old detections.size)
+
   var rng = random.new(chunk)
   var bits = [[u64(0); batch_size]; 3]
   detections.reserve(count)
@@ -69,7 +69,7 @@ simd fn make_up(chunk: Size, count: Size, edit detections: List<Detection>) {
     magnitudes = scaled(bits[2], 14.0, 10.0)
     for k in 0..size {
       detections.push(Detection {
-        right_ascension: right_ascensions[k],
+        right_ascension: if right_ascensions[k] == 360.0 { 0.0 } else { right_ascensions[k] },
         declination: declinations[k],
         magnitude: magnitudes[k],
       })
@@ -78,12 +78,17 @@ simd fn make_up(chunk: Size, count: Size, edit detections: List<Detection>) {
 }
 
 // Turns random bits into numbers from `lowest` to `lowest + width`, by way of the fractions that
-// `Rng.float` would make of them.
+// `Rng.float` would make of them. Rounding can give `lowest + width` itself.
 inline fn scaled(bits: [u64; batch_size], lowest: F32, width: F32) -> [F32; batch_size] {
+  claim if lowest == 0.0 and width == 360.0 {
+    every k in 0..batch_size { 0.0 <= result[k] <= 360.0 }
+  }
+
   var numbers = [F32(0); batch_size]
   for row in 0..batch_size / lanes {
     var steps = [Int(0); lanes]
     for k in 0..lanes { steps[k] = Int(bits[row * lanes + k] >> 11) }
+    prove every k in 0..lanes { 0 <= steps[k] < 1 << 53 }
     for k in 0..lanes {
       numbers[row * lanes + k] = lowest + width * (F32(F64(steps[k])) / F32(1 << 53))
     }
@@ -104,4 +109,8 @@ internal fn Archive.queue_read(edit self) -> QueuedRead uses Clock {
     time_left: @drives_free_at[drive] - now,
     detection_count: @options.detections_per_chunk,
   }
+}
+
+spec fn are_in_range(detections: [Detection], from: Int) -> Bool {
+  every index, detection in detections { index < from or 0.0 <= detection.right_ascension < 360.0 }
 }

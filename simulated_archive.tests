@@ -39,7 +39,7 @@ test "a read that takes no time still fails if it's canceled"
 fn plain_detections(chunk: Size, count: Size) -> List<Detection> {
   var rng = random.new(chunk)
   List.filled_by(count, _ => Detection {
-    right_ascension: 360.0 * F32(rng.float()),
+    right_ascension: (360.0 * F32(rng.float())) % 360.0,
     declination: 180.0 * F32(rng.float()) - 90.0,
     magnitude: 14.0 + 10.0 * F32(rng.float()),
   })
