@@ -20,6 +20,10 @@ internal type Backlog {
   // The last has at most one block.
   levels: List<SeatTable>,
 
+  // The pages that searches may have left untidy by ending early. One is tidied for each chunk
+  // that's removed, so a crowd that ends at once doesn't wait for each to rebuild every page.
+  untidy: BitSet = BitSet.new(),
+
   // A page is rebuilt in these. New memory would come from the heap of whichever thread is joining,
   // and no other thread could use it again.
   spare: Page = Page.new(),
@@ -81,7 +85,9 @@ internal fn Backlog.add_search(edit self, seat: Size, chunks: BitSet) {
       }
     }
 
+    // A page is tidied first, or groups would pile up as one search after another ended early.
     page = first / @page_size
+    if @untidy.has(page) { @tidy(page) }
     @add_to_page(page, seat, words_of(chunks))
     from = (page + 1) * @page_size
     spec pages_done = page + 1
@@ -140,9 +146,8 @@ internal fn Backlog.remove_search(edit self, seat: Size) {
 
     if not @levels[0].has(page, seat) { continue }
     spec before = @pages
-    @spare.copy_removing(@pages[page], seat)
-    swap(edit @spare, edit @pages[page])
-    if @pages[page].groups.size == 0 { @pages[page] = Page.new() }
+    @pages[page].remove_search(seat)
+    if @pages[page].groups.size > 0 { @untidy.add(page) } else { @untidy.remove(page) }
     summarize(edit @levels, @pages, page, proof_only(before))
   }
 
@@ -159,7 +164,7 @@ internal fn Backlog.has(self, chunk: Size) -> Bool {
 
   page = @pages[chunk / @page_size]
   proof groups_are_wanted(page)
-  page.group_of(chunk % @page_size) is not none
+  page.group_of(chunk % @page_size) is some(group) and page.groups.has_seats(group)
 }
 
 // Takes a chunk out of the backlog, and returns the seats that wanted it.
@@ -171,17 +176,32 @@ internal fn Backlog.remove_chunk(edit self, chunk: Size) -> BitSet {
     }
   }
 
+  // The chunk's own page goes first, so that it's freed along with its last wanted chunk.
   page = chunk / @page_size
+  if (@untidy.first_from(page) else @untidy.last()) is some(untidy) { @tidy(untidy) }
+  spec before = @pages
   group = @pages[page].group_of(chunk % @page_size) else return BitSet.new()
   wanters = @pages[page].groups.seats(group)
   proof top_level_has_wanters(@levels, @pages, @page_size)
   if @pages[page].remove_chunk(chunk % @page_size) {
-    summarize(edit @levels, @pages, page, proof_only(old @pages))
+    summarize(edit @levels, @pages, page, proof_only(before))
     @seats = @levels[@levels.size - 1].all_seats()
   }
 
   proof top_level_has_wanters(@levels, @pages, @page_size)
   wanters
+}
+
+fn Backlog.tidy(edit self, page: Size) {
+  require page < @pages.size
+  claim every seat: Size {
+    every chunk: Size { @wants(seat, chunk) == (old self).wants(seat, chunk) }
+  }
+
+  @untidy.remove(page)
+  @spare.copy_tidying(@pages[page])
+  swap(edit @spare, edit @pages[page])
+  summarize(edit @levels, @pages, page, proof_only(old @pages))
 }
 
 // Sets the seats that want a chunk, which isn't in the backlog.
@@ -197,8 +217,11 @@ internal fn Backlog.set_wanters(edit self, chunk: Size, wanters: BitSet) {
 
   if wanters.is_empty() { return }
   page = chunk / @page_size
-  proof if page < @pages.size { groups_are_wanted(@pages[page]) }
-  @pages[page].add_chunk(chunk % @page_size, wanters)
+  offset = chunk % @page_size
+
+  // An untidy page may still have the chunk, in a group with no seats.
+  if @pages[page].group_of(offset) is not none { _ = @pages[page].remove_chunk(offset) }
+  @pages[page].add_chunk(offset, wanters)
   summarize(edit @levels, @pages, page, proof_only(old @pages))
   @seats.add_all(wanters)
   prove every seat: Size {
@@ -411,11 +434,7 @@ spec fn is_wanted(pages: [Page], page_size: PageSize, seat: Size, chunk: Size) -
 }
 
 spec fn is_sound(page: Page, page_size: PageSize) -> Bool {
-  page.is_valid() and every seat: Size {
-    every chunk: Size {
-      if page.wants(seat, chunk) { chunk < page_size }
-    }
-  }
+  page.is_valid() and page.fits(page_size)
 }
 
 spec fn summarizes_pages(leaves: SeatTable, pages: [Page]) -> Bool {

@@ -34,6 +34,44 @@ test "the last chunk is found, on either side of a size that adds a page or a bl
   expect backlog.most_relevant(BitSet.of([0])) is none
 }
 
+test "a chunk that a search left behind can be wanted again" {
+  var backlog = backlog_of(4, [[0, 1, 2], [3]])
+  backlog.remove_search(0)
+  backlog.set_wanters(1, BitSet.of([1]))
+  expect [0, 1, 2].map(chunk => backlog.remove_chunk(chunk).count()) == [0, 1, 0]
+}
+
+// Seat 0 wants the first `kept` chunks of each of ten pages, and eight others have come and gone.
+fn abandoned_backlog(kept: Size) -> Backlog {
+  var backlog = Backlog.new(640, page_size: 64), rng = random.new(1)
+  backlog.add_search(0, BitSet.of_words(List.filled(10, (u64(1) << kept) - 1)))
+  for seat in 1..=8 {
+    backlog.add_search(seat, BitSet.of_words(List.filled_by(10, _ => rng.next())))
+  }
+
+  for seat in 1..=8 { backlog.remove_search(seat) }
+  backlog
+}
+
+test "searches that ended early leave no groups behind, after a load for each page" {
+  var backlog = abandoned_backlog(kept: 20)
+  first = 64 * each(0, 4, 9)
+  for chunk in first..first + 10 { expect backlog.remove_chunk(chunk).list() == [0] }
+  expect backlog.pages.all(page => page.groups.size == 1)
+}
+
+test "a new search doesn't split the groups that others left behind" {
+  var backlog = abandoned_backlog(kept: 20)
+  backlog.add_search(1, BitSet.of_words(List.filled(10, u64(1))))
+  expect backlog.pages.all(page => page.groups.size == 2)
+}
+
+test "a page is freed as soon as nobody wants any of its chunks" {
+  var backlog = abandoned_backlog(kept: each(0, 1))
+  while backlog.most_relevant(BitSet.of([0])) is some(chunk) { _ = backlog.remove_chunk(chunk) }
+  expect backlog.pages.all(page => page.groups.size == 0) and backlog.untidy.is_empty()
+}
+
 // The plain version has a list of seats for each chunk, and looks at every one.
 fn plain_most_relevant(wanters: [List<Size>], favored: [Size], wanted_by: Size?) -> Size? {
   var best: Size? = none, best_counts = (0, 0)
@@ -68,6 +106,7 @@ test "it chooses what a look at every chunk would" (seed: u32) {
     seat = seats[rng.below(seats.size)]
     backlog.remove_search(seat)
     for edit wanters in plain { wanters.retain(other => other != seat) }
+    for chunk, wanters in plain { expect backlog.has(chunk) == (wanters.size > 0) }
 
     var chunks = BitSet.new()
     density = [0.0, 0.02, 0.5, 1.0][rng.below(4)]

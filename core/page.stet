@@ -2,6 +2,8 @@
 //
 // Chunks that just the same searches want form a *group*, and are equally relevant whoever is
 // starving. Real searches make far fewer groups than chunks, so a loader only compares the groups.
+//
+// A page is *untidy* if it has groups with the same seats, or with none. That only makes it slower.
 
 part proofs/page
 
@@ -40,12 +42,9 @@ internal fn Page.copy_adding(
   size: PageSize,
   edit halves: List<u16?>,
 ) {
-  proved require before.is_valid()
-  proved require every chunk: Size {
-    not before.wants(seat, chunk) and (chunk < size or before.group_at(chunk) < 0)
-  }
-
-  claim @is_valid()
+  proved require before.is_valid() and before.fits(size)
+  proved require every chunk: Size { not before.wants(seat, chunk) }
+  claim @is_valid() and @fits(size)
   claim every chunk: Size {
     every other: Size {
       @wants(other, chunk)
@@ -162,12 +161,7 @@ inline fn Page.push_like(
   is_wanted: Bool,
 ) -> Size {
   proved require @has_exact_groups() and not groups.holds(group, seat)
-  proved require if group == groups.size {
-    is_wanted
-  } else {
-    groups.is_exact(group) and groups.count_in(group) > 0
-  }
-
+  proved require group == groups.size or groups.is_exact(group)
   claim @has_exact_groups()
     and result == old @groups.size
     and @first_of_group == old @first_of_group + [first_chunk]
@@ -209,19 +203,30 @@ fn end_of_like_bits(words: [u64], bit: Bool, start: Size, limit: Size) -> Size {
 // A BitSet leaves out the zeros at its end.
 fn word_at(words: [u64], bit: Size) -> u64 { words.get(bit / 64) else 0 }
 
-// Makes this page a copy of `before` without one seat, and joins the groups that only it kept
-// apart.
-internal fn Page.copy_removing(edit self, before: Page, seat: Size) {
-  proved require before.is_valid()
-  claim @is_valid()
+// Forgets what a seat wants. That's far quicker than a rebuild, but may leave the page untidy.
+internal fn Page.remove_search(edit self, seat: Size) {
+  proved require @is_valid()
+  claim @is_valid() and @has_no_new_chunks(old self)
   claim every chunk: Size {
     every other: Size {
-      @wants(other, chunk) == (before.wants(other, chunk) and other != seat)
+      @wants(other, chunk) == ((old self).wants(other, chunk) and other != seat)
     }
   }
 
+  @groups.remove_seat(seat)
+  if @groups.all_seats().is_empty() { self = Page {} }  // This frees its memory.
+}
+
+// Makes this page a tidy copy of `before`.
+internal fn Page.copy_tidying(edit self, before: Page) {
+  proved require before.is_valid()
+  claim @is_valid() and @has_no_new_chunks(before)
+  claim every chunk: Size {
+    every seat: Size { @wants(seat, chunk) == before.wants(seat, chunk) }
+  }
+
   @clear()
-  new_groups = @push_groups_without(before, seat)
+  new_groups = @push_groups_of(before)
   for index, run in before.runs {
     invariant @has_ordered_runs()
       and @has_exact_groups()
@@ -245,13 +250,13 @@ internal fn Page.copy_removing(edit self, before: Page, seat: Size) {
   }
 }
 
-// Returns the new number of each of `before`'s groups, or none for one that only `seat` wanted.
-inline fn Page.push_groups_without(edit self, before: Page, seat: Size) -> List<u16?> {
+// Returns the new number of each of `before`'s groups, or none for one that has no seats.
+inline fn Page.push_groups_of(edit self, before: Page) -> List<u16?> {
   proved require before.is_valid() and @has_exact_groups() and @groups.size == 0
   claim result.size == before.groups.size
     and @has_exact_groups()
     and @starts_groups_from(before, result)
-  claim @has_groups_of(before, result, seat)
+  claim @has_groups_of(before, result)
 
   var groups_by_seats = Map<List<u64>, u16>(), new_groups = List<u16?>()
   new_groups.reserve(before.groups.size)
@@ -259,16 +264,15 @@ inline fn Page.push_groups_without(edit self, before: Page, seat: Size) -> List<
     invariant new_groups.size == group
       and @has_exact_groups()
       and @starts_groups_from(before, new_groups)
-    invariant @has_groups_of(before, new_groups, seat)
+    invariant @has_groups_of(before, new_groups)
 
-    var rest = before.groups.seats(group)
-    rest.remove(seat)
-    if rest.is_empty() {
+    if not before.groups.has_seats(group) {
       new_groups.push(none)
       continue
     }
 
-    row = @group_for(rest, before.first_of_group[group], edit groups_by_seats)
+    wanters = before.groups.seats(group)
+    row = @group_for(wanters, before.first_of_group[group], edit groups_by_seats)
     new_groups.push(row)
     prove renumbered(new_groups, group) == row
   }
@@ -283,9 +287,7 @@ inline fn Page.group_for(
   first_chunk: u16,
   edit groups_by_seats: Map<List<u64>, u16>,
 ) -> u16 {
-  proved require @has_exact_groups()
-    and @is_indexed_by(groups_by_seats)
-    and any seat: Size { wanters.has(seat) }
+  proved require @has_exact_groups() and @is_indexed_by(groups_by_seats)
   claim @has_exact_groups() and @is_indexed_by(groups_by_seats)
   claim result < @groups.size
     and every seat: Size { @groups.holds(result, seat) == wanters.has(seat) }
@@ -301,7 +303,7 @@ inline fn Page.group_for(
   group
 }
 
-// Returns the group of a chunk, or none if nobody wants it.
+// Returns the group of a chunk, or none if it has none.
 internal fn Page.group_of(self, chunk: Size) -> Size? {
   proved require @has_ordered_runs()
   claim (result else -1) == @group_at(chunk)
@@ -310,10 +312,14 @@ internal fn Page.group_of(self, chunk: Size) -> Size? {
   if (try @runs.get(index)).start <= chunk { @group_of_run[index] } else { none }
 }
 
-// Adds a chunk that nobody wanted, for at least one seat.
+// Adds a chunk that has no group.
 internal fn Page.add_chunk(edit self, chunk: Size, wanters: BitSet) {
-  proved require @is_valid() and @group_at(chunk) < 0 and any seat: Size { wanters.has(seat) }
+  proved require @is_valid() and @group_at(chunk) < 0
   claim @is_valid()
+  claim every other: Size {
+    other == chunk or @group_at(other) == (old self).group_at(other)
+  }
+
   claim every other: Size {
     every seat: Size {
       @wants(seat, other)
@@ -349,11 +355,10 @@ inline fn Page.add_to_runs(edit self, chunk: Size, group: u16) {
   }
 }
 
-// Removes a chunk that's wanted, and returns whether it was the last in its group. That renumbers
-// the groups.
+// Removes a chunk from its group, and returns whether it was the last. That renumbers the groups.
 internal fn Page.remove_chunk(edit self, chunk: Size) -> Bool {
   proved require @is_valid() and @group_at(chunk) >= 0
-  claim @is_valid()
+  claim @is_valid() and @has_no_new_chunks(old self) and @group_at(chunk) < 0
   claim every other: Size {
     every seat: Size {
       @wants(seat, other) == ((old self).wants(seat, other) and other != chunk)
@@ -485,7 +490,7 @@ simd fn Page.remove_group(edit self, group: u16) {
   }
 
   proved require every chunk: Size { @group_at(chunk) != group }
-  claim @is_valid()
+  claim @is_valid() and @has_no_new_chunks(old self)
   claim every chunk: Size {
     every seat: Size { @wants(seat, chunk) == (old self).wants(seat, chunk) }
   }
@@ -530,13 +535,21 @@ internal spec fn Page.is_valid(self) -> Bool {
     and every group in 0..@groups.size { @group_at(@first_of_group[group]) == group }
 }
 
+internal spec fn Page.fits(self, size: Int) -> Bool {
+  every chunk: Size { chunk < size or @group_at(chunk) < 0 }
+}
+
+internal spec fn Page.has_no_new_chunks(self, before: Page) -> Bool {
+  every chunk: Size { @group_at(chunk) < 0 or before.group_at(chunk) >= 0 }
+}
+
 spec fn Page.has_ordered_runs(self) -> Bool {
   @group_of_run.size == @runs.size and is_ordered(@runs)
 }
 
 spec fn Page.has_exact_groups(self) -> Bool {
   @first_of_group.size == @groups.size
-    and every group in 0..@groups.size { @groups.is_exact(group) and @groups.count_in(group) > 0 }
+    and every group in 0..@groups.size { @groups.is_exact(group) }
 }
 
 // Each chunk's group exists, and doesn't have a later chunk as its first.

@@ -58,6 +58,13 @@ internal fn SeatTable.has(self, row: Size, seat: Size) -> Bool {
   @planes.get(plane_of(seat)) is some(plane) and (plane[row] & bit_of(seat)) != 0
 }
 
+internal fn SeatTable.has_seats(self, row: Size) -> Bool {
+  proved require @is_exact(row)
+  claim result == any seat: Size { @holds(row, seat) }
+
+  @most[row] > 0
+}
+
 internal fn SeatTable.seats(self, row: Size) -> BitSet {
   claim every seat: Size { result.has(seat) == @holds(row, seat) }
 
@@ -209,6 +216,23 @@ internal fn SeatTable.add(edit self, row: Size, seat: Size) {
   @planes[plane_of(seat)][row] |= bit_of(seat)
   @most[row] += 1
   proof same_rows_count_the_same(self, old self)
+}
+
+// Takes a seat out of a table whose rows' chunks are each wanted by all of its seats.
+internal simd fn SeatTable.remove_seat(edit self, seat: Size) {
+  proved require every row in 0..@size { @is_exact(row) }
+  claim @size == old @size and every row in 0..@size { @is_exact(row) }
+  claim every row: Size {
+    every other: Size {
+      @holds(row, other) == ((old self).holds(row, other) and other != seat)
+    }
+  }
+
+  edit plane = @planes.get(plane_of(seat)) else return
+  for row, edit word in plane {
+    @most[row] -= u32((word >> (seat % seats_per_plane)) & 1)
+    word &= ~bit_of(seat)
+  }
 }
 
 // Has a row describe just what some of another table's rows do.

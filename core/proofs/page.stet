@@ -21,11 +21,10 @@ spec fn Page.is_indexed_by(self, groups_by_seats: Map<List<u64>, u16>) -> Bool {
   }
 }
 
-spec fn Page.has_groups_of(self, before: Page, new_groups: [u16?], seat: Size) -> Bool {
+spec fn Page.has_groups_of(self, before: Page, new_groups: [u16?]) -> Bool {
   every group in 0..new_groups.size {
-    renumbered(new_groups, group) < @groups.size and every other: Size {
-      @groups.holds(renumbered(new_groups, group), other)
-        == (before.groups.holds(group, other) and other != seat)
+    renumbered(new_groups, group) < @groups.size and every seat: Size {
+      @groups.holds(renumbered(new_groups, group), seat) == before.groups.holds(group, seat)
     }
   }
 }
@@ -48,17 +47,7 @@ internal proof fn groups_are_wanted(page: Page) {
   require page.is_valid()
   claim every group in 0..page.groups.size { page.groups.is_exact(group) }
   claim every chunk: Size { page.group_at(chunk) < page.groups.size }
-  claim every chunk: Size {
-    if page.group_at(chunk) >= 0 {
-      any seat: Size { page.wants(seat, chunk) }
-    }
-  }
-
   claim every seat: Size {
     page.groups.holds_in(0, page.groups.size, seat) == any chunk: Size { page.wants(seat, chunk) }
-  }
-
-  prove every chunk: Size {
-    if page.group_at(chunk) >= 0 { page.groups.count_in(page.group_at(chunk)) > 0 }
   }
 }
