@@ -271,7 +271,11 @@ pub fn search_lossy<Item: Copy + Owned, E>(
 
   // If a loader was stopped before this search began, its read mustn't count against this one.
   scan.free_what_stopped_work_held()
-  seat = scan.join(chunks, max(patience, 0s), may_miss)
+  seat = scan.join(chunks, max(patience, 0s), may_miss, own_deadline()) catch :canceled {
+    _ = may_wait()  // This lets other tasks run, even if the caller keeps searching.
+    fail SearchError.canceled
+  }
+
   {
     var pace = Pace.new()
     while visit_next(scan, seat, edit pace, visit) {}
@@ -283,6 +287,16 @@ pub fn search_lossy<Item: Copy + Owned, E>(
   }
 
   missed = in_order(scan.leave(seat))
+}
+
+// The coordinator can't ask whether a task is canceled while its lock is held, so it's told this.
+fn own_deadline() -> MonotonicTime {
+  if is_canceled() { return MonotonicTime.distant_past() }
+  left = deadline_left()
+  if left >= forever { return MonotonicTime.distant_future() }
+
+  // The clock is read last, so that the result is never too early.
+  Clock.monotonic() + left
 }
 
 fn in_order(missed: Map<Size, ReadFailed>) -> List<Miss> {
@@ -333,6 +347,7 @@ inline fn visit_chunk<Item: Owned, E>(loaded: Frozen<Loaded<Item>>, visit: fn(Si
 // A claim can't name the calls of a function in `tasks` either, so claims name these.
 inline fn may_wait() -> Bool uses tasks { tasks.may_wait() }
 inline fn is_canceled() -> Bool uses tasks { tasks.is_canceled() }
+inline fn deadline_left() -> Duration uses tasks { tasks.deadline_left() }
 inline fn has_ended(unit: tasks.UnitId) -> Bool uses tasks { unit.has_ended() }
 
 fn wake_others<Item: Owned>(take step: SearchStep<Item>) -> SearchAction<Item> {
@@ -463,8 +478,13 @@ pub fn Coordinator.mark_rewritten(edit self, chunk: Size) fails SearchError uses
   if @schedule.can_load(@read_clock()) { @wake_idle_loaders() }
 }
 
-internal fn Coordinator.join(edit self, chunks: BitSet, patience: Patience, may_miss: Size) -> Size
-    fails SearchError uses tasks, Clock {
+internal fn Coordinator.join(
+  edit self,
+  chunks: BitSet,
+  patience: Patience,
+  may_miss: Size,
+  deadline: MonotonicTime,
+) -> Size fails SearchError uses tasks, Clock {
   claim if succeeds {
     member_in(old @members, result) is none
       and member_in(@members, result) is some(member)
@@ -478,6 +498,7 @@ internal fn Coordinator.join(edit self, chunks: BitSet, patience: Patience, may_
 
   claim fails
     == (old @searches_until_closed == 0
+      or @now > deadline
       or any chunk: Size { chunk >= @chunk_count and chunks.has(chunk) })
 
   // A refusal gives its true reason, and each call counts once toward a close.
@@ -485,7 +506,8 @@ internal fn Coordinator.join(edit self, chunks: BitSet, patience: Patience, may_
     match error {
       :closed => old @searches_until_closed == 0
       :no_such_chunk(chunk) => chunk >= @chunk_count and chunks.has(chunk)
-      :unreadable(_, _) | :canceled => false
+      :canceled => is_fresh(@now) and @now > deadline
+      :unreadable(_, _) => false
     }
   }
 
@@ -505,6 +527,15 @@ internal fn Coordinator.join(edit self, chunks: BitSet, patience: Patience, may_
     fail :no_such_chunk(chunk)
   }
 
+  @end_rests()
+
+  // A scattered search takes long to join, so this one's deadline may have passed as others did.
+  if @now > deadline {
+    @schedule.turn_away(chunks, @now)
+    @wake_loaders_if_needed()
+    fail :canceled
+  }
+
   member = Member {
     owner: @current_owner(),
     wake: Notify.new(),
@@ -513,7 +544,6 @@ internal fn Coordinator.join(edit self, chunks: BitSet, patience: Patience, may_
     asked_for: proof_only(chunks),
   }
 
-  @end_rests()
   seat = @schedule.join(chunks, @now)
   @members.grow_to(seat + 1, none)
   @members[seat] = member

@@ -351,6 +351,22 @@ test "a batch's loaders return after its last search, even if that one is refuse
   expect collect(span(0, 1)) fails SearchError.closed
 }
 
+test "a search that's canceled before it begins counts toward a close, and can still be refused"
+    with Scan = coordinator(1) {
+  Scan.close_after(2)
+  _ = tasks.all(
+    () => run_loader(Scan, read_slowly),
+    () => tasks.limit_waits(1s, () => {
+      _ = tasks.sleep(1h)
+      expect collect(span(99, 101)) fails SearchError.no_such_chunk(100)
+      expect collect(span(0, 9)) fails SearchError.canceled
+      expect collect(span(0, 9)) fails SearchError.closed
+    }),
+  )
+
+  expect Scan.report() == Report {}
+}
+
 test "a batch with no searches ends at once" with Scan = coordinator(1) {
   Scan.close_after(0)
   run_loader(Scan, read_slowly)

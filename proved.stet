@@ -18,8 +18,9 @@ data VisitFailed { code: Int }
 
 pub fn any_search(chunks: BitSet, patience: Duration) {
   // It joins with the chunks and the patience that it was given, and then uses its own seat.
-  claim before Scan.join(asked_for, allowed, may_miss) {
+  claim before Scan.join(asked_for, allowed, may_miss, deadline) {
     identical(asked_for, chunks)
+      and is_own_deadline(deadline)
       and may_miss == 0
       and allowed == if patience < 0s { 0s } else { patience }
   }
@@ -42,7 +43,13 @@ pub fn any_search(chunks: BitSet, patience: Duration) {
 
   // Nor does it bring one about, by a close, a failed read, a cancel or a deadline of its own.
   claim never_closes() and Scan.fail_load never called
-  claim never uses tasks except [tasks.may_wait, tasks.is_canceled, Notify.wait, Notify.wake_all]
+  claim never uses tasks except [
+    tasks.may_wait,
+    tasks.is_canceled,
+    tasks.deadline_left,
+    Notify.wait,
+    Notify.wake_all,
+  ]
 
   coscan.search(Scan, chunks, patience, (chunk, _) => Caller.visit(chunk))
 }
@@ -54,8 +61,9 @@ pub fn any_lossy_search(
   patience: Duration,
   may_miss: Size,
 ) {
-  claim before Scan.join(asked_for, allowed, miss_limit) {
+  claim before Scan.join(asked_for, allowed, miss_limit, deadline) {
     identical(asked_for, chunks)
+      and is_own_deadline(deadline)
       and miss_limit == may_miss
       and allowed == if patience < 0s { 0s } else { patience }
   }
@@ -74,7 +82,13 @@ pub fn any_lossy_search(
   }
 
   claim never_closes() and Scan.fail_load never called
-  claim never uses tasks except [tasks.may_wait, tasks.is_canceled, Notify.wait, Notify.wake_all]
+  claim never uses tasks except [
+    tasks.may_wait,
+    tasks.is_canceled,
+    tasks.deadline_left,
+    Notify.wait,
+    Notify.wake_all,
+  ]
 
   // However it ends, it lists just the misses that the coordinator had recorded when it left.
   claim (last Scan.leave returned recorded and coscan.lists_in_order(missed, recorded))
@@ -109,6 +123,15 @@ spec fn never_closes() -> Bool { Scan.close never called and Scan.close_after ne
 
 spec fn was_canceled() -> Bool {
   coscan.may_wait returned false or coscan.is_canceled returned true
+}
+
+// Once this time has passed, the search really has been canceled, or has passed its deadline.
+spec fn is_own_deadline(deadline: MonotonicTime) -> Bool {
+  was_canceled()
+    or deadline == MonotonicTime.distant_future()
+    or (last coscan.deadline_left returned left
+      and last Clock.monotonic returned now
+      and deadline == now + left)
 }
 
 // The coordinator refused the search with this error, or ended it with that.

@@ -63,7 +63,7 @@ pub type Schedule {
   claim places_chunks_once(@backlog, @wanters, @buffers)
   claim keeps_rests_apart(@backlog, @rests, @buffers)
   claim @statuses_match_needs()
-  claim every pub method except [join, start_load] { @has_none_newly_behind(old self) }
+  claim every pub method except [join, turn_away, start_load] { @has_none_newly_behind(old self) }
 
   // Only the end of a read changes a chunk's count, and only time ends its rest, but both are
   // forgotten when it's rewritten, or as soon as no search needs it.
@@ -119,6 +119,14 @@ pub fn Schedule.join(edit self, chunks: BitSet, now: MonotonicTime) -> Size {
   prove if before.offers_none_of(chunks) { not @has_ready(seat) }
   prove every index in 0..@buffers.size { @is_idle(index) == before.is_idle(index) }
   seat
+}
+
+// Does all that would last of a `join` and then a `leave`, without indexing the chunks.
+pub fn Schedule.turn_away(edit self, chunks: BitSet, now: MonotonicTime) {
+  claim @statuses == old @statuses and @has_same_needs(old self) and @only_empties_buffers(old self)
+  claim (old self).has_overdue(now) or identical(self, old self)
+
+  if @most_overdue(now) is not none { @make_way(chunks) }
 }
 
 // Keeps a newcomer that wants these chunks out of an overdue search's way. The buffer that a loader

@@ -26,6 +26,11 @@ fn Pair.join(edit self, chunks: BitSet) {
   @seats.push(seat)
 }
 
+fn Pair.turn_away(edit self, chunks: BitSet) {
+  @real.turn_away(chunks, @now)
+  @plain.leave(@plain.join(chunks, @now))
+}
+
 fn Pair.leave(edit self, seat: Size) {
   @real.leave(seat)
   @plain.leave(seat)
@@ -132,6 +137,7 @@ test "the decisions are the same while searches come and go" (seed: u32) {
       5 => pair.end_load(edit rng, :failure)
       6..=9 => pair.now += 1s
       10..=14 if has_rests => pair.end_load(edit rng, :rest)
+      15 => pair.turn_away(some_chunks(edit rng, chunk_count))
       else => pair.work(edit rng)
     }
   }
