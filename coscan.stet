@@ -156,7 +156,7 @@ pub port type Coordinator<Item: Copy + Owned> {
   claim every pub method except [finish_and_start_load] { @offers_nothing_new(old self) }
 
   // Loaders are woken by the same key that they were told to wait on.
-  claim every pub method { old @loader_wake is none or @loader_wake == old @loader_wake }
+  claim every pub method { @keeps_loader_key(old self) }
 
   // It never closes by itself, or changes its options.
   claim every pub method except [close, close_after, join] {
@@ -498,7 +498,7 @@ internal fn Coordinator.join(
 
   claim fails
     == (old @searches_until_closed == 0
-      or @now > deadline
+      or has_passed(deadline)
       or any chunk: Size { chunk >= @chunk_count and chunks.has(chunk) })
 
   // A refusal gives its true reason, and each call counts once toward a close.
@@ -506,7 +506,7 @@ internal fn Coordinator.join(
     match error {
       :closed => old @searches_until_closed == 0
       :no_such_chunk(chunk) => chunk >= @chunk_count and chunks.has(chunk)
-      :canceled => is_fresh(@now) and @now > deadline
+      :canceled => has_passed(deadline)
       :unreadable(_, _) => false
     }
   }
@@ -532,7 +532,7 @@ internal fn Coordinator.join(
   // A scattered search takes long to join, so this one's deadline may have passed as others did.
   if @now > deadline {
     @schedule.turn_away(chunks, @now)
-    @wake_loaders_if_needed()
+    if @loaders_to_wake() is some(key) { key.wake_all() }
     fail :canceled
   }
 
@@ -627,6 +627,7 @@ fn Coordinator.wait_or_finish(edit self, seat: Size, takes_turns: Bool) -> Searc
   proved require not takes_turns
     or (member_in(@members, seat) is some(member) and member.patience > 5ms)
   claim result.action is not :visit(_) and @is_answer(result.action, seat, old self)
+  claim @keeps_loader_key(old self)
   claim @waits_safely(result.action, seat)
   claim if @must_wake_loaders(old @idle_loaders) { @is_loader_key(result.loaders) }
   claim every other: Size {
@@ -720,6 +721,8 @@ internal fn Coordinator.finish_and_start_load(
     }
   }
 
+  claim before Schedule.abandon_load(_, _, now) { is_fresh(now) }
+
   load = @take_load(id)
   if loaded.chunk != load.chunk { panic("a loader reads the chunk that it's given") }
   @buffers[load.buffer] = loaded
@@ -767,7 +770,7 @@ fn Coordinator.next_load(
   claim every seat: Size { @keeps_limit(seat, old self) }
   claim @fails_only_for_stopped_reads(old self) and @misses_only_stopped_reads(old self)
   claim @uses_no_tries(old self) and @keeps_rests(old self)
-  claim @offers_nothing_new(old self)
+  claim @offers_nothing_new(old self) and @keeps_loader_key(old self)
   claim before Schedule.start_load(books, time) { is_fresh(time) and books.has_no_rest_over(time) }
 
   @free_what_stopped_work_held()
@@ -816,6 +819,8 @@ fn Coordinator.go_idle(edit self, naps: Bool) -> LoaderAction<Item> {
 internal fn Coordinator.end_stalled_turns(edit self) uses nothing { @turns.end_all() }
 
 internal fn Coordinator.abandon_load(edit self, id: Size) uses tasks, Clock {
+  claim before Schedule.abandon_load(_, _, now) { is_fresh(now) }
+
   load = @take_load(id)
   @schedule.abandon_load(load.buffer, @read_clock())
   @wake_loaders_if_needed()
@@ -849,7 +854,9 @@ internal fn Coordinator.fail_load(edit self, id: Size, failure: ReadFailed) uses
 // The failure is counted, but says nothing about the chunk as it is now.
 fn Coordinator.fail_outdated_load(edit self, id: Size) {
   claim @has_done_no_harm(old self) and @only_drops_needs(old self) and @keeps_accounts(old self)
-  claim @has_no_new_loads(old self) and @offers_nothing_new(old self)
+  claim @has_no_new_loads(old self)
+    and @offers_nothing_new(old self)
+    and @keeps_loader_key(old self)
   claim @totals == Report { ..old @totals, failed_reads: @totals.failed_reads }
   claim @totals.failed_reads == old @totals.failed_reads + 1
 
@@ -860,6 +867,7 @@ fn Coordinator.fail_outdated_load(edit self, id: Size) {
 fn Coordinator.rest_load(edit self, id: Size) {
   proved require not @has_outdated_load(id)
   claim load_of(old @loaders, id) is some(load) and @has_rested(load.chunk, old self)
+  claim before Schedule.rest_load(_, _, time, _) { is_fresh(time) }
 
   load = @take_load(id)
   now = @read_clock()
@@ -875,7 +883,7 @@ fn Coordinator.lose_chunk(edit self, id: Size, failure: ReadFailed) {
   proved require not @has_outdated_load(id)
   claim @offers_nothing_new(old self)
   claim load_of(old @loaders, id) is some(load) and @has_lost(load.chunk, failure, old self)
-  claim @keeps_accounts(old self)
+  claim @keeps_accounts(old self) and @keeps_loader_key(old self)
   claim @only_drops_needs(old self) and @has_no_new_loads(old self)
   claim @totals.failed_reads == old @totals.failed_reads + 1
 
@@ -893,6 +901,8 @@ fn Coordinator.record_misses(edit self, id: Size, failure: ReadFailed) -> List<S
   claim every seat: Size {
     result.has(seat) or identical(member_in(@members, seat), member_in(old @members, seat))
   }
+
+  claim before Schedule.fail_load(_, _, now) { is_fresh(now) }
 
   load = @take_load(id)
   seats = @schedule.fail_load(load.buffer, @read_clock())
@@ -982,6 +992,7 @@ internal fn Coordinator.free_what_stopped_work_held(edit self) uses tasks, Clock
   owners_before = @member_count + @loaders.size
   for seat in 0..@members.size {
     invariant @now == old @now or is_fresh(@now)
+    invariant @keeps_loader_key(old self) and has_own_loads(@loaders, @schedule)
     invariant @misses_only_stopped_reads(old self)
     invariant @uses_no_tries(old self) and @keeps_needed_rests(old self)
     invariant @fails_only_for_stopped_reads(old self) and @has_no_new_needs(old self)
@@ -990,6 +1001,8 @@ internal fn Coordinator.free_what_stopped_work_held(edit self) uses tasks, Clock
   }
 
   for id, loader in copy @loaders {
+    invariant @now == old @now or is_fresh(@now)
+    invariant @keeps_loader_key(old self) and has_own_loads(@loaders, @schedule)
     invariant @fails_only_for_stopped_reads(old self) and @has_no_new_needs(old self)
     invariant @has_no_new_loads(old self)
     invariant @misses_only_stopped_reads(old self)
@@ -1018,6 +1031,8 @@ internal fn Coordinator.free_what_stopped_work_held(edit self) uses tasks, Clock
 // Returns the key that loaders wait on. It's made when it's first needed, so that copies of a new
 // coordinator each get their own.
 fn Coordinator.loader_key(edit self) -> Notify {
+  claim @loader_wake == result and (old @loader_wake is none or result == old @loader_wake)
+
   if @loader_wake is some(key) { return key }
   key = Notify.new()
   @loader_wake = key
@@ -1028,6 +1043,7 @@ fn Coordinator.loader_key(edit self) -> Notify {
 fn Coordinator.loaders_to_wake(edit self) -> Notify? {
   claim if @must_wake_loaders(old @idle_loaders) { @is_loader_key(result) }
   claim result is not none or @idle_loaders == old @idle_loaders
+  claim @keeps_loader_key(old self)
 
   if @idle_loaders is :nobody { return none }
   if @idle_loaders is :all_napping and @turns.is_busy() and not @schedule.may_have_overdue(@now) {
@@ -1324,6 +1340,10 @@ spec fn is_fresh(time: MonotonicTime) -> Bool {
   any Clock.monotonic returned reading { reading == time }
 }
 
+spec fn has_passed(time: MonotonicTime) -> Bool {
+  any Clock.monotonic returned reading { reading > time }
+}
+
 // If the search is waiting, it already was, and with the same limit.
 spec fn Coordinator.keeps_limit(self, seat: Size, before: Coordinator<Item>) -> Bool {
   not @schedule.is_waiting(seat) or @schedule.status_of(seat) == before.schedule.status_of(seat)
@@ -1354,6 +1374,10 @@ spec fn Coordinator.waits_safely(self, action: SearchAction<Item>, seat: Size) -
 
 spec fn Coordinator.is_loader_key(self, key: Notify?) -> Bool {
   key is not none and key == @loader_wake
+}
+
+spec fn Coordinator.keeps_loader_key(self, before: Coordinator<Item>) -> Bool {
+  before.loader_wake is none or @loader_wake == before.loader_wake
 }
 
 // Napping loaders are only woken early for a search that's overdue.

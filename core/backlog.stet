@@ -217,11 +217,7 @@ internal fn Backlog.set_wanters(edit self, chunk: Size, wanters: BitSet) {
 
   if wanters.is_empty() { return }
   page = chunk / @page_size
-  offset = chunk % @page_size
-
-  // An untidy page may still have the chunk, in a group with no seats.
-  if @pages[page].group_of(offset) is not none { _ = @pages[page].remove_chunk(offset) }
-  @pages[page].add_chunk(offset, wanters)
+  @pages[page].add_chunk(chunk % @page_size, wanters)
   summarize(edit @levels, @pages, page, proof_only(old @pages))
   @seats.add_all(wanters)
   prove every seat: Size {

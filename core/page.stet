@@ -312,12 +312,12 @@ internal fn Page.group_of(self, chunk: Size) -> Size? {
   if (try @runs.get(index)).start <= chunk { @group_of_run[index] } else { none }
 }
 
-// Adds a chunk that has no group.
+// Adds a chunk that nobody wanted.
 internal fn Page.add_chunk(edit self, chunk: Size, wanters: BitSet) {
-  proved require @is_valid() and @group_at(chunk) < 0
+  proved require @is_valid()
   claim @is_valid()
   claim every other: Size {
-    other == chunk or @group_at(other) == (old self).group_at(other)
+    other == chunk or @group_at(other) < 0 or (old self).group_at(other) >= 0
   }
 
   claim every other: Size {
@@ -327,6 +327,8 @@ internal fn Page.add_chunk(edit self, chunk: Size, wanters: BitSet) {
     }
   }
 
+  // An untidy page may still have it, in a group with no seats.
+  if @group_of(chunk) is not none { _ = @remove_chunk(chunk) }
   group = u16(@groups.find(wanters) else {
     row = @push_group(chunk)
     @groups.set(row, wanters)

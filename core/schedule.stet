@@ -65,6 +65,11 @@ pub type Schedule {
   claim @statuses_match_needs()
   claim every pub method except [join, turn_away, start_load] { @has_none_newly_behind(old self) }
 
+  // Only a read that comes to nothing changes the order of two searches that go on waiting.
+  claim every pub method except [ask, abandon_load, rest_load, fail_load] {
+    every seat: Size { @keeps_place(seat, old self) }
+  }
+
   // Only the end of a read changes a chunk's count, and only time ends its rest, but both are
   // forgotten when it's rewritten, or as soon as no search needs it.
   claim @only_counts_needed_chunks()
@@ -233,6 +238,10 @@ pub fn Schedule.ask(edit self, seat: Size, limit: MonotonicTime) {
 
   claim if @status_of(seat) is :using(_) { (old self).has_ready(seat) }
 
+  // It will join the line as its limit passes, wherever it was in an earlier wait.
+  claim if @place(seat) is some(place) { place.since == limit }
+  claim every other: Size { other == seat or @keeps_place(other, old self) }
+
   if @take_ready(seat) is none { @wait(seat, limit) }
 }
 
@@ -278,6 +287,8 @@ fn Schedule.wait(edit self, seat: Size, limit: MonotonicTime) {
   claim @has_none_newly_behind(old self)
   claim @is_same_except(seat, old self) and @buffers == old @buffers and @has_same_needs(old self)
   claim @status_of(seat) == if @has_needs(seat) { :waiting(limit) } else { :finished }
+  claim if @place(seat) is some(place) { place.since == limit }
+  claim every other: Size { other == seat or @keeps_place(other, old self) }
 
   if not needs_any(seat, @backlog, @wanters, @rests) {
     @statuses[seat] = :finished
@@ -480,6 +491,7 @@ pub fn Schedule.abandon_load(edit self, index: Size, now: MonotonicTime) {
   require @buffers[index].contents is :loading
   claim @statuses == old @statuses and @has_same_needs(old self)
   claim @buffers[index].contents is :empty and @has_same_buffers_except(index, old self)
+  claim @has_sent_back((old self).placement(index).chunk, now, old self)
 
   @send_back(index, now)
   _ = @evict(index)
@@ -488,12 +500,27 @@ pub fn Schedule.abandon_load(edit self, index: Size, now: MonotonicTime) {
 // A load has come to nothing, so the searches in line that need its chunk go to the back. Otherwise
 // they'd keep the loaders to themselves for as long as their reads went wrong.
 fn Schedule.send_back(edit self, index: Size, now: MonotonicTime) {
-  proved require index < @buffers.size
+  proved require index < @buffers.size and @buffers[index].contents is :loading
+  claim @has_sent_back(@buffers[index].chunk, now, old self)
+  claim identical(self, Schedule { ..old self, line: @line }) and @has_same_needs(old self)
 
+  proof buffered_needs_are_wants(self)
   if not @may_have_overdue(now) { return }
 
   var places = List<Place>()
   for seat in @wanters.seats(index).iter() {
+    invariant every place in places {
+      @wanters.wants(place.seat, index)
+        and @is_past_limit(place.seat, now)
+        and @place(place.seat) == place
+    }
+
+    invariant every other: Size {
+      if @wanters.wants(other, index) and @is_past_limit(other, now) and not _rest.has(other) {
+        any place in places { place.seat == other }
+      }
+    }
+
     if @place_in_line(seat, now) is some(place) { places.push(place) }
   }
 
@@ -502,6 +529,8 @@ fn Schedule.send_back(edit self, index: Size, now: MonotonicTime) {
 
 // Returns none unless the search is past its limit.
 fn Schedule.place_in_line(self, seat: Size, now: MonotonicTime) -> Place? {
+  claim result == if @is_past_limit(seat, now) { @place(seat) } else { none }
+
   if @statuses[seat] is :waiting(limit) and now > limit {
     @line.place_of(seat, limit)
   } else {
@@ -566,12 +595,17 @@ pub fn Schedule.rest_load(edit self, index: Size, now: MonotonicTime, until: Mon
   claim @buffers[index].contents is :empty and @has_same_buffers_except(index, old self)
 
   spec failed = (old self).placement(index).chunk
-  claim @has_rested(failed, until, old self)
+  claim @has_rested(failed, until, old self) and @has_sent_back(failed, now, old self)
 
   @send_back(index, now)
   seats = @wanters.remove_all(index)
   chunk = replace(edit @buffers[index], Buffer {}).chunk
-  if seats.is_empty() { return }
+  prove every seat: Size { seats.has(seat) == (old self).needs(seat, chunk) }
+  if seats.is_empty() {
+    prove @has_same_needs(old self)
+    return
+  }
+
   @failures.get_or_insert(chunk, 0) += 1
   @rests.start(chunk, seats, until)
   prove every seat: Size { @rests.wants(seat, chunk) == (old self).needs(seat, chunk) }
@@ -612,7 +646,7 @@ pub fn Schedule.fail_load(edit self, index: Size, now: MonotonicTime) -> List<Si
   require @buffers[index].contents is :loading and not @is_outdated(index)
   claim @buffers[index].contents is :empty and @has_same_buffers_except(index, old self)
   spec lost = (old self).placement(index).chunk
-  claim @has_set_tries(lost, 0, old self)
+  claim @has_set_tries(lost, 0, old self) and @has_sent_back(lost, now, old self)
   claim every seat: Size { result.has(seat) == (old self).needs(seat, lost) }
 
   claim every seat: Size {
@@ -620,6 +654,7 @@ pub fn Schedule.fail_load(edit self, index: Size, now: MonotonicTime) -> List<Si
   }
 
   @send_back(index, now)
+  spec sent_back = self
   seats = @wanters.remove_all(index).list()
   @failures.swap_remove(replace(edit @buffers[index], Buffer {}).chunk)
   prove every seat: Size { seats.has(seat) == (old self).needs(seat, lost) }
@@ -632,7 +667,11 @@ pub fn Schedule.fail_load(edit self, index: Size, now: MonotonicTime) -> List<Si
 
   prove every seat: Size {
     @has_needs(seat) == wants_any(seat, @backlog, @wanters, @rests)
+  } by {
+    wants_are_needs(seat, @backlog, @wanters, @rests, @buffers)
   }
+
+  prove every seat: Size { @keeps_place(seat, sent_back) }
 
   seats
 }
@@ -747,6 +786,16 @@ fn Schedule.most_overdue(self, now: MonotonicTime) -> Size? {
 
   var first: Place? = none
   for seat in @wanters.starving(@backlog.seats).iter() {
+    invariant if first is some(found) {
+      @is_overdue(found.seat, now) and @place(found.seat) == found
+    }
+
+    invariant every other: Size {
+      if @is_overdue(other, now) and not _rest.has(other) {
+        first is some(found) and not @is_ahead(other, found.seat)
+      }
+    }
+
     place = @place_in_line(seat, now) else continue
     if first is some(ahead) and ahead < place { continue }
     first = place
@@ -1316,12 +1365,42 @@ spec fn Schedule.is_most_overdue(self, seat: Size, now: MonotonicTime) -> Bool {
     and every other: Size { not (@is_overdue(other, now) and @is_ahead(other, seat)) }
 }
 
-// Both searches are waiting, and this one is ahead in line, or will be once both limits have
-// passed.
+// The place in line that a waiting search has, or will have once its limit passes.
+spec fn Schedule.place(self, seat: Size) -> Place? {
+  if @status_of(seat) is :waiting(limit) { @line.place_of(seat, limit) } else { none }
+}
+
 spec fn Schedule.is_ahead(self, seat: Size, other: Size) -> Bool {
-  @status_of(seat) is :waiting(limit)
-    and @status_of(other) is :waiting(other_limit)
-    and @line.place_of(seat, limit) < @line.place_of(other, other_limit)
+  @place(seat) is some(place) and @place(other) is some(other_place) and place < other_place
+}
+
+spec fn Schedule.keeps_place(self, seat: Size, before: Schedule) -> Bool {
+  not @is_waiting(seat) or @place(seat) == before.place(seat)
+}
+
+// Just the searches in line that needed this chunk have moved. They've kept their order, and are
+// behind all the others that had joined the line by now.
+spec fn Schedule.has_sent_back(self, chunk: Size, now: MonotonicTime, before: Schedule) -> Bool {
+  opaque
+
+  every seat: Size {
+    if @place(seat) is some(place)
+        and before.is_past_limit(seat, now)
+        and before.needs(seat, chunk) {
+      place.since == now and every other: Size {
+        if @place(other) is some(other_place) and before.is_past_limit(other, now) {
+          @is_ahead(other, seat)
+            == if before.needs(other, chunk) {
+              before.is_ahead(other, seat)
+            } else {
+              other_place.since <= now
+            }
+        }
+      }
+    } else {
+      @keeps_place(seat, before)
+    }
+  }
 }
 
 // The search has asked for a chunk, none that it needs is in a buffer or being read, and it needs

@@ -209,7 +209,7 @@ internal fn SeatTable.add(edit self, row: Size, seat: Size) {
   }
 
   claim if (old self).is_exact(row) and not (old self).holds(row, seat) { @is_exact(row) } by {
-    one_more_is_exact(self, old self, row, seat)
+    one_more_counts_one_more(self, old self, row, seat)
   }
 
   @grow_planes(plane_of(seat) + 1)
@@ -228,10 +228,31 @@ internal simd fn SeatTable.remove_seat(edit self, seat: Size) {
     }
   }
 
-  edit plane = @planes.get(plane_of(seat)) else return
-  for row, edit word in plane {
-    @most[row] -= u32((word >> (seat % seats_per_plane)) & 1)
-    word &= ~bit_of(seat)
+  if plane_of(seat) >= @planes.size { return }
+  clear_in_each(edit @planes[plane_of(seat)], edit @most, bit_of(seat))
+  prove every row: Size {
+    every other: Size {
+      @holds(row, other) == ((old self).holds(row, other) and other != seat)
+    }
+  }
+
+  prove every row in 0..@size { @is_exact(row) } by {
+    prove @most_in(row) == (old self).most_in(row) - Int((old self).holds(row, seat))
+    same_row_counts_the_same(self, row, old self, row)
+    if (old self).holds(row, seat) { one_more_counts_one_more(old self, self, row, seat) }
+  }
+}
+
+inline fn clear_in_each(edit words: [u64], edit counts: [u32], bit: u64) {
+  proved require counts.size == words.size
+  claim every row in 0..words.size {
+    words[row] == (old words)[row] & ~bit
+      and counts[row] == (old counts)[row] - Int(((old words)[row] & bit) != 0)
+  }
+
+  for row, edit word in words {
+    counts[row] -= u32((word & bit) != 0)
+    word &= ~bit
   }
 }
 

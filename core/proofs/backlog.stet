@@ -238,7 +238,14 @@ proof fn score_counts_seats(backlog: Backlog, chunk: Size, favored: BitSet, want
       seats.count_up_to(words, key, seat_limit)
       seats.count_up_to(words, words, seat_limit)
       seats.more_seats_count_more(words, words, key)
-      prove seats.shared_count(words, key) == backlog.favored_count(chunk, favored)
+      prove seats.shared_count(words, key) == backlog.favored_count(chunk, favored) by {
+        count_same(
+          range_list(0, seat_limit),
+          seat => is_in(seat, words) and is_in(seat, key),
+          seat => backlog.wants(seat, chunk) and is_in(seat, favored.key()),
+        )
+      }
+
       prove page.groups.most_in(group) == backlog.wanter_count(chunk)
       prove (seats.shared_count(words, key) > 0)
         == any seat: Size { favored.has(seat) and backlog.wants(seat, chunk) }

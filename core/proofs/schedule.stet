@@ -53,6 +53,24 @@ spec fn has_ended_waits(
     }
 }
 
+proof fn wants_are_needs(
+  seat: Size,
+  backlog: Backlog,
+  wanters: Wanters,
+  rests: Rests,
+  buffers: [Buffer],
+) {
+  require wanters.buffer_count == buffers.size
+  claim wants_any(seat, backlog, wanters, rests)
+    == any chunk: Size { is_needed(backlog, wanters, rests, buffers, seat, chunk) }
+
+  prove every index, buffer in buffers {
+    if wanters.wants(seat, index) {
+      is_needed(backlog, wanters, rests, buffers, seat, buffer.chunk)
+    }
+  }
+}
+
 proof fn buffered_needs_are_wants(schedule: Schedule) {
   claim every index, buffer in schedule.buffers {
     every seat: Size {
@@ -104,7 +122,13 @@ proof fn backlog_counts_needs(schedule: Schedule, starving: BitSet, chunk: Size)
   }
 
   if schedule.starving_count(chunk) > 0 {
-    prove schedule.starving_count(chunk) == schedule.backlog.favored_count(chunk, starving)
+    prove schedule.starving_count(chunk) == schedule.backlog.favored_count(chunk, starving) by {
+      count_same(
+        range_list(0, seat_limit),
+        seat => schedule.is_starving(seat) and schedule.needs(seat, chunk),
+        seat => schedule.backlog.wants(seat, chunk) and seats.is_in(seat, starving.key()),
+      )
+    }
   }
 }
 

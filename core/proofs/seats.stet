@@ -96,15 +96,13 @@ proof fn same_rows_count_the_same(a: SeatTable, b: SeatTable) {
   }
 }
 
-proof fn one_more_is_exact(table: SeatTable, before: SeatTable, row: Int, seat: Size) {
-  require before.is_exact(row),
-    not before.holds(row, seat),
-    table.most_in(row) == before.most_in(row) + 1
+proof fn one_more_counts_one_more(table: SeatTable, before: SeatTable, row: Int, seat: Size) {
+  require not before.holds(row, seat)
   require every other: Size {
     table.holds(row, other) == (before.holds(row, other) or other == seat)
   }
 
-  claim table.is_exact(row)
+  claim table.count_in(row) == before.count_in(row) + 1
 
   a = table.words(row)
   b = before.words(row)
