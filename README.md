@@ -100,7 +100,7 @@ You can make the call from any thread or task at any time, even after a close. I
 ## What it costs
 Memory is the buffers, which searches read in place, and an index of the wanted chunks. That takes 6 bytes for each run of chunks that the same searches want, and 14 for each different set of searches in a page of 8,192 chunks. So ranges cost next to nothing, and randomly scattered chunks cost 20 bytes each, plus room to grow. Each 64 simultaneous searches after the first 64 add 8 bytes to a set. A loader that runs in `tasks.isolated`, a pool or a server's request needs room for one more chunk, since the runtime copies a buffer each time that it's refilled there.
 
-A resting chunk takes about 130 bytes, and each search keeps its own list of misses, with their reasons. Resting chunks don't slow the choice of a load, but a search that ends early looks at every chunk that's between tries. Memory doesn't grow with the number of rewrites.
+A resting chunk takes about 130 bytes, and each search keeps its own list of misses, with their reasons. Resting chunks don't slow the choice of a load. Memory doesn't grow with the number of rewrites.
 
 These times are for 48 searches, on four cores with AVX-512. bench/night.stet measures the first, and bench/main.stet the rest.
 
@@ -113,10 +113,24 @@ These times are for 48 searches, on four cores with AVX-512. bench/night.stet me
 
 Most of a delivery's time goes on waking threads, and on the lock. So when visits take only microseconds, searches take turns, and each uses several chunks every time that it's woken.
 
+### Ending early
+A search ends early if it's canceled, fails or is stopped while it still needs chunks. The coordinator then holds its lock as it forgets them, so **every other search, loader and call on that coordinator waits too.** Searches that end together are dealt with one at a time.
+
+| A search ends early | Time |
+|-|-|
+| Among searches that each want a random half of 1,000,000 chunks. This grows with the catalog, and is next to nothing for ranges | 1.5 ms |
+| So the last of 48 such searches returns this long after their deadline, as bench/deadline.stet measures | 80 ms, or 0.7 s in 10,000,000 chunks |
+| While 1,000,000 chunks are resting, since it looks at every chunk that's between tries | 15 to 50 ms |
+| The same, if it wanted any of those | 40 to 100 ms |
+
+Some work is left for later, and is done once however many searches have ended. Each page that they shared with other searches has to be rebuilt, and until then keeps the memory that it had. Each load rebuilds one, and a new search rebuilds those that it wants as it begins. That holds the lock too, for up to 0.7 ms a page, or 80 ms for 1,000,000 scattered chunks.
+
+A canceled search also waits for any that are beginning, which takes a scattered one about 35 ms for each 1,000,000 chunks. A search skips that work if it was canceled before its call, or if its deadline passes as it waits for the lock.
+
 ## What's proved
 These hold for any number of searches, chunks and buffers, and in whatever order threads take the coordinator's lock. The gaps that they share are under "Where the proofs stop". A program that imports the package doesn't have to prove any of it again.
 
-A chunk is *ready* when it's in a buffer, and searches can be given it. A buffer is *idle* when nobody is using or filling it. A search is *starving* when it's waiting, none of its chunks is ready or being read, and it needs one that isn't resting. It's past its *limit* once that wait has outlasted its patience.
+A chunk is *ready* when it's in a buffer, and searches can be given it. A buffer is *idle* when nobody is using or filling it. A search is *starving* when it's waiting, none of its chunks is ready or being read, and it needs one that isn't resting. It's past its *limit* once that wait has outlasted its patience, and is then in the *line*.
 
 ### What your search gets
 - **Each chunk once.** A search is only given a chunk that it asked for and hasn't had. It only succeeds once it has had or missed each of them, and never both.
@@ -127,7 +141,8 @@ A chunk is *ready* when it's in a buffer, and searches can be given it. A buffer
 
 ### Which chunk is read next
 - **The most starving searches.** Of the chunks that aren't resting, a loader reads the one that the most starving searches want, unless the next rule applies. Ties are broken as NOTES.md says. The choice while nobody is starving is only tested.
-- **The limit.** If a starving search is past its limit and a buffer is idle, the next loader to look for work reads one of that search's chunks. If there are several such searches, the one whose limit passed first goes first. So this doesn't bound your wait: a search whose reads keep failing, or keep being thrown away, stays ahead of yours.
+- **The limit.** If a starving search is past its limit and a buffer is idle, the next loader to look for work reads one of that search's chunks. If there are several such searches, the one that's first in line goes first.
+- **The line.** A search's place comes from the time when its limit passes. When a read fails or is thrown away, just the searches in line that needed its chunk go to the back, and they keep their order and their limits. Nothing else moves a search. Those steps are proved one by one. It's only tested that they add up to this: while yours is starving and past its limit, no other goes first twice before one of your chunks is read.
 - **Your patience, in full.** A search never goes first before its wait has outlasted the patience that you gave, or 0s if that's negative. Each wait is timed from when the search asks for its next chunk, so its own visits don't count.
 - **Newcomers don't get in the way.** While a starving search is past its limit, a new search only finds a chunk ready if that leaves an idle buffer that no search wants. And no wait begins with a limit that has already passed.
 - **Shared reads.** No chunk is read that nobody needs, or that's already ready or being read. Only a starving search that's past its limit can take a buffer whose chunk is being kept for others. They have then *fallen behind*, and chunks aren't kept for them. That chunks are later kept for them again is only tested, and so is the total number of reads.
@@ -145,24 +160,30 @@ A chunk is *ready* when it's in a buffer, and searches can be given it. A buffer
 - **No needless wait.** A search is only told to wait while it needs a chunk and none is ready for it. A loader is only told to wait if these rules let it serve no starving search.
 - **Waking searches.** When a read makes a chunk ready, the coordinator asks to wake each search that was waiting for it. It may skip one that will wake by itself within 5 ms, unless that one's patience is 5 ms or less.
 - **Waking loaders.** When a search asks for a chunk or goes on waiting, and a starving search could be served, the coordinator asks to wake the loaders that it has recorded as asleep. It may skip those that will wake within 5 ms, unless a starving search is past its limit.
-- **Turns pass nobody over.** When quick searches take turns, each stays in line until its turn comes, or it leaves by itself. A line is only blocked while one of its searches has a turn, or the loaders do.
+- **Turns pass nobody over.** When quick searches take turns, each stays in its queue until its turn comes, or it leaves by itself. A queue is only blocked while one of its searches has a turn, or the loaders do.
 
-The claims that users rely on are in coscan.stet, proved.stet and core/schedule.stet. They rest on proofs about the rest of core/, and core/proofs/ has the lemmas.
+### Copies, and the simulated archive
+- **A new coordinator depends only on its options,** so a copy of it is no different from one that was made separately. The compiler checks that.
+- **A right ascension** that the simulated archive gives is at least 0, and less than 360.
+
+The claims that users rely on are in coscan.stet, proved.stet, simulated_archive.stet and core/schedule.stet. They rest on proofs about the rest of core/, and core/proofs/ has the lemmas.
 
 ### Where the proofs stop
 - **Each call to the coordinator is proved by itself.** The code that makes those calls is only partly proved, so these are only tested:
   - A loader reads afresh each time, and reports how each read ended, under its own id and with that try's reason.
   - Searches and loaders leave when they're done, and make the wakes that the coordinator asks for.
-  - `span` gives the right chunks, and the one-line functions that call your `visit` and `read`, or ask whether work was canceled or stopped, do just that.
+  - `span` gives the right chunks, and the one-line functions that call your `visit` and `read`, or ask for a deadline or whether work was canceled or stopped, do just that.
 - **The proofs would let the coordinator throw too much away.** It's only tested that it keeps a successful read, that a rewrite leaves other chunks' copies, reads and counts alone, and that it only removes a search, and frees its buffer, once that search has ended or been stopped.
-- **It isn't proved that a search ever ends,** or how soon a limit is noticed. That a limit never passes early assumes a clock that never goes back.
+- **It isn't proved that a search ever ends,** or how soon a limit is noticed. That a limit never passes early, and that a search joins or moves to the very back of the line, both assume a clock that never goes back.
 - **It isn't proved that nothing panics,** and the rules are about calls that return. Indexes and counts are checked as the code runs. So is that a search asks for one chunk at a time, that a loader brings back the chunk that it was given, and that a read ends only once.
 - The generic code is proved for the item types that this project uses.
 
 ## What's only tested
 - That the wakes which the coordinator names are made, that its record of idle loaders stays right, and the wakes that follow a cancel, a miss, a panic, a close, a rewrite, or the start of a rest or a turn. On a simulated clock, each wait is timed: a stalled turn makes no wake more than 5 ms late, and if nobody stalls, taking turns loses no time.
 - That a search that gives up, fails or dawdles leaves no other waiting forever, and that a panic or a cancel frees what it held. Those are tested with simulated tasks and threads, and a script runs 72 searches on real threads.
-- That a search that's past its limit is soon served, whatever searches keep coming, as long as reads succeed and aren't thrown away. Also that a read that fails or panics doesn't fail a search that begins afterward. Both are tested on random crowds.
+- That a search that's past its limit is soon served, whatever searches keep coming, and that no other goes first twice meanwhile, however reads end. Also that a read that fails or panics doesn't fail a search that begins afterward. All are tested on random crowds.
+- That a coordinator behaves the same beside its copy as it does alone, on random crowds whose searches and loaders panic.
+- What ending early costs, and that pages are rebuilt and freed afterward. A script has scattered searches end in each way that they can, and checks that this takes under a third of the time that they took to begin.
 - That a search goes first within a millisecond of its limit, if a loader and a buffer are free. That's tested on a simulated clock, for patiences and visits from 20 ms to 9 years.
 - That a search is still served after waiting ten years for a loader or a read, and that a new loader or a cancel ends a wait for a loader, even after a close.
 - That a chunk is read within 5 ms of the end of its rest, if a loader and a buffer are free, that a stopped loader's read is its chunk's last try, and that a search misses no more after one too many.
@@ -170,4 +191,4 @@ The claims that users rely on are in coscan.stet, proved.stet and core/schedule.
 - The report's counts of failed reads and misses. On random crowds with random faults and rewrites, a witness works those out from the reads and rewrites alone, along with each search's misses. A script runs 72 searches on real threads, with 100,000 chunks lost.
 - That searches which start together share one read of each chunk, as long as no limit passes, no read fails and nothing is rewritten.
 - When loaders read ahead and which chunk they choose for that, which buffer is taken when several could be, which ready chunk a search gets first, and that chunks are kept again for a search that fell behind. A referee checks random histories against the rules, and each decision is compared with a plain scheduler's.
-- The report's text, and the simulated archive.
+- The report's text, and the rest of the simulated archive.
