@@ -627,7 +627,7 @@ fn Coordinator.wait_or_finish(edit self, seat: Size, takes_turns: Bool) -> Searc
   proved require not takes_turns
     or (member_in(@members, seat) is some(member) and member.patience > 5ms)
   claim result.action is not :visit(_) and @is_answer(result.action, seat, old self)
-  claim @keeps_loader_key(old self)
+  claim @keeps_loader_key(old self) and identical(@members, old @members)
   claim @waits_safely(result.action, seat)
   claim if @must_wake_loaders(old @idle_loaders) { @is_loader_key(result.loaders) }
   claim every other: Size {
@@ -859,6 +859,7 @@ fn Coordinator.fail_outdated_load(edit self, id: Size) {
     and @keeps_loader_key(old self)
   claim @totals == Report { ..old @totals, failed_reads: @totals.failed_reads }
   claim @totals.failed_reads == old @totals.failed_reads + 1
+  claim @now == old @now or is_fresh(@now)
 
   @abandon_load(id)
   @totals.failed_reads += 1
@@ -886,6 +887,7 @@ fn Coordinator.lose_chunk(edit self, id: Size, failure: ReadFailed) {
   claim @keeps_accounts(old self) and @keeps_loader_key(old self)
   claim @only_drops_needs(old self) and @has_no_new_loads(old self)
   claim @totals.failed_reads == old @totals.failed_reads + 1
+  claim @now == old @now or is_fresh(@now)
 
   @end_if_over(@record_misses(id, failure))
   @wake_loaders_if_needed()
