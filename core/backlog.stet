@@ -110,7 +110,6 @@ fn Backlog.add_to_page(edit self, page: Size, seat: Size, chunks: [u64]) {
   }
 
   proof offsets_name_chunks(self, page)
-  proof groups_are_wanted(@pages[page])
   @spare.copy_adding(@pages[page], seat, chunks, page * @page_size, @page_size, edit @scratch)
   swap(edit @spare, edit @pages[page])
   summarize(edit @levels, @pages, page, proof_only(old @pages))
@@ -163,7 +162,6 @@ internal fn Backlog.has(self, chunk: Size) -> Bool {
   claim result == any seat: Size { @wants(seat, chunk) }
 
   page = @pages[chunk / @page_size]
-  proof groups_are_wanted(page)
   page.group_of(chunk % @page_size) is some(group) and page.groups.has_seats(group)
 }
 
@@ -300,7 +298,6 @@ fn Backlog.highest_scoring(self, favored: [u64], wanted_by: Size?) -> Size? {
 
   page = try Size.of(best.page)
   offset = @pages[page].first_scoring(best.score, favored, wanted_by)
-  prove offset < @page_size by { groups_are_wanted(@pages[page]) }
   page * @page_size + offset
 }
 

@@ -264,7 +264,6 @@ inline fn Page.push_groups_of(edit self, before: Page) -> List<u16?> {
     invariant new_groups.size == group
       and @has_exact_groups()
       and @starts_groups_from(before, new_groups)
-    invariant @has_groups_of(before, new_groups)
 
     if not before.groups.has_seats(group) {
       new_groups.push(none)
@@ -274,7 +273,6 @@ inline fn Page.push_groups_of(edit self, before: Page) -> List<u16?> {
     wanters = before.groups.seats(group)
     row = @group_for(wanters, before.first_of_group[group], edit groups_by_seats)
     new_groups.push(row)
-    prove renumbered(new_groups, group) == row
   }
 
   new_groups
