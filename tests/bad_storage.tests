@@ -87,10 +87,10 @@ test "a search whose visit fails tells what it missed, and one that's refused mi
       expect missed == misses([0])
       expect coscan.search_lossy(
         Scan,
-        coscan.span(0, 101),
+        coscan.span(0, rig.chunk_count + 1),
         edit missed,
         (_, _) => {},
-      ) fails :no_such_chunk(100)
+      ) fails :no_such_chunk(20_000)
       expect missed.is_empty()
     },
     () => rig.run_faulty_loader((chunk, _) => fails_if(chunk == 0)),

@@ -13,19 +13,20 @@ pub locked port Scan = coscan.Coordinator<Int>
 
 pub shared port Storage = FakeStorage {
   time_zero,
-  begin_read,
+  log_read,
   chunks_read,
   read_times,
   rewrite,
   version,
 }
 
+pub const chunk_count = 20_000
+
 pub fn coordinator(
   buffer_count: BufferCount = 2,
-  read_ahead: Size = 2,
   tries: TryCount = 1,
   pause: Duration = 0s,
-  chunk_count: Size = 100,
+  read_ahead: Size = 2,
 ) -> coscan.Coordinator<Int> {
   coscan.Coordinator<Int>.new(Options { chunk_count, buffer_count, read_ahead, tries, pause })
 }
@@ -39,10 +40,8 @@ pub fn FakeStorage.new() -> FakeStorage { FakeStorage { start: Clock.monotonic()
 
 pub fn FakeStorage.time_zero(self) -> MonotonicTime { @start }
 
-// Returns which of this chunk's reads it is, counting from 1.
-pub fn FakeStorage.begin_read(edit self, chunk: Size, began_at: Duration) -> Int {
+pub fn FakeStorage.log_read(edit self, chunk: Size, began_at: Duration) {
   @reads.push(Read { chunk, began_at })
-  @reads.count(other => other.chunk == chunk)
 }
 
 pub fn FakeStorage.chunks_read(self) -> List<Size> { @reads.map(entry => entry.chunk) }
@@ -103,12 +102,17 @@ fn Search.call(self, edit missed: List<Miss>, visit: fn(Size, [Int])) {
   }
 }
 
-// `fault` is called as each read ends, with its chunk and which of that chunk's reads it is,
-// counting from 1. It returns why the read fails, if it does.
+// Returns the read's number, which is 1 for each chunk's first.
+pub fn begin_read(chunk: Size, edit items: List<Int>) -> Int {
+  Storage.log_read(chunk, now())
+  items.push(Storage.version(chunk))
+  Storage.chunks_read().count(other => other == chunk)
+}
+
+// As each read ends, `fault` is given its chunk and its number, and says why it fails, if it does.
 pub fn run_faulty_loader(read_time: Duration = 10ms, fault: fn(Size, Int) -> Text?) {
   coscan.run_loader(Scan, (chunk, edit items) => {
-    number = Storage.begin_read(chunk, now())
-    items.push(Storage.version(chunk))
+    number = begin_read(chunk, edit items)
     if read_time > 0s { _ = tasks.sleep(read_time) }
     if fault(chunk, number) is some(reason) { fail ReadFailed { reason } }
   })
@@ -139,4 +143,11 @@ pub fn run_together<R: Owned, E>(searches: fn() -> R fails E, loaders: fn()) -> 
 
 pub fn run_all(searches: [Search], loaders: fn()) -> List<Outcome> {
   run_together(() => tasks.map(searches, run_search), loaders)
+}
+
+// This is like `run_all`, but expects every search to succeed, and returns when each did.
+pub fn run_to_success(searches: [Search], loaders: fn()) -> List<Duration> {
+  outcomes = run_all(searches, loaders)
+  for outcome in outcomes { expect outcome.error is none }
+  outcomes.map(outcome => outcome.ended_at)
 }
