@@ -56,6 +56,16 @@ pub fn now() -> Duration { Clock.monotonic() - Storage.time_zero() }
 
 pub fn sleep_until(time: Duration) { _ = tasks.sleep(time - now()) }
 
+pub fn rewrite(chunk: Size) {
+  Storage.rewrite(chunk)
+  expect Scan.mark_rewritten(chunk) succeeds
+}
+
+pub fn rewrite_at(time: Duration, chunk: Size) {
+  sleep_until(time)
+  rewrite(chunk)
+}
+
 pub data Search {
   chunks: List<Size>,
   patience: Duration = forever,
