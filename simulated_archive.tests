@@ -27,6 +27,20 @@ test "a read that's interrupted fails" {
   expect tasks.limit_waits(1ms, () => detections_in(0)) fails ReadFailed { .. }
 }
 
+test "a canceled read keeps its place on the drive"
+    with Storage = Archive.new(Options { detections_per_chunk: 5, read_time: 100ms }) {
+  sim.set_max_delay(0ms)
+  start = Clock.monotonic()
+  var detections = List<Detection>()
+  expect tasks.limit_waits(10ms, () => read_chunk(Storage, 0, edit detections)) fails ReadFailed {
+    reason: "the read was interrupted",
+  }
+
+  expect Clock.monotonic() - start == 10ms and detections.is_empty()
+  expect detections_in(1).size == 5
+  expect Clock.monotonic() - start == 200ms and Storage.read_count() == 2
+}
+
 test "a read that takes no time still fails if it's canceled"
     with Storage = Archive.new(Options { detections_per_chunk: 5, read_time: 0s }) {
   expect detections_in(0).size == 5

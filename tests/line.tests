@@ -82,6 +82,20 @@ test "chunks that are rewritten during every read don't hold up a search for ano
   expect Scan.report() == Report { reads: 202, deliveries: 3 }
 }
 
+test "a search goes to the back when its chunk's loader is canceled" {
+  searches = [Search { chunks: [0], patience: 10ms }, Search { chunks: [1], patience: 20ms }]
+  ends = rig.run_to_success(searches, () => {
+    rig.sleep_until(1s)
+    tasks.limit_waits(5ms, () => rig.run_loader())
+    rig.sleep_until(2s)
+    rig.run_loader()
+  })
+
+  expect Storage.chunks_read() == [0, 1, 0] and ends == [2.02s, 2.01s]
+  expect "{Scan.report()}" == "3 reads, where separate scans would make 2: no saving"
+  expect Scan.report().saved_reads() == -1
+}
+
 type Ending = success | failure | rewrite | rewrite_and_failure | stop | rewrite_and_stop
 
 // The first reads end in these ways, and the rest succeed. The loader is canceled after `lifetime`,

@@ -112,6 +112,13 @@ fn Search.call(self, edit missed: List<Miss>, visit: fn(Size, [Int])) {
   }
 }
 
+// Runs a search that has to succeed, and returns each chunk that it gets, and when.
+pub fn time_visits(chunks: [Size], patience: Duration) -> List<(Size, Duration)> {
+  var visits = List<(Size, Duration)>()
+  coscan.search(Scan, BitSet.of(chunks), patience, (chunk, _) => visits.push((chunk, now())))
+  visits
+}
+
 // Returns the read's number, which is 1 for each chunk's first.
 pub fn begin_read(chunk: Size, edit items: List<Int>) -> Int {
   Storage.log_read(chunk, now())
