@@ -4,9 +4,7 @@
 import bitset { BitSet }
 import cores
 import coscan { Miss, ReadFailed }
-
-const search_count = 72
-const loader_count = 3
+import ./common/crowd
 
 locked port Scan = coscan.Coordinator<Int>
 
@@ -17,23 +15,14 @@ fn read_chunk(chunk: Size, edit items: List<Int>) {
   if is_lost(chunk) { fail ReadFailed { reason: "lost {chunk}" } }
 }
 
-// Two searches want the whole catalog, and the others want overlapping stretches of it.
-fn run_search(index: Size, chunk_count: Size) {
-  stretch = chunk_count / search_count
-  wanted = if index < 2 {
-    coscan.span(0, chunk_count)
-  } else {
-    coscan.span((index - 2) * stretch, index * stretch)
-  }
-
+fn run_search(wanted: BitSet, patience: Duration) {
   var visited = BitSet.new(), missed = List<Miss>()
-  patience = [0s, 1ms, forever][index % 3]
   coscan.search_lossy(
     Scan,
     wanted,
     edit missed,
     patience,
-    may_miss: chunk_count,
+    may_miss: wanted.count(),
     (chunk, items) => {
       if not visited.add(chunk) { panic("a chunk came twice") }
       if items != [chunk] { panic("a chunk had the wrong contents") }
@@ -50,21 +39,12 @@ fn run_search(index: Size, chunk_count: Size) {
 }
 
 fn main() {
-  chunk_count = if Env.args() is [size] {
-    size.to_int() else panic("the size has to be a number")
-  } else {
-    200_000
-  }
-
+  chunk_count = crowd.chosen_chunk_count()
   options = coscan.Options { chunk_count, buffer_count: 6, tries: 3, pause: 1s }
   with Scan = coscan.Coordinator<Int>.new(options) {
-    Scan.close_after(search_count)
-    cores.each(search_count + loader_count, thread => {
-      if thread < search_count {
-        run_search(thread, chunk_count)
-      } else {
-        coscan.run_loader(Scan, read_chunk)
-      }
+    Scan.close_after(crowd.search_count)
+    cores.each(crowd.thread_count, thread => {
+      crowd.run_thread(Scan, thread, chunk_count, read_chunk, run_search)
     })
 
     report = Scan.report()

@@ -6,9 +6,8 @@ import bitset { BitSet }
 import cores
 import coscan { ReadFailed }
 import tasks
+import ./common/crowd
 
-const search_count = 72
-const loader_count = 3
 const rewrites_per_chunk = 5
 
 locked port Scan = coscan.Coordinator<Int>
@@ -44,17 +43,9 @@ fn repair_all(chunk_count: Size) {
   }
 }
 
-// Two searches want the whole catalog, and the others want overlapping stretches of it.
-fn run_search(index: Size, chunk_count: Size) {
-  stretch = chunk_count / search_count
-  wanted = if index < 2 {
-    coscan.span(0, chunk_count)
-  } else {
-    coscan.span((index - 2) * stretch, index * stretch)
-  }
-
+fn run_search(wanted: BitSet, patience: Duration) {
   var visited = BitSet.new(), announced_when_asked = Announced.get()
-  coscan.search(Scan, wanted, [0s, 1ms, forever][index % 3], (chunk, items) => {
+  coscan.search(Scan, wanted, patience, (chunk, items) => {
     if not visited.add(chunk) { panic("a chunk came twice") }
     if items.size != 2 or items[0] != chunk { panic("a chunk had the wrong contents") }
     if items[1] < version_after(announced_when_asked, chunk) { panic("a chunk was out of date") }
@@ -65,23 +56,13 @@ fn run_search(index: Size, chunk_count: Size) {
 }
 
 fn main() {
-  chunk_count = if Env.args() is [size] {
-    size.to_int() else panic("the size has to be a number")
-  } else {
-    200_000
-  }
-
+  chunk_count = crowd.chosen_chunk_count()
   options = coscan.Options { chunk_count, buffer_count: 6, tries: 2, pause: forever }
   with Scan = coscan.Coordinator<Int>.new(options), Stored = Counter {}, Announced = Counter {} {
-    Scan.close_after(search_count)
-    cores.each(search_count + 1 + loader_count, thread => {
-      if thread < search_count {
-        run_search(thread, chunk_count)
-      } else if thread == search_count {
-        repair_all(chunk_count)
-      } else {
-        coscan.run_loader(Scan, read_chunk)
-      }
+    Scan.close_after(crowd.search_count)
+    cores.each(crowd.thread_count + 1, thread => {
+      if thread == crowd.thread_count { return repair_all(chunk_count) }
+      crowd.run_thread(Scan, thread, chunk_count, read_chunk, run_search)
     })
 
     report = Scan.report()
