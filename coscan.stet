@@ -717,7 +717,7 @@ internal fn Coordinator.finish_and_start_load(
   // Each search that was waiting for them is then woken at once, unless it's only napping.
   claim (old self).has_outdated_load(id) or every seat: Size {
     if (old @schedule).is_waiting(seat) and (old @schedule).needs(seat, loaded.chunk) {
-      (old @turns).place_of(seat) is :asleep or is_woken(seat, old @members, result.wakes)
+      (old @turns).phase_of(seat) is :asleep or is_woken(seat, old @members, result.wakes)
     }
   }
 
@@ -735,13 +735,13 @@ internal fn Coordinator.finish_and_start_load(
 
   fed = @schedule.finish_load(load.buffer)
   prove @has_no_new_loads(old self) and @has_no_new_needs(old self)
-  @next_load(id, is_quick, @line_up(fed))
+  @next_load(id, is_quick, @enqueue_for_turns(fed))
 }
 
-// Returns the keys of those of these searches that don't take turns.
-fn Coordinator.line_up(edit self, seats: [Size]) -> List<Notify> {
+// Queues those of these searches that take turns, and returns the keys of the others.
+fn Coordinator.enqueue_for_turns(edit self, seats: [Size]) -> List<Notify> {
   claim every seat in seats {
-    (old @turns).place_of(seat) is :asleep or is_woken(seat, @members, result)
+    (old @turns).phase_of(seat) is :asleep or is_woken(seat, @members, result)
   }
 
   claim every seat: Size { not @has_dozed_off(seat, old self) }
@@ -749,7 +749,7 @@ fn Coordinator.line_up(edit self, seats: [Size]) -> List<Notify> {
 
   var wakes = List<Notify>()
   for seat in seats {
-    if not @turns.line_up(seat) { wakes.push(@member(seat).wake) }
+    if not @turns.enqueue(seat) { wakes.push(@member(seat).wake) }
   }
 
   wakes
@@ -1357,7 +1357,7 @@ spec fn is_woken(seat: Size, members: [Member?], wakes: [Notify]) -> Bool {
 
 // The search has begun to take turns, and so may not be woken for its next chunk.
 spec fn Coordinator.has_dozed_off(self, seat: Size, before: Coordinator<Item>) -> Bool {
-  @turns.place_of(seat) is :asleep and before.turns.place_of(seat) is not :asleep
+  @turns.phase_of(seat) is :asleep and before.turns.phase_of(seat) is not :asleep
 }
 
 // A search that takes turns only naps. Any other looks again just after its limit, so that the
@@ -1367,7 +1367,7 @@ spec fn Coordinator.waits_safely(self, action: SearchAction<Item>, seat: Size) -
   member = member_in(@members, seat) else return false
   :waiting(limit) = @schedule.status_of(seat) else return false
   if key != member.wake { return false }
-  if @turns.place_of(seat) is :asleep {
+  if @turns.phase_of(seat) is :asleep {
     timeout <= 5ms < member.patience
   } else {
     @now > limit or timeout <= limit - @now + 1us
