@@ -149,7 +149,9 @@ pub port type Coordinator<Item: Copy + Owned> {
 
   // Only a failed read uses a try or starts a rest, and only a rewrite ends a needed rest early.
   claim every pub method except [fail_load] { @uses_no_tries(old self) }
-  claim every pub method except [fail_load, mark_rewritten] { @keeps_rests(old self) }
+  claim every pub method except [fail_load, mark_rewritten] {
+    @keeps_needed_rests_until_over(old self)
+  }
 
   // No rewrite is forgotten or made up, and only the end of a read puts items on offer.
   claim every pub method except [mark_rewritten] { @schedule.has_same_rewrites(old @schedule) }
@@ -453,9 +455,9 @@ pub fn Coordinator.close_after(edit self, search_count: Size) uses tasks, Clock 
 }
 
 // Call this once a chunk has been rewritten in storage. No search is then given items from a read
-// of it that began earlier, though one that already has them keeps them. The chunk's failures and
-// any rest are forgotten. This works at any time, even after a close, and never waits for storage
-// or for a search. It only fails with `:no_such_chunk`.
+// of it that began earlier, though one that already has them keeps them. The tries that it has
+// used and any rest are forgotten. This works at any time, even after a close, and never waits for
+// storage or for a search. It only fails with `:no_such_chunk`.
 //
 // Careful: a chunk that's rewritten during every read of it is never delivered.
 pub fn Coordinator.mark_rewritten(edit self, chunk: Size) fails SearchError uses tasks, Clock {
@@ -466,7 +468,9 @@ pub fn Coordinator.mark_rewritten(edit self, chunk: Size) fails SearchError uses
     every held: Placement { held.chunk != chunk or not @schedule.is_ready(held) }
   }
 
-  claim every other: Size { other == chunk or @schedule.keeps_rest(other, old @schedule) }
+  claim every other: Size {
+    other == chunk or @schedule.keeps_needed_rest(other, old @schedule)
+  }
 
   if chunk >= @chunk_count { fail :no_such_chunk(chunk) }
 
@@ -655,7 +659,7 @@ fn Coordinator.next_turn(edit self, seat: Size) -> Notify? {
 internal fn Coordinator.leave(edit self, seat: Size) -> Map<Size, ReadFailed> uses tasks, Clock {
   claim @schedule.status_of(seat) is :vacant and @has_no_new_needs(old self)
   claim member_in(old @members, seat) is some(was) and identical(result, was.missed)
-  claim @keeps_needed_rests(old self)
+  claim @keeps_needed_rests_even_if_over(old self)
 
   member = @members[seat].take() else panic("a search keeps its seat until it leaves")
   member.owner.end_wake.cancel()
@@ -769,7 +773,7 @@ fn Coordinator.next_load(
   claim @now == old @now or is_fresh(@now)
   claim every seat: Size { @keeps_limit(seat, old self) }
   claim @fails_only_for_stopped_reads(old self) and @misses_only_stopped_reads(old self)
-  claim @uses_no_tries(old self) and @keeps_rests(old self)
+  claim @uses_no_tries(old self) and @keeps_needed_rests_until_over(old self)
   claim @offers_nothing_new(old self) and @keeps_loader_key(old self)
   claim before Schedule.start_load(books, time) { is_fresh(time) and books.has_no_rest_over(time) }
 
@@ -987,7 +991,7 @@ internal fn Coordinator.free_what_stopped_work_held(edit self) uses tasks, Clock
   claim @keeps_accounts(old self) and @totals.reads == old @totals.reads
   claim every seat: Size { not @has_dozed_off(seat, old self) }
 
-  claim @keeps_needed_rests(old self)
+  claim @keeps_needed_rests_even_if_over(old self)
 
   ends = tasks.end_wake_count()
   if replace(edit @ends_seen, ends) == ends { return }
@@ -996,7 +1000,7 @@ internal fn Coordinator.free_what_stopped_work_held(edit self) uses tasks, Clock
     invariant @now == old @now or is_fresh(@now)
     invariant @keeps_loader_key(old self) and has_own_loads(@loaders, @schedule)
     invariant @misses_only_stopped_reads(old self)
-    invariant @uses_no_tries(old self) and @keeps_needed_rests(old self)
+    invariant @uses_no_tries(old self) and @keeps_needed_rests_even_if_over(old self)
     invariant @fails_only_for_stopped_reads(old self) and @has_no_new_needs(old self)
 
     if @members[seat] is some(member) and has_ended(member.owner.unit) { _ = @leave(seat) }
@@ -1008,7 +1012,7 @@ internal fn Coordinator.free_what_stopped_work_held(edit self) uses tasks, Clock
     invariant @fails_only_for_stopped_reads(old self) and @has_no_new_needs(old self)
     invariant @has_no_new_loads(old self)
     invariant @misses_only_stopped_reads(old self)
-    invariant @uses_no_tries(old self) and @keeps_needed_rests(old self)
+    invariant @uses_no_tries(old self) and @keeps_needed_rests_even_if_over(old self)
 
     if not has_ended(loader.owner.unit) { continue }
 
@@ -1239,16 +1243,18 @@ spec fn Coordinator.has_lost(
   failure: ReadFailed,
   before: Coordinator<Item>,
 ) -> Bool {
-  @schedule.tries_used(chunk) == 0 and @keeps_needed_rests(before) and every seat: Size {
-    if member_in(@members, seat) is some(member) {
-      member_in(before.members, seat) is some(was)
-        and if before.schedule.needs(seat, chunk) {
-          member.has_missed(chunk, failure, was)
-        } else {
-          identical(member, was)
-        }
+  @schedule.tries_used(chunk) == 0
+    and @keeps_needed_rests_even_if_over(before)
+    and every seat: Size {
+      if member_in(@members, seat) is some(member) {
+        member_in(before.members, seat) is some(was)
+          and if before.schedule.needs(seat, chunk) {
+            member.has_missed(chunk, failure, was)
+          } else {
+            identical(member, was)
+          }
+      }
     }
-  }
 }
 
 // The chunk's pause is timed from this call.
@@ -1265,14 +1271,15 @@ spec fn Coordinator.uses_no_tries(self, before: Coordinator<Item>) -> Bool {
   }
 }
 
-spec fn Coordinator.keeps_needed_rests(self, before: Coordinator<Item>) -> Bool {
-  every chunk: Size { @schedule.keeps_rest(chunk, before.schedule) }
+// A rest has only ended if no search needs its chunk.
+spec fn Coordinator.keeps_needed_rests_even_if_over(self, before: Coordinator<Item>) -> Bool {
+  every chunk: Size { @schedule.keeps_needed_rest(chunk, before.schedule) }
 }
 
 // A rest has only ended if its time is up, or no search needs its chunk.
-spec fn Coordinator.keeps_rests(self, before: Coordinator<Item>) -> Bool {
+spec fn Coordinator.keeps_needed_rests_until_over(self, before: Coordinator<Item>) -> Bool {
   every chunk: Size {
-    @schedule.keeps_rest(chunk, before.schedule)
+    @schedule.keeps_needed_rest(chunk, before.schedule)
       or @schedule.has_ended_rest(chunk, @now, before.schedule)
   }
 }
@@ -1280,7 +1287,7 @@ spec fn Coordinator.keeps_rests(self, before: Coordinator<Item>) -> Bool {
 spec fn Coordinator.only_drops_needs(self, before: Coordinator<Item>) -> Bool {
   @has_no_new_needs(before)
     and @uses_no_tries(before)
-    and @keeps_needed_rests(before)
+    and @keeps_needed_rests_even_if_over(before)
     and every seat: Size { @keeps_limit(seat, before) }
 }
 
@@ -1293,7 +1300,7 @@ spec fn Coordinator.has_done_no_harm(self, before: Coordinator<Item>) -> Bool {
   identical(@members, before.members)
     and @schedule.has_same_needs(before.schedule)
     and @uses_no_tries(before)
-    and @keeps_needed_rests(before)
+    and @keeps_needed_rests_even_if_over(before)
 }
 
 spec fn Coordinator.offers_nothing_new(self, before: Coordinator<Item>) -> Bool {

@@ -51,8 +51,8 @@ pub type Schedule {
   line: Line = Line.new(),
   rests: Rests = Rests.new(),
 
-  // The tries that each chunk has used, if it has used any.
-  failures: Map<Size, Size> = Map(),
+  // A chunk that has used no tries has no entry.
+  tries_used_by_chunk: Map<Size, Size> = Map(),
 
   // How many loads had started when each chunk was last rewritten.
   rewrites: ProofOnly<SpecMap<Size, Size>> = proof_only(SpecMap()),
@@ -61,7 +61,7 @@ pub type Schedule {
   claim @protects_users()
   claim @knows_who_waits()
   claim places_chunks_once(@backlog, @wanters, @buffers)
-  claim keeps_rests_apart(@backlog, @rests, @buffers)
+  claim sets_resting_chunks_apart(@backlog, @rests, @buffers)
   claim @statuses_match_needs()
   claim every pub method except [join, turn_away, start_load] { @has_none_newly_behind(old self) }
 
@@ -77,7 +77,7 @@ pub type Schedule {
     every chunk: Size { @keeps_tries(chunk, old self) }
   }
   claim every pub method except [rest_load, end_rests, mark_rewritten] {
-    every chunk: Size { @keeps_rest(chunk, old self) }
+    every chunk: Size { @keeps_needed_rest(chunk, old self) }
   }
 
   // A search is only given a chunk that's ready, and none is ready whose read began before its last
@@ -447,7 +447,7 @@ pub fn Schedule.finish_load(edit self, index: Size) -> List<Size> {
   @buffers[index].contents = :ready
   fed = @wanters.end_waits_for(index)
   held = Placement { chunk: @buffers[index].chunk, buffer: index }
-  if not @failures.is_empty() { @failures.swap_remove(held.chunk) }
+  if not @tries_used_by_chunk.is_empty() { @tries_used_by_chunk.swap_remove(held.chunk) }
   spec after_waits = @wanters
   for done, seat in fed {
     invariant @protects_users()
@@ -538,7 +538,8 @@ fn Schedule.place_in_line(self, seat: Size, now: MonotonicTime) -> Place? {
   }
 }
 
-// Forgets a chunk's copy, its failures and its rest. Any read of it that's under way is outdated.
+// Forgets a chunk's copy, the tries that it has used, and its rest. Any read of it that's under
+// way is outdated.
 pub fn Schedule.mark_rewritten(edit self, chunk: Size) {
   claim @has_forgotten(chunk) and @has_set_tries(chunk, 0, old self)
 
@@ -549,17 +550,17 @@ pub fn Schedule.mark_rewritten(edit self, chunk: Size) {
     other == chunk or @rest_end(other) == (old self).rest_end(other)
   }
 
-  @forget_failures(chunk)
+  @forget_tries_and_rest(chunk)
   @outdate(chunk)
 }
 
-fn Schedule.forget_failures(edit self, chunk: Size) {
+fn Schedule.forget_tries_and_rest(edit self, chunk: Size) {
   claim @has_same_needs(old self) and @has_set_tries(chunk, 0, old self)
   claim every other: Size {
     @rest_end(other) == if other == chunk { none } else { (old self).rest_end(other) }
   }
 
-  @failures.swap_remove(chunk)
+  @tries_used_by_chunk.swap_remove(chunk)
   if @rests.cut_short(chunk) is some(seats) { @backlog.set_wanters(chunk, seats) }
   prove @has_same_needs(old self)
 }
@@ -586,7 +587,7 @@ fn Schedule.outdate(edit self, chunk: Size) {
 // An outdated load has to be abandoned, however its read ends.
 pub fn Schedule.is_outdated(self, index: Size) -> Bool { @buffers[index].is_outdated }
 
-pub fn Schedule.tries_used(self, chunk: Size) -> Size { @failures.get(chunk) else 0 }
+pub fn Schedule.tries_used(self, chunk: Size) -> Size { @tries_used_by_chunk.get(chunk) else 0 }
 
 // Records that a read has failed, and that its chunk isn't to be tried again before `until`.
 pub fn Schedule.rest_load(edit self, index: Size, now: MonotonicTime, until: MonotonicTime) {
@@ -606,7 +607,7 @@ pub fn Schedule.rest_load(edit self, index: Size, now: MonotonicTime, until: Mon
     return
   }
 
-  @failures.get_or_insert(chunk, 0) += 1
+  @tries_used_by_chunk.get_or_insert(chunk, 0) += 1
   @rests.start(chunk, seats, until)
   prove every seat: Size { @rests.wants(seat, chunk) == (old self).needs(seat, chunk) }
   prove @has_same_needs(old self)
@@ -656,7 +657,7 @@ pub fn Schedule.fail_load(edit self, index: Size, now: MonotonicTime) -> List<Si
   @send_back(index, now)
   spec sent_back = self
   seats = @wanters.remove_all(index).list()
-  @failures.swap_remove(replace(edit @buffers[index], Buffer {}).chunk)
+  @tries_used_by_chunk.swap_remove(replace(edit @buffers[index], Buffer {}).chunk)
   prove every seat: Size { seats.has(seat) == (old self).needs(seat, lost) }
   end_needless_waits(seats, edit @statuses, edit @wanters, @backlog, @rests)
   prove every seat: Size {
@@ -1004,7 +1005,9 @@ pub fn Schedule.drop_needs(edit self, seat: Size) {
   }
 
   if had_needs {
-    @failures.retain((chunk, _) => is_wanted(chunk, @backlog, @wanters, @rests, @buffers))
+    @tries_used_by_chunk.retain(
+      (chunk, _) => is_wanted(chunk, @backlog, @wanters, @rests, @buffers)
+    )
   }
 }
 
@@ -1076,7 +1079,7 @@ pub spec fn Schedule.keeps_tries(self, chunk: Size, before: Schedule) -> Bool {
     or (@tries_used(chunk) == 0 and not @has_needer(chunk))
 }
 
-pub spec fn Schedule.keeps_rest(self, chunk: Size, before: Schedule) -> Bool {
+pub spec fn Schedule.keeps_needed_rest(self, chunk: Size, before: Schedule) -> Bool {
   @rest_end(chunk) == before.rest_end(chunk) or not (@is_resting(chunk) or @has_needer(chunk))
 }
 
@@ -1277,7 +1280,7 @@ spec fn places_chunks_once(backlog: Backlog, wanters: Wanters, buffers: [Buffer]
 }
 
 // A resting chunk can't be chosen, and has no buffer.
-spec fn keeps_rests_apart(backlog: Backlog, rests: Rests, buffers: [Buffer]) -> Bool {
+spec fn sets_resting_chunks_apart(backlog: Backlog, rests: Rests, buffers: [Buffer]) -> Bool {
   (every seat: Size {
     every chunk: Size {
       if backlog.wants(seat, chunk) { rests.end_of(chunk) is none }
@@ -1290,7 +1293,7 @@ spec fn keeps_rests_apart(backlog: Backlog, rests: Rests, buffers: [Buffer]) -> 
 
 spec fn Schedule.only_counts_needed_chunks(self) -> Bool {
   every chunk: Size {
-    if @failures.has(chunk) {
+    if @tries_used_by_chunk.has(chunk) {
       @has_needer(chunk)
         and every buffer in @buffers { buffer.contents is not :ready or buffer.chunk != chunk }
     }
