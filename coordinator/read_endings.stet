@@ -1,0 +1,210 @@
+// The ways that a read ends, and the rests and misses that a failed one leads to.
+
+part of coscan
+
+// Doing both at once saves a wait for the lock.
+internal fn Coordinator.finish_and_start_load(
+  edit self,
+  id: Size,
+  is_quick: Bool,
+  take loaded: Frozen<Loaded<Item>>,
+) -> LoaderStep<Item> uses tasks, Clock {
+  claim @totals.reads == old @totals.reads + Int(result.action is :fill(_, _))
+  claim if result.action is :wait(key, timeout) { @idles_safely(key, timeout) }
+
+  // These items are all that's newly on offer, and only if their read wasn't outdated.
+  claim every held: Placement {
+    @offers_nothing_new_in(held, old self)
+      or (load_of(old @loaders, id) == held
+        and not (old self).has_outdated_load(id)
+        and identical(@buffers.get(held.buffer), some(some(old loaded))))
+  }
+
+  claim before Schedule.finish_load(books, index) {
+    not books.is_outdated_load(books.placement(index))
+  }
+
+  // Each search that was waiting for them is then woken at once, unless it's only napping.
+  claim (old self).has_outdated_load(id) or every seat: Size {
+    if (old @schedule).is_waiting(seat) and (old @schedule).needs(seat, loaded.chunk) {
+      (old @turns).phase_of(seat) is :asleep or is_woken(seat, old @members, result.wakes)
+    }
+  }
+
+  claim before Schedule.abandon_load(_, _, now) { is_fresh(now) }
+
+  load = @take_load(id)
+  if loaded.chunk != load.chunk { panic("a loader reads the chunk that it's given") }
+  @buffers[load.buffer] = loaded
+  if @schedule.is_outdated(load.buffer) {
+    // The buffer only keeps these items so that their memory is used again.
+    @schedule.abandon_load(load.buffer, @read_clock())
+    prove @has_no_new_loads(old self)
+    return @next_load(id, is_quick, [])
+  }
+
+  fed = @schedule.finish_load(load.buffer)
+  prove @has_no_new_loads(old self) and @has_no_new_needs(old self)
+  @next_load(id, is_quick, @enqueue_for_turns(fed))
+}
+
+internal fn Coordinator.abandon_load(edit self, id: Size) uses tasks, Clock {
+  claim before Schedule.abandon_load(_, _, now) { is_fresh(now) }
+
+  load = @take_load(id)
+  @schedule.abandon_load(load.buffer, @read_clock())
+  @wake_loaders_if_needed()
+}
+
+internal fn Coordinator.fail_load(edit self, id: Size, failure: ReadFailed) uses tasks, Clock {
+  // No search is affected if the read was outdated, or if the chunk has tries left, and so rests.
+  // Otherwise it's missed.
+  claim load_of(old @loaders, id) is some(load)
+    and if (old self).has_outdated_load(id) {
+      @has_done_no_harm(old self)
+    } else if (old @schedule).tries_used(load.chunk) + 1 < @tries {
+      @has_rested(load.chunk, old self)
+    } else {
+      @has_lost(load.chunk, failure, old self)
+    }
+
+  claim @totals.failed_reads == old @totals.failed_reads + 1
+  claim @has_no_new_needs(old self) and @has_no_new_loads(old self)
+
+  load = @loader(id).load else panic("a load ends only once")
+  if @schedule.is_outdated(load.buffer) {
+    @fail_outdated_load(id)
+  } else if @schedule.tries_used(load.chunk) + 1 < @tries {
+    @rest_load(id)
+  } else {
+    @lose_chunk(id, failure)
+  }
+}
+
+// The failure is counted, but says nothing about the chunk as it is now.
+fn Coordinator.fail_outdated_load(edit self, id: Size) {
+  claim @has_done_no_harm(old self) and @only_drops_needs(old self) and @keeps_accounts(old self)
+  claim @has_no_new_loads(old self)
+    and @offers_nothing_new(old self)
+    and @keeps_loader_key(old self)
+  claim @totals == Report { ..old @totals, failed_reads: @totals.failed_reads }
+  claim @totals.failed_reads == old @totals.failed_reads + 1
+  claim @now == old @now or is_fresh(@now)
+
+  @abandon_load(id)
+  @totals.failed_reads += 1
+}
+
+fn Coordinator.rest_load(edit self, id: Size) {
+  proved require not @has_outdated_load(id)
+  claim load_of(old @loaders, id) is some(load) and @has_rested(load.chunk, old self)
+  claim before Schedule.rest_load(_, _, time, _) { is_fresh(time) }
+
+  load = @take_load(id)
+  now = @read_clock()
+  @schedule.rest_load(load.buffer, now, until: now + @pause)
+  @totals.failed_reads += 1
+
+  // Idle loaders have to set their timers, even if there's nothing for them to read now.
+  @wake_idle_loaders()
+}
+
+// Ends a load whose failure was its chunk's last try.
+fn Coordinator.lose_chunk(edit self, id: Size, failure: ReadFailed) {
+  proved require not @has_outdated_load(id)
+  claim @offers_nothing_new(old self)
+  claim load_of(old @loaders, id) is some(load) and @has_lost(load.chunk, failure, old self)
+  claim @keeps_accounts(old self) and @keeps_loader_key(old self)
+  claim @only_drops_needs(old self) and @has_no_new_loads(old self)
+  claim @totals.failed_reads == old @totals.failed_reads + 1
+  claim @now == old @now or is_fresh(@now)
+
+  @end_if_over(@record_misses(id, failure))
+  @wake_loaders_if_needed()
+}
+
+// Returns the seats of the searches that have missed a loader's chunk.
+fn Coordinator.record_misses(edit self, id: Size, failure: ReadFailed) -> List<Size> {
+  proved require not @has_outdated_load(id)
+  claim @offers_nothing_new(old self)
+  claim load_of(old @loaders, id) is some(load) and @has_lost(load.chunk, failure, old self)
+  claim @only_drops_needs(old self) and @has_no_new_loads(old self)
+  claim @totals.failed_reads == old @totals.failed_reads + 1
+  claim every seat: Size {
+    result.has(seat) or identical(member_in(@members, seat), member_in(old @members, seat))
+  }
+
+  claim before Schedule.fail_load(_, _, now) { is_fresh(now) }
+
+  load = @take_load(id)
+  seats = @schedule.fail_load(load.buffer, @read_clock())
+  @totals.failed_reads += 1
+  @totals.misses += seats.size
+  for done, seat in seats {
+    invariant @members.size == old @members.size
+      and @member_count == @members.count(member => member is not none)
+    invariant every other in 0..@members.size {
+      if (old @members)[other] is some(was) {
+        @members[other] is some(member)
+          and if seats[..done].has(other) {
+            member.has_missed(load.chunk, failure, was)
+          } else {
+            identical(member, was)
+          }
+      } else {
+        @members[other] is none
+      }
+    }
+
+    edit member = @members[seat] else panic("a search keeps its seat until it leaves")
+    member.miss(load.chunk, failure)
+  }
+
+  prove every seat: Size {
+    if member_in(old @members, seat) is some(was) {
+      member_in(@members, seat) is some(member)
+        and if seats.has(seat) {
+          member.has_missed(load.chunk, failure, was)
+        } else {
+          identical(member, was)
+        }
+    } else {
+      member_in(@members, seat) is none
+    }
+  }
+
+  prove every seat: Size { is_accounted_for(seat, @members, @schedule) }
+
+  seats
+}
+
+// Ends those of these searches that have missed one chunk too many, or all that they had left.
+fn Coordinator.end_if_over(edit self, seats: [Size]) {
+  claim @only_drops_needs(old self)
+  claim every seat in seats {
+    if member_in(@members, seat)?.error is not none { not @schedule.has_needs(seat) }
+  }
+
+  for seat in seats {
+    invariant holds_its_chunks(@buffers, @schedule) and has_own_loads(@loaders, @schedule)
+    invariant every other: Size { is_accounted_for(other, @members, @schedule) }
+
+    member = @members[seat] else panic("a search keeps its seat until it leaves")
+    if member.error is not none { @schedule.drop_needs(seat) }
+    if member.error is not none or @schedule.status(seat) is :finished { member.wake.wake_all() }
+  }
+}
+
+fn Member.miss(edit self, chunk: Size, failure: ReadFailed) {
+  claim @has_missed(chunk, failure, old self)
+
+  @missed[chunk] = failure
+  if @missed.size > @may_miss { @error = :unreadable(chunk, failure) }
+}
+
+fn Coordinator.take_load(edit self, id: Size) -> Placement {
+  claim @schedule.is_loading(result) and load_of(old @loaders, id) == result
+  claim every other: Size { load_of(@loaders, other)?.buffer != result.buffer }
+
+  @loader(id).load.take() else panic("a load ends only once")
+}

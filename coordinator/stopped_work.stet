@@ -1,0 +1,61 @@
+// Cleans up after searches and loaders that a panic or a resource limit has stopped.
+
+part of coscan
+
+// The unit of work, such as a server's request, that's running a search or a loader. A panic or a
+// limit can stop it at any point, so its end wakes a loader, which frees what it left behind.
+type Owner { unit: tasks.UnitId, end_wake: tasks.EndWake }
+
+fn Coordinator.current_owner(edit self) -> Owner {
+  Owner { unit: tasks.current_unit(), end_wake: @loader_key().wake_one_at_end() }
+}
+
+internal fn Coordinator.free_what_stopped_work_held(edit self) uses tasks, Clock {
+  claim @keeps_accounts(old self) and @totals.reads == old @totals.reads
+  claim every seat: Size { not @has_dozed_off(seat, old self) }
+
+  claim @keeps_needed_rests_even_if_over(old self)
+
+  ends = tasks.end_wake_count()
+  if replace(edit @ends_seen, ends) == ends { return }
+  owners_before = @member_count + @loaders.size
+  for seat in 0..@members.size {
+    invariant @now == old @now or is_fresh(@now)
+    invariant @keeps_loader_key(old self) and has_own_loads(@loaders, @schedule)
+    invariant @misses_only_stopped_reads(old self)
+    invariant @uses_no_tries(old self) and @keeps_needed_rests_even_if_over(old self)
+    invariant @fails_only_for_stopped_reads(old self) and @has_no_new_needs(old self)
+
+    if @members[seat] is some(member) and has_ended(member.owner.unit) { _ = @leave(seat) }
+  }
+
+  for id, loader in copy @loaders {
+    invariant @now == old @now or is_fresh(@now)
+    invariant @keeps_loader_key(old self) and has_own_loads(@loaders, @schedule)
+    invariant @fails_only_for_stopped_reads(old self) and @has_no_new_needs(old self)
+    invariant @has_no_new_loads(old self)
+    invariant @misses_only_stopped_reads(old self)
+    invariant @uses_no_tries(old self) and @keeps_needed_rests_even_if_over(old self)
+
+    if not has_ended(loader.owner.unit) { continue }
+
+    if loader.load is some(load) and @schedule.is_outdated(load.buffer) {
+      @fail_outdated_load(id)
+    } else if loader.load is not none {
+      // Its read isn't left to another loader, since a chunk that stopped one may stop them all.
+      @lose_chunk(id, ReadFailed { reason: "its loader was stopped" })
+    }
+
+    @remove_loader(id)
+  }
+
+  // What was stopped may have been given keys, and not yet woken them.
+  if @member_count + @loaders.size == owners_before { return }
+  @loader_key().wake_all()
+  for member in @members {
+    if member is some(present) { present.wake.wake_all() }
+  }
+}
+
+// A claim can't name the calls of a function in `tasks`, so claims name this.
+inline fn has_ended(unit: tasks.UnitId) -> Bool uses tasks { unit.has_ended() }
