@@ -134,10 +134,10 @@ fn Coordinator.record_misses(edit self, id: Size, failure: ReadFailed) -> List<S
     result.has(seat) or identical(member_in(@members, seat), member_in(old @members, seat))
   }
 
-  claim before Schedule.fail_load(_, _, now) { is_fresh(now) }
+  claim before Schedule.lose_chunk(_, _, now) { is_fresh(now) }
 
   load = @take_load(id)
-  seats = @schedule.fail_load(load.buffer, @read_clock())
+  seats = @schedule.lose_chunk(load.buffer, @read_clock())
   @totals.failed_reads += 1
   @totals.misses += seats.size
   for done, seat in seats {

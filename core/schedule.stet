@@ -67,14 +67,14 @@ pub type Schedule {
   claim every pub method except [join, turn_away, start_load] { @has_none_newly_behind(old self) }
 
   // Only a read that comes to nothing changes the order of two searches that go on waiting.
-  claim every pub method except [ask, abandon_load, rest_load, fail_load] {
+  claim every pub method except [ask, abandon_load, rest_load, lose_chunk] {
     every seat: Size { @keeps_place(seat, old self) }
   }
 
   // Only the end of a read changes a chunk's count, and only time ends its rest, but both are
   // forgotten when it's rewritten, or as soon as no search needs it.
   claim @only_counts_needed_chunks()
-  claim every pub method except [finish_load, rest_load, fail_load, mark_rewritten] {
+  claim every pub method except [finish_load, rest_load, lose_chunk, mark_rewritten] {
     every chunk: Size { @keeps_tries(chunk, old self) }
   }
   claim every pub method except [rest_load, end_rests, mark_rewritten] {

@@ -194,7 +194,7 @@ fn PlainSchedule.forget_unneeded_tries(edit self) {
   }
 }
 
-pub fn PlainSchedule.fail_load(edit self, index: Size, now: MonotonicTime) -> List<Size> {
+pub fn PlainSchedule.lose_chunk(edit self, index: Size, now: MonotonicTime) -> List<Size> {
   chunk = @buffers[index].chunk
   seats = @evict(index).list()
   @send_back(seats, now)

@@ -231,9 +231,9 @@ fn Referee.forget_unneeded_rests(edit self) {
   @rest_ends.retain((chunk, _) => @searches.any((_, search) => search.needs.has(chunk)))
 }
 
-fn Referee.fail_load(edit self, buffer: Size, edit rng: random.Rng) {
+fn Referee.lose_chunk(edit self, buffer: Size, edit rng: random.Rng) {
   Shelf { chunk: some(chunk), is_loading: true, is_outdated: false } = @shelves[buffer] else return
-  failed = @schedule.fail_load(buffer, @now)
+  failed = @schedule.lose_chunk(buffer, @now)
   @send_back(chunk)
   @shelves[buffer] = Shelf {}
   for seat in @searches.keys() {
@@ -280,7 +280,7 @@ test "the rules hold while searches come and go" (seed: u32) {
       0 | 1 => referee.join(edit rng)
       2 => if rng.choice(referee.searches.keys()) is some(seat) { referee.leave(seat) }
       3 => referee.abandon_load(rng.below(referee.shelves.size))
-      4 => referee.fail_load(rng.below(referee.shelves.size), edit rng)
+      4 => referee.lose_chunk(rng.below(referee.shelves.size), edit rng)
       5..=10 => referee.pass_time(1s)
       11..=15 if has_rests =>
         referee.rest_load(rng.below(referee.shelves.size), 1s * rng.between(1, 5))

@@ -74,8 +74,8 @@ fn Pair.end_load(edit self, edit rng: random.Rng, outcome: Outcome) {
       @plain.rest_load(buffer, @now, until)
     }
     :failure => {
-      seats = @real.fail_load(buffer, @now)
-      expect seats == @plain.fail_load(buffer, @now)
+      seats = @real.lose_chunk(buffer, @now)
+      expect seats == @plain.lose_chunk(buffer, @now)
 
       // For some of them, it's one miss too many.
       for seat in seats.filter(_ => rng.chance(0.5)) {

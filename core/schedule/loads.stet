@@ -173,7 +173,7 @@ pub fn Schedule.rest_load(edit self, index: Size, now: MonotonicTime, until: Mon
 
 // Records that a chunk's last try has failed, and returns the seats that needed it, and no longer
 // do.
-pub fn Schedule.fail_load(edit self, index: Size, now: MonotonicTime) -> List<Size> {
+pub fn Schedule.lose_chunk(edit self, index: Size, now: MonotonicTime) -> List<Size> {
   require @buffers[index].contents is :loading and not @is_outdated(index)
   claim @buffers[index].contents is :empty and @has_same_buffers_except(index, old self)
   spec lost = (old self).placement(index).chunk
