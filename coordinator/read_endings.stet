@@ -16,20 +16,19 @@ internal fn Coordinator.finish_and_start_load(
   claim every held: Placement {
     @offers_nothing_new_in(held, old self)
       or (load_of(old @loaders, id) == held
-        and not (old self).has_outdated_load(id)
+        and not held.is_outdated(old @schedule)
         and identical(@buffers.get(held.buffer), some(some(old loaded))))
   }
 
-  claim before Schedule.finish_load(books, index) {
-    not books.is_outdated_load(books.placement(index))
-  }
+  claim before Schedule.finish_load(books, index) { not books.placement(index).is_outdated(books) }
 
   // Each search that was waiting for them is then woken at once, unless it's only napping.
-  claim (old self).has_outdated_load(id) or every seat: Size {
-    if (old @schedule).is_waiting(seat) and (old @schedule).needs(seat, loaded.chunk) {
-      (old @turns).phase_of(seat) is :asleep or is_woken(seat, old @members, result.wakes)
+  claim (load_of(old @loaders, id) is some(ended) and ended.is_outdated(old @schedule))
+    or every seat: Size {
+      if (old @schedule).is_waiting(seat) and (old @schedule).needs(seat, loaded.chunk) {
+        (old @turns).phase_of(seat) is :asleep or is_woken(seat, old @members, result.wakes)
+      }
     }
-  }
 
   claim before Schedule.abandon_load(_, _, now) { is_fresh(now) }
 
@@ -60,7 +59,7 @@ internal fn Coordinator.fail_load(edit self, id: Size, failure: ReadFailed) uses
   // No search is affected if the read was outdated, or if the chunk has tries left, and so rests.
   // Otherwise it's missed.
   claim load_of(old @loaders, id) is some(load)
-    and if (old self).has_outdated_load(id) {
+    and if load.is_outdated(old @schedule) {
       @has_done_no_harm(old self)
     } else if (old @schedule).tries_used(load.chunk) + 1 < @tries {
       @has_rested(load.chunk, old self)
@@ -96,7 +95,7 @@ fn Coordinator.fail_outdated_load(edit self, id: Size) {
 }
 
 fn Coordinator.rest_load(edit self, id: Size) {
-  proved require not @has_outdated_load(id)
+  proved require if load_of(@loaders, id) is some(ended) { not ended.is_outdated(@schedule) }
   claim load_of(old @loaders, id) is some(load) and @has_rested(load.chunk, old self)
   claim before Schedule.rest_load(_, _, time, _) { is_fresh(time) }
 
@@ -111,7 +110,7 @@ fn Coordinator.rest_load(edit self, id: Size) {
 
 // Ends a load whose failure was its chunk's last try.
 fn Coordinator.lose_chunk(edit self, id: Size, failure: ReadFailed) {
-  proved require not @has_outdated_load(id)
+  proved require if load_of(@loaders, id) is some(ended) { not ended.is_outdated(@schedule) }
   claim @offers_nothing_new(old self)
   claim load_of(old @loaders, id) is some(load) and @has_lost(load.chunk, failure, old self)
   claim @keeps_accounts(old self) and @keeps_loader_key(old self)
@@ -125,7 +124,7 @@ fn Coordinator.lose_chunk(edit self, id: Size, failure: ReadFailed) {
 
 // Returns the seats of the searches that have missed a loader's chunk.
 fn Coordinator.record_misses(edit self, id: Size, failure: ReadFailed) -> List<Size> {
-  proved require not @has_outdated_load(id)
+  proved require if load_of(@loaders, id) is some(ended) { not ended.is_outdated(@schedule) }
   claim @offers_nothing_new(old self)
   claim load_of(old @loaders, id) is some(load) and @has_lost(load.chunk, failure, old self)
   claim @only_drops_needs(old self) and @has_no_new_loads(old self)

@@ -201,10 +201,6 @@ spec fn Coordinator.only_drops_needs(self, before: Coordinator<Item>) -> Bool {
     and every seat: Size { @keeps_limit(seat, before) }
 }
 
-spec fn Coordinator.has_outdated_load(self, id: Size) -> Bool {
-  load_of(@loaders, id) is some(load) and @schedule.is_outdated_load(load)
-}
-
 // No search has failed or missed a chunk, no try has been used, and no rest has begun.
 spec fn Coordinator.has_done_no_harm(self, before: Coordinator<Item>) -> Bool {
   identical(@members, before.members)
@@ -232,8 +228,9 @@ spec fn Coordinator.offers_nothing_new_in(
 spec fn Coordinator.has_stopped_read(self, chunk: Size) -> Bool {
   any id: Size {
     @loaders.get(id) is some(loader)
-      and loader.load?.chunk == chunk
-      and not @has_outdated_load(id)
+      and loader.load is some(load)
+      and load.chunk == chunk
+      and not load.is_outdated(@schedule)
       and has_ended(loader.owner.unit) returned true
   }
 }
@@ -248,9 +245,10 @@ spec fn Coordinator.has_no_new_needs(self, before: Coordinator<Item>) -> Bool {
 
 spec fn Coordinator.has_no_new_loads(self, before: Coordinator<Item>) -> Bool {
   every id: Size {
-    load_of(@loaders, id) is none
-      or (load_of(@loaders, id) == load_of(before.loaders, id)
-        and @has_outdated_load(id) == before.has_outdated_load(id))
+    if load_of(@loaders, id) is some(load) {
+      load_of(before.loaders, id) == load
+        and load.is_outdated(@schedule) == load.is_outdated(before.schedule)
+    }
   }
 }
 

@@ -37,7 +37,7 @@ pub fn Schedule.start_load(edit self, now: MonotonicTime) -> Placement? {
   claim @statuses == old @statuses and @has_same_needs(old self)
   claim if result is some(load) {
     @is_loading(load)
-      and not @is_outdated_load(load)
+      and not load.is_outdated(self)
       and @has_same_buffers_except(load.buffer, old self)
   } else {
     @buffers == old @buffers
@@ -61,7 +61,7 @@ fn Schedule.reserve(edit self, load: Placement) {
     and @has_same_needs(old self)
     and @wanters.has_same_behind(old @wanters)
   claim @is_loading(load)
-    and not @is_outdated_load(load)
+    and not load.is_outdated(self)
     and @has_same_buffers_except(load.buffer, old self)
 
   @loads_started += 1

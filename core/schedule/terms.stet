@@ -97,8 +97,9 @@ pub spec fn Schedule.is_loading(self, load: Placement) -> Bool {
     and @buffers[load.buffer].chunk == load.chunk
 }
 
-pub spec fn Schedule.is_outdated_load(self, load: Placement) -> Bool {
-  load.buffer < @buffers.size and @buffers[load.buffer].is_outdated
+// Claims ask this in place of `Schedule.is_outdated`, so that a slip there can't change them too.
+pub spec fn Placement.is_outdated(self, schedule: Schedule) -> Bool {
+  @buffer < schedule.buffers.size and schedule.buffers[@buffer].is_outdated
 }
 
 // A read is outdated just if it began before its chunk's last rewrite, and then it's never ready.
