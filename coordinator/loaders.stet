@@ -36,7 +36,7 @@ fn fill<Item: Copy + Owned>(
 
   // A cancel may have cut the read short, so neither its items nor its failure can be trusted.
   if not may_wait() {
-    scan.abandon_load(id)
+    scan.cancel_load(id)
     return LoaderStep { action: :finish }
   }
 
@@ -82,17 +82,14 @@ fn Coordinator.next_load(
   is_quick: Bool,
   take wakes: List<Notify>,
 ) -> LoaderStep<Item> {
-  claim @keeps_accounts(old self)
   claim @totals.reads == old @totals.reads + Int(result.action is :fill(_, _))
   claim if result.action is :wait(key, timeout) { @idles_safely(key, timeout) }
-  claim every seat: Size { not @has_dozed_off(seat, old self) }
   claim wakes.is_prefix_of(result.wakes)
-  claim @now == old @now or is_fresh(@now)
-  claim every seat: Size { @keeps_limit(seat, old self) }
-  claim @fails_only_for_stopped_reads(old self) and @misses_only_stopped_reads(old self)
-  claim @uses_no_tries(old self) and @keeps_needed_rests_until_over(old self)
-  claim @offers_nothing_new(old self) and @keeps_loader_key(old self)
   claim before Schedule.start_load(books, time) { is_fresh(time) and books.has_no_rest_over(time) }
+
+  // It may notice that another loader was stopped.
+  claim @fails_only_for_stopped_reads(old self) and @misses_only_stopped_reads(old self)
+  claim @keeps_the_basics(old self)
 
   @free_what_stopped_work_held()
   if @is_done() { return LoaderStep { action: :finish, wakes } }

@@ -2,6 +2,43 @@
 
 part of coscan
 
+// The last two are what may happen to a read's loader.
+type ReadEnding<Item: Owned> =
+  | succeeded(Frozen<Loaded<Item>>)
+  | failed(ReadFailed)
+  | canceled
+  | stopped
+
+// Every read ends here. Returns the seats of the waiting searches that have been given its chunk.
+inline fn Coordinator.end_read(edit self, id: Size, take ending: ReadEnding<Item>) -> List<Size> {
+  load = @take_load(id)
+  is_outdated = @schedule.is_outdated(load.buffer)
+  if ending is :failed(_) | :stopped { @totals.failed_reads += 1 }
+  match take ending {
+    :succeeded(loaded) => {
+      if loaded.chunk != load.chunk { panic("a loader reads the chunk that it's given") }
+
+      // The buffer keeps even outdated items, so that their memory is used again.
+      @buffers[load.buffer] = loaded
+      if not is_outdated { return @schedule.finish_load(load.buffer) }
+
+      // No loader has to be woken, since this one looks for work before it gives up the lock.
+      @schedule.abandon_load(load.buffer, @read_clock())
+    }
+    :canceled => @abandon_load(load)
+
+    // An outdated read's failure says nothing about the chunk as it is now.
+    :failed(_) | :stopped if is_outdated => @abandon_load(load)
+    :failed(_) if @schedule.tries_used(load.chunk) + 1 < @tries => @rest_load(load)
+    :failed(failure) => @lose_chunk(load, failure)
+
+    // It isn't tried again, since a chunk that stopped one loader may stop them all.
+    :stopped => @lose_chunk(load, ReadFailed { reason: "its loader was stopped" })
+  }
+
+  []
+}
+
 // Doing both at once saves a wait for the lock.
 internal fn Coordinator.finish_and_start_load(
   edit self,
@@ -32,30 +69,18 @@ internal fn Coordinator.finish_and_start_load(
 
   claim before Schedule.abandon_load(_, _, now) { is_fresh(now) }
 
-  load = @take_load(id)
-  if loaded.chunk != load.chunk { panic("a loader reads the chunk that it's given") }
-  @buffers[load.buffer] = loaded
-  if @schedule.is_outdated(load.buffer) {
-    // The buffer only keeps these items so that their memory is used again.
-    @schedule.abandon_load(load.buffer, @read_clock())
-    prove @has_no_new_loads(old self)
-    return @next_load(id, is_quick, [])
-  }
-
-  fed = @schedule.finish_load(load.buffer)
+  fed = @end_read(id, :succeeded(loaded))
   prove @has_no_new_loads(old self) and @has_no_new_needs(old self)
   @next_load(id, is_quick, @enqueue_for_turns(fed))
 }
 
-internal fn Coordinator.abandon_load(edit self, id: Size) uses tasks, Clock {
+internal fn Coordinator.cancel_load(edit self, id: Size) uses tasks, Clock {
   claim before Schedule.abandon_load(_, _, now) { is_fresh(now) }
 
-  load = @take_load(id)
-  @schedule.abandon_load(load.buffer, @read_clock())
-  @wake_loaders_if_needed()
+  _ = @end_read(id, :canceled)
 }
 
-internal fn Coordinator.fail_load(edit self, id: Size, failure: ReadFailed) uses tasks, Clock {
+internal fn Coordinator.fail_load(edit self, id: Size, take failure: ReadFailed) uses tasks, Clock {
   // No search is affected if the read was outdated, or if the chunk has tries left, and so rests.
   // Otherwise it's missed.
   claim load_of(old @loaders, id) is some(load)
@@ -70,74 +95,54 @@ internal fn Coordinator.fail_load(edit self, id: Size, failure: ReadFailed) uses
   claim @totals.failed_reads == old @totals.failed_reads + 1
   claim @has_no_new_needs(old self) and @has_no_new_loads(old self)
 
-  load = @loader(id).load else panic("a load ends only once")
-  if @schedule.is_outdated(load.buffer) {
-    @fail_outdated_load(id)
-  } else if @schedule.tries_used(load.chunk) + 1 < @tries {
-    @rest_load(id)
-  } else {
-    @lose_chunk(id, failure)
-  }
+  _ = @end_read(id, :failed(failure))
 }
 
-// The failure is counted, but says nothing about the chunk as it is now.
-fn Coordinator.fail_outdated_load(edit self, id: Size) {
-  claim @has_done_no_harm(old self) and @only_drops_needs(old self) and @keeps_accounts(old self)
-  claim @has_no_new_loads(old self)
-    and @offers_nothing_new(old self)
-    and @keeps_loader_key(old self)
-  claim @totals == Report { ..old @totals, failed_reads: @totals.failed_reads }
-  claim @totals.failed_reads == old @totals.failed_reads + 1
-  claim @now == old @now or is_fresh(@now)
+// Throws a read away, so that its chunk can be chosen again.
+fn Coordinator.abandon_load(edit self, load: Placement) {
+  proved require @is_ending(load)
+  claim @has_done_no_harm(old self) and @totals == old @totals
+  claim before Schedule.abandon_load(_, _, now) { is_fresh(now) }
+  claim @only_ends_work(old self)
 
-  @abandon_load(id)
-  @totals.failed_reads += 1
+  @schedule.abandon_load(load.buffer, @read_clock())
+  @wake_loaders_if_needed()
 }
 
-fn Coordinator.rest_load(edit self, id: Size) {
-  proved require if load_of(@loaders, id) is some(ended) { not ended.is_outdated(@schedule) }
-  claim load_of(old @loaders, id) is some(load) and @has_rested(load.chunk, old self)
+fn Coordinator.rest_load(edit self, load: Placement) {
+  proved require @is_ending(load) and not load.is_outdated(@schedule)
+  claim @has_rested(load.chunk, old self)
   claim before Schedule.rest_load(_, _, time, _) { is_fresh(time) }
 
-  load = @take_load(id)
   now = @read_clock()
   @schedule.rest_load(load.buffer, now, until: now + @pause)
-  @totals.failed_reads += 1
 
   // Idle loaders have to set their timers, even if there's nothing for them to read now.
   @wake_idle_loaders()
 }
 
 // Ends a load whose failure was its chunk's last try.
-fn Coordinator.lose_chunk(edit self, id: Size, failure: ReadFailed) {
-  proved require if load_of(@loaders, id) is some(ended) { not ended.is_outdated(@schedule) }
-  claim @offers_nothing_new(old self)
-  claim load_of(old @loaders, id) is some(load) and @has_lost(load.chunk, failure, old self)
-  claim @keeps_accounts(old self) and @keeps_loader_key(old self)
-  claim @only_drops_needs(old self) and @has_no_new_loads(old self)
-  claim @totals.failed_reads == old @totals.failed_reads + 1
-  claim @now == old @now or is_fresh(@now)
+fn Coordinator.lose_chunk(edit self, load: Placement, failure: ReadFailed) {
+  proved require @is_ending(load) and not load.is_outdated(@schedule)
+  claim @has_lost(load.chunk, failure, old self)
+  claim @only_ends_work(old self)
 
-  @end_if_over(@record_misses(id, failure))
+  @end_if_over(@record_misses(load, failure))
   @wake_loaders_if_needed()
 }
 
-// Returns the seats of the searches that have missed a loader's chunk.
-fn Coordinator.record_misses(edit self, id: Size, failure: ReadFailed) -> List<Size> {
-  proved require if load_of(@loaders, id) is some(ended) { not ended.is_outdated(@schedule) }
-  claim @offers_nothing_new(old self)
-  claim load_of(old @loaders, id) is some(load) and @has_lost(load.chunk, failure, old self)
-  claim @only_drops_needs(old self) and @has_no_new_loads(old self)
-  claim @totals.failed_reads == old @totals.failed_reads + 1
+// Returns the seats of the searches that have missed the load's chunk.
+fn Coordinator.record_misses(edit self, load: Placement, failure: ReadFailed) -> List<Size> {
+  proved require @is_ending(load) and not load.is_outdated(@schedule)
+  claim @has_lost(load.chunk, failure, old self)
   claim every seat: Size {
     result.has(seat) or identical(member_in(@members, seat), member_in(old @members, seat))
   }
 
   claim before Schedule.lose_chunk(_, _, now) { is_fresh(now) }
+  claim @only_ends_work(old self)
 
-  load = @take_load(id)
   seats = @schedule.lose_chunk(load.buffer, @read_clock())
-  @totals.failed_reads += 1
   @totals.misses += seats.size
   for done, seat in seats {
     invariant @members.size == old @members.size
@@ -202,8 +207,7 @@ fn Member.miss(edit self, chunk: Size, failure: ReadFailed) {
 }
 
 fn Coordinator.take_load(edit self, id: Size) -> Placement {
-  claim @schedule.is_loading(result) and load_of(old @loaders, id) == result
-  claim every other: Size { load_of(@loaders, other)?.buffer != result.buffer }
+  claim load_of(old @loaders, id) == result and @is_ending(result)
 
   @loader(id).load.take() else panic("a load ends only once")
 }

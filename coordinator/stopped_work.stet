@@ -33,19 +33,13 @@ internal fn Coordinator.free_what_stopped_work_held(edit self) uses tasks, Clock
     invariant @now == old @now or is_fresh(@now)
     invariant @keeps_loader_key(old self) and has_own_loads(@loaders, @schedule)
     invariant @fails_only_for_stopped_reads(old self) and @has_no_new_needs(old self)
-    invariant @has_no_new_loads(old self)
+    invariant @has_no_new_loads(old self) and @offers_nothing_new(old self)
     invariant @misses_only_stopped_reads(old self)
     invariant @uses_no_tries(old self) and @keeps_needed_rests_even_if_over(old self)
 
     if not has_ended(loader.owner.unit) { continue }
 
-    if loader.load is some(load) and @schedule.is_outdated(load.buffer) {
-      @fail_outdated_load(id)
-    } else if loader.load is not none {
-      // Its read isn't left to another loader, since a chunk that stopped one may stop them all.
-      @lose_chunk(id, ReadFailed { reason: "its loader was stopped" })
-    }
-
+    if loader.load is not none { _ = @end_read(id, :stopped) }
     @remove_loader(id)
   }
 

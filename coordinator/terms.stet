@@ -31,6 +31,11 @@ spec fn has_own_loads(loaders: Map<Size, Loader>, schedule: Schedule) -> Bool {
   }
 }
 
+// The load's loader has given it up, and the schedule has yet to be told.
+spec fn Coordinator.is_ending(self, load: Placement) -> Bool {
+  @schedule.is_loading(load) and every id: Size { load_of(@loaders, id)?.buffer != load.buffer }
+}
+
 spec fn load_of(loaders: Map<Size, Loader>, id: Size) -> Placement? {
   if loaders.get(id) is some(loader) { loader.load } else { none }
 }
@@ -192,6 +197,27 @@ spec fn Coordinator.keeps_needed_rests_until_over(self, before: Coordinator<Item
     @schedule.keeps_needed_rest(chunk, before.schedule)
       or @schedule.has_ended_rest(chunk, @now, before.schedule)
   }
+}
+
+// What stays the same as a load starts, or a read comes to nothing without starting a rest.
+spec fn Coordinator.keeps_the_basics(self, before: Coordinator<Item>) -> Bool {
+  @keeps_accounts(before)
+    and (every seat: Size { @keeps_limit(seat, before) })
+    and (every seat: Size { not @has_dozed_off(seat, before) })
+    and @uses_no_tries(before)
+    and @keeps_needed_rests_until_over(before)
+    and @offers_nothing_new(before)
+    and @keeps_loader_key(before)
+    and (@now == before.now or is_fresh(@now))
+}
+
+// Besides that, there's no new need, load or failed read, and no needed rest has ended.
+spec fn Coordinator.only_ends_work(self, before: Coordinator<Item>) -> Bool {
+  @keeps_the_basics(before)
+    and @has_no_new_needs(before)
+    and @has_no_new_loads(before)
+    and @totals.failed_reads == before.totals.failed_reads
+    and @keeps_needed_rests_even_if_over(before)
 }
 
 spec fn Coordinator.only_drops_needs(self, before: Coordinator<Item>) -> Bool {
