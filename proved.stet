@@ -16,12 +16,15 @@ port Caller {
 
 data VisitFailed { code: Int }
 
-pub fn any_search(chunks: BitSet, patience: Duration) {
+// A call of `search`, or one of `search_lossy` that may miss this many chunks.
+pub type SearchKind = plain | lossy(Size)
+
+pub fn any_search(kind: SearchKind, chunks: BitSet, edit missed: List<Miss>, patience: Duration) {
   // It joins with the chunks and the patience that it was given, and then uses its own seat.
   claim before Scan.join(asked_for, allowed, may_miss, deadline) {
     identical(asked_for, chunks)
       and is_own_deadline(deadline)
-      and may_miss == 0
+      and may_miss == (if kind is :lossy(count) { count } else { 0 })
       and allowed == if patience < 0s { 0s } else { patience }
   }
 
@@ -51,57 +54,22 @@ pub fn any_search(chunks: BitSet, patience: Duration) {
     Notify.wake_all,
   ]
 
-  coscan.search(Scan, chunks, patience, (chunk, _) => Caller.visit(chunk))
-}
-
-// This claims all the same of a search that may miss chunks, and then what it says of those.
-pub fn any_lossy_search(
-  chunks: BitSet,
-  edit missed: List<Miss>,
-  patience: Duration,
-  may_miss: Size,
-) {
-  claim before Scan.join(asked_for, allowed, miss_limit, deadline) {
-    identical(asked_for, chunks)
-      and is_own_deadline(deadline)
-      and miss_limit == may_miss
-      and allowed == if patience < 0s { 0s } else { patience }
-  }
-
-  claim before Scan.ask(seat, _) { is_own_seat(seat) }
-  claim before Scan.look_again(seat) { is_own_seat(seat) }
-  claim before Scan.leave(seat) { is_own_seat(seat) }
-  claim before coscan.wake_others<Int>(step) {
-    (last Scan.ask returned given and identical(given, step))
-      or (last Scan.look_again returned given and identical(given, step))
-  }
-
-  claim if fails VisitFailed(failure) { Caller.visit failed failure }
-  claim if fails SearchError(error) {
-    was_reported(error) or (error is :canceled and was_canceled())
-  }
-
-  claim never_closes() and Scan.fail_load never called
-  claim never uses tasks except [
-    tasks.may_wait,
-    tasks.is_canceled,
-    tasks.deadline_left,
-    Notify.wait,
-    Notify.wake_all,
-  ]
-
-  // However it ends, it lists just the misses that the coordinator had recorded when it left.
-  claim (last Scan.leave returned recorded and coscan.lists_in_order(missed, recorded))
+  // However a lossy one ends, it lists just the misses that had been recorded when it left.
+  claim kind is :plain
+    or (last Scan.leave returned recorded and coscan.lists_in_order(missed, recorded))
     or (Scan.join failed _ and missed.is_empty())
 
-  coscan.search_lossy(
-    Scan,
-    chunks,
-    edit missed,
-    patience,
-    may_miss,
-    (chunk, _) => Caller.visit(chunk),
-  )
+  match kind {
+    :plain => coscan.search(Scan, chunks, patience, (chunk, _) => Caller.visit(chunk))
+    :lossy(may_miss) => coscan.search_lossy(
+      Scan,
+      chunks,
+      edit missed,
+      patience,
+      may_miss,
+      (chunk, _) => Caller.visit(chunk),
+    )
+  }
 }
 
 pub fn any_loader() {
