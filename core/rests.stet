@@ -67,15 +67,14 @@ internal fn Rests.end_one(edit self, now: MonotonicTime) -> (Size, BitSet)? {
     identical(self, old self) and every chunk: Size { not @is_over(chunk, now) }
   }
 
-  if (try @next_end()) > now { return none }
-  chunk = (@ends.pop_first() else panic("there's a next end")).key.chunk
-  rest = @by_chunk.swap_remove(chunk) else panic("each end is that of a rest")
-  add_to_each(edit @counts, rest.seats, -1)
-  (chunk, take rest.seats)
+  prove every chunk, rest in @by_chunk { @ends.has(End { time: rest.ends_at, chunk }) }
+  end = (try @ends.first()).key
+  if end.time > now { return none }
+  (end.chunk, @remove_chunk(end.chunk) else panic("each end is that of a rest"))
 }
 
-// Ends a chunk's rest early, if it has one, and returns the seats that want the chunk.
-internal fn Rests.cut_short(edit self, chunk: Size) -> BitSet? {
+// Ends a chunk's rest, if it has one, and returns the seats that want the chunk.
+internal fn Rests.remove_chunk(edit self, chunk: Size) -> BitSet? {
   claim @end_of(chunk) is none and @is_same_except(chunk, old self)
   claim (result is none) == ((old self).end_of(chunk) is none)
   claim if result is some(seats) {

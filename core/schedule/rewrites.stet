@@ -25,7 +25,7 @@ fn Schedule.forget_tries_and_rest(edit self, chunk: Size) {
   }
 
   @tries_used_by_chunk.swap_remove(chunk)
-  if @rests.cut_short(chunk) is some(seats) { @backlog.set_wanters(chunk, seats) }
+  if @rests.remove_chunk(chunk) is some(seats) { @backlog.set_wanters(chunk, seats) }
   prove @has_same_needs(old self)
 }
 
