@@ -416,7 +416,7 @@ internal fn Page.first_scoring(self, score: Score, favored: [u64], wanted_by: Si
 
   var lowest = u16.max_value(), from = 0
 
-  while @groups.find_scoring(from, score, favored, wanted_by) is some((group, _)) {
+  while @groups.find_scoring(from, score, favored, wanted_by) is some(group) {
     invariant every done in 0..from {
       if @groups.score(done, favored, wanted_by) >= score { lowest <= @first_of_group[done] }
     }

@@ -433,19 +433,19 @@ internal inline fn highest_of(scores: [Score; block_size]) -> Score {
   highest
 }
 
-// Returns the first row, from `first` on, that scores at least `lowest`, along with its score.
+// Returns the first row, from `first` on, that scores at least `lowest`.
 internal simd fn SeatTable.find_scoring(
   self,
   first: Size,
   lowest: Score,
   favored: [u64],
   wanted_by: Size?,
-) -> (Size, Score)? {
+) -> Size? {
   proved require lowest > 0
-  claim if result is some((row, _)) { first <= row and @score(row, favored, wanted_by) >= lowest }
+  claim if result is some(row) { first <= row and @score(row, favored, wanted_by) >= lowest }
   claim every row: Size {
     if first <= row and @score(row, favored, wanted_by) >= lowest {
-      result is some((found, _)) and found <= row
+      result is some(found) and found <= row
     }
   }
 
@@ -459,7 +459,7 @@ internal simd fn SeatTable.find_scoring(
       if block == first / block_size { first % block_size } else { 0 },
     )
 
-    if k < block_size { return (block * block_size + k, scores[k]) }
+    if k < block_size { return block * block_size + k }
   }
 
   none
