@@ -43,7 +43,8 @@ fn Coordinator.loader_key(edit self) -> Notify {
   key
 }
 
-// Every change ends with this. A wake costs far more than finding out whether one is needed.
+// Returns the loaders' key if idle ones have to be woken, to start a load or to finish. A wake
+// costs far more than finding out whether one is needed.
 fn Coordinator.loaders_to_wake(edit self) -> Notify? {
   claim if @must_wake_loaders(old @idle_loaders) { @is_loader_key(result) }
   claim result is not none or @idle_loaders == old @idle_loaders
@@ -65,6 +66,7 @@ fn Coordinator.wake_loaders_if_needed(edit self) {
   if @loaders_to_wake() is some(key) { key.wake_all() }
 }
 
+// A rest and a rewrite call this instead, since they can't leave even napping loaders asleep.
 fn Coordinator.wake_idle_loaders(edit self) {
   if replace(edit @idle_loaders, :nobody) is not :nobody { @loader_key().wake_all() }
 }

@@ -523,7 +523,8 @@ internal spec fn Page.score(self, chunk: Int, favored: [u64], wanted_by: Size?) 
   @groups.score(@group_at(chunk), favored, wanted_by)
 }
 
-// This is -1 for a chunk that nobody wants.
+// This is -1 for a chunk that's in no group. Nobody wants such a chunk, but in an untidy page, an
+// unwanted chunk may also be in a group that has no seats.
 internal spec fn Page.group_at(self, chunk: Int) -> Int { group_in(@runs, @group_of_run, chunk) }
 
 internal spec fn Page.is_valid(self) -> Bool {

@@ -331,6 +331,8 @@ fn in_at_least(enough: Size, words: [u64]) -> u64 {
 
   width = (enough - 1).bit_width()
   start = (1 << width) - enough
+
+  // A Size is at most 2^56, so `width` is at most 56.
   var digits = [u64(0); 56], overflowed: u64 = 0
   for place in 0..width {
     digits[place] = if ((start >> place) & 1) == 0 { 0 } else { u64.max_value() }

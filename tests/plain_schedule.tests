@@ -1,5 +1,5 @@
-// The schedule as it was before it was tuned, with a look at every chunk in place of an index. The
-// real one has to make just the same decisions.
+// A slow, plain model of the whole schedule, including its rests, rewrites and line. It looks at
+// every chunk in place of an index. The real one has to make just the same decisions.
 
 import bitset { BitSet }
 import ../core/schedule { Placement, Status }

@@ -1,5 +1,6 @@
 // Drives a Schedule through random histories, while a referee checks each of its decisions against
-// the rules in NOTES.md. The referee keeps its own plain books, from what it sees the Schedule do.
+// the rules in NOTES.md and README.md. The referee keeps its own plain books, from what it sees the
+// Schedule do.
 
 import bitset { BitSet }
 import random

@@ -1,6 +1,6 @@
 // Runs random crowds of searches and loaders on storage that fails and is rewritten at random. A
-// witness works out from the reads and rewrites alone, by the rules in NOTES.md, what rests, what
-// each search misses and which reads have to be thrown away.
+// witness works out from the reads and rewrites alone, by the rules in NOTES.md and README.md, what
+// rests, what each search misses and which reads have to be thrown away.
 
 import bitset { BitSet }
 import cores
