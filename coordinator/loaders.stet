@@ -90,6 +90,7 @@ fn Coordinator.next_load(
   // It may notice that another loader was stopped.
   claim @fails_only_for_stopped_reads(old self) and @misses_only_stopped_reads(old self)
   claim @keeps_the_basics(old self)
+  claim @now == old @now or is_fresh(@now)
 
   @free_what_stopped_work_held()
   if @is_done() { return LoaderStep { action: :finish, wakes } }

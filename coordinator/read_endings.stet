@@ -20,7 +20,7 @@ inline fn Coordinator.end_read(edit self, id: Size, take ending: ReadEnding<Item
 
       // The buffer keeps even outdated items, so that their memory is used again.
       @buffers[load.buffer] = loaded
-      if not is_outdated { return @schedule.finish_load(load.buffer) }
+      if not is_outdated { return @finish_load(load) }
 
       // No loader has to be woken, since this one looks for work before it gives up the lock.
       @schedule.abandon_load(load.buffer, @read_clock())
@@ -98,12 +98,40 @@ internal fn Coordinator.fail_load(edit self, id: Size, take failure: ReadFailed)
   _ = @end_read(id, :failed(failure))
 }
 
+fn Coordinator.end_stopped_load(edit self, id: Size) {
+  // Unless the read was outdated, its chunk is missed, however many tries it had left.
+  claim load_of(old @loaders, id) is some(load)
+    and if load.is_outdated(old @schedule) {
+      @has_done_no_harm(old self)
+    } else {
+      @has_lost(load.chunk, ReadFailed { reason: "its loader was stopped" }, old self)
+    }
+
+  claim @totals.failed_reads == old @totals.failed_reads + 1
+  claim @only_ends_work(old self)
+  claim @now == old @now or is_fresh(@now)
+
+  _ = @end_read(id, :stopped)
+  prove @now == old @now or is_fresh(@now)
+  prove @has_no_new_loads(old self)
+  prove @keeps_needed_rests_even_if_over(old self)
+  prove @keeps_the_basics(old self)
+}
+
+// Puts a load's items on offer, and returns the seats that were waiting for them.
+inline fn Coordinator.finish_load(edit self, load: Placement) -> List<Size> {
+  proved require @is_ending(load) and not load.is_outdated(@schedule) and holds(@buffers, load)
+
+  @schedule.finish_load(load.buffer)
+}
+
 // Throws a read away, so that its chunk can be chosen again.
 fn Coordinator.abandon_load(edit self, load: Placement) {
   proved require @is_ending(load)
   claim @has_done_no_harm(old self) and @totals == old @totals
   claim before Schedule.abandon_load(_, _, now) { is_fresh(now) }
   claim @only_ends_work(old self)
+  claim @now == old @now or is_fresh(@now)
 
   @schedule.abandon_load(load.buffer, @read_clock())
   @wake_loaders_if_needed()
@@ -125,7 +153,9 @@ fn Coordinator.rest_load(edit self, load: Placement) {
 fn Coordinator.lose_chunk(edit self, load: Placement, failure: ReadFailed) {
   proved require @is_ending(load) and not load.is_outdated(@schedule)
   claim @has_lost(load.chunk, failure, old self)
+  claim @totals.failed_reads == old @totals.failed_reads
   claim @only_ends_work(old self)
+  claim @now == old @now or is_fresh(@now)
 
   @end_if_over(@record_misses(load, failure))
   @wake_loaders_if_needed()
@@ -135,12 +165,14 @@ fn Coordinator.lose_chunk(edit self, load: Placement, failure: ReadFailed) {
 fn Coordinator.record_misses(edit self, load: Placement, failure: ReadFailed) -> List<Size> {
   proved require @is_ending(load) and not load.is_outdated(@schedule)
   claim @has_lost(load.chunk, failure, old self)
+  claim @totals.failed_reads == old @totals.failed_reads
   claim every seat: Size {
     result.has(seat) or identical(member_in(@members, seat), member_in(old @members, seat))
   }
 
   claim before Schedule.lose_chunk(_, _, now) { is_fresh(now) }
   claim @only_ends_work(old self)
+  claim @now == old @now or is_fresh(@now)
 
   seats = @schedule.lose_chunk(load.buffer, @read_clock())
   @totals.misses += seats.size

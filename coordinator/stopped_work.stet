@@ -20,26 +20,25 @@ internal fn Coordinator.free_what_stopped_work_held(edit self) uses tasks, Clock
   if replace(edit @ends_seen, ends) == ends { return }
   owners_before = @member_count + @loaders.size
   for seat in 0..@members.size {
-    invariant @now == old @now or is_fresh(@now)
-    invariant @keeps_loader_key(old self) and has_own_loads(@loaders, @schedule)
+    invariant has_own_loads(@loaders, @schedule)
+    invariant @fails_only_for_stopped_reads(old self)
     invariant @misses_only_stopped_reads(old self)
-    invariant @uses_no_tries(old self) and @keeps_needed_rests_even_if_over(old self)
-    invariant @fails_only_for_stopped_reads(old self) and @has_no_new_needs(old self)
+    invariant @only_ends_work(old self)
+    invariant @now == old @now or is_fresh(@now)
 
     if @members[seat] is some(member) and has_ended(member.owner.unit) { _ = @leave(seat) }
   }
 
   for id, loader in copy @loaders {
-    invariant @now == old @now or is_fresh(@now)
-    invariant @keeps_loader_key(old self) and has_own_loads(@loaders, @schedule)
-    invariant @fails_only_for_stopped_reads(old self) and @has_no_new_needs(old self)
-    invariant @has_no_new_loads(old self) and @offers_nothing_new(old self)
+    invariant has_own_loads(@loaders, @schedule)
+    invariant @fails_only_for_stopped_reads(old self)
     invariant @misses_only_stopped_reads(old self)
-    invariant @uses_no_tries(old self) and @keeps_needed_rests_even_if_over(old self)
+    invariant @only_ends_work(old self)
+    invariant @now == old @now or is_fresh(@now)
 
     if not has_ended(loader.owner.unit) { continue }
 
-    if loader.load is not none { _ = @end_read(id, :stopped) }
+    if loader.load is not none { @end_stopped_load(id) }
     @remove_loader(id)
   }
 

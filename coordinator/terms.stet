@@ -199,7 +199,8 @@ spec fn Coordinator.keeps_needed_rests_until_over(self, before: Coordinator<Item
   }
 }
 
-// What stays the same as a load starts, or a read comes to nothing without starting a rest.
+// What stays the same as a load starts, or a read comes to nothing without starting a rest. The
+// claim that `now` is fresh stands beside this, since callers' proofs failed with it in here.
 spec fn Coordinator.keeps_the_basics(self, before: Coordinator<Item>) -> Bool {
   @keeps_accounts(before)
     and (every seat: Size { @keeps_limit(seat, before) })
@@ -208,15 +209,13 @@ spec fn Coordinator.keeps_the_basics(self, before: Coordinator<Item>) -> Bool {
     and @keeps_needed_rests_until_over(before)
     and @offers_nothing_new(before)
     and @keeps_loader_key(before)
-    and (@now == before.now or is_fresh(@now))
 }
 
-// Besides that, there's no new need, load or failed read, and no needed rest has ended.
+// Besides that, there's no new need or load, and no needed rest has ended.
 spec fn Coordinator.only_ends_work(self, before: Coordinator<Item>) -> Bool {
   @keeps_the_basics(before)
     and @has_no_new_needs(before)
     and @has_no_new_loads(before)
-    and @totals.failed_reads == before.totals.failed_reads
     and @keeps_needed_rests_even_if_over(before)
 }
 
@@ -254,9 +253,8 @@ spec fn Coordinator.offers_nothing_new_in(
 spec fn Coordinator.has_stopped_read(self, chunk: Size) -> Bool {
   any id: Size {
     @loaders.get(id) is some(loader)
-      and loader.load is some(load)
-      and load.chunk == chunk
-      and not load.is_outdated(@schedule)
+      and loader.load?.chunk == chunk
+      and not (load_of(@loaders, id) is some(load) and load.is_outdated(@schedule))
       and has_ended(loader.owner.unit) returned true
   }
 }
