@@ -149,10 +149,10 @@ These hold for any number of searches, chunks and buffers, and in whatever order
 - **A search gets each chunk once.** It's only given a chunk that it asked for and hasn't had, with the items from a successful read of that chunk. It only succeeds once it has had or missed each one, and never both.
 - **No chunk is replaced while a search is using it.**
 - **Loaders choose by the rules.** While any search is starving, they read the chunk that the most starving searches want, of those that aren't resting. But if a starving search is past its limit, the first such search in line goes first. None does so before its patience has run out.
-- **Reads are shared.** No read begins of a chunk that nobody needs, or that's already on offer or being read. A chunk that's being kept for a search is only dropped by a rewrite, or for a starving search that's past its limit.
+- **Reads are shared.** No read begins of a chunk that nobody needs, or that's already on offer or being read. Only a starving search that's past its limit can take a buffer whose chunk is being kept for others.
 - **No search fails without a cause.** It only fails for a reason that's listed above, and only misses a chunk whose last try failed, or whose loader was stopped, while the search needed it.
 - **A failed read with tries left fails no search,** and its chunk isn't read while it rests.
-- **No search is given an old copy after you report a rewrite.** A read that's thrown away for that reason uses no try, and causes no miss.
+- **No search is given an old copy after you report a rewrite,** though one that already had it may still visit it. A read that a rewrite throws away uses no try, and causes no miss.
 - **The report counts the reads and the chunks that the coordinator has handed out.**
 - **The simulated archive's right ascensions are at least 0, and less than 360.**
 
