@@ -70,6 +70,16 @@ internal fn Coordinator.finish_and_start_load(
   claim before Schedule.abandon_load(_, _, now) { is_fresh(now) }
 
   fed = @end_read(id, :succeeded(loaded))
+  prove identical(@members, old @members) and identical(@turns, old @turns)
+
+  // So the searches to wake are among those that were fed.
+  prove (load_of(old @loaders, id) is some(ended) and ended.is_outdated(old @schedule))
+    or every seat: Size {
+      if (old @schedule).is_waiting(seat) and (old @schedule).needs(seat, (old loaded).chunk) {
+        fed.has(seat)
+      }
+    }
+
   prove @has_no_new_loads(old self) and @has_no_new_needs(old self)
   @next_load(id, is_quick, @enqueue_for_turns(fed))
 }
