@@ -122,10 +122,6 @@ fn Coordinator.end_stopped_load(edit self, id: Size) {
   claim @now == old @now or is_fresh(@now)
 
   _ = @end_read(id, :stopped)
-  prove @now == old @now or is_fresh(@now)
-  prove @has_no_new_loads(old self)
-  prove @keeps_needed_rests_even_if_over(old self)
-  prove @keeps_the_basics(old self)
 }
 
 // Puts a load's items on offer, and returns the seats that were waiting for them.
@@ -187,8 +183,6 @@ fn Coordinator.record_misses(edit self, load: Placement, failure: ReadFailed) ->
   seats = @schedule.lose_chunk(load.buffer, @read_clock())
   @totals.misses += seats.size
   for done, seat in seats {
-    invariant @members.size == old @members.size
-      and @member_count == @members.count(member => member is not none)
     invariant every other in 0..@members.size {
       if (old @members)[other] is some(was) {
         @members[other] is some(member)

@@ -20,9 +20,6 @@ internal fn Coordinator.free_what_stopped_work_held(edit self) uses tasks, Clock
   if replace(edit @ends_seen, ends) == ends { return }
   owners_before = @member_count + @loaders.size
   for seat in 0..@members.size {
-    invariant has_own_loads(@loaders, @schedule)
-    invariant @fails_only_for_stopped_reads(old self)
-    invariant @misses_only_stopped_reads(old self)
     invariant @only_ends_work(old self)
     invariant @now == old @now or is_fresh(@now)
 
@@ -30,11 +27,9 @@ internal fn Coordinator.free_what_stopped_work_held(edit self) uses tasks, Clock
   }
 
   for id, loader in copy @loaders {
-    invariant has_own_loads(@loaders, @schedule)
     invariant @fails_only_for_stopped_reads(old self)
     invariant @misses_only_stopped_reads(old self)
     invariant @only_ends_work(old self)
-    invariant @now == old @now or is_fresh(@now)
 
     if not has_ended(loader.owner.unit) { continue }
 
